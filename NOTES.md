@@ -1,0 +1,19 @@
+# Notes
+
+## Open questions
+- **Which crews are "waiting"?** Taken to be those that are approved and haven't launched, on any
+  day. So today's river also withdraws tomorrow's approvals, and a crew on the water is left alone.
+- **Does a higher steering qualification cover a lower one?** Taken to be so: each has a level.
+- **May a rower or a boat be in two outings at once?** The spec gives outings no length and doesn't
+  forbid it, so nothing checks it.
+- **Are there sculling boats?** The spec only speaks of an oar on one side, so no seat has two.
+
+## What must always hold
+1. Nobody but the captain approves a launch, and only of the crew that the captain was shown.
+2. An approved crew has every seat filled by a different person who suits it, an average weight in
+   its boat's range, and someone steering who is qualified for the river as it is now.
+3. When the river worsens, the waiting crews that no longer qualify lose their approval at once,
+   and no other crew does.
+4. A crew that has been changed has to ask again.
+5. No crew launches without an approval that still stands.
+6. A coach is told of every approval that their crews lose to a withdrawal.
