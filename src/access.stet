@@ -1,0 +1,39 @@
+// Who is calling, and which tables they may change. A statement takes each table from one of these
+// functions, so a handler can't forget the rule.
+import keys
+import sql { Row }
+import server/auth
+import server/http
+import server/tables
+
+// ## Callers
+
+// In order of rank, since the library knows a role by its number.
+pub type Role = coach | captain
+
+pub type Captain = http.Staff<Text>
+
+data TokenOwner is Row { id: Int }
+
+// The captain's token is a setting. A coach's is stored, as its hash.
+pub fn sign_in(request: http.SignInRequest, captain_token: keys.Key) -> auth.SignIn<Text> {
+  proof = auth.verify_key("CAPTAIN_TOKEN", request.bearer(), captain_token) catch e {
+    return auth.key_unavailable(e)
+  }
+
+  if proof is not none {
+    return auth.by_proof_lookup(proof, _ => :found("captain", Int(Role.captain)))
+  }
+
+  auth.by_hash(request.bearer(), hash => {
+    owner = Coaches.whole().find_by_token<TokenOwner>("token_hash", hash) else return :unknown
+    :found("{owner.id}", Int(Role.coach))
+  })
+}
+
+// ## Tables
+
+pub type Coaches {}
+Coaches is tables.Shared { name = "coach" }
+
+pub fn coaches(_: Captain) -> sql.Writable<Coaches, sql.Everyone> { Coaches.rows() }

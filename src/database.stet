@@ -1,0 +1,18 @@
+// The tables.
+import server/db
+import server/idempotency_sql
+
+pub type Migrations {}
+
+// At startup the server runs any of these that it hasn't run before. To change a table, add a step
+// at the end, and never edit one that has run.
+pub Migrations is db.Schema {
+  steps = [
+    db.app_id("c147c6751345d987"),
+    idempotency_sql.create_table,
+    db.step(
+      "create_coach",
+      "create table coach (id bigserial primary key, name text not null, token_hash bytea unique)",
+    ),
+  ]
+}

@@ -1,0 +1,52 @@
+// A rowing club's approval board: coaches seat crews, and the captain approves their launches.
+// NOTES.md lists what must always hold, and README.md says how each of those rules is checked.
+import cores
+import keys
+import settings
+import system
+import server/config
+import server/db { Db }
+import server/http
+import ./access { Role }
+import ./coaches
+import ./database
+
+fn add_routes(edit router: http.Router<Text>) {
+  coaches.add_routes(edit router)
+  router.health("/healthz", () => true)
+}
+
+// HOSTS lists the names that the server answers to, and DATABASE_URL names the database.
+pub fn main() {
+  system.private_file_modes()
+  host = settings.host("HOST") else "127.0.0.1"
+  port = settings.port("PORT") else 8080
+  captain_token =
+    Keys.get("CAPTAIN_TOKEN") else fail config.invalid("CAPTAIN_TOKEN", "it isn't set")
+  if not keys.has_min_size(captain_token, 16) {
+    fail config.invalid("CAPTAIN_TOKEN", "it's under 16 bytes, so it could be guessed")
+  }
+
+  http_config = http.Config { max_body: 65_536, staff_role: Int(Role.captain) }
+
+  // Check the settings first, since a migration can't be undone.
+  http_config.validate(host)
+
+  // Transactions behave as if they ran one at a time, across all copies of the server. So an
+  // approval can't slip past a change to the river or the crew that's made at the same moment.
+  var opened = db.open_from_settings(db.all_serializable())
+  opened.migrate<database.Migrations>()
+
+  cores.each(config.core_count(port), _ => {
+    with Db = opened {
+      http.serve(
+        host,
+        port,
+        http_config,
+        request => access.sign_in(request, captain_token),
+        http.json_errors,
+        add_routes,
+      )
+    }
+  })
+}
