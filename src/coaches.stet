@@ -1,14 +1,22 @@
 // The captain adds coaches, and hands out their tokens.
 import json { Json }
+import sql { Row }
 import server/auth
-import server/db { Tx }
+import server/db { Page, Tx }
 import server/http
 import server/row
 import server/verbs { Verbs }
 import ./access { Captain }
-import ./inputs { Name }
+import ./inputs { Name, Paging }
 
-pub fn add_routes(edit router: http.Router<Text>) { router.change("POST /coaches", add_coach) }
+pub fn add_routes(edit router: http.Router<Text>) {
+  router.change("POST /coaches", add_coach)
+  router.read("GET /coaches", list_coaches)
+
+  // A token is never stored, so a retry can't be sent the same one. It gets a new one.
+  router.change("POST /coaches/:id/token", replace_token, key: :ignored)
+  router.change("DELETE /coaches/:id/token", revoke_token)
+}
 
 data NewCoach is Json { name: Name }
 
@@ -20,4 +28,23 @@ fn add_coach(captain: Captain, edit tx: Tx, new: NewCoach) -> http.Response {
     """))
 
   http.json(201, json.object().put("id", id).finish()).with_token("token", token)
+}
+
+data Listed is Json, Row { id: Int, name: Text, has_token: Bool }
+
+fn list_coaches(captain: Captain, paging: Paging) -> Page<Listed> {
+  rows: sql.Rows<Listed> =
+    "select id, name, token_hash is not null as has_token from {access.coaches(captain)}"
+  db.page<Listed>(rows, "id", paging.page())
+}
+
+// The coach's last token stops working.
+fn replace_token(captain: Captain, edit tx: Tx, id: Int) -> http.Response {
+  token = auth.new_token()
+  tx.must_change("update {access.coaches(captain)} set token_hash = {token.hash} where id = {id}")
+  http.json_with_token(201, "token", token)
+}
+
+fn revoke_token(captain: Captain, edit tx: Tx, id: Int) {
+  tx.must_change("update {access.coaches(captain)} set token_hash = null where id = {id}")
 }

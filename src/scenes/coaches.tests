@@ -13,3 +13,18 @@ test "only the captain adds a coach" {
     expect captain().post("/coaches", body).status() == 201
   })
 }
+
+test "a token stops working once it's replaced or revoked" {
+  with_server(() => {
+    ann = add_coach("Ann")
+    expect ann.post("/coaches/1/token", "").status() == 403
+    renewed = with_token("Ann", captain().post("/coaches/1/token", "").text_at("token"))
+    expect ann.get("/coaches").status() == 401
+    expect renewed.get("/coaches").status() == 403
+
+    expect captain().delete("/coaches/1/token").status() == 204
+    expect renewed.get("/coaches").status() == 401
+    expect captain().get("/coaches").json_at("items") == `[{"id":1,"name":"Ann","has_token":false}]`
+    expect captain().delete("/coaches/2/token").status() == 404
+  })
+}

@@ -1,0 +1,159 @@
+// Whether a crew is fit to launch. These rules read no table and no clock.
+import json { Json }
+import sql { Row }
+
+pub type Kilograms = Decimal(1)
+pub type Weight = Kilograms where 0 < it < 1000
+
+// Where a rower can take an oar.
+pub type Side = left | right | either
+pub Side is Json
+pub Side is Row
+
+// A seat has an oar on the left or on the right, or else it's the cox's.
+pub type SeatKind = left | right | cox
+pub SeatKind is Json
+pub SeatKind is Row
+
+// A steering qualification's rank. A higher one covers all of those below it.
+pub type Level = Int
+
+pub data Person {
+  side: Side?,  // none for someone who only coxes
+  weight: Weight,
+  level: Level?,  // none for someone who has no steering qualification
+}
+
+pub data Seat { kind: SeatKind, person: Person? }
+
+pub const max_seats = 64
+pub type Seats = List<Seat> where it.size <= max_seats
+
+// A boat and the people in it. Seats are numbered from 1.
+pub data Crew { seats: Seats, steering_seat: Int, min_average: Weight, max_average: Weight }
+
+// What the river asks of whoever steers.
+pub type Requirement = at_least(Level) | closed
+
+// A case that holds a number is about the seat with that number.
+pub type Problem =
+  | empty_seat(Int)
+  | wrong_side(Int)
+  | too_light
+  | too_heavy
+  | steerer_unqualified
+  | river_closed
+
+table suits(side: Side?, kind: SeatKind) -> Bool {
+  _                             | :cox   => true
+  some(:left) or some(:either)  | :left  => true
+  some(:right) or some(:either) | :right => true
+  _                             | _      => false
+}
+
+fn seat_problems(seats: [Seat]) -> List<Problem> {
+  claim result.is_empty() == seats.all(seat => is_well_filled(seat))
+
+  var found = List<Problem>()
+  for at, seat in seats {
+    match seat.person {
+      none => found.push(:empty_seat(at + 1))
+      some(person) => if not suits(person.side, seat.kind) { found.push(:wrong_side(at + 1)) }
+    }
+  }
+
+  found
+}
+
+// Compares totals, so that no average is rounded. There's no average until every oar is taken.
+fn Crew.weight_problem(self) -> Problem? {
+  claim if @seats.all(seat => seat.person is not none) { (result is none) == weight_fits(self) }
+
+  var total = 0, rowers = 0
+  for seat in @seats {
+    if seat.kind is :cox { continue }
+    total += (try seat.person).weight.units
+    rowers += 1
+  }
+
+  if total < @min_average.units * rowers { return :too_light }
+  if total > @max_average.units * rowers { return :too_heavy }
+  none
+}
+
+// Returns why the river keeps this crew ashore, or none if it doesn't.
+pub fn Crew.steering_problem(self, required: Requirement) -> Problem? {
+  claim (result is none) == is_well_steered(self, required)
+
+  :at_least(least) = required else return :river_closed
+  if @steerer()?.level is some(level) and level >= least { none } else { :steerer_unqualified }
+}
+
+fn Crew.steerer(self) -> Person? {
+  if 1 <= @steering_seat <= @seats.size { @seats[@steering_seat - 1].person } else { none }
+}
+
+// Returns all that stops this crew from being approved.
+pub fn Crew.problems(self, required: Requirement) -> List<Problem> {
+  claim result.is_empty() == is_fit(self, required)
+
+  var found = seat_problems(@seats)
+  if @weight_problem() is some(problem) { found.push(problem) }
+  if @steering_problem(required) is some(problem) { found.push(problem) }
+  found
+}
+
+// ## The rule, in SPEC.md's words
+// These share nothing with the code above, so that one slip can't change both.
+
+pub spec fn is_fit(crew: Crew, required: Requirement) -> Bool {
+  crew.seats.all(seat => is_well_filled(seat))
+    and weight_fits(crew)
+    and is_well_steered(crew, required)
+}
+
+spec fn is_well_filled(seat: Seat) -> Bool {
+  person = seat.person else return false
+  match seat.kind {
+    :left => person.side is some(:left) or person.side is some(:either)
+    :right => person.side is some(:right) or person.side is some(:either)
+    :cox => true
+  }
+}
+
+// In tenths of a kilogram.
+spec fn rowing_weight(seat: Seat) -> Int {
+  if seat.kind is not :cox and seat.person is some(person) { person.weight.units } else { 0 }
+}
+
+spec fn weight_fits(crew: Crew) -> Bool {
+  rowers = crew.seats.count(seat => seat.kind is not :cox)
+  total = crew.seats.sum(seat => rowing_weight(seat))
+  crew.min_average.units * rowers <= total <= crew.max_average.units * rowers
+}
+
+pub spec fn is_well_steered(crew: Crew, required: Requirement) -> Bool {
+  required is :at_least(least)
+    and 1 <= crew.steering_seat <= crew.seats.size
+    and crew.seats[crew.steering_seat - 1].person is some(person)
+    and person.level is some(level)
+    and level >= least
+}
+
+// ## Harm that must never be done
+
+// No crew goes out on a closed river, a seat short, or with nobody aboard who has learned to steer.
+pub proof fn no_unsafe_crew_passes(crew: Crew, required: Requirement) {
+  claim if crew.problems(required).is_empty() {
+    required is not :closed
+      and crew.seats.all(seat => seat.person is not none)
+      and crew.seats.any(seat => seat.person is some(person) and person.level is not none)
+  }
+}
+
+// A crew that may go out on a harder river is never kept off an easier one.
+pub proof fn an_easier_river_grounds_nobody(crew: Crew, easier: Level, harder: Level) {
+  claim if easier <= harder and crew.problems(:at_least(harder)).is_empty() {
+    crew.problems(:at_least(easier)).is_empty()
+  }
+}
