@@ -1,0 +1,103 @@
+// Who may move an outing from one state to another, and when. These rules read no table and no
+// clock.
+import json { Json }
+import sql { Row }
+import ./fitness { Crew, Problem, Requirement }
+
+// A crew is *waiting* while it's approved. Launched and canceled are final.
+pub type State = draft | requested | approved | withdrawn | declined | launched | canceled
+pub State is Json
+pub State is Row
+
+pub type Actor = captain | coach(Int)
+
+// An approval names the revision of the crew that the captain was shown.
+pub type Action = change | ask | approve(Int) | decline | launch | cancel
+
+// All that the rules need to know of an outing.
+pub data Facts {
+  outing_id: Int,
+  coach_id: Int,
+  state: State,
+  revision: Int,
+  crew: Crew,
+  required: Requirement,  // by the river as it is now
+  is_today: Bool,
+}
+
+// Only this module can make one, and a state can't be saved without one.
+pub type Move { pub readonly outing_id: Int, pub readonly to: State }
+
+pub type Refusal =
+  | not_allowed
+  | wrong_state(State)
+  | crew_changed
+  | unfit(List<Problem>)
+  | not_today
+
+fn is_allowed(actor: Actor, action: Action, coach_id: Int) -> Bool {
+  match action {
+    :change | :ask => actor == :coach(coach_id)
+    :approve(_) | :decline => actor is :captain
+    :launch | :cancel => actor is :captain or actor == :coach(coach_id)
+  }
+}
+
+table next_state(state: State, action: Action) -> State? {
+  :launched or :canceled            | _           => none
+  _                                 | :change     => :draft
+  :draft or :withdrawn or :declined | :ask        => :requested
+  :requested                        | :approve(_) => :approved
+  :requested or :approved           | :decline    => :declined
+  :approved                         | :launch     => :launched
+  _                                 | :cancel     => :canceled
+  _                                 | _           => none
+}
+
+pub fn act(facts: Facts, actor: Actor, action: Action) -> Move {
+  claim if succeeds { result.outing_id == facts.outing_id }
+
+  // Only the captain approves, and only a fit crew that has asked, as the captain was shown it.
+  // Such a crew is never refused.
+  claim (succeeds and result.to is :approved)
+    == (actor is :captain
+      and action == :approve(facts.revision)
+      and facts.state is :requested
+      and fitness.is_fit(facts.crew, facts.required))
+
+  // A changed crew is a draft, and only its coach's asking puts it before the captain again.
+  claim if succeeds and action is :change { result.to is :draft }
+  claim if succeeds and result.to is :requested {
+    action is :ask and actor == :coach(facts.coach_id)
+  }
+
+  // Nobody launches without an approval, on another day, or in an unfit crew.
+  claim if succeeds and result.to is :launched {
+    facts.state is :approved and facts.is_today and fitness.is_fit(facts.crew, facts.required)
+  }
+
+  // One coach can't touch another's outing, and nobody can touch one that's over.
+  claim if actor is :coach(id) and id != facts.coach_id { fails }
+  claim if facts.state is :launched | :canceled { fails }
+
+  if not is_allowed(actor, action, facts.coach_id) { fail Refusal.not_allowed }
+  to = next_state(facts.state, action) else fail Refusal.wrong_state(facts.state)
+  if action is :approve(seen) and seen != facts.revision { fail Refusal.crew_changed }
+  if action is :launch and not facts.is_today { fail Refusal.not_today }
+  if to is :approved | :launched {
+    problems = facts.crew.problems(facts.required)
+    if not problems.is_empty() { fail Refusal.unfit(problems) }
+  }
+
+  Move { outing_id: facts.outing_id, to }
+}
+
+// Withdraws the approval of a waiting crew that no longer qualifies, and of no other.
+pub fn recheck(facts: Facts) -> Move? {
+  claim (result is not none)
+    == (facts.state is :approved and not fitness.is_fit(facts.crew, facts.required))
+  claim if result is some(move) { move.outing_id == facts.outing_id and move.to is :withdrawn }
+
+  if facts.state is not :approved or facts.crew.problems(facts.required).is_empty() { return none }
+  Move { outing_id: facts.outing_id, to: :withdrawn }
+}
