@@ -17,3 +17,9 @@
 4. A crew that has been changed has to ask again.
 5. No crew launches without an approval that still stands.
 6. A coach is told of every approval that their crews lose to a withdrawal.
+
+## Other rules
+- Only the captain edits members, boats and qualifications, so a coach can't make a crew fit by
+  changing its records. None of those can be deleted, and a qualification can't be changed.
+- A member holds one steering qualification or none, which is their highest.
+- A weight is in kilograms to one decimal place, over 0 and under 1,000. A finer one is refused.

@@ -4,12 +4,16 @@ import keys
 import sql { Row }
 import server/auth
 import server/http
+import server/row_ids
 import server/tables
 
 // ## Callers
 
 // In order of rank, since the library knows a role by its number.
 pub type Role = coach | captain
+
+// The captain or a coach.
+pub type Official = http.SignedIn<Text>
 
 pub type Captain = http.Staff<Text>
 
@@ -32,8 +36,35 @@ pub fn sign_in(request: http.SignInRequest, captain_token: keys.Key) -> auth.Sig
 }
 
 // ## Tables
+// Every official may read the club's records, and only the captain may edit them.
 
 pub type Coaches {}
 Coaches is tables.Shared { name = "coach" }
 
 pub fn coaches(_: Captain) -> sql.Writable<Coaches, sql.Everyone> { Coaches.rows() }
+
+pub type Qualifications {}
+Qualifications is tables.Shared { name = "qualification" }
+
+pub Qualifications is row_ids.Table {
+  Key = Int
+  fn column() -> row_ids.Column { Qualifications.whole().ids_in("id") }
+}
+
+pub fn qualifications() -> sql.Rows<Qualifications> { Qualifications.rows().read_only() }
+
+pub fn qualifications_to_edit(_: Captain) -> sql.Writable<Qualifications, sql.Everyone> {
+  Qualifications.rows()
+}
+
+pub type Members {}
+Members is tables.Shared { name = "member" }
+
+pub Members is row_ids.Table {
+  Key = Int
+  fn column() -> row_ids.Column { Members.whole().ids_in("id") }
+}
+
+pub fn members() -> sql.Rows<Members> { Members.rows().read_only() }
+
+pub fn members_to_edit(_: Captain) -> sql.Writable<Members, sql.Everyone> { Members.rows() }

@@ -14,5 +14,20 @@ pub Migrations is db.Schema {
       "create_coach",
       "create table coach (id bigserial primary key, name text not null, token_hash bytea unique)",
     ),
+    db.step(
+      "create_member",
+      """
+        create table qualification (
+          id bigserial primary key,
+          name text not null unique,
+          level bigint not null unique);
+        create table member (
+          id bigserial primary key,
+          name text not null,
+          side text check (side in ('left', 'right', 'either')),
+          weight_kg numeric(4, 1) not null check (weight_kg > 0),
+          qualification_id bigint references qualification)
+        """,
+    ),
   ]
 }

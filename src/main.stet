@@ -10,9 +10,13 @@ import server/http
 import ./access { Role }
 import ./coaches
 import ./database
+import ./members
+import ./qualifications
 
 fn add_routes(edit router: http.Router<Text>) {
   coaches.add_routes(edit router)
+  qualifications.add_routes(edit router)
+  members.add_routes(edit router)
   router.health("/healthz", () => true)
 }
 

@@ -1,0 +1,67 @@
+// The people who row and steer. They don't sign in.
+import error
+import format { Flat }
+import json { Json }
+import sql { Row }
+import server/db { Page, Tx }
+import server/http { Created }
+import server/row
+import server/row_ids { Id }
+import server/verbs { Verbs }
+import ./access { Captain, Members, Official, Qualifications }
+import ./fitness { Side, Weight }
+import ./inputs { Name, Paging }
+import ./qualifications
+
+pub fn add_routes(edit router: http.Router<Text>) {
+  router.read("GET /members", list_members)
+  router.read("GET /members/:id", show_member)
+  router.change("POST /members", add_member)
+  router.change("PATCH /members/:id", change_member)
+}
+
+data Details {
+  name: Name,
+  side: Side?,
+  weight_kg: Weight,
+  qualification_id: Id<Qualifications>?,  // the highest that they hold
+}
+
+Details is Json { writes_null = true }
+Details is Row
+
+data Member is Json, Row { id: Id<Members>, details: Flat<Details> }
+
+fn list_members(_: Official, paging: Paging) -> Page<Member> {
+  db.page<Member>(access.members(), "id", paging.page())
+}
+
+fn show_member(_: Official, id: Id<Members>) -> Member {
+  error.found(db.find<Member>(access.members(), id))
+}
+
+fn add_member(captain: Captain, edit tx: Tx, new: Details) -> Created<Member> {
+  check_qualification(edit tx, new)
+  Created(row.required(tx.execute_one<Member>("""
+    insert into {access.members_to_edit(captain)} (name, side, weight_kg, qualification_id)
+    values ({new.name}, {new.side}, {new.weight_kg}, {new.qualification_id}) returning *
+    """)))
+}
+
+fn change_member(
+  captain: Captain,
+  edit tx: Tx,
+  id: Id<Members>,
+  patch: http.Patch<Details>,
+) -> Member {
+  before = error.found(tx.find<Member>(access.members(), id))
+  details = patch.applied_to(before.details.value)
+  check_qualification(edit tx, details)
+  after = Member { id, details: Flat(details) }
+  tx.save(access.members_to_edit(captain), before, after)
+  after
+}
+
+fn check_qualification(edit tx: Tx, details: Details) {
+  if details.qualification_id is some(id) { _ = qualifications.level_of(edit tx, id) }
+}
