@@ -23,3 +23,5 @@
   changing its records. None of those can be deleted, and a qualification can't be changed.
 - A member holds one steering qualification or none, which is their highest.
 - A weight is in kilograms to one decimal place, over 0 and under 1,000. A finer one is refused.
+- A boat has up to 64 seats, at least one of them with an oar. If it has a cox, the cox steers. Its
+  seats can't be changed, so a boat that's rigged differently is added as another boat.

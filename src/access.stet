@@ -68,3 +68,15 @@ pub Members is row_ids.Table {
 pub fn members() -> sql.Rows<Members> { Members.rows().read_only() }
 
 pub fn members_to_edit(_: Captain) -> sql.Writable<Members, sql.Everyone> { Members.rows() }
+
+pub type Boats {}
+Boats is tables.Shared { name = "boat" }
+
+pub Boats is row_ids.Table {
+  Key = Int
+  fn column() -> row_ids.Column { Boats.whole().ids_in("id") }
+}
+
+pub fn boats() -> sql.Rows<Boats> { Boats.rows().read_only() }
+
+pub fn boats_to_edit(_: Captain) -> sql.Writable<Boats, sql.Everyone> { Boats.rows() }

@@ -29,5 +29,17 @@ pub Migrations is db.Schema {
           qualification_id bigint references qualification)
         """,
     ),
+    db.step(
+      "create_boat",
+      """
+        create table boat (
+          id bigserial primary key,
+          name text not null,
+          seats text[] not null check (seats <@ array['left', 'right', 'cox']),
+          steering_seat bigint not null check (steering_seat between 1 and cardinality(seats)),
+          min_average_kg numeric(4, 1) not null check (min_average_kg > 0),
+          max_average_kg numeric(4, 1) not null check (max_average_kg >= min_average_kg))
+        """,
+    ),
   ]
 }

@@ -8,6 +8,7 @@ import server/config
 import server/db { Db }
 import server/http
 import ./access { Role }
+import ./boats
 import ./coaches
 import ./database
 import ./members
@@ -17,6 +18,7 @@ fn add_routes(edit router: http.Router<Text>) {
   coaches.add_routes(edit router)
   qualifications.add_routes(edit router)
   members.add_routes(edit router)
+  boats.add_routes(edit router)
   router.health("/healthz", () => true)
 }
 
