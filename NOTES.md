@@ -25,3 +25,5 @@
 - A weight is in kilograms to one decimal place, over 0 and under 1,000. A finer one is refused.
 - A boat has up to 64 seats, at least one of them with an oar. If it has a cox, the cox steers. Its
   seats can't be changed, so a boat that's rigged differently is added as another boat.
+- The captain sets the club's rules for the river, and a worse status can't require less than a
+  better one. Until then every status is closed, and a new database's river is black.

@@ -80,3 +80,19 @@ pub Boats is row_ids.Table {
 pub fn boats() -> sql.Rows<Boats> { Boats.rows().read_only() }
 
 pub fn boats_to_edit(_: Captain) -> sql.Writable<Boats, sql.Everyone> { Boats.rows() }
+
+pub type River {}
+River is tables.Shared { name = "river" }
+
+pub fn river() -> sql.Rows<River> { River.rows().read_only() }
+
+pub fn river_to_edit(_: Captain) -> sql.Writable<River, sql.Everyone> { River.rows() }
+
+pub type RiverRules {}
+RiverRules is tables.Shared { name = "river_rule" }
+
+pub fn river_rules() -> sql.Rows<RiverRules> { RiverRules.rows().read_only() }
+
+pub fn river_rules_to_edit(_: Captain) -> sql.Writable<RiverRules, sql.Everyone> {
+  RiverRules.rows()
+}

@@ -41,5 +41,20 @@ pub Migrations is db.Schema {
           max_average_kg numeric(4, 1) not null check (max_average_kg >= min_average_kg))
         """,
     ),
+    // A status with no qualification is closed. The river has one row, and starts at its worst.
+    db.step(
+      "create_river",
+      """
+        create table river_rule (
+          status text primary key,
+          qualification_id bigint references qualification);
+        insert into river_rule (status) values ('green'), ('amber'), ('red'), ('black');
+        create table river (
+          is_only_row boolean primary key default true check (is_only_row),
+          status text not null references river_rule,
+          posted_at timestamptz not null default now());
+        insert into river (status) values ('black')
+        """,
+    ),
   ]
 }

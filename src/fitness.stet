@@ -35,6 +35,11 @@ pub data Crew { seats: Seats, steering_seat: Int, min_average: Weight, max_avera
 // What the river asks of whoever steers.
 pub type Requirement = at_least(Level) | closed
 
+pub fn Requirement.is_no_harder_than(self, other: Requirement) -> Bool {
+  :at_least(theirs) = other else return true
+  self is :at_least(ours) and ours <= theirs
+}
+
 // A case that holds a number is about the seat with that number.
 pub type Problem =
   | empty_seat(Int)
@@ -152,8 +157,8 @@ pub proof fn no_unsafe_crew_passes(crew: Crew, required: Requirement) {
 }
 
 // A crew that may go out on a harder river is never kept off an easier one.
-pub proof fn an_easier_river_grounds_nobody(crew: Crew, easier: Level, harder: Level) {
-  claim if easier <= harder and crew.problems(:at_least(harder)).is_empty() {
-    crew.problems(:at_least(easier)).is_empty()
+pub proof fn an_easier_river_grounds_nobody(crew: Crew, easier: Requirement, harder: Requirement) {
+  claim if easier.is_no_harder_than(harder) and crew.problems(harder).is_empty() {
+    crew.problems(easier).is_empty()
   }
 }

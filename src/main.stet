@@ -13,12 +13,14 @@ import ./coaches
 import ./database
 import ./members
 import ./qualifications
+import ./river
 
 fn add_routes(edit router: http.Router<Text>) {
   coaches.add_routes(edit router)
   qualifications.add_routes(edit router)
   members.add_routes(edit router)
   boats.add_routes(edit router)
+  river.add_routes(edit router)
   router.health("/healthz", () => true)
 }
 

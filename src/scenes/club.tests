@@ -42,3 +42,7 @@ pub fn add_qualifications() {
     expect captain().post("/qualifications", body).status() == 201
   }
 }
+
+pub fn post_river(status: Str) -> Reply {
+  captain().put("/river", json.object().put("status", status).finish())
+}
