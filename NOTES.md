@@ -27,3 +27,5 @@
   seats can't be changed, so a boat that's rigged differently is added as another boat.
 - The captain sets the club's rules for the river, and a worse status can't require less than a
   better one. Until then every status is closed, and a new database's river is black.
+- Only a coach plans an outing, and every official sees them all. A draft may have empty or
+  unsuitable seats, but never one person in two.

@@ -1,11 +1,14 @@
 // Who is calling, and which tables they may change. A statement takes each table from one of these
 // functions, so a handler can't forget the rule.
+import error
 import keys
 import sql { Row }
 import server/auth
 import server/http
 import server/row_ids
 import server/tables
+import server/verbs
+import ./lifecycle { Actor }
 
 // ## Callers
 
@@ -16,6 +19,21 @@ pub type Role = coach | captain
 pub type Official = http.SignedIn<Text>
 
 pub type Captain = http.Staff<Text>
+
+pub check Coach { pub id: Int }
+
+pub Coach is verbs.Caller<Text> {
+  checks = ["coach"]
+  fn admit(take by: Official, _given: (), edit _tx: verbs.NoDatabase) -> Coach {
+    :coach(id) = actor(by) else fail error.forbidden("only a coach may do that")
+    Coach { id }
+  }
+}
+
+pub fn actor(official: Official) -> Actor {
+  if official.role == Int(Role.captain) { return :captain }
+  :coach(official.id.to_int() else panic("sign_in names a coach by their id"))
+}
 
 data TokenOwner is Row { id: Int }
 
@@ -96,3 +114,30 @@ pub fn river_rules() -> sql.Rows<RiverRules> { RiverRules.rows().read_only() }
 pub fn river_rules_to_edit(_: Captain) -> sql.Writable<RiverRules, sql.Everyone> {
   RiverRules.rows()
 }
+
+// ## Outings
+// Every official may read them. Who may change one depends on the change, so lifecycle.stet decides
+// that, and package.stet lets only board.stet write them.
+
+pub type Outings {}
+
+Outings is tables.Shared {
+  name = "outing"
+  fixed = ["coach_id"]
+}
+
+pub Outings is row_ids.Table {
+  Key = Int
+  fn column() -> row_ids.Column { Outings.whole().ids_in("id") }
+}
+
+pub fn outings() -> sql.Rows<Outings> { Outings.rows().read_only() }
+
+pub fn outings_to_edit() -> sql.Writable<Outings, sql.Everyone> { Outings.rows() }
+
+pub type Seats {}
+Seats is tables.Shared { name = "seat" }
+
+pub fn seats() -> sql.Rows<Seats> { Seats.rows().read_only() }
+
+pub fn seats_to_edit() -> sql.Writable<Seats, sql.Everyone> { Seats.rows() }

@@ -56,5 +56,29 @@ pub Migrations is db.Schema {
         insert into river (status) values ('black')
         """,
     ),
+    // An empty seat has no row.
+    db.step(
+      "create_outing",
+      """
+        create table outing (
+          id bigserial primary key,
+          coach_id bigint not null references coach,
+          boat_id bigint not null references boat,
+          starts_at timestamptz not null,
+          state text not null default 'draft' check (state in (
+            'draft', 'requested', 'approved', 'withdrawn', 'declined', 'launched', 'canceled')),
+          revision bigint not null default 1);
+        create index outing_by_start on outing (starts_at, id);
+        create index outing_by_state on outing (state, starts_at, id);
+        create index outing_by_coach on outing (coach_id, starts_at, id);
+        create index outing_by_boat on outing (boat_id);
+        create table seat (
+          outing_id bigint not null references outing,
+          number bigint not null check (number >= 1),
+          member_id bigint not null references member,
+          primary key (outing_id, number),
+          constraint seated_once unique (member_id, outing_id))
+        """,
+    ),
   ]
 }

@@ -18,7 +18,7 @@ pub SeatKind is Row
 // A steering qualification's rank. A higher one covers all of those below it.
 pub type Level = Int
 
-pub data Person {
+pub data Person is Row {
   side: Side?,  // none for someone who only coxes
   weight: Weight,
   level: Level?,  // none for someone who has no steering qualification
@@ -40,14 +40,17 @@ pub fn Requirement.is_no_harder_than(self, other: Requirement) -> Bool {
   self is :at_least(ours) and ours <= theirs
 }
 
-// A case that holds a number is about the seat with that number.
+pub data InSeat { seat: Int }
+
 pub type Problem =
-  | empty_seat(Int)
-  | wrong_side(Int)
+  | empty_seat(InSeat)
+  | wrong_side(InSeat)
   | too_light
   | too_heavy
   | steerer_unqualified
   | river_closed
+
+pub Problem is Json { tag = :member("code") }
 
 table suits(side: Side?, kind: SeatKind) -> Bool {
   _                             | :cox   => true
@@ -61,9 +64,10 @@ fn seat_problems(seats: [Seat]) -> List<Problem> {
 
   var found = List<Problem>()
   for at, seat in seats {
+    here = InSeat { seat: at + 1 }
     match seat.person {
-      none => found.push(:empty_seat(at + 1))
-      some(person) => if not suits(person.side, seat.kind) { found.push(:wrong_side(at + 1)) }
+      none => found.push(:empty_seat(here))
+      some(person) => if not suits(person.side, seat.kind) { found.push(:wrong_side(here)) }
     }
   }
 

@@ -24,10 +24,10 @@ test "the rowers' average may be at either end of the range, and isn't rounded i
 
 test "each seat that's empty or doesn't suit is named" {
   expect coxed_pair(seat(:left, :right), seat(:right, none)).problems(:at_least(1))
-    == [:wrong_side(1), :wrong_side(2)]
+    == [:wrong_side(InSeat { seat: 1 }), :wrong_side(InSeat { seat: 2 })]
   expect coxed_pair(seat(:left, :either), Seat { kind: :right, person: none })
       .problems(:at_least(1))
-    == [:empty_seat(2)]
+    == [:empty_seat(InSeat { seat: 2 })]
 }
 
 test "a qualification covers its own level and those below it" {

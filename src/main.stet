@@ -9,9 +9,11 @@ import server/db { Db }
 import server/http
 import ./access { Role }
 import ./boats
+import ./calendar
 import ./coaches
 import ./database
 import ./members
+import ./outings
 import ./qualifications
 import ./river
 
@@ -21,6 +23,7 @@ fn add_routes(edit router: http.Router<Text>) {
   members.add_routes(edit router)
   boats.add_routes(edit router)
   river.add_routes(edit router)
+  outings.add_routes(edit router)
   router.health("/healthz", () => true)
 }
 
@@ -35,6 +38,7 @@ pub fn main() {
     fail config.invalid("CAPTAIN_TOKEN", "it's under 16 bytes, so it could be guessed")
   }
 
+  club_zone = calendar.zone_from_settings()
   http_config = http.Config { max_body: 65_536, staff_role: Int(Role.captain) }
 
   // Check the settings first, since a migration can't be undone.
@@ -46,7 +50,7 @@ pub fn main() {
   opened.migrate<database.Migrations>()
 
   cores.each(config.core_count(port), _ => {
-    with Db = opened {
+    with Db = opened, settings.Given = settings.give(club_zone) {
       http.serve(
         host,
         port,

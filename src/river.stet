@@ -41,6 +41,11 @@ pub fn requirement_at(edit tx: Tx, status: Status) -> Requirement {
   if rule.level is some(level) { :at_least(level) } else { :closed }
 }
 
+pub fn requirement_now(edit tx: Tx) -> Requirement {
+  status = current(edit tx).status
+  requirement_at(edit tx, status)
+}
+
 fn show_river(_: Official, edit tx: Tx) -> River { current(edit tx) }
 
 data NewStatus is Json { status: Status }

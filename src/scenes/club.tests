@@ -46,3 +46,49 @@ pub fn add_qualifications() {
 pub fn post_river(status: Str) -> Reply {
   captain().put("/river", json.object().put("status", status).finish())
 }
+
+// The ids of the members that `with_club` adds. All but Heavy weigh what both boats ask for.
+pub const novice = 1  // These three take either side, and hold the qualification of their name.
+pub const intermediate = 2
+pub const expert = 3
+pub const lea = 4    // left
+pub const rob = 5    // right
+pub const heavy = 6  // right
+
+// The boat with id 1 is a pair, steered from seat 1, on the left. The other has a cox in seat 3.
+pub const coxed_pair = 2
+
+// Runs a scene at a club whose river is green. Green needs a novice, amber an intermediate and red
+// an expert, and black is closed. The scene is given Ann, who is coach 1.
+pub fn with_club(scene: fn(TestClient)) {
+  with_server(() => {
+    add_qualifications()
+    for body in [
+      `{"name":"Nora","side":"either","weight_kg":75,"qualification_id":1}`,
+      `{"name":"Ivy","side":"either","weight_kg":75,"qualification_id":2}`,
+      `{"name":"Eli","side":"either","weight_kg":75,"qualification_id":3}`,
+      `{"name":"Lea","side":"left","weight_kg":70}`,
+      `{"name":"Rob","side":"right","weight_kg":80}`,
+      `{"name":"Heavy","side":"right","weight_kg":100}`,
+    ] {
+      expect captain().post("/members", body).status() == 201
+    }
+
+    for rigging in [
+      `"name":"Swift","seats":["left","right"],"steering_seat":1`,
+      `"name":"Heron","seats":["left","right","cox"],"steering_seat":3`,
+    ] {
+      body = `{"min_average_kg":70,"max_average_kg":80,` + rigging + `}`
+      expect captain().post("/boats", body).status() == 201
+    }
+
+    rules = `{"green":1,"amber":2,"red":3,"black":null}`
+    expect captain().put("/river/rules", rules).status() == 200
+    expect post_river("green").status() == 200
+    scene(add_coach("Ann"))
+  })
+}
+
+pub fn plan(crew: [Int?], boat_id: Int = 1, starts_at: Str = "2027-03-01T17:00:00Z") -> Text {
+  json.object().put("boat_id", boat_id).put("starts_at", starts_at).put("crew", crew).finish()
+}

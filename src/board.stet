@@ -1,0 +1,99 @@
+// Loads and saves outings and their seats. package.stet lets no other module write them.
+import error
+import sql { Row }
+import server/db { Tx }
+import server/row
+import server/row_ids { Id }
+import ./access { Boats, Coach, Members, Outings }
+import ./boats { Boat }
+import ./fitness { Crew, Person, Seat }
+import ./lifecycle { State }
+import ./plans { Plan }
+
+pub data OutingRow is Row {
+  id: Id<Outings>,
+  coach_id: Int,
+  boat_id: Id<Boats>,
+  starts_at: Moment,
+  state: State,
+  revision: Int,
+}
+
+pub data Occupant is Row { id: Id<Members>, name: Text, person: Person }
+
+// `occupants` has an entry for each of the boat's seats.
+pub data Outing { row: OutingRow, boat: Boat, occupants: List<Occupant?> }
+
+pub fn Outing.crew(self) -> Crew {
+  boat = @boat.details.value
+  Crew {
+    seats: List.filled_by(boat.seats.size, at => Seat {
+      kind: boat.seats[at],
+      person: @occupants[at]?.person,
+    }),
+    steering_seat: boat.steering_seat,
+    min_average: boat.min_average_kg,
+    max_average: boat.max_average_kg,
+  }
+}
+
+// ## Loading
+
+data Seated is Row { outing_id: Id<Outings>, number: Int, occupant: Occupant }
+
+// Fills in each outing's boat and crew, in two statements however many there are.
+pub fn load_all(edit tx: Tx, rows: [OutingRow]) -> List<Outing> {
+  boats = Map.of(
+    tx.all<Boat>("select * from {access.boats()} where id = any({rows.map(each => each.boat_id)})"),
+    boat => (boat.id, boat),
+  )
+
+  var outings = Map<Id<Outings>, Outing>()
+  for each in rows {
+    boat = boats.get(each.boat_id) else panic("a foreign key keeps an outing's boat")
+    occupants = List<Occupant?>.filled(boat.details.value.seats.size, none)
+    outings[each.id] = Outing { row: each, boat, occupants }
+  }
+
+  for seated in take tx.all<Seated>("""
+    select seat.outing_id, seat.number, member.id, member.name, member.side,
+      member.weight_kg as weight, qualification.level
+    from {access.seats()}
+    join {access.members()} on member.id = seat.member_id
+    left join {access.qualifications()} on qualification.id = member.qualification_id
+    where seat.outing_id = any({outings.keys()})
+    """) {
+    edit outing = outings.get(seated.outing_id) else panic("only these outings were asked for")
+    outing.occupants[seated.number - 1] = seated.occupant
+  }
+
+  outings.values()
+}
+
+pub fn load(edit tx: Tx, id: Id<Outings>) -> Outing {
+  load_all(edit tx, [error.found(tx.find<OutingRow>(access.outings(), id))])[0]
+}
+
+// ## Saving
+
+pub fn add(edit tx: Tx, coach: Coach, plan: Plan) -> Id<Outings> {
+  plan.check(edit tx)
+  id = row.required(tx.execute_one<Id<Outings>>("""
+    insert into {access.outings_to_edit()} (coach_id, boat_id, starts_at)
+    values ({coach.id}, {plan.boat_id}, {plan.starts_at}) returning id
+    """))
+
+  add_seats(edit tx, id, plan)
+  id
+}
+
+data SeatRow is Row { outing_id: Id<Outings>, number: Int, member_id: Id<Members> }
+
+fn add_seats(edit tx: Tx, outing_id: Id<Outings>, plan: Plan) {
+  var seats = List<SeatRow>()
+  for at, member in plan.crew {
+    if member is some(member_id) { seats.push(SeatRow { outing_id, number: at + 1, member_id }) }
+  }
+
+  _ = tx.insert_all(access.seats_to_edit(), seats)
+}

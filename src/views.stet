@@ -1,0 +1,44 @@
+// How an outing is shown.
+import json { Json }
+import server/row_ids { Id }
+import ./access { Boats, Members, Outings }
+import ./board { Outing }
+import ./fitness { Problem, Requirement, SeatKind }
+import ./lifecycle { State }
+
+pub data BoatName is Json { id: Id<Boats>, name: Text }
+pub data MemberName is Json { id: Id<Members>, name: Text }
+
+pub data SeatView { number: Int, kind: SeatKind, steers: Bool, member: MemberName? }
+pub SeatView is Json { writes_null = true }
+
+pub data OutingView is Json {
+  id: Id<Outings>,
+  coach_id: Int,
+  starts_at: Moment,
+  state: State,
+  revision: Int,
+  boat: BoatName,
+  seats: List<SeatView>,
+  problems: List<Problem>?,  // what would stop an approval now, or none once the outing is over
+}
+
+pub fn of_outing(outing: Outing, required: Requirement) -> OutingView {
+  boat = outing.boat.details.value
+  is_over = outing.row.state is :launched | :canceled
+  OutingView {
+    id: outing.row.id,
+    coach_id: outing.row.coach_id,
+    starts_at: outing.row.starts_at,
+    state: outing.row.state,
+    revision: outing.row.revision,
+    boat: BoatName { id: outing.boat.id, name: boat.name },
+    seats: List.filled_by(boat.seats.size, at => SeatView {
+      number: at + 1,
+      kind: boat.seats[at],
+      steers: at + 1 == boat.steering_seat,
+      member: outing.occupants[at].map(member => MemberName { id: member.id, name: member.name }),
+    }),
+    problems: if is_over { none } else { outing.crew().problems(required) },
+  }
+}
