@@ -29,3 +29,10 @@
   better one. Until then every status is closed, and a new database's river is black.
 - Only a coach plans an outing, and every official sees them all. A draft may have empty or
   unsuitable seats, but never one person in two.
+- Only an outing's own coach changes it or asks for approval. That coach or the captain records its
+  launch, or cancels it. A launched or canceled outing never changes again.
+- A different boat or start time is a change of crew too, and so is changing a crew back. A request
+  that changes nothing isn't.
+- The captain may decline a request, or an approval that hasn't been used. Its coach may ask again.
+- An outing may be approved ahead of its day, by the river as it is then, but only launches on its
+  day.

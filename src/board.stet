@@ -6,8 +6,9 @@ import server/row
 import server/row_ids { Id }
 import ./access { Boats, Coach, Members, Outings }
 import ./boats { Boat }
-import ./fitness { Crew, Person, Seat }
-import ./lifecycle { State }
+import ./calendar
+import ./fitness { Crew, Person, Requirement, Seat }
+import ./lifecycle { Facts, Move, State }
 import ./plans { Plan }
 
 pub data OutingRow is Row {
@@ -34,6 +35,26 @@ pub fn Outing.crew(self) -> Crew {
     steering_seat: boat.steering_seat,
     min_average: boat.min_average_kg,
     max_average: boat.max_average_kg,
+  }
+}
+
+pub fn Outing.facts(self, required: Requirement) -> Facts {
+  Facts {
+    outing_id: @row.id.value,
+    coach_id: @row.coach_id,
+    state: @row.state,
+    revision: @row.revision,
+    crew: @crew(),
+    required,
+    is_today: calendar.today().has(@row.starts_at),
+  }
+}
+
+pub fn Outing.plan(self) -> Plan {
+  Plan {
+    boat_id: @row.boat_id,
+    starts_at: @row.starts_at,
+    crew: @occupants.map(occupant => occupant?.id),
   }
 }
 
@@ -85,6 +106,28 @@ pub fn add(edit tx: Tx, coach: Coach, plan: Plan) -> Id<Outings> {
 
   add_seats(edit tx, id, plan)
   id
+}
+
+pub fn save(edit tx: Tx, move: Move) {
+  tx.must_change(
+    "update {access.outings_to_edit()} set state = {move.to} where id = {move.outing_id}"
+  )
+}
+
+pub fn change_plan(edit tx: Tx, move: Move, plan: Plan) {
+  proved require move.to is :draft  // Changing a crew always means asking again.
+
+  plan.check(edit tx)
+  id = Id<Outings>(move.outing_id)
+  tx.must_change("""
+    update {access.outings_to_edit()}
+    set state = {move.to}, revision = revision + 1, boat_id = {plan.boat_id},
+      starts_at = {plan.starts_at}
+    where id = {id}
+    """)
+
+  tx.execute("delete from {access.seats_to_edit()} where outing_id = {id}")
+  add_seats(edit tx, id, plan)
 }
 
 data SeatRow is Row { outing_id: Id<Outings>, number: Int, member_id: Id<Members> }

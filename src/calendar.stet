@@ -19,3 +19,7 @@ pub fn day_of(date: Date) -> Day? {
   club = Given<Zone>.get()
   Day { start: club.start_of_day(date), end: club.start_of_day(try date.plus_days(1)) }
 }
+
+pub fn today() -> Day {
+  day_of(Given<Zone>.get().to_local(Clock.now()).date) else panic("it isn't the year 9999 yet")
+}

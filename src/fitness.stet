@@ -1,4 +1,5 @@
 // Whether a crew is fit to launch. These rules read no table and no clock.
+import error { Sentence }
 import json { Json }
 import sql { Row }
 
@@ -51,6 +52,17 @@ pub type Problem =
   | river_closed
 
 pub Problem is Json { tag = :member("code") }
+
+pub fn Problem.reason(self) -> Sentence {
+  match self {
+    :empty_seat(at) => "seat {at.seat} is empty"
+    :wrong_side(at) => "the person in seat {at.seat} can't row on that side"
+    :too_light => "the rowers are too light for the boat"
+    :too_heavy => "the rowers are too heavy for the boat"
+    :steerer_unqualified => "nobody who is qualified for the river is steering"
+    :river_closed => "the river is closed"
+  }
+}
 
 table suits(side: Side?, kind: SeatKind) -> Bool {
   _                             | :cox   => true

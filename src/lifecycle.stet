@@ -32,7 +32,7 @@ pub type Refusal =
   | not_allowed
   | wrong_state(State)
   | crew_changed
-  | unfit(List<Problem>)
+  | unfit(Problem)  // the first of its problems
   | not_today
 
 fn is_allowed(actor: Actor, action: Action, coach_id: Int) -> Bool {
@@ -85,8 +85,7 @@ pub fn act(facts: Facts, actor: Actor, action: Action) -> Move {
   if action is :approve(seen) and seen != facts.revision { fail Refusal.crew_changed }
   if action is :launch and not facts.is_today { fail Refusal.not_today }
   if to is :approved | :launched {
-    problems = facts.crew.problems(facts.required)
-    if not problems.is_empty() { fail Refusal.unfit(problems) }
+    if facts.crew.problems(facts.required).first() is some(problem) { fail Refusal.unfit(problem) }
   }
 
   Move { outing_id: facts.outing_id, to }

@@ -24,7 +24,7 @@ test "each refusal gives its reason" {
   expect act(pair(:draft), :captain, :change) fails Refusal.not_allowed
   expect act(pair(:draft), :captain, :approve(3)) fails Refusal.wrong_state(:draft)
   expect act(pair(:requested), :captain, :approve(2)) fails Refusal.crew_changed
-  expect act(pair(:requested, :closed), :captain, :approve(3)) fails Refusal.unfit([:river_closed])
+  expect act(pair(:requested, :closed), :captain, :approve(3)) fails Refusal.unfit(:river_closed)
   expect act(
     Facts { ..pair(:approved), is_today: false },
     :captain,

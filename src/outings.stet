@@ -1,15 +1,16 @@
 // The routes for outings.
 import error
+import json { Json }
 import time { Date }
 import server/db { Page, Tx }
 import server/http { Created }
 import server/row_ids { Id }
 import server/verbs { Verbs }
-import ./access { Coach, Official, Outings }
-import ./board { OutingRow }
+import ./access { Captain, Coach, Official, Outings }
+import ./board { Outing, OutingRow }
 import ./calendar
 import ./inputs { Paging }
-import ./lifecycle { State }
+import ./lifecycle { Action, Actor, Move, Refusal, State }
 import ./plans { Plan }
 import ./river
 import ./views { OutingView }
@@ -18,6 +19,12 @@ pub fn add_routes(edit router: http.Router<Text>) {
   router.query("GET /outings", list_outings)
   router.query("GET /outings/:id", show_outing)
   router.change("POST /outings", add_outing)
+  router.change("PATCH /outings/:id", change_outing)
+  router.change("POST /outings/:id/ask", ask)
+  router.change("POST /outings/:id/approve", approve)
+  router.change("POST /outings/:id/decline", decline)
+  router.change("POST /outings/:id/launch", launch)
+  router.change("POST /outings/:id/cancel", cancel)
 }
 
 data Filter is http.Query { day: Date?, state: State?, coach_id: Int? }
@@ -42,6 +49,65 @@ fn show_outing(_: Official, edit tx: Tx, id: Id<Outings>) -> OutingView { view(e
 fn add_outing(coach: Coach, edit tx: Tx, plan: Plan) -> Created<OutingView> {
   id = board.add(edit tx, coach, plan)
   Created(view(edit tx, id))
+}
+
+// A request that changes nothing leaves the approval standing.
+fn change_outing(
+  coach: Coach,
+  edit tx: Tx,
+  id: Id<Outings>,
+  patch: http.Patch<Plan>,
+) -> OutingView {
+  outing = board.load(edit tx, id)
+  move = decide(edit tx, outing, :coach(coach.id), :change)
+  before = outing.plan()
+  after = patch.applied_to(before)
+  if after != before { board.change_plan(edit tx, move, after) }
+  view(edit tx, id)
+}
+
+fn ask(coach: Coach, edit tx: Tx, id: Id<Outings>) -> OutingView {
+  act(edit tx, id, :coach(coach.id), :ask)
+}
+
+data Approval is Json { revision: Int }
+
+fn approve(_: Captain, edit tx: Tx, id: Id<Outings>, approval: Approval) -> OutingView {
+  act(edit tx, id, :captain, :approve(approval.revision))
+}
+
+fn decline(_: Captain, edit tx: Tx, id: Id<Outings>) -> OutingView {
+  act(edit tx, id, :captain, :decline)
+}
+
+fn launch(official: Official, edit tx: Tx, id: Id<Outings>) -> OutingView {
+  act(edit tx, id, access.actor(official), :launch)
+}
+
+fn cancel(official: Official, edit tx: Tx, id: Id<Outings>) -> OutingView {
+  act(edit tx, id, access.actor(official), :cancel)
+}
+
+fn act(edit tx: Tx, id: Id<Outings>, actor: Actor, action: Action) -> OutingView {
+  outing = board.load(edit tx, id)
+  move = decide(edit tx, outing, actor, action)
+  board.save(edit tx, move)
+  view(edit tx, id)
+}
+
+fn decide(edit tx: Tx, outing: Outing, actor: Actor, action: Action) -> Move {
+  facts = outing.facts(river.requirement_now(edit tx))
+  lifecycle.act(facts, actor, action) catch refusal { fail as_error(refusal) }
+}
+
+fn as_error(refusal: Refusal) -> error.Error {
+  match refusal {
+    :not_allowed => error.forbidden("that's another coach's outing", code: "not_allowed")
+    :wrong_state(state) => error.conflict("the outing's state is {state}", code: "wrong_state")
+    :crew_changed => error.conflict("the crew is at another revision", code: "crew_changed")
+    :not_today => error.conflict("an outing only launches on its own day", code: "not_today")
+    :unfit(problem) => error.conflict("the crew isn't fit: {problem.reason()}", code: "unfit")
+  }
 }
 
 fn view(edit tx: Tx, id: Id<Outings>) -> OutingView {

@@ -92,3 +92,28 @@ pub fn with_club(scene: fn(TestClient)) {
 pub fn plan(crew: [Int?], boat_id: Int = 1, starts_at: Str = "2027-03-01T17:00:00Z") -> Text {
   json.object().put("boat_id", boat_id).put("starts_at", starts_at).put("crew", crew).finish()
 }
+
+// Each of these three returns the id of a new outing.
+pub fn drafted(coach: TestClient, body: Str) -> Int { coach.post("/outings", body).int_at("id") }
+
+pub fn requested(coach: TestClient, body: Str) -> Int {
+  id = drafted(coach, body)
+  expect act(coach, id, "ask").text_at("state") == "requested"
+  id
+}
+
+pub fn approved(coach: TestClient, body: Str) -> Int {
+  id = requested(coach, body)
+  expect approve(id).text_at("state") == "approved"
+  id
+}
+
+pub fn act(client: TestClient, id: Int, action: Str) -> Reply {
+  client.post("/outings/{id}/{action}", "")
+}
+
+pub fn approve(id: Int, revision: Int = 1) -> Reply {
+  captain().post("/outings/{id}/approve", json.object().put("revision", revision).finish())
+}
+
+pub fn state_of(id: Int) -> Text { captain().get("/outings/{id}").text_at("state") }
