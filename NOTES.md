@@ -36,3 +36,7 @@
 - The captain may decline a request, or an approval that hasn't been used. Its coach may ask again.
 - An outing may be approved ahead of its day, by the river as it is then, but only launches on its
   day.
+- A change to the river's rules, a member or a boat withdraws approval as a worsening river does,
+  from just the waiting crews that it leaves unfit.
+- A withdrawn approval doesn't come back when the river improves. The coach has to ask again.
+- A coach also gets a notice when the captain declines or cancels their outing.

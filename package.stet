@@ -8,4 +8,5 @@ limits src/main.stet
   // One file says which rows a statement can reach. Plain SQL can reach any (stet doc POSTGRES).
   only src/access may use server/tables
   only src/board may use src/access.outings_to_edit, src/access.seats_to_edit
+  only src/notices may use src/access.notices_to_send
   nobody may use db.unchecked

@@ -141,3 +141,15 @@ Seats is tables.Shared { name = "seat" }
 pub fn seats() -> sql.Rows<Seats> { Seats.rows().read_only() }
 
 pub fn seats_to_edit() -> sql.Writable<Seats, sql.Everyone> { Seats.rows() }
+
+// ## Notices
+// A coach only sees their own.
+
+pub type Notices {}
+Notices is tables.Shared { name = "notice" }
+
+pub fn own_notices(coach: Coach) -> sql.Writable<Notices, sql.Everyone> {
+  Notices.rows().where("coach_id = {coach.id}")
+}
+
+pub fn notices_to_send() -> sql.Writable<Notices, sql.Everyone> { Notices.rows() }

@@ -11,6 +11,7 @@ import server/verbs { Verbs }
 import ./access { Boats, Captain, Official }
 import ./fitness { SeatKind, Weight }
 import ./inputs { Name, Paging }
+import ./withdrawals
 
 pub fn add_routes(edit router: http.Router<Text>) {
   router.read("GET /boats", list_boats)
@@ -74,5 +75,6 @@ fn change_boat(captain: Captain, edit tx: Tx, id: Id<Boats>, patch: http.Patch<D
   details.check()
   after = Boat { id, details: Flat(details) }
   tx.save(access.boats_to_edit(captain), before, after)
+  _ = withdrawals.withdraw_unfit(edit tx)
   after
 }

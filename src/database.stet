@@ -80,5 +80,19 @@ pub Migrations is db.Schema {
           constraint seated_once unique (member_id, outing_id))
         """,
     ),
+    db.step(
+      "create_notice",
+      """
+        create table notice (
+          id bigserial primary key,
+          coach_id bigint not null references coach,
+          outing_id bigint not null references outing,
+          state text not null,
+          river text not null references river_rule,
+          problems jsonb not null,
+          sent_at timestamptz not null default now());
+        create index notice_by_coach on notice (coach_id, id)
+        """,
+    ),
   ]
 }

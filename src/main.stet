@@ -13,6 +13,7 @@ import ./calendar
 import ./coaches
 import ./database
 import ./members
+import ./notices
 import ./outings
 import ./qualifications
 import ./river
@@ -24,6 +25,7 @@ fn add_routes(edit router: http.Router<Text>) {
   boats.add_routes(edit router)
   river.add_routes(edit router)
   outings.add_routes(edit router)
+  notices.add_routes(edit router)
   router.health("/healthz", () => true)
 }
 

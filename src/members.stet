@@ -12,6 +12,7 @@ import ./access { Captain, Members, Official, Qualifications }
 import ./fitness { Side, Weight }
 import ./inputs { Name, Paging }
 import ./qualifications
+import ./withdrawals
 
 pub fn add_routes(edit router: http.Router<Text>) {
   router.read("GET /members", list_members)
@@ -59,6 +60,7 @@ fn change_member(
   check_qualification(edit tx, details)
   after = Member { id, details: Flat(details) }
   tx.save(access.members_to_edit(captain), before, after)
+  _ = withdrawals.withdraw_unfit(edit tx)
   after
 }
 

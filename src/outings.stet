@@ -7,10 +7,11 @@ import server/http { Created }
 import server/row_ids { Id }
 import server/verbs { Verbs }
 import ./access { Captain, Coach, Official, Outings }
-import ./board { Outing, OutingRow }
+import ./board { OutingRow }
 import ./calendar
 import ./inputs { Paging }
-import ./lifecycle { Action, Actor, Move, Refusal, State }
+import ./lifecycle { Action, Actor, Facts, Move, Refusal, State }
+import ./notices
 import ./plans { Plan }
 import ./river
 import ./views { OutingView }
@@ -59,7 +60,7 @@ fn change_outing(
   patch: http.Patch<Plan>,
 ) -> OutingView {
   outing = board.load(edit tx, id)
-  move = decide(edit tx, outing, :coach(coach.id), :change)
+  move = decide(outing.facts(river.requirement_now(edit tx)), :coach(coach.id), :change)
   before = outing.plan()
   after = patch.applied_to(before)
   if after != before { board.change_plan(edit tx, move, after) }
@@ -90,13 +91,14 @@ fn cancel(official: Official, edit tx: Tx, id: Id<Outings>) -> OutingView {
 
 fn act(edit tx: Tx, id: Id<Outings>, actor: Actor, action: Action) -> OutingView {
   outing = board.load(edit tx, id)
-  move = decide(edit tx, outing, actor, action)
+  facts = outing.facts(river.requirement_now(edit tx))
+  move = decide(facts, actor, action)
   board.save(edit tx, move)
+  if actor is :captain and action is :decline | :cancel { notices.send(edit tx, facts, move) }
   view(edit tx, id)
 }
 
-fn decide(edit tx: Tx, outing: Outing, actor: Actor, action: Action) -> Move {
-  facts = outing.facts(river.requirement_now(edit tx))
+fn decide(facts: Facts, actor: Actor, action: Action) -> Move {
   lifecycle.act(facts, actor, action) catch refusal { fail as_error(refusal) }
 }
 

@@ -10,6 +10,7 @@ import server/verbs { Verbs }
 import ./access { Captain, Official, Qualifications }
 import ./fitness { Level, Requirement }
 import ./qualifications
+import ./withdrawals
 
 pub fn add_routes(edit router: http.Router<Text>) {
   router.query("GET /river", show_river)
@@ -49,10 +50,12 @@ pub fn requirement_now(edit tx: Tx) -> Requirement {
 fn show_river(_: Official, edit tx: Tx) -> River { current(edit tx) }
 
 data NewStatus is Json { status: Status }
+data Posted is Json { status: Status, posted_at: Moment, withdrawn_outing_ids: List<Int> }
 
-fn post_status(captain: Captain, edit tx: Tx, new: NewStatus) -> River {
+fn post_status(captain: Captain, edit tx: Tx, new: NewStatus) -> Posted {
   tx.execute("update {access.river_to_edit(captain)} set status = {new.status}, posted_at = now()")
-  current(edit tx)
+  withdrawn_outing_ids = withdrawals.withdraw_unfit(edit tx)
+  Posted { status: new.status, posted_at: current(edit tx).posted_at, withdrawn_outing_ids }
 }
 
 // Null closes the river at that status. It has to be sent, so that a slip doesn't close it.
@@ -110,5 +113,6 @@ fn set_rules(captain: Captain, edit tx: Tx, new: Rules) -> Rules {
     tx.execute("update {rules} set qualification_id = {id} where status = {status}")
   }
 
+  _ = withdrawals.withdraw_unfit(edit tx)
   new
 }

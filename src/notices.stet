@@ -1,0 +1,46 @@
+// How a coach learns that a crew can't go. A notice is saved in the same transaction as what it
+// reports, and stays in the coach's list until they dismiss it.
+import json { AsText, Json }
+import sql { Row }
+import server/db { Page, Tx }
+import server/http
+import server/verbs { Verbs }
+import ./access { Coach }
+import ./fitness { Problem }
+import ./inputs { Paging }
+import ./lifecycle { Facts, Move, State }
+import ./river { Status }
+
+pub fn add_routes(edit router: http.Router<Text>) {
+  router.read("GET /notices", list_notices)
+  router.change("DELETE /notices/:id", dismiss)
+}
+
+// All but its id are as they were when the notice was sent.
+data Notice is Json, Row {
+  id: Int,
+  outing_id: Int,
+  state: State,
+  river: Status,
+  problems: AsText<List<Problem>>,
+  sent_at: Moment,
+}
+
+pub fn send(edit tx: Tx, facts: Facts, move: Move) {
+  problems = AsText(facts.crew.problems(facts.required))
+  tx.execute("""
+    insert into {access.notices_to_send()} (coach_id, outing_id, state, river, problems)
+    values (
+      {facts.coach_id}, {move.outing_id}, {move.to}, (select status from {access.river()}),
+      {problems})
+    """)
+}
+
+fn list_notices(coach: Coach, paging: Paging) -> Page<Notice> {
+  db.page<Notice>(access.own_notices(coach), "id", paging.page())
+}
+
+// Another coach's notice gets 404.
+fn dismiss(coach: Coach, edit tx: Tx, id: Int) {
+  tx.must_change("delete from {access.own_notices(coach)} where id = {id}")
+}
