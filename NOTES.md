@@ -40,3 +40,5 @@
   from just the waiting crews that it leaves unfit.
 - A withdrawn approval doesn't come back when the river improves. The coach has to ask again.
 - A coach also gets a notice when the captain declines or cancels their outing.
+- The grounded list has each of today's crews that hasn't launched or been canceled, approved or
+  not, unless someone qualified for that status is steering it. Its other problems don't count.

@@ -9,6 +9,8 @@ pub type State = draft | requested | approved | withdrawn | declined | launched 
 pub State is Json
 pub State is Row
 
+pub fn State.is_over(self) -> Bool { self is :launched | :canceled }
+
 pub type Actor = captain | coach(Int)
 
 // An approval names the revision of the crew that the captain was shown.
@@ -99,4 +101,21 @@ pub fn recheck(facts: Facts) -> Move? {
 
   if facts.state is not :approved or facts.crew.problems(facts.required).is_empty() { return none }
   Move { outing_id: facts.outing_id, to: :withdrawn }
+}
+
+// Whether the river keeps ashore a crew that's still to go out, whether or not it's approved.
+pub fn is_grounded(state: State, crew: Crew, required: Requirement) -> Bool {
+  claim result
+    == (state is not :launched | :canceled and not fitness.is_well_steered(crew, required))
+
+  not state.is_over() and crew.steering_problem(required) is not none
+}
+
+// The captain is never misled: of the crews that are rightly approved, those said to be grounded
+// are just those that would lose their approval.
+pub proof fn grounding_foretells_withdrawal(facts: Facts, then: Requirement) {
+  claim if facts.state is :approved and fitness.is_fit(facts.crew, facts.required) {
+    is_grounded(facts.state, facts.crew, then)
+      == (recheck(Facts { ..facts, required: then }) is not none)
+  }
 }

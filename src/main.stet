@@ -12,6 +12,7 @@ import ./boats
 import ./calendar
 import ./coaches
 import ./database
+import ./grounded
 import ./members
 import ./notices
 import ./outings
@@ -26,6 +27,7 @@ fn add_routes(edit router: http.Router<Text>) {
   river.add_routes(edit router)
   outings.add_routes(edit router)
   notices.add_routes(edit router)
+  grounded.add_routes(edit router)
   router.health("/healthz", () => true)
 }
 

@@ -2,7 +2,8 @@
 import json { Json }
 import server/row_ids { Id }
 import ./access { Boats, Members, Outings }
-import ./board { Outing }
+import ./board { Occupant, Outing }
+import ./boats { Boat }
 import ./fitness { Problem, Requirement, SeatKind }
 import ./lifecycle { State }
 
@@ -23,22 +24,25 @@ pub data OutingView is Json {
   problems: List<Problem>?,  // what would stop an approval now, or none once the outing is over
 }
 
+pub fn of_boat(boat: Boat) -> BoatName { BoatName { id: boat.id, name: boat.details.value.name } }
+
+pub fn of_member(member: Occupant) -> MemberName { MemberName { id: member.id, name: member.name } }
+
 pub fn of_outing(outing: Outing, required: Requirement) -> OutingView {
   boat = outing.boat.details.value
-  is_over = outing.row.state is :launched | :canceled
   OutingView {
     id: outing.row.id,
     coach_id: outing.row.coach_id,
     starts_at: outing.row.starts_at,
     state: outing.row.state,
     revision: outing.row.revision,
-    boat: BoatName { id: outing.boat.id, name: boat.name },
+    boat: of_boat(outing.boat),
     seats: List.filled_by(boat.seats.size, at => SeatView {
       number: at + 1,
       kind: boat.seats[at],
       steers: at + 1 == boat.steering_seat,
-      member: outing.occupants[at].map(member => MemberName { id: member.id, name: member.name }),
+      member: outing.occupants[at].map(member => of_member(member)),
     }),
-    problems: if is_over { none } else { outing.crew().problems(required) },
+    problems: if outing.row.state.is_over() { none } else { outing.crew().problems(required) },
   }
 }

@@ -1,0 +1,53 @@
+import server/scenarios { kill, start }
+import ./club {
+  act, approved, captain, coxed_pair, drafted, expert, heavy, intermediate, lea, novice, plan,
+  requested, rob, state_of, with_club,
+}
+
+with scenarios
+
+fn grounded(status: Str) -> List<Int> {
+  answer = captain().get("/river/grounded?status={status}")
+  List.filled_by(answer.int_at("crews.size"), at => answer.int_at("crews.{at}.outing_id"))
+}
+
+test "the captain learns which crews a status would ground, and who steers them" {
+  with_club(ann => {
+    novices = approved(ann, plan([expert, rob, novice], coxed_pair))
+    intermediates = requested(ann, plan([intermediate, rob]))
+    too_heavy = drafted(ann, plan([expert, heavy]))
+    no_cox = drafted(ann, plan([lea, rob, none], coxed_pair))
+    _ = act(ann, approved(ann, plan([novice, rob])), "launch")
+    _ = act(ann, approved(ann, plan([novice, rob])), "cancel")
+
+    expect grounded("green") == [no_cox]
+    expect grounded("amber") == [novices, no_cox]
+    expect grounded("red") == [novices, intermediates, no_cox]
+    expect grounded("black") == [novices, intermediates, too_heavy, no_cox]
+
+    answer = captain().get("/river/grounded?status=amber")
+    expect answer.json_at("crews.0.steerer") == `{"id":1,"name":"Nora"}`
+    expect answer.json_at("crews.1.steerer") == "null"
+    expect state_of(novices) == "approved" and captain().get("/river").text_at("status") == "green"
+    expect ann.get("/river/grounded?status=amber").status() == 403
+    expect captain().get("/river/grounded").status() == 400
+  })
+}
+
+test "today runs from midnight to midnight at the club" {
+  with_club(ann => {
+    for starts_at in [
+      "2027-02-28T23:59:59Z",
+      "2027-03-01T00:00:00Z",
+      "2027-03-01T23:59:59Z",
+      "2027-03-02T00:00:00Z",
+    ] {
+      _ = drafted(ann, plan([novice, rob], starts_at: starts_at))
+    }
+
+    expect grounded("red") == [2, 3]
+    kill()
+    start(["CLUB_TIME_ZONE=Pacific/Honolulu"])  // It's still 28 February there.
+    expect grounded("red") == [1, 2]
+  })
+}
