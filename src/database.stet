@@ -1,5 +1,6 @@
-// The tables.
+// The tables, and the rules that the database itself keeps.
 import server/db
+import server/db_rules
 import server/idempotency_sql
 
 pub type Migrations {}
@@ -94,5 +95,80 @@ pub Migrations is db.Schema {
         create index notice_by_coach on notice (coach_id, id)
         """,
     ),
+
+    // The main rules again, in SQL. Postgres checks them before each commit, so they also hold for
+    // a route that's added later, and for a statement that's typed by hand. No request should be
+    // able to break one, so doing that is a bug, and gets a 500.
+    db_rules.always(
+      "approved_seats_are_suited",
+      "outing",
+      """
+        state <> 'approved' or exists (
+          select 1 from boat where boat.id = outing.boat_id and cardinality(boat.seats) = (
+            select count(*) from seat join member on member.id = seat.member_id
+            where seat.outing_id = outing.id and (
+              boat.seats[seat.number] = 'cox' or boat.seats[seat.number] = member.side
+              or (member.side = 'either' and boat.seats[seat.number] is not null))))
+        """,
+    ),
+    db_rules.always(
+      "approved_weight_fits",
+      "outing",
+      """
+        state <> 'approved' or exists (
+          select 1 from boat where boat.id = outing.boat_id and (
+            select avg(member.weight_kg) from seat join member on member.id = seat.member_id
+            where seat.outing_id = outing.id and boat.seats[seat.number] <> 'cox'
+          ) between boat.min_average_kg and boat.max_average_kg)
+        """,
+    ),
+    db_rules.always(
+      "approved_steerer_is_qualified",
+      "outing",
+      """
+        state <> 'approved' or (
+          select held.level from seat
+          join boat on boat.id = outing.boat_id and boat.steering_seat = seat.number
+          join member on member.id = seat.member_id
+          join qualification held on held.id = member.qualification_id
+          where seat.outing_id = outing.id
+        ) >= (
+          select needed.level from river
+          join river_rule on river_rule.status = river.status
+          join qualification needed on needed.id = river_rule.qualification_id)
+        """,
+    ),
+    db_rules.on_update(
+      "outing_moves_in_order",
+      "outing",
+      """
+        old.state not in ('launched', 'canceled')
+        and (new.state <> 'approved' or old.state = 'requested')
+        and (new.state not in ('launched', 'withdrawn') or old.state = 'approved')
+        """,
+    ),
+    db_rules.on_insert("outing_begins_as_draft", "outing", "new.state = 'draft'"),
+    db_rules.on_update(
+      "changed_outing_is_draft",
+      "outing",
+      """
+        new.state = 'draft' or (new.boat_id = old.boat_id and new.starts_at = old.starts_at)
+        """,
+    ),
+    db_rules.on_insert(
+      "seat_is_filled_in_draft",
+      "seat",
+      """
+        exists (select 1 from outing where outing.id = new.outing_id and outing.state = 'draft')
+        """,
+    ),
+    db_rules.on_delete(
+      "seat_is_emptied_in_draft",
+      "seat",
+      """
+        exists (select 1 from outing where outing.id = old.outing_id and outing.state = 'draft')
+        """,
+    ),
+    db_rules.on_update("seat_is_never_updated", "seat", "false"),
   ]
 }
