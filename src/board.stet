@@ -62,6 +62,10 @@ pub fn Outing.plan(self) -> Plan {
 
 data Seated is Row { outing_id: Id<Outings>, number: Int, occupant: Occupant }
 
+// How many outings to load at once from a list that has no limit, so that a long one neither runs
+// out of memory nor holds up other requests.
+pub const batch_size = 100
+
 // Fills in each outing's boat and crew, in two statements however many there are.
 pub fn load_all(edit tx: Tx, rows: [OutingRow]) -> List<Outing> {
   boats = Map.of(

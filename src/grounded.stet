@@ -39,8 +39,12 @@ fn list_grounded(_: Captain, edit tx: Tx, question: Question) -> Answer {
     """)
 
   var crews = List<Grounded>()
-  for outing in board.load_all(edit tx, rows) {
-    if lifecycle.is_grounded(outing.row.state, outing.crew(), required) { crews.push(show(outing)) }
+  for batch in rows.chunks(board.batch_size) {
+    for outing in board.load_all(edit tx, batch) {
+      if lifecycle.is_grounded(outing.row.state, outing.crew(), required) {
+        crews.push(show(outing))
+      }
+    }
   }
 
   Answer { status: question.status, crews }

@@ -16,12 +16,14 @@ pub fn withdraw_unfit(edit tx: Tx) -> List<Int> {
   waiting =
     tx.all<OutingRow>("select * from {access.outings()} where state = 'approved' order by id")
   var withdrawn = List<Int>()
-  for outing in board.load_all(edit tx, waiting) {
-    facts = outing.facts(required)
-    move = lifecycle.recheck(facts) else continue
-    board.save(edit tx, move)
-    notices.send(edit tx, facts, move)
-    withdrawn.push(move.outing_id)
+  for batch in waiting.chunks(board.batch_size) {
+    for outing in board.load_all(edit tx, batch) {
+      facts = outing.facts(required)
+      move = lifecycle.recheck(facts) else continue
+      board.save(edit tx, move)
+      notices.send(edit tx, facts, move)
+      withdrawn.push(move.outing_id)
+    }
   }
 
   withdrawn

@@ -1,0 +1,152 @@
+#!/usr/bin/env python3
+"""Runs two copies of the built server on one database: a busy day at full size, and then races."""
+import concurrent.futures
+import datetime
+import http.client
+import json
+import os
+import subprocess
+import threading
+import time
+import zoneinfo
+
+CREWS = int(os.environ.get("CREWS", 250))
+SEATS = 64  # the largest boat allowed
+CAPTAIN = "a captain's token for this script"
+PORTS = [int(os.environ["PORT"]), int(os.environ["PORT"]) + 1]
+
+# A zone in which it's about noon, so that the club's day can't end during the run.
+ZONE = "Etc/GMT%+d" % (datetime.datetime.now(datetime.timezone.utc).hour - 12)
+NOW = datetime.datetime.now(zoneinfo.ZoneInfo(ZONE)).isoformat()
+
+
+def send(token, method, path, body=None, copy=0):
+    connection = http.client.HTTPConnection("127.0.0.1", PORTS[copy], timeout=60)
+    try:
+        headers = {"authorization": "Bearer " + token, "content-type": "application/json"}
+        connection.request(method, path, None if body is None else json.dumps(body), headers)
+        reply = connection.getresponse()
+        return reply.status, json.loads(reply.read() or "null")
+    finally:
+        connection.close()
+
+
+def call(*request):
+    status, reply = send(*request)
+    assert status < 300, (request[1:3], status, reply)
+    return reply
+
+
+def timed(*request):
+    began = time.monotonic()
+    reply = call(*request)
+    print("%s %s: %.2f s" % (request[1], request[2], time.monotonic() - began))
+    return reply
+
+
+def wait_until_up(port):
+    for _ in range(300):
+        try:
+            connection = http.client.HTTPConnection("127.0.0.1", port, timeout=5)
+            connection.request("GET", "/healthz")
+            if connection.getresponse().status == 200:
+                return
+        except OSError:
+            pass
+        time.sleep(0.1)
+    raise SystemExit("the server didn't start")
+
+
+def add_member(qualification_id):
+    member = {"name": "é" * 100, "side": "either", "weight_kg": 75, "qualification_id": qualification_id}
+    return call(CAPTAIN, "POST", "/members", member)["id"]
+
+
+def add_boat(seats):
+    boat = {"name": "Boat", "seats": seats, "steering_seat": 1, "min_average_kg": 70, "max_average_kg": 80}
+    return call(CAPTAIN, "POST", "/boats", boat)["id"]
+
+
+def requested(coach, boat, crew):
+    outing = call(coach, "POST", "/outings", {"boat_id": boat, "starts_at": NOW, "crew": crew})["id"]
+    call(coach, "POST", "/outings/%d/ask" % outing)
+    return outing
+
+
+def noticed(coach):
+    page = call(coach, "GET", "/notices")
+    notices = page["items"]
+    while page.get("next"):
+        page = call(coach, "GET", "/notices?after=" + page["next"])
+        notices += page["items"]
+    return sorted(notice["outing_id"] for notice in notices)
+
+
+def busy_day(novice, expert):
+    coach = call(CAPTAIN, "POST", "/coaches", {"name": "Ann"})["token"]
+    boat = add_boat(["cox"] + ["left"] * (SEATS - 1))
+    rowers = [add_member(None) for _ in range(SEATS - 1)]
+    outings = [requested(coach, boat, [(novice, expert)[n % 2]] + rowers) for n in range(CREWS)]
+    for outing in outings:
+        call(CAPTAIN, "POST", "/outings/%d/approve" % outing, {"revision": 1})
+
+    assert len(timed(coach, "GET", "/outings")["items"]) == min(CREWS, 100)
+    timed(CAPTAIN, "PATCH", "/members/%d" % rowers[0], {"weight_kg": 76})
+    grounded = timed(CAPTAIN, "GET", "/river/grounded?status=amber")["crews"]
+    assert [crew["outing_id"] for crew in grounded] == outings[::2]
+    for status, lost in [("amber", outings[::2]), ("black", outings[1::2])]:
+        assert timed(CAPTAIN, "PUT", "/river", {"status": status})["withdrawn_outing_ids"] == lost
+    assert noticed(coach) == outings
+
+
+def races(novice, expert):
+    """One copy approves a novice's crews while the other posts a river that they can't go out on."""
+    coach = call(CAPTAIN, "POST", "/coaches", {"name": "Bo"})["token"]
+    boat = add_boat(["left", "right"])
+    all_withdrawn = []
+    for _ in range(20):
+        call(CAPTAIN, "PUT", "/river", {"status": "green"})
+        outings = [requested(coach, boat, [novice, expert]) for _ in range(4)]
+        requests = [("POST", "/outings/%d/approve" % outing, {"revision": 1}, 0) for outing in outings]
+        requests.append(("PUT", "/river", {"status": "amber"}, 1))
+        together = threading.Barrier(len(requests))
+
+        def race(request):
+            together.wait()
+            return send(CAPTAIN, *request)
+
+        with concurrent.futures.ThreadPoolExecutor(len(requests)) as pool:
+            *approvals, (status, posted) = pool.map(race, requests)
+
+        assert status == 200, posted
+        assert all(status == 200 or reply["code"] == "unfit" for status, reply in approvals), approvals
+        approved = [outing for outing, (status, _) in zip(outings, approvals) if status == 200]
+        assert posted["withdrawn_outing_ids"] == approved
+        assert call(CAPTAIN, "GET", "/outings?state=approved")["items"] == []
+        all_withdrawn += approved
+    assert noticed(coach) == all_withdrawn
+
+
+def main():
+    for level in (1, 2):
+        call(CAPTAIN, "POST", "/qualifications", {"name": "Level %d" % level, "level": level})
+    call(CAPTAIN, "PUT", "/river/rules", {"green": 1, "amber": 2, "red": 2, "black": None})
+    call(CAPTAIN, "PUT", "/river", {"status": "green"})
+    novice, expert = add_member(1), add_member(2)
+    busy_day(novice, expert)
+    races(novice, expert)
+
+
+servers = []
+try:
+    for port in PORTS:
+        settings = dict(os.environ, PORT=str(port), CAPTAIN_TOKEN=CAPTAIN, CLUB_TIME_ZONE=ZONE)
+        with open("server-%d.log" % port, "w") as log:
+            servers.append(subprocess.Popen([os.environ["PROGRAM"]], env=settings, stderr=log))
+    for port in PORTS:
+        wait_until_up(port)
+    main()
+finally:
+    for server in servers:
+        server.terminate()
+        server.wait()
