@@ -42,3 +42,4 @@
 - A coach also gets a notice when the captain declines or cancels their outing.
 - The grounded list has each of today's crews that hasn't launched or been canceled, approved or
   not, unless someone qualified for that status is steering it. Its other problems don't count.
+- Revoking a coach's token leaves their outings as they are, for the captain to launch or cancel.

@@ -1,4 +1,89 @@
 # Crew Outing Approval Board
 
-An HTTP service on Postgres, where a rowing club's coaches seat crews and its captain approves their
-launches. SPEC.md is the brief, and NOTES.md has the rules.
+An HTTP service on Postgres for a rowing club. Coaches seat crews, and the captain approves their
+launches and posts the river's status. When the river worsens, the waiting crews that no longer
+qualify lose their approval at once, and their coaches find a notice at `GET /notices`. SPEC.md is
+the brief, and NOTES.md has the rules and the open questions.
+
+## Running it
+
+It needs Postgres 14 or later. `stet build` writes tmp/main, which this runs on a development
+database, at http://127.0.0.1:8080:
+
+    export CAPTAIN_TOKEN=$(openssl rand -hex 16)
+    CLUB_TIME_ZONE=Europe/London kit/bin/with-database tmp/main
+
+For real use, build it with `stet release`, and run that with `DATABASE_URL` set. It makes its own
+tables, and several copies can share them. `CAPTAIN_TOKEN` has at least 16 bytes, and whoever holds
+it is the captain. `CLUB_TIME_ZONE` decides what "today" is, and is UTC unless it's set. `HOST` and
+`PORT` say where to listen, and `HOSTS` lists the names to answer to.
+
+In a shell that has the same `CAPTAIN_TOKEN`:
+
+    call() { curl -s -X "$2" "127.0.0.1:8080$3" -H "Authorization: Bearer $1" ${4:+--json "$4"}; echo; }
+    captain() { call "$CAPTAIN_TOKEN" "$@"; }
+
+    captain POST /qualifications '{"name":"Novice","level":1}'
+    captain POST /qualifications '{"name":"Expert","level":2}'
+    captain PUT /river/rules '{"green":1,"amber":2,"red":2,"black":null}'
+    captain PUT /river '{"status":"green"}'
+    captain POST /members '{"name":"Nora","side":"left","weight_kg":71.5,"qualification_id":1}'
+    captain POST /members '{"name":"Rob","side":"either","weight_kg":80}'
+    captain POST /boats '{"name":"Swift","seats":["left","right"],"steering_seat":1,
+                          "min_average_kg":70,"max_average_kg":80}'
+    ann=$(captain POST /coaches '{"name":"Ann"}' | sed 's/.*"token":"\([^"]*\)".*/\1/')
+
+    call "$ann" POST /outings '{"boat_id":1,"starts_at":"'$(date -u +%FT%TZ)'","crew":[1,2]}'
+    call "$ann" POST /outings/1/ask
+    captain POST /outings/1/approve '{"revision":1}'
+    captain GET '/river/grounded?status=amber'    # outing 1, steered by Nora
+    captain PUT /river '{"status":"amber"}'       # withdraws its approval
+    call "$ann" GET /notices
+
+## Routes
+
+| Route | Who | What it does |
+|-|-|-|
+| `POST /coaches`, `GET /coaches` | captain | Adds a coach and shows their token once, or lists them |
+| `POST`, `DELETE /coaches/:id/token` | captain | Replaces or revokes a token |
+| `POST /qualifications` | captain | Adds one. A higher `level` covers the lower ones |
+| `POST /members`, `PATCH /members/:id` | captain | `side` is `left`, `right`, `either`, or null for someone who only coxes |
+| `POST /boats`, `PATCH /boats/:id` | captain | Each of `seats` is `left`, `right` or `cox`, and they're numbered from 1. The cox isn't in the average weight |
+| `PUT /river/rules` | captain | Gives each status a qualification's id, or null to close the river |
+| `PUT /river` | captain | Posts `green`, `amber`, `red` or `black`, and says which outings lost their approval |
+| `GET /river/grounded?status=` | captain | Lists today's crews that the status would ground, and who steers them |
+| `POST /outings` | coach | Makes a `draft`. `crew` has a member's id or null for each seat |
+| `PATCH /outings/:id` | its coach | Makes it a `draft` again, with the next `revision` |
+| `POST /outings/:id/ask` | its coach | Makes a `draft`, `withdrawn` or `declined` outing `requested` |
+| `POST /outings/:id/approve` | captain | Makes it `approved`. Send the `revision` that you looked at |
+| `POST /outings/:id/decline` | captain | Makes it `declined` |
+| `POST /outings/:id/launch`, `/cancel` | its coach, captain | Makes it `launched` or `canceled` |
+| `GET /notices`, `DELETE /notices/:id` | coach | Lists the coach's own notices, or dismisses one |
+| `GET /outings?day=&state=&coach_id=` | both | Each has the `problems` that would stop an approval now |
+| `GET /outings/:id`, `/members`, `/members/:id`, `/boats`, `/boats/:id`, `/qualifications`, `/river`, `/river/rules` | both | |
+| `GET /healthz` | anyone | |
+
+A list has up to 100 `items`. If it has a `next`, pass that as `?after=` for the rest. A refusal has
+an `error` in words, and often a `code`. A write that repeats an `Idempotency-Key` header isn't done
+again, and gets its first reply, which may be out of date. If that had a token, the repeat gets 409.
+
+## How the rules are checked
+
+**Proved,** of the decisions in src/fitness.stet and src/lifecycle.stet, given the facts of an
+outing and who is acting:
+- A crew is found fit just when every seat has someone who suits it, the rowers' exact average
+  weight is in the boat's range, and the person steering is qualified.
+- An approval is given just when the captain approves the current revision of a fit crew that has
+  asked. Only an approved, fit crew launches, and only on its day.
+- A change makes a crew a draft, and only its own coach can ask again.
+- A recheck withdraws approval from just the waiting crews that aren't fit. Of the approved, fit crews,
+  those called grounded at a status are just those that it would withdraw.
+
+**Checked by the database at every commit,** whatever sent it: no approved crew is unfit, nobody has
+two seats in a boat, a crew only changes as a draft, an approval follows a request, and a launch
+follows an approval.
+
+**Only tested:** telling the captain from a coach by their token, loading an outing's facts and
+saving the decision, finding the waiting crews and today's, delivering notices, and the JSON. The
+tests in src/scenes/ run the server on Postgres, against a plain model, with overlapping requests,
+and with crashes and lost replies. test/two-copies.py races two copies of the built program.
