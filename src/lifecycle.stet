@@ -67,11 +67,48 @@ pub fn act(facts: Facts, actor: Actor, action: Action) -> Move {
       and facts.state is :requested
       and fitness.is_fit(facts.crew, facts.required))
 
-  // A changed crew is a draft, and only its coach's asking puts it before the captain again.
-  claim if succeeds and action is :change { result.to is :draft }
+  // Each other request works just when NOTES.md says that it may.
+  spec is_captain = actor is :captain
+  spec is_its_coach = actor is :coach(caller) and caller == facts.coach_id
+  spec is_open = facts.state is not :launched | :canceled
+  claim if action is :change { succeeds == (is_its_coach and is_open) }
+  claim if action is :ask {
+    succeeds == (is_its_coach and facts.state is :draft | :withdrawn | :declined)
+  }
+
+  claim if action is :decline {
+    succeeds == (is_captain and facts.state is :requested | :approved)
+  }
+
+  claim if action is :cancel { succeeds == ((is_captain or is_its_coach) and is_open) }
+  claim if action is :launch {
+    succeeds
+      == ((is_captain or is_its_coach)
+        and facts.state is :approved
+        and facts.is_today
+        and fitness.is_fit(facts.crew, facts.required))
+  }
+
+  // Each action leads to a state of its own, so none leads to `withdrawn`.
+  claim if succeeds {
+    match action {
+      :change => result.to is :draft
+      :ask => result.to is :requested
+      :approve(_) => result.to is :approved
+      :decline => result.to is :declined
+      :launch => result.to is :launched
+      :cancel => result.to is :canceled
+    }
+  }
+
+  // Only its coach's asking puts a crew before the captain.
   claim if succeeds and result.to is :requested {
     action is :ask and actor == :coach(facts.coach_id)
   }
+
+  // No coach passes judgment on a crew, and no request passes for the river's doing.
+  claim if succeeds and actor is :coach(_) { result.to is not :approved | :declined }
+  claim if succeeds { result.to is not :withdrawn }
 
   // Nobody launches without an approval, on another day, or in an unfit crew.
   claim if succeeds and result.to is :launched {
