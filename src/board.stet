@@ -26,6 +26,8 @@ pub data Occupant is Row { id: Id<Members>, name: Text, person: Person }
 pub data Outing { row: OutingRow, boat: Boat, occupants: List<Occupant?> }
 
 pub fn Outing.crew(self) -> Crew {
+  claim is_crew_of(result, self)
+
   boat = @boat.details.value
   Crew {
     seats: List.filled_by(boat.seats.size, at => Seat {
@@ -39,6 +41,11 @@ pub fn Outing.crew(self) -> Crew {
 }
 
 pub fn Outing.facts(self, required: Requirement) -> Facts {
+  claim are_facts_of(result, self) and result.required == required
+  claim any calendar.today() returned today {
+    result.is_today == (today.start <= @row.starts_at < today.end)
+  }
+
   Facts {
     outing_id: @row.id.value,
     coach_id: @row.coach_id,
@@ -51,11 +58,37 @@ pub fn Outing.facts(self, required: Requirement) -> Facts {
 }
 
 pub fn Outing.plan(self) -> Plan {
+  claim result.boat_id == @row.boat_id and result.starts_at == @row.starts_at
+  claim result.crew.size == @occupants.size
+  claim every at, member in result.crew { member == @occupants[at]?.id }
+
   Plan {
     boat_id: @row.boat_id,
     starts_at: @row.starts_at,
     crew: @occupants.map(occupant => occupant?.id),
   }
+}
+
+// The crew is in this outing's boat, and each of its seats has whoever sits there.
+pub spec fn is_crew_of(crew: Crew, outing: Outing) -> Bool {
+  boat = outing.boat.details.value
+  crew.steering_seat == boat.steering_seat
+    and crew.min_average == boat.min_average_kg
+    and crew.max_average == boat.max_average_kg
+    and crew.seats.size == boat.seats.size
+    and every at, seat in crew.seats {
+      seat.kind == boat.seats[at]
+        and outing.occupants.get(at) is some(occupant)
+        and seat.person == occupant?.person
+    }
+}
+
+pub spec fn are_facts_of(facts: Facts, outing: Outing) -> Bool {
+  facts.outing_id == outing.row.id.value
+    and facts.coach_id == outing.row.coach_id
+    and facts.state == outing.row.state
+    and facts.revision == outing.row.revision
+    and is_crew_of(facts.crew, outing)
 }
 
 // ## Loading

@@ -29,6 +29,19 @@ pub fn of_boat(boat: Boat) -> BoatName { BoatName { id: boat.id, name: boat.deta
 pub fn of_member(member: Occupant) -> MemberName { MemberName { id: member.id, name: member.name } }
 
 pub fn of_outing(outing: Outing, required: Requirement) -> OutingView {
+  // The captain is shown a revision beside the very boat, start and people that it stands for.
+  claim result.id == outing.row.id and result.state == outing.row.state
+  claim result.revision == outing.row.revision
+  claim result.boat.id == outing.boat.id and result.starts_at == outing.row.starts_at
+  claim result.seats.size == outing.boat.details.value.seats.size
+  claim every at, seat in result.seats {
+    seat.number == at + 1
+      and seat.kind == outing.boat.details.value.seats[at]
+      and seat.steers == (seat.number == outing.boat.details.value.steering_seat)
+      and seat.member?.id == outing.occupants[at]?.id
+      and seat.member?.name == outing.occupants[at]?.name
+  }
+
   boat = outing.boat.details.value
   OutingView {
     id: outing.row.id,
