@@ -101,31 +101,56 @@ pub const batch_size = 100
 
 // Fills in each outing's boat and crew, in two statements however many there are.
 pub fn load_all(edit tx: Tx, rows: [OutingRow]) -> List<Outing> {
-  boats = Map.of(
-    tx.all<Boat>("select * from {access.boats()} where id = any({rows.map(each => each.boat_id)})"),
-    boat => (boat.id, boat),
-  )
-
-  var outings = Map<Id<Outings>, Outing>()
-  for each in rows {
-    boat = boats.get(each.boat_id) else panic("a foreign key keeps an outing's boat")
-    occupants = List<Occupant?>.filled(boat.details.value.seats.size, none)
-    outings[each.id] = Outing { row: each, boat, occupants }
+  // No outing is dropped, and none of the seats that were read is lost or goes to another crew.
+  claim if succeeds {
+    result.size == rows.size and every at, outing in result { outing.row == rows[at] }
   }
 
-  for seated in take tx.all<Seated>("""
+  claim if succeeds {
+    any Tx.all<Seated>(_, _) returned seated {
+      every outing in result { is_seated_as(outing, seated) }
+    }
+  }
+
+  boats =
+    tx.all<Boat>("select * from {access.boats()} where id = any({rows.map(each => each.boat_id)})")
+  seated = tx.all<Seated>("""
     select seat.outing_id, seat.number, member.id, member.name, member.side,
       member.weight_kg as weight, qualification.level
     from {access.seats()}
     join {access.members()} on member.id = seat.member_id
     left join {access.qualifications()} on qualification.id = member.qualification_id
-    where seat.outing_id = any({outings.keys()})
-    """) {
-    edit outing = outings.get(seated.outing_id) else panic("only these outings were asked for")
-    outing.occupants[seated.number - 1] = seated.occupant
-  }
+    where seat.outing_id = any({rows.map(each => each.id)})
+    """)
 
-  outings.values()
+  by_outing = seated.group_by(each => each.outing_id)
+  rows.map(each => assemble(each, boats, by_outing.get(each.id) else []))
+}
+
+fn assemble(row: OutingRow, boats: [Boat], seated: [Seated]) -> Outing {
+  proved require every each in seated { each.outing_id == row.id }
+  claim result.row == row
+  claim result.boat.id == row.boat_id and boats.has(result.boat)
+  claim result.occupants.size == result.boat.details.value.seats.size
+  claim is_seated_as(result, seated)
+
+  boat = boats.first_where(boat => boat.id == row.boat_id)
+    else panic("a foreign key keeps an outing's boat")
+  var occupants = List<Occupant?>.filled(boat.details.value.seats.size, none)
+  for each in seated { occupants[each.number - 1] = each.occupant }
+  Outing { row, boat, occupants }
+}
+
+// A seat is empty only if no row names it, and otherwise has the person that a row puts there.
+spec fn is_seated_as(outing: Outing, seated: [Seated]) -> Bool {
+  every at, occupant in outing.occupants {
+    match occupant {
+      none => every each in seated { each.outing_id != outing.row.id or each.number != at + 1 }
+      some(found) => any each in seated {
+        each.outing_id == outing.row.id and each.number == at + 1 and each.occupant == found
+      }
+    }
+  }
 }
 
 pub fn load(edit tx: Tx, id: Id<Outings>) -> Outing {
