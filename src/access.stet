@@ -31,8 +31,21 @@ pub Coach is verbs.Caller<Text> {
 }
 
 pub fn actor(official: Official) -> Actor {
+  claim (result is :captain) == (official.role == Int(Role.captain))
+  claim if result is :coach(id) { official.id.to_int() == some(id) }
+
   if official.role == Int(Role.captain) { return :captain }
   :coach(official.id.to_int() else panic("sign_in names a coach by their id"))
+}
+
+// Only signing in makes a Captain or a Coach, and main.stet claims that no Actor comes from
+// anywhere but these two and `actor`.
+pub fn as_captain(_: Captain) -> Actor { :captain }
+
+pub fn Coach.actor(self) -> Actor {
+  claim result is :coach(id) and id == @id
+
+  :coach(@id)
 }
 
 data TokenOwner is Row { id: Int }

@@ -8,16 +8,52 @@ import server/config
 import server/db { Db }
 import server/http
 import ./access { Role }
+import ./board
 import ./boats
 import ./calendar
 import ./coaches
 import ./database
 import ./grounded
+import ./lifecycle
 import ./members
 import ./notices
 import ./outings
 import ./qualifications
 import ./river
+
+// ## Rules for every route, including any that's added later
+
+// Nobody acts as the captain, or as a coach, unless they signed in as that person.
+claim before lifecycle.act(_, actor, _) inside db.change {
+  access.actor(_) returned actor
+    or access.as_captain(_) returned actor
+    or access.Coach.actor(_) returned actor
+}
+
+// A decision is made on an outing and a river that were read in the same transaction.
+claim before lifecycle.act(facts, _, _) inside db.change {
+  (any board.load(_, _) returned outing { board.are_facts_of(facts, outing) })
+    and river.requirement_now(_) returned facts.required
+}
+
+claim before lifecycle.recheck(facts) inside db.change {
+  (any board.load_all(_, _) returned loaded {
+    any outing in loaded { board.are_facts_of(facts, outing) }
+  }) and river.requirement_now(_) returned facts.required
+}
+
+// What's saved was decided in that transaction too.
+claim before board.save(_, saved) inside db.change {
+  lifecycle.act(_, _, _) returned saved or lifecycle.recheck(_) returned some(saved)
+}
+
+claim before board.change_plan(_, saved, _) inside db.change {
+  lifecycle.act(_, _, :change) returned saved
+}
+
+// There's no other way to write an outing or its seats.
+claim never uses access.outings_to_edit except [board.add, board.save, board.change_plan]
+claim never uses access.seats_to_edit except [board.add, board.change_plan]
 
 fn add_routes(edit router: http.Router<Text>) {
   coaches.add_routes(edit router)

@@ -60,7 +60,7 @@ fn change_outing(
   patch: http.Patch<Plan>,
 ) -> OutingView {
   outing = board.load(edit tx, id)
-  move = decide(outing.facts(river.requirement_now(edit tx)), :coach(coach.id), :change)
+  move = decide(outing.facts(river.requirement_now(edit tx)), coach.actor(), :change)
   before = outing.plan()
   after = patch.applied_to(before)
   if after != before { board.change_plan(edit tx, move, after) }
@@ -68,17 +68,17 @@ fn change_outing(
 }
 
 fn ask(coach: Coach, edit tx: Tx, id: Id<Outings>) -> OutingView {
-  act(edit tx, id, :coach(coach.id), :ask)
+  act(edit tx, id, coach.actor(), :ask)
 }
 
 data Approval is Json { revision: Int }
 
-fn approve(_: Captain, edit tx: Tx, id: Id<Outings>, approval: Approval) -> OutingView {
-  act(edit tx, id, :captain, :approve(approval.revision))
+fn approve(captain: Captain, edit tx: Tx, id: Id<Outings>, approval: Approval) -> OutingView {
+  act(edit tx, id, access.as_captain(captain), :approve(approval.revision))
 }
 
-fn decline(_: Captain, edit tx: Tx, id: Id<Outings>) -> OutingView {
-  act(edit tx, id, :captain, :decline)
+fn decline(captain: Captain, edit tx: Tx, id: Id<Outings>) -> OutingView {
+  act(edit tx, id, access.as_captain(captain), :decline)
 }
 
 fn launch(official: Official, edit tx: Tx, id: Id<Outings>) -> OutingView {
