@@ -171,6 +171,8 @@ pub fn add(edit tx: Tx, coach: Coach, plan: Plan) -> Id<Outings> {
 }
 
 pub fn save(edit tx: Tx, move: Move) {
+  proved require move.to is not :draft  // That takes a new revision, which `change_plan` gives it.
+
   tx.must_change(
     "update {access.outings_to_edit()} set state = {move.to} where id = {move.outing_id}"
   )

@@ -27,6 +27,8 @@ data Notice is Json, Row {
 }
 
 pub fn send(edit tx: Tx, facts: Facts, move: Move) {
+  proved require facts.outing_id == move.outing_id  // So it goes to that outing's own coach.
+
   problems = AsText(facts.crew.problems(facts.required))
   tx.execute("""
     insert into {access.notices_to_send()} (coach_id, outing_id, state, river, problems)

@@ -7,7 +7,7 @@ import server/http { Created }
 import server/row_ids { Id }
 import server/verbs { Verbs }
 import ./access { Captain, Coach, Official, Outings }
-import ./board { OutingRow }
+import ./board { Outing, OutingRow }
 import ./calendar
 import ./inputs { Paging }
 import ./lifecycle { Action, Actor, Facts, Move, Refusal, State }
@@ -59,6 +59,15 @@ fn change_outing(
   id: Id<Outings>,
   patch: http.Patch<Plan>,
 ) -> OutingView {
+  // Every difference in the boat, the start or a seat is saved as a change of crew, and nothing
+  // else is.
+  claim if succeeds {
+    any http.Patch<Plan>.applied_to(_, was) returned wanted {
+      Outing.plan(_) returned was
+        and (wanted != was) == (board.change_plan(plan: wanted) returned _)
+    }
+  }
+
   outing = board.load(edit tx, id)
   move = decide(outing.facts(river.requirement_now(edit tx)), coach.actor(), :change)
   before = outing.plan()
@@ -90,6 +99,19 @@ fn cancel(official: Official, edit tx: Tx, id: Id<Outings>) -> OutingView {
 }
 
 fn act(edit tx: Tx, id: Id<Outings>, actor: Actor, action: Action) -> OutingView {
+  proved require action is not :change
+
+  // The outing that was named is the one that's loaded, and whatever is decided of it is saved.
+  claim before board.load(_, loaded) { loaded == id }
+  claim after lifecycle.act(_, _, _) returned decided {
+    fails or board.save(move: decided) returned _
+  }
+
+  // A coach gets a notice just when the captain declines or cancels.
+  claim if succeeds {
+    (notices.send returned _) == (actor is :captain and action is :decline | :cancel)
+  }
+
   outing = board.load(edit tx, id)
   facts = outing.facts(river.requirement_now(edit tx))
   move = decide(facts, actor, action)

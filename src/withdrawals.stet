@@ -12,12 +12,33 @@ pub fn withdraw_unfit(edit tx: Tx) -> List<Int> {
   // No approval is withdrawn without a notice.
   claim after board.save(_, saved) returned _ { notices.send(move: saved) called }
 
+  // Every waiting outing that's found is rechecked, and each withdrawal is saved and reported.
+  claim if succeeds {
+    any Tx.all<OutingRow>(_, _) returned found {
+      every row in found { was_rechecked(row) }
+    }
+  }
+
+  claim if succeeds {
+    after lifecycle.recheck(_) returned answer {
+      if answer is some(lost) {
+        board.save(move: lost) returned _ and result.has(lost.outing_id)
+      }
+    }
+  }
+
   required = river.requirement_now(edit tx)
   waiting =
     tx.all<OutingRow>("select * from {access.outings()} where state = 'approved' order by id")
   var withdrawn = List<Int>()
   for batch in waiting.chunks(board.batch_size) {
-    for outing in board.load_all(edit tx, batch) {
+    invariant every row in waiting {
+      was_rechecked(row) or any later in _rest.remaining() { later.has(row) }
+    }
+
+    for at, outing in board.load_all(edit tx, batch) {
+      invariant every row in batch[..at] { was_rechecked(row) }
+
       facts = outing.facts(required)
       move = lifecycle.recheck(facts) else continue
       board.save(edit tx, move)
@@ -27,4 +48,8 @@ pub fn withdraw_unfit(edit tx: Tx) -> List<Int> {
   }
 
   withdrawn
+}
+
+spec fn was_rechecked(row: OutingRow) -> Bool {
+  any lifecycle.recheck(checked) returned _ { checked.outing_id == row.id.value }
 }
