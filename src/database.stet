@@ -170,5 +170,56 @@ pub Migrations is db.Schema {
         """,
     ),
     db_rules.on_update("seat_is_never_updated", "seat", "false"),
+
+    // A revision stands for one boat, start and set of seats, so an approval that names it is of
+    // the crew that was shown.
+    db_rules.on_update(
+      "changed_outing_is_revised",
+      "outing",
+      """
+        (new.revision > old.revision and new.state = 'draft') or (
+          new.revision = old.revision and new.boat_id = old.boat_id
+          and new.starts_at = old.starts_at)
+        """,
+    ),
+    // A rule about a seat can't see its outing's old revision, so seats take two triggers. One
+    // notes which transaction last raised the revision. The other raises it if a seat is filled or
+    // emptied by any other transaction.
+    db.step(
+      "note_when_revised",
+      """
+        alter table outing add column revised_in xid8;
+        create function note_when_revised() returns trigger language plpgsql as $$
+        begin
+          if tg_op = 'INSERT' or new.revision > old.revision then
+            new.revised_in := pg_current_xact_id();
+          else
+            new.revised_in := old.revised_in;
+          end if;
+          return new;
+        end $$;
+        create trigger note_when_revised before insert or update on outing
+          for each row execute function note_when_revised()
+        """,
+    ),
+    db.step(
+      "revise_when_reseated",
+      """
+        create function revise_when_reseated() returns trigger language plpgsql as $$
+        begin
+          update outing set revision = revision + 1
+          where id = coalesce(new.outing_id, old.outing_id)
+            and revised_in is distinct from pg_current_xact_id();
+          return null;
+        end $$;
+        create trigger revise_when_reseated after insert or delete on seat
+          for each row execute function revise_when_reseated()
+        """,
+    ),
+    db_rules.on_update(
+      "rigging_never_changes",
+      "boat",
+      "new.seats = old.seats and new.steering_seat = old.steering_seat",
+    ),
   ]
 }

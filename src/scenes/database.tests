@@ -4,7 +4,9 @@ import sql
 import server/db
 import server/scenarios
 import server/test_db
-import ./club { approved, drafted, novice, plan, rob, state_of, with_club }
+import ./club {
+  act, approve, approved, captain, drafted, novice, plan, refusal, rob, state_of, with_club,
+}
 
 with scenarios
 
@@ -50,5 +52,41 @@ test "the database never lets a crew skip asking" {
     expect_refused("delete from seat where outing_id = {draft}", "seat_is_emptied_in_draft")
     expect_refused("update seat set member_id = 3 where number = 1", "seat_is_never_updated")
     expect state_of(waiting) == "approved"
+  })
+}
+
+test "the database never lets a boat or a start change under the same revision" {
+  with_club(ann => {
+    _ = drafted(ann, plan([novice, none]))
+    expect_refused("update outing set boat_id = 2", "changed_outing_is_revised")
+    expect_refused("update outing set starts_at = now()", "changed_outing_is_revised")
+    expect_refused("update outing set revision = 0", "changed_outing_is_revised")
+    expect_refused("update outing set revision = 2, state = 'requested'", "outing_is_revised")
+    expect_refused("update boat set steering_seat = 2 where id = 1", "rigging_never_changes")
+    expect_refused("update boat set seats = array['right', 'left'] where id = 1", "rigging_never")
+    expect outcome("update outing set revision = 2, starts_at = now()") == ""
+  })
+}
+
+fn revision_after(statement: sql.Statement) -> Int {
+  expect outcome(statement) == ""
+  captain().get("/outings/1").int_at("revision")
+}
+
+test "the revision goes up once in each transaction that fills or empties a seat" {
+  with_club(ann => {
+    for _ in 0..2 { _ = drafted(ann, plan([novice, none])) }
+    expect revision_after("insert into seat values (2, 2, 5)") == 1
+    expect revision_after("insert into seat values (1, 2, 5)") == 2
+    expect revision_after("delete from seat") == 3
+    expect revision_after("""
+      with forged as (update outing set revised_in = pg_current_xact_id())
+      insert into seat values (1, 1, 3)
+      """)
+      == 4
+
+    _ = act(ann, 1, "ask")
+    expect refusal(approve(1, revision: 3)) == "409 crew_changed"
+    expect ann.patch("/outings/1", plan([novice, rob])).int_at("revision") == 5
   })
 }
