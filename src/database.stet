@@ -221,5 +221,46 @@ pub Migrations is db.Schema {
       "boat",
       "new.seats = old.seats and new.steering_seat = old.steering_seat",
     ),
+
+    // Only an unfit crew is withdrawn. Only a fit one launches, even if it was approved in the same
+    // transaction, where the rules about approved crews never see it.
+    db_rules.on_update(
+      "withdrawn_if_unfit_launched_if_fit",
+      "outing",
+      """
+        new.state not in ('withdrawn', 'launched') or (new.state = 'launched') = exists (
+          select 1 from boat where boat.id = new.boat_id
+          and cardinality(boat.seats) = (
+            select count(*) from seat join member on member.id = seat.member_id
+            where seat.outing_id = new.id and (
+              boat.seats[seat.number] = 'cox' or boat.seats[seat.number] = member.side
+              or (member.side = 'either' and boat.seats[seat.number] is not null)))
+          and (
+            select avg(member.weight_kg) from seat join member on member.id = seat.member_id
+            where seat.outing_id = new.id and boat.seats[seat.number] <> 'cox'
+          ) between boat.min_average_kg and boat.max_average_kg
+          and (
+            select held.level from seat
+            join member on member.id = seat.member_id
+            join qualification held on held.id = member.qualification_id
+            where seat.outing_id = new.id and seat.number = boat.steering_seat
+          ) >= (
+            select needed.level from river
+            join river_rule on river_rule.status = river.status
+            join qualification needed on needed.id = river_rule.qualification_id))
+        """,
+    ),
+    // Nor is an approval lost by a step back that would pass for its coach's own doing.
+    db_rules.on_update(
+      "outing_steps_back_in_order",
+      "outing",
+      """
+        new.state = old.state or (
+          (new.state <> 'draft' or new.revision > old.revision)
+          and (new.state <> 'requested' or old.state in ('draft', 'withdrawn', 'declined'))
+          and (new.state <> 'declined' or old.state in ('requested', 'approved')))
+        """,
+    ),
+    db_rules.on_delete("outing_is_never_deleted", "outing", "false"),
   ]
 }

@@ -5,19 +5,26 @@ import server/db
 import server/scenarios
 import server/test_db
 import ./club {
-  act, approve, approved, captain, drafted, novice, plan, refusal, rob, state_of, with_club,
+  act, approve, approved, captain, coxed_pair, drafted, lea, novice, plan, refusal, requested, rob,
+  state_of, with_club,
 }
 
 with scenarios
 
-// Returns "" if the statement is committed, and otherwise the reason why it isn't.
-fn outcome(statement: sql.Statement) -> Text {
+// Returns "" if the statements are committed together, and otherwise the reason why they aren't.
+fn outcome_of_all(statements: [sql.Statement]) -> Text {
   with db.Pool = db.new_pool(), db.Db = test_db.of_scene() {
-    db.transaction(tx => tx.execute(statement)) catch e { return e.operator_message() }
+    db.transaction(tx => {
+      for statement in statements { tx.execute(statement) }
+    }) catch e {
+      return e.operator_message()
+    }
   }
 
   ""
 }
+
+fn outcome(statement: sql.Statement) -> Text { outcome_of_all([statement]) }
 
 fn expect_refused(statement: sql.Statement, rule: Str) { expect outcome(statement).contains(rule) }
 
@@ -88,5 +95,60 @@ test "the revision goes up once in each transaction that fills or empties a seat
     _ = act(ann, 1, "ask")
     expect refusal(approve(1, revision: 3)) == "409 crew_changed"
     expect ann.patch("/outings/1", plan([novice, rob])).int_at("revision") == 5
+  })
+}
+
+fn move_to(state: Str) -> sql.Statement { "update outing set state = {state} where id = 1" }
+
+test "the database never withdraws a crew that's still fit" {
+  with_club(ann => {
+    _ = approved(ann, plan([lea, rob, novice], coxed_pair))
+    harmless: List<sql.Statement> = [
+      "update river set status = 'green'",
+      "update river_rule set qualification_id = null where status <> 'green'",
+      "update boat set min_average_kg = 75, max_average_kg = 75",
+      "update member set side = 'either'",
+      "update member set side = null, weight_kg = 40 where id = {novice}",
+    ]
+
+    for change in harmless {
+      expect outcome_of_all([change, move_to("withdrawn")]).contains("withdrawn_if_unfit")
+    }
+
+    expect outcome(move_to("launched")) == ""
+  })
+}
+
+test "the database never launches an unfit crew, even one that's approved in the same commit" {
+  with_club(ann => {
+    _ = requested(ann, plan([lea, rob, novice], coxed_pair))
+    harmful: List<sql.Statement> = [
+      "update river set status = 'amber'",
+      "update river set status = 'black'",
+      "update boat set min_average_kg = 75.1",
+      "update boat set max_average_kg = 74.9",
+      "update member set side = 'left'",
+      "update member set side = null",
+      "update member set qualification_id = case when id = {lea} then 3 end",
+    ]
+
+    for change in harmful {
+      refused = outcome_of_all([change, move_to("approved"), move_to("launched")])
+      expect refused.contains("launched_if_fit")
+    }
+
+    expect outcome_of_all([move_to("approved"), move_to("launched")]) == ""
+  })
+}
+
+test "the database never lets an approval be lost quietly" {
+  with_club(ann => {
+    _ = approved(ann, plan([novice, rob]))
+    expect_refused(move_to("draft"), "outing_steps_back_in_order")
+    expect_refused(move_to("requested"), "outing_steps_back_in_order")
+
+    empty = drafted(ann, plan([none, none]))
+    expect_refused("update outing set state = 'declined' where id = {empty}", "steps_back_in_order")
+    expect_refused("delete from outing where id = {empty}", "outing_is_never_deleted")
   })
 }
