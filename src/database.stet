@@ -262,5 +262,52 @@ pub Migrations is db.Schema {
         """,
     ),
     db_rules.on_delete("outing_is_never_deleted", "outing", "false"),
+
+    // A withdrawal or a decline is committed with a notice to the outing's own coach. One that's
+    // left from an earlier withdrawal won't do, so both rows note their transaction.
+    db.step(
+      "note_when_updated",
+      """
+        alter table outing add column updated_in xid8;
+        create function note_when_updated() returns trigger language plpgsql as $$
+        begin
+          new.updated_in := pg_current_xact_id();
+          return new;
+        end $$;
+        create trigger note_when_updated before update on outing
+          for each row execute function note_when_updated()
+        """,
+    ),
+    db.step(
+      "note_when_sent",
+      """
+        alter table notice add column sent_in xid8;
+        alter table notice alter column sent_in set default pg_current_xact_id()
+        """,
+    ),
+    db.step(
+      "index_notice_by_outing",
+      "create index concurrently if not exists notice_by_outing on notice (outing_id)",
+    ),
+    db_rules.on_update(
+      "coach_is_told",
+      "outing",
+      """
+        new.state = old.state or new.state not in ('withdrawn', 'declined') or exists (
+          select 1 from notice where notice.outing_id = new.id
+            and notice.state = new.state and notice.sent_in = new.updated_in)
+        """,
+    ),
+    db_rules.on_insert(
+      "notice_fits_its_outing",
+      "notice",
+      """
+        exists (
+          select 1 from outing where outing.id = new.outing_id
+            and outing.coach_id = new.coach_id and outing.state = new.state)
+        """,
+    ),
+    db_rules.on_update("notice_is_never_updated", "notice", "false"),
+    db_rules.on_update("outing_keeps_its_coach", "outing", "new.coach_id = old.coach_id"),
   ]
 }

@@ -5,8 +5,8 @@ import server/db
 import server/scenarios
 import server/test_db
 import ./club {
-  act, approve, approved, captain, coxed_pair, drafted, lea, novice, plan, refusal, requested, rob,
-  state_of, with_club,
+  act, add_coach, approve, approved, captain, coxed_pair, drafted, lea, novice, plan, post_river,
+  refusal, requested, rob, state_of, with_club,
 }
 
 with scenarios
@@ -100,6 +100,13 @@ test "the revision goes up once in each transaction that fills or empties a seat
 
 fn move_to(state: Str) -> sql.Statement { "update outing set state = {state} where id = 1" }
 
+fn notice_to(coach_id: Int, state: Str = "withdrawn", outing_id: Int = 1) -> sql.Statement {
+  """
+    insert into notice (coach_id, outing_id, state, river, problems)
+    values ({coach_id}, {outing_id}, {state}, 'amber', '[]')
+    """
+}
+
 test "the database never withdraws a crew that's still fit" {
   with_club(ann => {
     _ = approved(ann, plan([lea, rob, novice], coxed_pair))
@@ -112,7 +119,8 @@ test "the database never withdraws a crew that's still fit" {
     ]
 
     for change in harmless {
-      expect outcome_of_all([change, move_to("withdrawn")]).contains("withdrawn_if_unfit")
+      refused = outcome_of_all([change, move_to("withdrawn"), notice_to(1)])
+      expect refused.contains("withdrawn_if_unfit")
     }
 
     expect outcome(move_to("launched")) == ""
@@ -148,7 +156,34 @@ test "the database never lets an approval be lost quietly" {
     expect_refused(move_to("requested"), "outing_steps_back_in_order")
 
     empty = drafted(ann, plan([none, none]))
-    expect_refused("update outing set state = 'declined' where id = {empty}", "steps_back_in_order")
+    decline: sql.Statement = "update outing set state = 'declined' where id = {empty}"
+    expect outcome_of_all([decline, notice_to(1, "declined", empty)])
+      .contains("steps_back_in_order")
     expect_refused("delete from outing where id = {empty}", "outing_is_never_deleted")
+  })
+}
+
+test "the database never withdraws an approval without a new notice to the crew's own coach" {
+  with_club(ann => {
+    _ = add_coach("Bo")
+    id = approved(ann, plan([novice, rob]))
+    _ = post_river("amber")  // This leaves Ann a notice of the same outing, at the same revision.
+    _ = post_river("green")
+    _ = act(ann, id, "ask")
+    expect approve(id).status() == 200
+
+    worsen: sql.Statement = "update river set status = 'amber'"
+    withdraw = move_to("withdrawn")
+    dismiss: sql.Statement = "delete from notice"
+    expect outcome_of_all([worsen, withdraw]).contains("coach_is_told")
+    expect outcome_of_all([worsen, withdraw, notice_to(1), dismiss]).contains("coach_is_told")
+    expect outcome_of_all([worsen, withdraw, notice_to(2)]).contains("notice_fits_its_outing")
+    expect_refused(move_to("declined"), "coach_is_told")
+    expect_refused(notice_to(1), "notice_fits_its_outing")
+    expect_refused("update notice set coach_id = 2", "notice_is_never_updated")
+
+    expect outcome_of_all([worsen, withdraw, notice_to(1)]) == ""
+    expect_refused("update outing set coach_id = 2, state = 'requested'", "outing_keeps_its_coach")
+    expect ann.get("/notices").int_at("items.size") == 2
   })
 }
