@@ -1,160 +1,180 @@
-// Runs generated steps on the server and on a plain model of SPEC.md and NOTES.md, which calls none
-// of the server's code.
-import json
-import server/scenarios { TestClient }
-import ./club { act, approve, approved, captain, plan, post_river, with_club }
+// A plain model of SPEC.md and NOTES.md, which calls none of the server's code. Each request
+// returns what the server should answer, as in "200" or "409 unfit". agreement.tests compares them.
 
-with scenarios
+pub type Flag = green | amber | red | black
+pub type Hand = left | right | either
+pub type Who = ann | bo | captain
 
-type OutingAt = Int where 0 <= it <= 2
-type MemberId = Int where 1 <= it <= 6
-type Grade = Int where 0 <= it <= 3  // a qualification's id, or 0 for none
-type Flag = green | amber | red | black
-type Hand = left | right | either
-type Kilos = Int where 59 <= it <= 91
+// A grade is a qualification's id. It's 0 for someone who has none, and for a closed river.
+pub data Rower { hand: Hand?, kilos: Int, grade: Int }
 
-type Step =
-  | river(Flag)
-  | reseat(OutingAt, OutingAt, MemberId?)
-  | ask(OutingAt)
-  | approve(OutingAt)
-  | ask_and_approve(OutingAt)
-  | launch(OutingAt)
-  | change_member(MemberId, Hand, Kilos, Grade)
+// `oars` has none for a cox's seat, and `helm` is an index into it.
+pub data Hull { oars: List<Hand?>, helm: Int, least: Int = 70, most: Int = 80 }
 
-type Steps = List<Step> where it.size <= 16
+pub type Time = midnight | evening | last_second
 
-data Rower { hand: Hand, kilos: Int, grade: Int }
+// Day 1 is 1 March 2027. Boats and members go by their ids.
+pub data Plan { boat: Int, crew: List<Int?>, day: Int = 1, time: Time = :evening }
 
-// Two people are a pair that's steered by the first. A third is a cox.
-data Outing { crew: List<Int?>, state: Text = "approved", revision: Int = 1 }
+pub data Outing { coach: Who, plan: Plan, state: Text = "draft", revision: Int = 1 }
 
-data Model { flag: Flag = :green, rowers: List<Rower>, outings: List<Outing>, notices: Int = 0 }
+pub fn Outing.is_over(self) -> Bool { @state is "launched" | "canceled" }
 
-// The club that `with_club` sets up, with three approved crews.
-fn new_model() -> Model {
-  Model {
-    rowers: [
-      Rower { hand: :either, kilos: 75, grade: 1 },
-      Rower { hand: :either, kilos: 75, grade: 2 },
-      Rower { hand: :either, kilos: 75, grade: 3 },
-      Rower { hand: :left, kilos: 70, grade: 0 },
-      Rower { hand: :right, kilos: 80, grade: 0 },
-      Rower { hand: :right, kilos: 100, grade: 0 },
-    ],
-    outings: [Outing { crew: [1, 5] }, Outing { crew: [2, 3] }, Outing { crew: [4, 1, 3] }],
-  }
+pub data Notice { coach: Who, outing_id: Int, state: Text, flag: Flag, problems: Text }
+
+// It starts as the club that `with_club` sets up, with a third boat that's steered from seat 2.
+pub data Model {
+  today: Int = 1,
+  flag: Flag = :green,
+  needs: List<Int> = [1, 2, 3, 0],  // the grade for each flag
+  rowers: List<Rower> = [
+    Rower { hand: :either, kilos: 75, grade: 1 },
+    Rower { hand: :either, kilos: 75, grade: 2 },
+    Rower { hand: :either, kilos: 75, grade: 3 },
+    Rower { hand: :left, kilos: 70, grade: 0 },
+    Rower { hand: :right, kilos: 80, grade: 0 },
+    Rower { hand: :right, kilos: 100, grade: 0 },
+  ],
+  hulls: List<Hull> = [
+    Hull { oars: [:left, :right], helm: 0 },
+    Hull { oars: [:left, :right, none], helm: 2 },
+    Hull { oars: [:right, :left], helm: 1, least: 75, most: 90 },
+  ],
+  outings: List<Outing> = [],
+  notices: List<Notice> = [],
 }
 
-fn Model.can_steer(self, outing: Outing, flag: Flag) -> Bool {
-  steerer = outing.crew[if outing.crew.size == 3 { 2 } else { 0 }] else return false
-  @rowers[steerer - 1].grade > Int(flag)
+// ## Fitness
+
+pub fn Model.steerer(self, plan: Plan) -> Int? { plan.crew[@hulls[plan.boat - 1].helm] }
+
+pub fn Model.can_steer(self, plan: Plan, flag: Flag) -> Bool {
+  steerer = @steerer(plan) else return false
+  @needs[Int(flag)] != 0 and @rowers[steerer - 1].grade >= @needs[Int(flag)]
 }
 
-fn Model.qualifies(self, outing: Outing) -> Bool {
-  bow = @rowers[(outing.crew[0] else return false) - 1]
-  stroke = @rowers[(outing.crew[1] else return false) - 1]
-  average = F64(bow.kilos + stroke.kilos) / 2.0
-  bow.hand != :right
-    and stroke.hand != :left
-    and 70.0 <= average <= 80.0
-    and @can_steer(outing, @flag)
-}
+// As the JSON that the server sends.
+pub fn Model.problems(self, plan: Plan) -> Text {
+  hull = @hulls[plan.boat - 1]
+  var found = List<Text>(), weights = List<Int>()
+  for at, oar in hull.oars {
+    id = plan.crew[at] else {
+      found.push("\"empty_seat\",\"seat\":{at + 1}")
+      continue
+    }
 
-fn Model.withdraw(edit self) {
-  for at in 0..@outings.size {
-    if @outings[at].state == "approved" and not @qualifies(@outings[at]) {
-      @outings[at].state = "withdrawn"
-      @notices += 1
+    if oar is none { continue }
+    rower = @rowers[id - 1]
+    weights.push(rower.kilos)
+    if rower.hand != oar and rower.hand != :either {
+      found.push("\"wrong_side\",\"seat\":{at + 1}")
     }
   }
-}
 
-// Expects the request to have worked just if the model allows it.
-fn Model.advance(edit self, at: Int, status: Int, is_allowed: Bool, state: Str) {
-  expect status == if is_allowed { 200 } else { 409 }
-  if is_allowed { @outings[at].state = state }
-}
-
-fn Model.ask(edit self, ann: TestClient, at: Int) {
-  may = @outings[at].state is "draft" | "withdrawn"
-  @advance(at, act(ann, at + 1, "ask").status(), may, "requested")
-}
-
-fn Model.approve(edit self, at: Int) {
-  may = @outings[at].state == "requested" and @qualifies(@outings[at])
-  @advance(at, approve(at + 1, @outings[at].revision).status(), may, "approved")
-}
-
-fn Model.reseat(edit self, ann: TestClient, at: Int, seat: Int, member: Int?) {
-  edit outing = @outings[at]
-  var crew = copy outing.crew
-  crew[seat % crew.size] = member
-  status = ann.patch("/outings/{at + 1}", json.object().put("crew", crew).finish()).status()
-  if outing.state == "launched" {
-    expect status == 409
-  } else if member is not none and crew.count(each => each == member) > 1 {
-    expect status == 400
-  } else {
-    expect status == 200
-    if crew != outing.crew {
-      outing = Outing { crew, state: "draft", revision: outing.revision + 1 }
-    }
-  }
-}
-
-fn Model.take_step(edit self, ann: TestClient, step: Step) {
-  match step {
-    :river(flag) => {
-      expect post_river(flag.name).status() == 200
-      @flag = flag
-      @withdraw()
-    }
-    :reseat(at, seat, member) => @reseat(ann, at, seat, member)
-    :ask(at) => @ask(ann, at)
-    :approve(at) => @approve(at)
-    :ask_and_approve(at) => {
-      @ask(ann, at)
-      @approve(at)
-    }
-    :launch(at) => {
-      may = @outings[at].state == "approved"
-      @advance(at, act(ann, at + 1, "launch").status(), may, "launched")
-    }
-    :change_member(id, hand, kilos, grade) => {
-      held = if grade == 0 { "null" } else { "{grade}" }
-      body = "\{\"side\":\"{hand.name}\",\"weight_kg\":{kilos},\"qualification_id\":{held}}"
-      expect captain().patch("/members/{id}", body).status() == 200
-      @rowers[id - 1] = Rower { hand, kilos, grade }
-      @withdraw()
-    }
-  }
-}
-
-fn Model.compare(self, ann: TestClient, asked: Flag) {
-  listed = ann.get("/outings")
-  var grounded = List<Int>()
-  for at, outing in @outings {
-    expect listed.text_at("items.{at}.state") == outing.state
-    if outing.state == "launched" { continue }
-    expect (listed.int_at("items.{at}.problems.size") == 0) == @qualifies(outing)
-    if not @can_steer(outing, asked) { grounded.push(at + 1) }
+  if weights is [bow, stroke] {
+    average = F64(bow + stroke) / 2.0
+    if average < F64(hull.least) { found.push(`"too_light"`) }
+    if average > F64(hull.most) { found.push(`"too_heavy"`) }
   }
 
-  answer = captain().get("/river/grounded?status={asked.name}")
-  expect grounded
-    == List.filled_by(answer.int_at("crews.size"), at => answer.int_at("crews.{at}.outing_id"))
-  expect ann.get("/notices").int_at("items.size") == @notices
+  if not @can_steer(plan, @flag) {
+    found.push(if @needs[Int(@flag)] == 0 { `"river_closed"` } else { `"steerer_unqualified"` })
+  }
+
+  "[" + found.map(problem => "\{\"code\":{problem}}").join(",") + "]"
 }
 
-test "the server agrees with a plain model of the club" (steps: Steps) {
-  set_time_limit(5m)
-  with_club(ann => {
-    var model = new_model()
-    for outing in model.outings { _ = approved(ann, plan(outing.crew, outing.crew.size - 1)) }
-    for at, step in steps {
-      model.take_step(ann, step)
-      model.compare(ann, Flag.all[at % 4])
-    }
+fn Model.qualifies(self, plan: Plan) -> Bool { @problems(plan) == "[]" }
+
+// ## The captain's records
+
+fn Model.tell(edit self, at: Int) {
+  outing = @outings[at]
+  @notices.push(Notice {
+    coach: outing.coach,
+    outing_id: at + 1,
+    state: outing.state,
+    flag: @flag,
+    problems: @problems(outing.plan),
   })
+}
+
+// Follows any change to the river, its rules, a member or a boat. Returns the outings' ids.
+pub fn Model.withdraw(edit self) -> List<Int> {
+  var lost = List<Int>()
+  for at in 0..@outings.size {
+    if @outings[at].state == "approved" and not @qualifies(@outings[at].plan) {
+      @outings[at].state = "withdrawn"
+      @tell(at)
+      lost.push(at + 1)
+    }
+  }
+
+  lost
+}
+
+pub fn Model.set_rules(edit self, needs: [Int]) -> Text {
+  if not needs.map(grade => if grade == 0 { 99 } else { grade }).is_sorted() {
+    return "400 rules_out_of_order"
+  }
+
+  @needs = copy needs
+  _ = @withdraw()
+  "200"
+}
+
+pub fn Model.set_range(edit self, boat: Int, least: Int, most: Int) -> Text {
+  if least > most { return "400" }
+  @hulls[boat - 1].least = least
+  @hulls[boat - 1].most = most
+  _ = @withdraw()
+  "200"
+}
+
+// ## Outings
+
+pub fn Model.change(edit self, who: Who, at: Int, plan: Plan) -> Text {
+  edit outing = @outings[at]
+  if who is :captain { return "403" }
+  if who != outing.coach { return "403 not_allowed" }
+  if outing.is_over() { return "409 wrong_state" }
+  if plan.crew.any(id => id is not none and plan.crew.count(other => other == id) > 1) {
+    return "400 seated_twice"
+  }
+
+  if plan != outing.plan {
+    outing = Outing { coach: who, plan, revision: outing.revision + 1 }
+  }
+
+  "200"
+}
+
+pub type Verb = ask | approve | decline | launch | cancel
+
+// `revision` is the one that an approval names.
+pub fn Model.act(edit self, who: Who, at: Int, verb: Verb, revision: Int) -> Text {
+  outing = @outings[at]
+  if who is :captain {
+    if verb is :ask { return "403" }
+  } else {
+    if verb is :approve | :decline { return "403" }
+    if who != outing.coach { return "403 not_allowed" }
+  }
+
+  (may, state) = match verb {
+    :ask => (outing.state is "draft" | "withdrawn" | "declined", "requested")
+    :approve => (outing.state == "requested", "approved")
+    :decline => (outing.state is "requested" | "approved", "declined")
+    :launch => (outing.state == "approved", "launched")
+    :cancel => (not outing.is_over(), "canceled")
+  }
+
+  if not may { return "409 wrong_state" }
+  if verb is :approve and revision != outing.revision { return "409 crew_changed" }
+  if verb is :approve and not @qualifies(outing.plan) { return "409 unfit" }
+  if verb is :launch and outing.plan.day != @today { return "409 not_today" }
+
+  @outings[at].state = state
+  if who is :captain and verb is :decline | :cancel { @tell(at) }
+  "200"
 }

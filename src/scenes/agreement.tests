@@ -1,0 +1,262 @@
+// Takes the same steps on the server and on the plain model, and compares them after each one.
+import json
+import server/scenarios { Reply, TestClient, move_clock }
+import ./club { add_coach, captain, post_river, with_club }
+import ./model { Flag, Hand, Model, Outing, Plan, Rower, Time, Verb, Who }
+
+with scenarios
+
+type Recent = Int where 0 <= it <= 3  // an outing, counting back from the newest
+type SeatAt = Int where 0 <= it <= 2
+type MemberId = Int where 1 <= it <= 6
+type BoatId = Int where 1 <= it <= 3
+type Grade = Int where 0 <= it <= 3
+type Kilos = Int where 59 <= it <= 91
+type DaysAhead = Int where -1 <= it <= 1
+
+// Who sends a request about an outing. `usual` is whoever it's meant for.
+type By = usual | named(Who)
+
+type Step =
+  | river(Flag)
+  | rules(Grade, Grade, Grade, Grade)
+  | change_member(MemberId, Hand?, Kilos, Grade)
+  | change_range(BoatId, Kilos, Kilos)
+  | add(Recent)  // another like one of `first_outings`, for today
+  | reseat(By, Recent, SeatAt, MemberId?)
+  | change_boat(By, Recent, BoatId)
+  | change_start(By, Recent, DaysAhead, Time)
+  | act(By, Recent, Verb)
+  | approve_last_revision(Recent)
+  | ask_and_approve(Recent)
+  | dismiss(Who, Who)  // The first tries to dismiss the second's oldest notice.
+  | next_day
+
+type Steps = List<Step> where it.size <= 16
+
+const first_outings: List<Outing> = [
+  Outing { coach: :ann, plan: Plan { boat: 1, crew: [1, 5] } },
+  Outing { coach: :bo, plan: Plan { boat: 1, crew: [2, 3], time: :midnight } },
+  Outing { coach: :ann, plan: Plan { boat: 2, crew: [4, 1, 3], time: :last_second } },
+  Outing { coach: :bo, plan: Plan { boat: 3, crew: [6, 2], day: 2 } },
+]
+
+// `clients` has one for each Who.
+data Both { model: Model, clients: List<TestClient> }
+
+fn with_both(scene: fn(edit Both)) {
+  with_club(ann => {
+    boat = `{"name":"Tern","seats":["right","left"],"steering_seat":2,`
+      + `"min_average_kg":75,"max_average_kg":90}`
+    expect captain().post("/boats", boat).status() == 201
+    var both = Both { model: Model {}, clients: [ann, add_coach("Bo"), captain()] }
+    for outing in first_outings { both.add_approved(outing) }
+    expect both.model.outings.all(outing => outing.state == "approved")
+    scene(edit both)
+  })
+}
+
+// ## Requests
+
+fn answer(reply: Reply) -> Text {
+  if reply.status() < 400 or not reply.body.contains(`"code"`) { return "{reply.status()}" }
+  "{reply.status()} {reply.text_at("code")}"
+}
+
+fn start_of(plan: Plan) -> Text {
+  date = if plan.day == 0 { "02-28" } else { "03-{plan.day.zero_pad(2)}" }
+  time = match plan.time {
+    :midnight => "00:00:00"
+    :evening => "17:00:00"
+    :last_second => "23:59:59"
+  }
+
+  "2027-{date}T{time}.000Z"
+}
+
+fn grade_id(grade: Int) -> Int? {
+  if grade == 0 { none } else { grade }
+}
+
+fn Both.at(self, recent: Recent) -> Int { @model.outings.size - 1 - recent }
+
+fn Both.who(self, by: By, at: Int, verb: Verb = :ask) -> Who {
+  if by is :named(who) { return who }
+  if verb is :approve | :decline { :captain } else { @model.outings[at].coach }
+}
+
+fn Both.add(edit self, outing: Outing) {
+  body = club.plan(outing.plan.crew, outing.plan.boat, start_of(outing.plan))
+  expect @clients[Int(outing.coach)].post("/outings", body).status() == 201
+  @model.outings.push(outing)
+}
+
+fn Both.act(edit self, by: By, at: Int, verb: Verb, revisions_behind: Int = 0) {
+  who = @who(by, at, verb)
+  revision = @model.outings[at].revision - revisions_behind
+  body = if verb is :approve { json.object().put("revision", revision).finish() } else { "" }
+  reply = @clients[Int(who)].post("/outings/{at + 1}/{verb.name}", body)
+  expect answer(reply) == @model.act(who, at, verb, revision)
+}
+
+fn Both.ask_and_approve(edit self, at: Int) {
+  @act(:usual, at, :ask)
+  @act(:usual, at, :approve)
+}
+
+fn Both.add_approved(edit self, outing: Outing) {
+  @add(outing)
+  @ask_and_approve(@at(0))
+}
+
+// Sends just the fields that differ.
+fn Both.change(edit self, by: By, at: Int, plan: Plan) {
+  (who, was) = (@who(by, at), @model.outings[at].plan)
+  var body = json.object()
+  if plan.boat != was.boat { body = body.put("boat_id", plan.boat) }
+  if plan.crew != was.crew { body = body.put("crew", plan.crew) }
+  if start_of(plan) != start_of(was) { body = body.put("starts_at", start_of(plan)) }
+  reply = @clients[Int(who)].patch("/outings/{at + 1}", body.finish())
+  expect answer(reply) == @model.change(who, at, plan)
+}
+
+fn Both.dismiss(edit self, who: Who, owner: Who) {
+  at = @model.notices.find_where(notice => notice.coach == owner) else return
+  id = @clients[Int(owner)].get("/notices").int_at("items.0.id")
+  status = @clients[Int(who)].delete("/notices/{id}").status()
+  expect status == if who == owner { 204 } else if who is :captain { 403 } else { 404 }
+  if who == owner { _ = @model.notices.remove(at) }
+}
+
+fn Both.take_step(edit self, step: Step) {
+  match step {
+    :river(flag) => {
+      @model.flag = flag
+      expect post_river(flag.name).json_at("withdrawn_outing_ids") == json.encode(@model.withdraw())
+    }
+    :rules(green, amber, red, black) => {
+      needs: List<Int> = [green, amber, red, black]
+      var body = json.object()
+      for flag in Flag.all { body = body.put(flag.name, grade_id(needs[Int(flag)])) }
+      expect answer(captain().put("/river/rules", body.finish())) == @model.set_rules(needs)
+    }
+    :change_member(id, hand, kilos, grade) => {
+      body = json.object()
+        .put("side", hand?.name)
+        .put("weight_kg", kilos)
+        .put("qualification_id", grade_id(grade))
+      expect captain().patch("/members/{id}", body.finish()).status() == 200
+      @model.rowers[id - 1] = Rower { hand, kilos, grade }
+      _ = @model.withdraw()
+    }
+    :change_range(boat, least, most) => {
+      body = json.object().put("min_average_kg", least).put("max_average_kg", most).finish()
+      expect answer(captain().patch("/boats/{boat}", body)) == @model.set_range(boat, least, most)
+    }
+    :add(like) => {
+      var outing = first_outings[like]
+      outing.plan.day = @model.today
+      @add_approved(outing)
+    }
+    :reseat(by, recent, seat, member) => {
+      var plan = copy @model.outings[@at(recent)].plan
+      plan.crew[seat % plan.crew.size] = member
+      @change(by, @at(recent), plan)
+    }
+    :change_boat(by, recent, boat) => {
+      was = @model.outings[@at(recent)].plan
+      crew =
+        List<Int?>.filled_by(@model.hulls[boat - 1].oars.size, at => was.crew.get(at) else none)
+      @change(by, @at(recent), Plan { ..was, boat, crew })
+    }
+    :change_start(by, recent, ahead, time) => {
+      was = @model.outings[@at(recent)].plan
+      @change(by, @at(recent), Plan { ..was, day: @model.today + ahead, time })
+    }
+    :act(by, recent, verb) => @act(by, @at(recent), verb)
+    :approve_last_revision(recent) => @act(:usual, @at(recent), :approve, revisions_behind: 1)
+    :ask_and_approve(recent) => @ask_and_approve(@at(recent))
+    :dismiss(who, owner) => @dismiss(who, owner)
+    :next_day => {
+      move_clock(24h)
+      @model.today += 1
+    }
+  }
+}
+
+// ## Comparing
+
+fn member_at(reply: Reply, path: Str) -> Int? {
+  if reply.json_at(path) == "null" { none } else { reply.int_at("{path}.id") }
+}
+
+// The outings' positions in the model, in the order in which the server lists them.
+fn Both.in_order(self) -> List<Int> {
+  List.filled_by(@model.outings.size, at => at).sorted_by(at => start_of(@model.outings[at].plan))
+}
+
+fn Both.compare_outings(self) {
+  listed = captain().get("/outings")
+  expect listed.int_at("items.size") == @model.outings.size
+  for place, at in @in_order() {
+    (outing, item) = (@model.outings[at], "items.{place}")
+    expect listed.int_at("{item}.id") == at + 1
+    expect listed.int_at("{item}.coach_id") == Int(outing.coach) + 1
+    expect listed.text_at("{item}.state") == outing.state
+    expect listed.int_at("{item}.revision") == outing.revision
+    expect listed.int_at("{item}.boat.id") == outing.plan.boat
+    expect listed.text_at("{item}.starts_at") == start_of(outing.plan)
+    seats = listed.int_at("{item}.seats.size")
+    expect List.filled_by(seats, seat => member_at(listed, "{item}.seats.{seat}.member"))
+      == outing.plan.crew
+    if not outing.is_over() {
+      expect listed.json_at("{item}.problems") == @model.problems(outing.plan)
+    }
+  }
+}
+
+fn Both.compare_grounded(self, flag: Flag) {
+  expected = @in_order().filter(at => {
+    outing = @model.outings[at]
+    outing.plan.day == @model.today
+      and not outing.is_over()
+      and not @model.can_steer(outing.plan, flag)
+  })
+
+  listed = captain().get("/river/grounded?status={flag.name}")
+  expect listed.int_at("crews.size") == expected.size
+  for place, at in expected {
+    expect listed.int_at("crews.{place}.outing_id") == at + 1
+    expect member_at(listed, "crews.{place}.steerer") == @model.steerer(@model.outings[at].plan)
+  }
+}
+
+fn Both.compare_notices(self, coach: Who) {
+  expected = @model.notices.filter(notice => notice.coach == coach)
+  listed = @clients[Int(coach)].get("/notices")
+  expect listed.int_at("items.size") == expected.size
+  for at, notice in expected {
+    expect listed.int_at("items.{at}.outing_id") == notice.outing_id
+    expect listed.text_at("items.{at}.state") == notice.state
+    expect listed.text_at("items.{at}.river") == notice.flag.name
+    expect listed.json_at("items.{at}.problems") == notice.problems
+  }
+}
+
+fn Both.compare(self, asked: Flag) {
+  @compare_outings()
+  @compare_grounded(asked)
+  for coach in [Who.ann, :bo] { @compare_notices(coach) }
+}
+
+fn Both.run(edit self, steps: [Step]) {
+  for at, step in steps {
+    @take_step(step)
+    @compare(Flag.all[at % 4])
+  }
+}
+
+test "the server agrees with a plain model of the club" (steps: Steps) {
+  set_time_limit(5m)
+  with_both(both => both.run(steps))
+}
