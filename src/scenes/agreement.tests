@@ -1,5 +1,6 @@
 // Takes the same steps on the server and on the plain model, and compares them after each one.
 import json
+import random { Rng }
 import server/scenarios { Reply, TestClient, move_clock }
 import ./club { add_coach, captain, post_river, with_club }
 import ./model { Flag, Hand, Model, Outing, Plan, Rower, Time, Verb, Who }
@@ -41,8 +42,8 @@ const first_outings: List<Outing> = [
   Outing { coach: :bo, plan: Plan { boat: 3, crew: [6, 2], day: 2 } },
 ]
 
-// `clients` has one for each Who.
-data Both { model: Model, clients: List<TestClient> }
+// `clients` has one for each Who, and `answers` has those that requests about outings have had.
+data Both { model: Model, clients: List<TestClient>, answers: Set<Text> = Set() }
 
 fn with_both(scene: fn(edit Both)) {
   with_club(ann => {
@@ -97,6 +98,7 @@ fn Both.act(edit self, by: By, at: Int, verb: Verb, revisions_behind: Int = 0) {
   body = if verb is :approve { json.object().put("revision", revision).finish() } else { "" }
   reply = @clients[Int(who)].post("/outings/{at + 1}/{verb.name}", body)
   expect answer(reply) == @model.act(who, at, verb, revision)
+  @answers.add(answer(reply))
 }
 
 fn Both.ask_and_approve(edit self, at: Int) {
@@ -118,6 +120,7 @@ fn Both.change(edit self, by: By, at: Int, plan: Plan) {
   if start_of(plan) != start_of(was) { body = body.put("starts_at", start_of(plan)) }
   reply = @clients[Int(who)].patch("/outings/{at + 1}", body.finish())
   expect answer(reply) == @model.change(who, at, plan)
+  @answers.add(answer(reply))
 }
 
 fn Both.dismiss(edit self, who: Who, owner: Who) {
@@ -259,4 +262,123 @@ fn Both.run(edit self, steps: [Step]) {
 test "the server agrees with a plain model of the club" (steps: Steps) {
   set_time_limit(5m)
   with_both(both => both.run(steps))
+}
+
+// ## What short runs seldom reach
+
+// The steps that take the newest outing from approved to this state.
+fn steps_to(state: Str) -> List<Step> {
+  match state {
+    "draft" => [:change_start(:usual, 0, 0, :midnight)]
+    "requested" => [:change_start(:usual, 0, 0, :midnight), :act(:usual, 0, :ask)]
+    "withdrawn" => [:river(:amber), :river(:green)]
+    "declined" => [:act(:usual, 0, :decline)]
+    "launched" => [:act(:usual, 0, :launch)]
+    "canceled" => [:act(:usual, 0, :cancel)]
+    else => []
+  }
+}
+
+test "they agree on every request, by every caller, in every state" {
+  set_time_limit(5m)
+  state = each("draft", "requested", "approved", "withdrawn", "declined", "launched", "canceled")
+  with_both(both => {
+    for who in Who.all {
+      by = By.named(who)
+      for request in Verb.all.map(verb => Step.act(by, 0, verb)) + [Step.reseat(by, 0, 1, 3)] {
+        // A request that was refused leaves the outing fit for the next.
+        if both.model.outings.size == first_outings.size
+            or both.model.outings[both.at(0)].state != state {
+          both.take_step(:add(0))
+          for step in steps_to(state) { both.take_step(step) }
+        }
+
+        expect both.model.outings[both.at(0)].state == state
+        both.run([request])
+      }
+    }
+  })
+}
+
+fn pick<T: Copy>(edit rng: Rng, choices: [T]) -> T { choices[rng.below(choices.size)] }
+
+// Leans toward requests that work.
+fn likely_step(edit rng: Rng) -> Step {
+  recent = Recent(rng.below(4))
+  who = pick(edit rng, Who.all)
+  by: By = if rng.below(5) == 0 { :named(who) } else { :usual }
+  (member, boat) = (MemberId(1 + rng.below(6)), BoatId(1 + rng.below(3)))
+  match rng.below(40) {
+    0..=4 => :river(pick<Flag>(edit rng, [:green, :green, :green, :amber, :red, :black]))
+    5..=7 => :rules(Grade(1 + rng.below(2)), 2, Grade(rng.below(4)), pick<Grade>(edit rng, [0, 3]))
+    8..=10 => :change_member(
+      member,
+      pick<Hand?>(edit rng, [:either, :either, :either, :left, :right, none]),
+      pick<Kilos>(edit rng, [59, 70, 75, 75, 80, 81]),
+      pick<Grade>(edit rng, [0, 1, 2, 3, 3]),
+    )
+    11..=13 => :change_range(
+      boat,
+      pick<Kilos>(edit rng, [60, 70, 70, 78]),
+      pick<Kilos>(edit rng, [74, 80, 90, 90]),
+    )
+    14..=17 => :add(recent)
+    19..=20 =>
+      :reseat(by, recent, SeatAt(rng.below(3)), if rng.below(6) == 0 { none } else { member })
+    22 => :change_boat(by, recent, boat)
+    23..=25 => :change_start(by, recent, DaysAhead(rng.below(3) - 1), pick(edit rng, Time.all))
+    24..=29 =>
+      :act(by, recent, pick<Verb>(edit rng, [:ask, :approve, :decline, :launch, :launch, :cancel]))
+    32..=36 => :ask_and_approve(recent)
+    37..=38 => :dismiss(who, pick<Who>(edit rng, [:ann, :bo]))
+    else => :next_day
+  }
+}
+
+// What often comes next: the club's records are put back, or a changed crew tries to go out.
+fn sequel(step: Step) -> List<Step> {
+  first = Model {}
+  match step {
+    :river(_) => [:river(:green)]
+    :rules(_, _, _, _) => [:rules(1, 2, 3, 0)]
+    :change_member(id, _, _, _) => {
+      rower = first.rowers[id - 1]
+      [:change_member(id, rower.hand, Kilos(min(rower.kilos, 91)), Grade(rower.grade))]
+    }
+    :change_range(boat, _, _) => {
+      hull = first.hulls[boat - 1]
+      [:change_range(boat, Kilos(hull.least), Kilos(hull.most))]
+    }
+    :reseat(_, recent, _, _) | :change_boat(_, recent, _) | :change_start(_, recent, _, _) => [
+      :act(:usual, recent, :ask),
+      :approve_last_revision(recent),
+      :act(:usual, recent, :approve),
+      :act(:usual, recent, :launch),
+    ]
+    else => []
+  }
+}
+
+test "they agree through a long, busy spell" {
+  set_time_limit(5m)
+  var rng = random.new(each(1, 2))
+  var steps: List<Step> = [:reseat(:usual, 0, 0, 2)]  // Chance seldom seats someone twice.
+  for _ in 0..200 {
+    step = likely_step(edit rng)
+    steps.push(step)
+    if rng.below(8) > 0 { steps.append(sequel(step)) }
+  }
+
+  with_both(both => {
+    both.run(steps)
+
+    // The spell mustn't be so quiet that agreeing is easy.
+    for code in [
+      "not_allowed", "wrong_state", "crew_changed", "unfit", "not_today", "seated_twice",
+    ] {
+      expect both.answers.keys().join(",").contains(code)
+    }
+
+    expect both.model.withdrawals >= 10 and both.model.today > 2
+  })
 }

@@ -42,6 +42,7 @@ pub data Model {
   ],
   outings: List<Outing> = [],
   notices: List<Notice> = [],
+  withdrawals: Int = 0,
 }
 
 // ## Fitness
@@ -110,6 +111,7 @@ pub fn Model.withdraw(edit self) -> List<Int> {
     }
   }
 
+  @withdrawals += lost.size
   lost
 }
 
