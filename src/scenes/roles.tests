@@ -1,6 +1,7 @@
 // These find each route by themselves, including any that's added later.
 import json
 import server/access_test { Customer }
+import server/db
 import server/request_search
 import server/scenarios
 import server/test_db
@@ -11,9 +12,22 @@ import ./club {
 
 with scenarios
 
+// The access test knows an id by its value alone. So each table's new ids are set far apart, and
+// member 4 can't be mistaken for another coach's outing.
+fn spread_ids() {
+  with db.Pool = db.new_pool(), db.Db = test_db.of_scene() {
+    db.transaction(tx => tx.execute("""
+      select setval('coach_id_seq', 1000), setval('outing_id_seq', 2000),
+        setval('notice_id_seq', 3000), setval('qualification_id_seq', 4000),
+        setval('boat_id_seq', 5000), setval('member_id_seq', 6000)
+      """))
+  }
+}
+
 // Ann's outing is there for the other coaches to leave alone.
 fn with_server(scene: fn()) {
   with_club(ann => {
+    spread_ids()
     _ = approved(ann, plan([expert, rob]))
     scene()
   })
@@ -34,6 +48,14 @@ fn set_up_coach(name: Str) -> Customer {
   _ = captain()
     .post("/qualifications", json.object().put("name", "Q{id}").put("level", id).finish())
   _ = captain().put("/river/rules", `{"green":1,"amber":2,"red":3,"black":null}`)
+  for seats in [`["left"]`, `["right"]`, `["cox","left"]`] {
+    boat = `{"name":"Tern","steering_seat":1,"min_average_kg":70,"max_average_kg":80,"seats":`
+      + seats
+      + `}`
+    _ = captain().patch("/boats/{captain().post("/boats", boat).int_at("id")}", boat)
+  }
+
+  _ = coach.get("/members?after={coach.get("/members?limit=1").text_at("next")}")
   Customer {
     people: [coach],
     staff: [captain()],
@@ -41,6 +63,7 @@ fn set_up_coach(name: Str) -> Customer {
     never_changes: [
       ([coach], "select * from outing where coach_id <> {id}"),
       ([coach], "select seat.* from seat join outing on id = outing_id where coach_id <> {id}"),
+      ([coach], "select * from notice where coach_id <> {id}"),
     ],
     refused: [
       (coach, "POST PUT PATCH DELETE /* except /outings/* /notices/*"),
@@ -61,10 +84,9 @@ test "a coach can't do the captain's work, or touch another coach's" {
       :shared("/river"),
       :shared("/river/rules"),
       :shared("GET /outings/*"),
-      // Any coach may use any of the club's boats and members, whose small ids can't be told from
-      // an outing's. `never_changes` checks that these two leave other coaches' outings alone.
-      :shared("POST /outings"),
-      :shared("PATCH /outings/:id"),
+      // Any coach may use any of the club's boats.
+      :shared_input("POST /outings", "boat_id"),
+      :shared_input("PATCH /outings/:id", "boat_id"),
     ],
     read_rows: test_db.rows,
   )
