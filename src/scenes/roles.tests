@@ -5,6 +5,7 @@ import server/db
 import server/request_search
 import server/scenarios
 import server/test_db
+import server/two_worlds
 import ./club {
   act, add_coach, approved, captain, drafted, expert, novice, plan, post_river, requested, rob,
   with_club,
@@ -95,4 +96,18 @@ test "a coach can't do the captain's work, or touch another coach's" {
 test "no run of requests gets a 500" (seed: request_search.Seed) {
   set_time_limit(10m)
   request_search.run(with_server, seed, set_up_coach, requests: 200)
+}
+
+// A withdrawal is on the board for all to see, but a coach's list of notices is their own.
+test "nobody else can tell whether a coach has dismissed a notice" {
+  set_time_limit(10m)
+  two_worlds.run(with_server, worlds => {
+    (cy, bo) = (add_coach("Cy"), add_coach("Bo"))
+    for coach in [cy, bo] { _ = approved(coach, plan([novice, rob])) }
+    _ = post_river("amber")
+    notice = cy.get("/notices").int_at("items.0.id")
+    _ = worlds.secretly(owner: cy, outsiders: [bo, captain()], () => cy.delete("/notices/{notice}"))
+    _ = bo.delete("/notices/{notice}")
+    worlds.also_get(["/notices?limit=1"])
+  })
 }
