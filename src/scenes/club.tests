@@ -7,7 +7,7 @@ import server/test_db
 import ../database
 import ../main
 
-const captain_token: Str = "the captain's token for tests"
+pub const captain_token: Str = "the captain's token for tests"
 
 pub fn with_server(scene: fn()) {
   test_db.run(
