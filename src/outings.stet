@@ -59,6 +59,8 @@ fn change_outing(
   id: Id<Outings>,
   patch: http.Patch<Plan>,
 ) -> OutingView {
+  claim before board.load(_, loaded) { loaded == id }
+
   // Every difference in the boat, the start or a seat is saved as a change of crew, and nothing
   // else is.
   claim if succeeds {
