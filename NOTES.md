@@ -32,7 +32,7 @@
 - Only an outing's own coach changes it or asks for approval. That coach or the captain records its
   launch, or cancels it. A launched or canceled outing never changes again.
 - A different boat or start time is a change of crew too, and so is changing a crew back. A request
-  that changes nothing isn't.
+  that changes nothing isn't. Each change raises the outing's revision, which never falls.
 - The captain may decline a request, or an approval that hasn't been used. Its coach may ask again.
 - An outing may be approved ahead of its day, by the river as it is then, but only launches on its
   day.
@@ -40,6 +40,7 @@
   from just the waiting crews that it leaves unfit.
 - A withdrawn approval doesn't come back when the river improves. The coach has to ask again.
 - A coach also gets a notice when the captain declines or cancels their outing.
+- A coach's notices are their own. Nobody else, even the captain, sees or dismisses them.
 - The grounded list has each of today's crews that hasn't launched or been canceled, approved or
   not, unless someone qualified for that status is steering it. Its other problems don't count.
 - Revoking a coach's token leaves their outings as they are, for the captain to launch or cancel.

@@ -69,21 +69,52 @@ again, and gets its first reply, which may be out of date. If that had a token, 
 
 ## How the rules are checked
 
-**Proved,** of the decisions in src/fitness.stet and src/lifecycle.stet, given the facts of an
-outing and who is acting:
+**Proved of the decisions,** in src/fitness.stet and src/lifecycle.stet:
 - A crew is found fit just when every seat has someone who suits it, the rowers' exact average
   weight is in the boat's range, and the person steering is qualified.
 - An approval is given just when the captain approves the current revision of a fit crew that has
   asked. Only an approved, fit crew launches, and only on its day.
-- A change makes a crew a draft, and only its own coach can ask again.
+- A change, an ask, a decline, a launch and a cancel are each allowed just when the caller and the
+  outing's state are right for it. Each leads to its own state, and none to `withdrawn`. So a change
+  makes a draft, only its own coach can ask again, and only the captain declines.
 - A recheck withdraws approval from just the waiting crews that aren't fit. Of the approved, fit crews,
   those called grounded at a status are just those that it would withdraw.
 
-**Checked by the database at every commit,** whatever sent it: no approved crew is unfit, nobody has
-two seats in a boat, a crew only changes as a draft, an approval follows a request, and a launch
-follows an approval.
+**Proved of the code around them,** in src/board.stet, views.stet, outings.stet and withdrawals.stet:
+- Each person that's read from the database is put in their own seat of their own outing. A decision
+  is given those people, and that outing's steering seat, weight range, coach, state and revision.
+  An outing is shown with the same people and revision.
+- A request that alters the boat, the start or any seat is saved as a change of crew. Any other
+  request that succeeds has saved what was decided.
+- When approvals are rechecked, so is every waiting crew that was found. Each withdrawal is saved,
+  and followed by a notice.
 
-**Only tested:** telling the captain from a coach by their token, loading an outing's facts and
-saving the decision, finding the waiting crews and today's, delivering notices, and the JSON. The
-tests in src/scenes/ run the server on Postgres, against a plain model, with overlapping requests,
-and with crashes and lost replies. test/two-copies.py races two copies of the built program.
+**Proved of every route,** including one that's added later, in src/main.stet: it decides as whoever
+signed in, on an outing and a river that it read in the same transaction, and an outing's state is
+only ever updated with the result of such a decision.
+
+The proofs stop at the SQL. They know that a statement was sent, and not what it finds or changes.
+They also take the caller's role and the bounds of "today" as given.
+
+**Checked by the database at every commit,** whatever sent it (src/database.stet):
+- No approved crew is unfit, nobody has two seats in a boat, and only a fit crew launches.
+- An approval follows a request, a launch follows an approval, and no state is reached out of order.
+- A crew only changes as a draft, and a change of boat or start is refused unless the revision goes
+  up. If a seat changes without that, the database raises the revision itself. A revision never
+  falls, and a boat's seats never change.
+- Only an unfit crew is withdrawn. A withdrawal or a decline comes with a new notice, and a notice
+  only goes to the outing's own coach.
+
+The database doesn't know who is calling, which revision the captain named, or what day it is.
+
+**Only tested:** telling the captain from a coach by their token, which action each route asks for,
+the statements that load and save, finding the waiting crews and today's, which problems an unfit
+crew is said to have, what a notice says and who can read it, and the JSON. The tests in src/scenes/
+run the server on Postgres:
+- against a plain model with two coaches and several days, on every request by every caller in
+  every state, and on generated steps
+- with overlapping requests, crashes and lost replies
+- with each route tried by each role, and on another coach's outings and notices
+- with bad writes sent straight to the database, and on rows that the first release left
+
+test/two-copies.py races two copies of the built program.
