@@ -84,8 +84,8 @@ again, and gets its first reply, which may be out of date. If that had a token, 
 - Each person that's read from the database is put in their own seat of their own outing. A decision
   is given those people, and that outing's steering seat, weight range, coach, state and revision.
   An outing is shown with the same people and revision.
-- A request that alters the boat, the start or any seat is saved as a change of crew. Any other
-  request that succeeds has saved what was decided.
+- A request that alters the boat, the start or any seat is saved as a change of crew. An ask, an
+  approval, a decline, a launch or a cancel that succeeds has saved what was decided.
 - When approvals are rechecked, so is every waiting crew that was found. Each withdrawal is saved,
   and followed by a notice.
 
