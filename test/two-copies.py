@@ -1,5 +1,5 @@
 #!/usr/bin/env python3
-"""Runs two copies of the built server on one database: a busy day at full size, and then races."""
+"""Runs two copies of the built server on one database: a busy day, races and a long backlog."""
 import concurrent.futures
 import datetime
 import http.client
@@ -11,6 +11,7 @@ import time
 import zoneinfo
 
 CREWS = int(os.environ.get("CREWS", 250))
+BACKLOG = int(os.environ.get("BACKLOG", 3000))
 SEATS = 64  # the largest boat allowed
 CAPTAIN = "a captain's token for this script"
 PORTS = [int(os.environ["PORT"]), int(os.environ["PORT"]) + 1]
@@ -127,6 +128,45 @@ def races(novice, expert):
     assert noticed(coach) == all_withdrawn
 
 
+def backlog(novice):
+    """The river worsens on a year's unused approvals, while a coach edits a draft on the other copy."""
+    coach = call(CAPTAIN, "POST", "/coaches", {"name": "Cy"})
+    boat = add_boat(["cox"] + ["left"] * 8)
+    crew = [novice] + [add_member(None) for _ in range(8)]
+    call(CAPTAIN, "PUT", "/river", {"status": "green"})
+
+    # Making these by requests would take a minute.
+    statements = [
+        f"""insert into outing (coach_id, boat_id, starts_at)
+            select {coach["id"]}, {boat}, now() from generate_series(1, {BACKLOG})""",
+        f"""insert into seat select id, number, member
+            from outing, unnest(array{crew}) with ordinality as crew (member, number) where boat_id = {boat}""",
+        "analyze outing, seat",
+        f"update outing set state = 'requested' where boat_id = {boat}",
+        f"update outing set state = 'approved' where boat_id = {boat}",
+    ]
+    subprocess.run(["psql", "-q", "-v", "ON_ERROR_STOP=1", os.environ["DATABASE_URL"]],
+                   input=";".join(statements), text=True, check=True)
+
+    draft = call(coach["token"], "POST", "/outings", {"boat_id": boat, "starts_at": NOW, "crew": crew})["id"]
+    posted = threading.Event()
+
+    def keep_editing():
+        while not posted.wait(0.2):
+            crew.reverse()
+            call(coach["token"], "PATCH", "/outings/%d" % draft, {"crew": crew}, 1)
+
+    with concurrent.futures.ThreadPoolExecutor(1) as pool:
+        editing = pool.submit(keep_editing)
+        try:
+            withdrawn = timed(CAPTAIN, "PUT", "/river", {"status": "amber"})["withdrawn_outing_ids"]
+        finally:
+            posted.set()
+        editing.result()
+    assert len(withdrawn) == BACKLOG
+    assert call(CAPTAIN, "GET", "/outings?state=approved")["items"] == []
+
+
 def main():
     for level in (1, 2):
         call(CAPTAIN, "POST", "/qualifications", {"name": "Level %d" % level, "level": level})
@@ -135,6 +175,7 @@ def main():
     novice, expert = add_member(1), add_member(2)
     busy_day(novice, expert)
     races(novice, expert)
+    backlog(novice)
 
 
 servers = []
