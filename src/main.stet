@@ -5,7 +5,7 @@ import keys
 import settings
 import system
 import server/config
-import server/db { Db }
+import server/db { Db, Tx }
 import server/http
 import ./access { Role }
 import ./board
@@ -51,6 +51,15 @@ claim before board.save(_, saved) inside db.change {
 claim before board.change_plan(_, saved, _) inside db.change {
   lifecycle.act(_, _, :change) returned saved
 }
+
+// Changes take turns: each has the club's lock before it decides or writes anything. So a long one,
+// such as a worsening river, is never overtaken and made to start again.
+claim before lifecycle.act(_, _, _) inside db.change { Tx.lock returned _ }
+claim before lifecycle.recheck(_) inside db.change { Tx.lock returned _ }
+claim before Tx.execute(_, _) inside db.change { Tx.lock returned _ }
+claim before Tx.execute_one(_, _) inside db.change { Tx.lock returned _ }
+claim before Tx.must_change(_, _) inside db.change { Tx.lock returned _ }
+claim before Tx.save(_, _, _, _) inside db.change { Tx.lock returned _ }
 
 // There's no other way to write an outing or its seats.
 claim never uses access.outings_to_edit except [board.add, board.save, board.change_plan]
