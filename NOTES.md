@@ -17,6 +17,7 @@
 4. A crew that has been changed has to ask again.
 5. No crew launches without an approval that still stands.
 6. A coach is told of every approval that their crews lose to a withdrawal.
+7. Changes take turns, so a worsening river is never lost to coaches who are busy at the time.
 
 ## Other rules
 - Only the captain edits members, boats and qualifications, so a coach can't make a crew fit by

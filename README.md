@@ -91,7 +91,8 @@ again, and gets its first reply, which may be out of date. If that had a token, 
 
 **Proved of every route,** including one that's added later, in src/main.stet: it decides as whoever
 signed in, on an outing and a river that it read in the same transaction, and an outing's state is
-only ever updated with the result of such a decision.
+only ever updated with the result of such a decision. A change asks for the club's one lock before
+it decides or writes, so changes take turns.
 
 The proofs stop at the SQL. They know that a statement was sent, and not what it finds or changes.
 They also take the caller's role and the bounds of "today" as given.
@@ -117,4 +118,5 @@ run the server on Postgres:
 - with each route tried by each role, and on another coach's outings and notices
 - with bad writes sent straight to the database, and on rows that the first release left
 
-test/two-copies.py races two copies of the built program.
+test/two-copies.py races two copies of the built program, and withdraws 3,000 approvals at once while
+a coach is editing. It needs psql.

@@ -10,3 +10,7 @@ limits src/main.stet
   only src/board may use src/access.outings_to_edit, src/access.seats_to_edit
   only src/notices may use src/access.notices_to_send
   nobody may use db.unchecked
+
+  // A handler takes one of src/access's callers, whose changes take turns, and none of the library's.
+  nobody may use http.SignedIn.admit, http.Staff.admit, http.MaybeStaff.admit
+  only src/access may use owned.any_tenant

@@ -4,42 +4,82 @@ import error
 import keys
 import sql { Row }
 import server/auth
-import server/http
+import server/db { Tx }
+import server/http { SignedIn, Staff }
+import server/owned
 import server/row_ids
 import server/tables
 import server/verbs
 import ./lifecycle { Actor }
 
 // ## Callers
+// A handler takes an Official, a Captain or a Coach, so every change begins with `take_turn`.
 
 // In order of rank, since the library knows a role by its number.
 pub type Role = coach | captain
 
 // The captain or a coach.
-pub type Official = http.SignedIn<Text>
+pub check Official { actor: Actor }
 
-pub type Captain = http.Staff<Text>
+pub Official is verbs.Caller<Text> {
+  checks = ["official"]
+  fn admit(take by: SignedIn<Text>, _given: (), edit tx: Tx) -> Official {
+    claim if succeeds { actor_of(by) returned result.actor }
+
+    take_turn(edit tx)
+    Official { actor: actor_of(by) }
+  }
+}
+
+pub check Captain {}
+
+pub Captain is verbs.Caller<Text> {
+  checks = ["captain"]
+  fn admit(take _by: Staff<Text>, _given: (), edit tx: Tx) -> Captain {
+    take_turn(edit tx)
+    Captain {}
+  }
+}
 
 pub check Coach { pub id: Int }
 
 pub Coach is verbs.Caller<Text> {
   checks = ["coach"]
-  fn admit(take by: Official, _given: (), edit _tx: verbs.NoDatabase) -> Coach {
-    :coach(id) = actor(by) else fail error.forbidden("only a coach may do that")
+  fn admit(take by: SignedIn<Text>, _given: (), edit tx: Tx) -> Coach {
+    claim if succeeds {
+      by.role != Int(Role.captain) and by.id.to_int() == some(result.id)
+    }
+
+    :coach(id) = actor_of(by) else fail error.forbidden("only a coach may do that")
+    take_turn(edit tx)
     Coach { id }
   }
 }
 
-pub fn actor(official: Official) -> Actor {
-  claim (result is :captain) == (official.role == Int(Role.captain))
-  claim if result is :coach(id) { official.id.to_int() == some(id) }
+type Club {}
+Club is auth.TenantKind { name = "club" }
 
-  if official.role == Int(Role.captain) { return :captain }
-  :coach(official.id.to_int() else panic("sign_in names a coach by their id"))
+// Waits for the changes that came first, on any copy of the server, and keeps the rest waiting
+// until this one ends. So an approval can't slip past a change to the river or the crew. A read
+// doesn't wait.
+fn take_turn(edit tx: Tx) { tx.lock(owned.any_tenant<Club>("club")) }
+
+fn actor_of(by: SignedIn<Text>) -> Actor {
+  claim (result is :captain) == (by.role == Int(Role.captain))
+  claim if result is :coach(id) { by.id.to_int() == some(id) }
+
+  if by.role == Int(Role.captain) { return :captain }
+  :coach(by.id.to_int() else panic("sign_in names a coach by their id"))
 }
 
-// Only signing in makes a Captain or a Coach, and main.stet claims that no Actor comes from
-// anywhere but these two and `actor`.
+// Only signing in makes a caller, and main.stet claims that no Actor comes from anywhere but these
+// three.
+pub fn actor(official: Official) -> Actor {
+  claim result == official.actor
+
+  official.actor
+}
+
 pub fn as_captain(_: Captain) -> Actor { :captain }
 
 pub fn Coach.actor(self) -> Actor {

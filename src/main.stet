@@ -94,9 +94,8 @@ pub fn main() {
   // Check the settings first, since a migration can't be undone.
   http_config.validate(host)
 
-  // Transactions behave as if they ran one at a time, across all copies of the server. So an
-  // approval can't slip past a change to the river or the crew that's made at the same moment.
-  var opened = db.open_from_settings(db.all_serializable())
+  // Changes take turns, and at this level each sees all that was saved while it waited for its own.
+  var opened = db.open_from_settings(db.all_read_committed())
   opened.migrate<database.Migrations>()
 
   cores.each(config.core_count(port), _ => {
