@@ -1,5 +1,8 @@
-import server/scenarios { anonymous }
-import ./club { add_coach, captain, with_server, with_token }
+import tasks
+import server/scenarios { anonymous, wait }
+import ./club {
+  add_coach, approved, captain, novice, plan, rob, state_of, with_club, with_server, with_token,
+}
 
 with scenarios
 
@@ -26,5 +29,21 @@ test "a token stops working once it's replaced or revoked" {
     expect renewed.get("/coaches").status() == 401
     expect captain().get("/coaches").json_at("items") == `[{"id":1,"name":"Ann","has_token":false}]`
     expect captain().delete("/coaches/2/token").status() == 404
+  })
+}
+
+test "a launch that's still being sent when its token is revoked doesn't go through" {
+  with_club(ann => {
+    id = approved(ann, plan([novice, rob]))
+    slow = ann.with_slow_body(2s)
+    (launch, _) = tasks.all(
+      () => slow.post("/outings/{id}/launch", "\{ }"),
+      () => {
+        wait(500ms)
+        expect captain().delete("/coaches/1/token").status() == 204
+      },
+    )
+
+    expect launch.status() == 401 and state_of(id) == "approved"
   })
 }
