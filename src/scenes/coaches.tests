@@ -1,7 +1,9 @@
 import tasks
 import server/scenarios { anonymous, wait }
+import server/test_db
 import ./club {
-  add_coach, approved, captain, novice, plan, rob, state_of, with_club, with_server, with_token,
+  add_coach, approved, captain, expert, novice, plan, post_river, rob, state_of, with_club,
+  with_server, with_token,
 }
 
 with scenarios
@@ -45,5 +47,45 @@ test "a launch that's still being sent when its token is revoked doesn't go thro
     )
 
     expect launch.status() == 401 and state_of(id) == "approved"
+  })
+}
+
+fn coaches_rows() -> List<List<List<Text?>>> {
+  [
+    test_db.rows("select * from outing order by id"),
+    test_db.rows("select * from seat order by outing_id, number"),
+    test_db.rows("select * from notice order by id"),
+  ]
+}
+
+test "once the captain is told that a token has ended, nothing more is saved with it" {
+  set_time_limit(2m)
+  ending = each("POST", "DELETE")  // replacing it, or revoking it
+  (method, path, body) = each(
+    ("POST", "/outings", plan([expert, rob])),
+    ("PATCH", "/outings/2", plan([novice, rob])),
+    ("POST", "/outings/1/ask", "\{ }"),
+    ("POST", "/outings/2/launch", "\{ }"),
+    ("POST", "/outings/2/cancel", "\{ }"),
+    ("DELETE", "/notices/1", "\{ }"),
+  )
+
+  with_club(ann => {
+    for steerer in [novice, expert] { _ = approved(ann, plan([steerer, rob])) }
+    _ = post_river("amber")
+    before = coaches_rows()
+    (late, _) = tasks.all(
+      () => ann.with_slow_body(2s).call(method, path, body),
+      () => {
+        wait(500ms)
+        expect captain().call(ending, "/coaches/1/token", "").status() < 300
+      },
+    )
+
+    expect late.status() == 401 and coaches_rows() == before
+
+    // It was only the token that stopped it.
+    renewed = with_token("Ann", captain().post("/coaches/1/token", "").text_at("token"))
+    expect renewed.with_slow_body(2s).call(method, path, body).status() < 300
   })
 }
