@@ -18,6 +18,8 @@
 5. No crew launches without an approval that still stands.
 6. A coach is told of every approval that their crews lose to a withdrawal.
 7. Changes take turns, so a worsening river is never lost to coaches who are busy at the time.
+8. Once a token has been revoked or replaced, nothing more is saved with it, even by a request that
+   had already begun.
 
 ## Other rules
 - Only the captain edits members, boats and qualifications, so a coach can't make a crew fit by

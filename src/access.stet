@@ -18,24 +18,26 @@ import ./lifecycle { Actor }
 // In order of rank, since the library knows a role by its number.
 pub type Role = coach | captain
 
+// Who signed in. A coach's has their id, and the hash of the token that they sent.
+pub type Identity = captain | coach(Int, [u8; 32])
+
 // The captain or a coach.
 pub check Official { actor: Actor }
 
-pub Official is verbs.Caller<Text> {
+pub Official is verbs.Caller<Identity> {
   checks = ["official"]
-  fn admit(take by: SignedIn<Text>, _given: (), edit tx: Tx) -> Official {
-    claim if succeeds { actor_of(by) returned result.actor }
+  fn admit(take by: SignedIn<Identity>, _given: (), edit tx: Tx) -> Official {
+    claim if succeeds { let_in(_, by.id) returned result.actor }
 
-    take_turn(edit tx)
-    Official { actor: actor_of(by) }
+    Official { actor: let_in(edit tx, by.id) }
   }
 }
 
 pub check Captain {}
 
-pub Captain is verbs.Caller<Text> {
+pub Captain is verbs.Caller<Identity> {
   checks = ["captain"]
-  fn admit(take _by: Staff<Text>, _given: (), edit tx: Tx) -> Captain {
+  fn admit(take _by: Staff<Identity>, _given: (), edit tx: Tx) -> Captain {
     take_turn(edit tx)
     Captain {}
   }
@@ -43,15 +45,14 @@ pub Captain is verbs.Caller<Text> {
 
 pub check Coach { pub id: Int }
 
-pub Coach is verbs.Caller<Text> {
+pub Coach is verbs.Caller<Identity> {
   checks = ["coach"]
-  fn admit(take by: SignedIn<Text>, _given: (), edit tx: Tx) -> Coach {
+  fn admit(take by: SignedIn<Identity>, _given: (), edit tx: Tx) -> Coach {
     claim if succeeds {
-      by.role != Int(Role.captain) and by.id.to_int() == some(result.id)
+      any let_in(_, who) returned found { who == by.id and found == :coach(result.id) }
     }
 
-    :coach(id) = actor_of(by) else fail error.forbidden("only a coach may do that")
-    take_turn(edit tx)
+    :coach(id) = let_in(edit tx, by.id) else fail error.forbidden("only a coach may do that")
     Coach { id }
   }
 }
@@ -64,12 +65,29 @@ Club is auth.TenantKind { name = "club" }
 // doesn't wait.
 fn take_turn(edit tx: Tx) { tx.lock(owned.any_tenant<Club>("club")) }
 
-fn actor_of(by: SignedIn<Text>) -> Actor {
-  claim (result is :captain) == (by.role == Int(Role.captain))
-  claim if result is :coach(id) { by.id.to_int() == some(id) }
+// Fails with 401 if a coach's token has been revoked or replaced since their request arrived.
+fn let_in(edit tx: Tx, identity: Identity) -> Actor {
+  claim if succeeds {
+    match identity {
+      :captain => result is :captain
+      :coach(id, hash) => result == :coach(id) and has_token(_, id, hash) returned true
+    }
+  }
 
-  if by.role == Int(Role.captain) { return :captain }
-  :coach(by.id.to_int() else panic("sign_in names a coach by their id"))
+  // Revoking a token takes a turn too, so what's found holds until this change ends.
+  claim before has_token(_, _, _) { take_turn(_) returned _ }
+
+  take_turn(edit tx)
+  :coach(id, hash) = identity else return :captain
+  if not has_token(edit tx, id, hash) {
+    fail error.new(401, "that token has ended", code: "token_ended")
+  }
+
+  :coach(id)
+}
+
+fn has_token(edit tx: Tx, id: Int, hash: [u8; 32]) -> Bool {
+  tx.one<Int>("select id from {Coaches.rows()} where id = {id} and token_hash = {hash}") is not none
 }
 
 // Only signing in makes a caller, and main.stet claims that no Actor comes from anywhere but these
@@ -91,19 +109,28 @@ pub fn Coach.actor(self) -> Actor {
 data TokenOwner is Row { id: Int }
 
 // The captain's token is a setting. A coach's is stored, as its hash.
-pub fn sign_in(request: http.SignInRequest, captain_token: keys.Key) -> auth.SignIn<Text> {
+pub fn sign_in(request: http.SignInRequest, captain_token: keys.Key) -> auth.SignIn<Identity> {
   proof = auth.verify_key("CAPTAIN_TOKEN", request.bearer(), captain_token) catch e {
     return auth.key_unavailable(e)
   }
 
   if proof is not none {
-    return auth.by_proof_lookup(proof, _ => :found("captain", Int(Role.captain)))
+    return auth.by_proof_lookup_with_id(
+      proof,
+      _ => :found(Identity.captain, Int(Role.captain)),
+      account_id,
+    )
   }
 
-  auth.by_hash(request.bearer(), hash => {
+  auth.by_hash_with_id(request.bearer(), hash => {
     owner = Coaches.whole().find_by_token<TokenOwner>("token_hash", hash) else return :unknown
-    :found("{owner.id}", Int(Role.coach))
-  })
+    :found(Identity.coach(owner.id, hash), Int(Role.coach))
+  }, account_id)
+}
+
+// Idempotency keys are stored under this, so it stays the same when a token is replaced.
+fn account_id(identity: Identity) -> Text {
+  if identity is :coach(id, _) { "{id}" } else { "captain" }
 }
 
 // ## Tables

@@ -8,12 +8,12 @@ import server/http { Created }
 import server/row
 import server/row_ids { Id }
 import server/verbs { Verbs }
-import ./access { Boats, Captain, Official }
+import ./access { Boats, Captain, Identity, Official }
 import ./fitness { SeatKind, Weight }
 import ./inputs { Name, Paging }
 import ./withdrawals
 
-pub fn add_routes(edit router: http.Router<Text>) {
+pub fn add_routes(edit router: http.Router<Identity>) {
   router.read("GET /boats", list_boats)
   router.read("GET /boats/:id", show_boat)
   router.change("POST /boats", add_boat)

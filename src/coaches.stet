@@ -6,10 +6,10 @@ import server/db { Page, Tx }
 import server/http
 import server/row
 import server/verbs { Verbs }
-import ./access { Captain }
+import ./access { Captain, Identity }
 import ./inputs { Name, Paging }
 
-pub fn add_routes(edit router: http.Router<Text>) {
+pub fn add_routes(edit router: http.Router<Identity>) {
   router.change("POST /coaches", add_coach)
   router.read("GET /coaches", list_coaches)
 

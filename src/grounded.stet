@@ -4,14 +4,14 @@ import server/db { Tx }
 import server/http
 import server/row_ids { Id }
 import server/verbs { Verbs }
-import ./access { Captain, Outings }
+import ./access { Captain, Identity, Outings }
 import ./board { Outing, OutingRow }
 import ./calendar
 import ./lifecycle { State }
 import ./river { Status }
 import ./views { BoatName, MemberName }
 
-pub fn add_routes(edit router: http.Router<Text>) {
+pub fn add_routes(edit router: http.Router<Identity>) {
   router.query("GET /river/grounded", list_grounded)
 }
 

@@ -7,7 +7,7 @@ import system
 import server/config
 import server/db { Db, Tx }
 import server/http
-import ./access { Role }
+import ./access { Identity, Role }
 import ./board
 import ./boats
 import ./calendar
@@ -65,7 +65,7 @@ claim before Tx.save(_, _, _, _) inside db.change { Tx.lock returned _ }
 claim never uses access.outings_to_edit except [board.add, board.save, board.change_plan]
 claim never uses access.seats_to_edit except [board.add, board.change_plan]
 
-fn add_routes(edit router: http.Router<Text>) {
+fn add_routes(edit router: http.Router<Identity>) {
   coaches.add_routes(edit router)
   qualifications.add_routes(edit router)
   members.add_routes(edit router)

@@ -8,13 +8,13 @@ import server/http { Created }
 import server/row
 import server/row_ids { Id }
 import server/verbs { Verbs }
-import ./access { Captain, Members, Official, Qualifications }
+import ./access { Captain, Identity, Members, Official, Qualifications }
 import ./fitness { Side, Weight }
 import ./inputs { Name, Paging }
 import ./qualifications
 import ./withdrawals
 
-pub fn add_routes(edit router: http.Router<Text>) {
+pub fn add_routes(edit router: http.Router<Identity>) {
   router.read("GET /members", list_members)
   router.read("GET /members/:id", show_member)
   router.change("POST /members", add_member)

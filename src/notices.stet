@@ -5,13 +5,13 @@ import sql { Row }
 import server/db { Page, Tx }
 import server/http
 import server/verbs { Verbs }
-import ./access { Coach }
+import ./access { Coach, Identity }
 import ./fitness { Problem }
 import ./inputs { Paging }
 import ./lifecycle { Facts, Move, State }
 import ./river { Status }
 
-pub fn add_routes(edit router: http.Router<Text>) {
+pub fn add_routes(edit router: http.Router<Identity>) {
   router.read("GET /notices", list_notices)
   router.change("DELETE /notices/:id", dismiss)
 }

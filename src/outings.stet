@@ -6,7 +6,7 @@ import server/db { Page, Tx }
 import server/http { Created }
 import server/row_ids { Id }
 import server/verbs { Verbs }
-import ./access { Captain, Coach, Official, Outings }
+import ./access { Captain, Coach, Identity, Official, Outings }
 import ./board { Outing, OutingRow }
 import ./calendar
 import ./inputs { Paging }
@@ -16,7 +16,7 @@ import ./plans { Plan }
 import ./river
 import ./views { OutingView }
 
-pub fn add_routes(edit router: http.Router<Text>) {
+pub fn add_routes(edit router: http.Router<Identity>) {
   router.query("GET /outings", list_outings)
   router.query("GET /outings/:id", show_outing)
   router.change("POST /outings", add_outing)

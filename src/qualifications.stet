@@ -6,11 +6,11 @@ import server/db { Page, Tx }
 import server/http { Created }
 import server/row_ids { Id }
 import server/verbs { Verbs }
-import ./access { Captain, Official, Qualifications }
+import ./access { Captain, Identity, Official, Qualifications }
 import ./fitness { Level }
 import ./inputs { Name, Paging }
 
-pub fn add_routes(edit router: http.Router<Text>) {
+pub fn add_routes(edit router: http.Router<Identity>) {
   router.read("GET /qualifications", list_qualifications)
   router.change("POST /qualifications", add_qualification)
 }

@@ -7,12 +7,12 @@ import server/http
 import server/row
 import server/row_ids { Id }
 import server/verbs { Verbs }
-import ./access { Captain, Official, Qualifications }
+import ./access { Captain, Identity, Official, Qualifications }
 import ./fitness { Level, Requirement }
 import ./qualifications
 import ./withdrawals
 
-pub fn add_routes(edit router: http.Router<Text>) {
+pub fn add_routes(edit router: http.Router<Identity>) {
   router.query("GET /river", show_river)
   router.change("PUT /river", post_status)
   router.query("GET /river/rules", show_rules)

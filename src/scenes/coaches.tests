@@ -89,3 +89,14 @@ test "once the captain is told that a token has ended, nothing more is saved wit
     expect renewed.with_slow_body(2s).call(method, path, body).status() < 300
   })
 }
+
+test "a retry under a coach's new token isn't done twice, and each coach has keys of their own" {
+  with_club(ann => {
+    add = plan([novice, rob])
+    expect ann.with_header("idempotency-key", "k").post("/outings", add).int_at("id") == 1
+    renewed = with_token("Ann", captain().post("/coaches/1/token", "").text_at("token"))
+    expect renewed.with_header("idempotency-key", "k").post("/outings", add).int_at("id") == 1
+    bo = add_coach("Bo")
+    expect bo.with_header("idempotency-key", "k").post("/outings", add).int_at("id") == 2
+  })
+}
