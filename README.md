@@ -80,19 +80,21 @@ again, and gets its first reply, which may be out of date. If that had a token, 
 - A recheck withdraws approval from just the waiting crews that aren't fit. Of the approved, fit crews,
   those called grounded at a status are just those that it would withdraw.
 
-**Proved of the code around them,** in src/board.stet, views.stet, outings.stet and withdrawals.stet:
+**Proved of the code around them:**
 - Each person that's read from the database is put in their own seat of their own outing. A decision
   is given those people, and that outing's steering seat, weight range, coach, state and revision.
-  An outing is shown with the same people and revision.
+  An outing is shown with the same people and revision, and a grounded one with whoever steers it.
+- The qualification that's needed now is looked up for the status that the river was found to have.
 - A request that alters the boat, the start or any seat is saved as a change of crew. An ask, an
   approval, a decline, a launch or a cancel that succeeds has saved what was decided.
-- When approvals are rechecked, so is every waiting crew that was found. Each withdrawal is saved,
-  and followed by a notice.
+- A change to the river, its rules, a member or a boat is followed by a recheck of every waiting crew
+  that's found. Each withdrawal is saved, and followed by a notice.
+- A coach is only let in if their token is found again once their request has asked for its turn.
 
 **Proved of every route,** including one that's added later, in src/main.stet: it decides as whoever
 signed in, on an outing and a river that it read in the same transaction, and an outing's state is
 only ever updated with the result of such a decision. A change asks for the club's one lock before
-it decides or writes, so changes take turns.
+it decides or writes.
 
 The proofs stop at the SQL. They know that a statement was sent, and not what it finds or changes.
 They also take the caller's role and the bounds of "today" as given.
@@ -109,9 +111,9 @@ They also take the caller's role and the bounds of "today" as given.
 The database doesn't know who is calling, which revision the captain named, or what day it is.
 
 **Only tested:** telling the captain from a coach by their token, which action each route asks for,
-the statements that load and save, finding the waiting crews and today's, which problems an unfit
-crew is said to have, what a notice says and who can read it, and the JSON. The tests in src/scenes/
-run the server on Postgres:
+that the lock makes changes take turns, the statements that load and save, finding the waiting crews
+and today's, putting the grounded list together, which problems an unfit crew is said to have, what a
+notice says and who can read it, and the JSON. The tests in src/scenes/ run the server on Postgres:
 - against a plain model with two coaches and several days, on every request by every caller in
   every state, and on generated steps
 - with overlapping requests, crashes and lost replies

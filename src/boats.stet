@@ -62,6 +62,10 @@ fn add_boat(captain: Captain, edit tx: Tx, new: Details) -> Created<Boat> {
 }
 
 fn change_boat(captain: Captain, edit tx: Tx, id: Id<Boats>, patch: http.Patch<Details>) -> Boat {
+  claim if succeeds {
+    after Tx.save(_, _, _, _) returned _ { withdrawals.withdraw_unfit(_) returned _ }
+  }
+
   before = error.found(tx.find<Boat>(access.boats(), id))
   was = before.details.value
   details = patch.applied_to(was)

@@ -51,6 +51,12 @@ fn list_grounded(_: Captain, edit tx: Tx, question: Question) -> Answer {
 }
 
 fn show(outing: Outing) -> Grounded {
+  // The captain is given the name of whoever sits in that outing's steering seat.
+  claim result.outing_id == outing.row.id
+  claim outing.occupants.get(outing.boat.details.value.steering_seat - 1) is some(steerer)
+    and result.steerer?.id == steerer?.id
+    and result.steerer?.name == steerer?.name
+
   boat = outing.boat.details.value
   Grounded {
     outing_id: outing.row.id,

@@ -32,9 +32,10 @@ claim before lifecycle.act(_, actor, _) inside db.change {
 
 // A decision is made on an outing and a river that were read in the same transaction.
 claim before lifecycle.act(facts, _, _) inside db.change {
-  (any board.load(_, _) returned outing { board.are_facts_of(facts, outing) })
-    and board.Outing.facts(_, _) returned facts  // So no route makes up `is_today` either.
-    and river.requirement_now(_) returned facts.required
+  (any board.load(_, _) returned outing {
+    board.are_facts_of(facts, outing)
+      and board.Outing.facts(outing, _) returned facts  // So no route makes up `is_today` either.
+  }) and river.requirement_now(_) returned facts.required
 }
 
 claim before lifecycle.recheck(facts) inside db.change {

@@ -55,6 +55,10 @@ fn change_member(
   id: Id<Members>,
   patch: http.Patch<Details>,
 ) -> Member {
+  claim if succeeds {
+    after Tx.save(_, _, _, _) returned _ { withdrawals.withdraw_unfit(_) returned _ }
+  }
+
   before = error.found(tx.find<Member>(access.members(), id))
   details = patch.applied_to(before.details.value)
   check_qualification(edit tx, details)

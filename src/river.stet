@@ -43,6 +43,10 @@ pub fn requirement_at(edit tx: Tx, status: Status) -> Requirement {
 }
 
 pub fn requirement_now(edit tx: Tx) -> Requirement {
+  claim if succeeds {
+    any current(_) returned river { requirement_at(_, river.status) returned result }
+  }
+
   status = current(edit tx).status
   requirement_at(edit tx, status)
 }
@@ -53,6 +57,10 @@ data NewStatus is Json { status: Status }
 data Posted is Json { status: Status, posted_at: Moment, withdrawn_outing_ids: List<Int> }
 
 fn post_status(captain: Captain, edit tx: Tx, new: NewStatus) -> Posted {
+  claim if succeeds {
+    after access.river_to_edit(_) returned _ { withdrawals.withdraw_unfit(_) returned _ }
+  }
+
   tx.execute("update {access.river_to_edit(captain)} set status = {new.status}, posted_at = now()")
   withdrawn_outing_ids = withdrawals.withdraw_unfit(edit tx)
   Posted { status: new.status, posted_at: current(edit tx).posted_at, withdrawn_outing_ids }
@@ -95,6 +103,10 @@ fn qualification_at(edit tx: Tx, status: Status) -> Id<Qualifications>? {
 }
 
 fn set_rules(captain: Captain, edit tx: Tx, new: Rules) -> Rules {
+  claim if succeeds {
+    after access.river_rules_to_edit(_) returned _ { withdrawals.withdraw_unfit(_) returned _ }
+  }
+
   var previous: Requirement? = none
   for status in Status.all {
     id = new.at(status)
