@@ -3,10 +3,17 @@
 ## Open questions
 - **Which crews are "waiting"?** Taken to be those that are approved and haven't launched, on any
   day. So today's river also withdraws tomorrow's approvals, and a crew on the water is left alone.
+- **Should an unused approval expire with its day?** It doesn't. It can't launch, but a later river
+  still withdraws it and sends a notice, and the captain may approve a past outing. They pile up, and
+  a post that has to withdraw more than about 30,000 would run out of time and change nothing.
+- **How early may a launch be recorded?** At any time on its day. So a coach can record an evening
+  launch in the morning, and that crew then escapes a worsening river and the grounded list.
 - **Does a higher steering qualification cover a lower one?** Taken to be so: each has a level.
 - **May a rower or a boat be in two outings at once?** The spec gives outings no length and doesn't
-  forbid it, so nothing checks it.
+  forbid it, so nothing checks it. Both outings can be approved and launched.
 - **Are there sculling boats?** The spec only speaks of an oar on one side, so no seat has two.
+- **Who should hear of a withdrawal once its coach's token is revoked?** The notice still goes to that
+  coach, who can't read it. The captain can approve their outings, but can't hand them to another.
 
 ## What must always hold
 1. Nobody but the captain approves a launch, and only of the crew that the captain was shown.

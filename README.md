@@ -14,9 +14,9 @@ database, at http://127.0.0.1:8080:
     CLUB_TIME_ZONE=Europe/London kit/bin/with-database tmp/main
 
 For real use, build it with `stet release`, and run that with `DATABASE_URL` set. It makes its own
-tables, and several copies can share them. `CAPTAIN_TOKEN` has at least 16 bytes, and whoever holds
-it is the captain. `CLUB_TIME_ZONE` decides what "today" is, and is UTC unless it's set. `HOST` and
-`PORT` say where to listen, and `HOSTS` lists the names to answer to.
+tables, and several copies of the same build can share them. `CAPTAIN_TOKEN` has at least 16 bytes,
+and whoever holds it is the captain. `CLUB_TIME_ZONE` decides what "today" is, and is UTC unless
+it's set. `HOST` and `PORT` say where to listen, and `HOSTS` lists the names to answer to.
 
 In a shell that has the same `CAPTAIN_TOKEN`:
 
