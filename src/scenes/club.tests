@@ -1,8 +1,9 @@
 // Helpers for the tests that run the real server, beside an empty database, on a simulated network
 // and a clock that starts on 2027-03-01 just after 09:00 UTC.
 import json
+import time
 import server/db { Schema }
-import server/scenarios { Reply, TestClient, as_user }
+import server/scenarios { Reply, TestClient, as_user, kill, move_clock, start }
 import server/test_db
 import ../database
 import ../main
@@ -89,9 +90,30 @@ pub fn with_club(scene: fn(TestClient)) {
   })
 }
 
+// Moves the clock to that instant. It runs on from there, and a request takes about 50 ms.
+pub fn set_clock(to: Str) {
+  move_clock((time.parse(to) else panic("it's a time")) - Clock.now())
+}
+
+// A time on a day of June 2027 in London, which is then an hour ahead of UTC.
+pub fn june(day: Int, time_of_day: Str) -> Text { "2027-06-{day.zero_pad(2)}T{time_of_day}+01:00" }
+
+// The same club, in London, at 09:00 on 10 June.
+pub fn with_london_club(scene: fn(TestClient)) {
+  with_club(ann => {
+    kill()
+    set_clock(june(10, "09:00:00"))
+    start(["CLUB_TIME_ZONE=Europe/London"])
+    scene(ann)
+  })
+}
+
 pub fn plan(crew: [Int?], boat_id: Int = 1, starts_at: Str = "2027-03-01T17:00:00Z") -> Text {
   json.object().put("boat_id", boat_id).put("starts_at", starts_at).put("crew", crew).finish()
 }
+
+// A pair that a green river allows, and an amber one doesn't.
+pub fn novices_at(starts_at: Str) -> Text { plan([novice, rob], starts_at: starts_at) }
 
 // Each of these three returns the id of a new outing.
 pub fn drafted(coach: TestClient, body: Str) -> Int { coach.post("/outings", body).int_at("id") }
