@@ -42,18 +42,17 @@ pub fn Outing.crew(self) -> Crew {
 
 pub fn Outing.facts(self, required: Requirement) -> Facts {
   claim are_facts_of(result, self) and result.required == required
-  claim any calendar.today() returned today {
-    result.is_today == (today.start <= @row.starts_at < today.end)
-  }
+  claim calendar.now() returned result.now
 
   Facts {
     outing_id: @row.id.value,
     coach_id: @row.coach_id,
+    starts_at: @row.starts_at,
     state: @row.state,
     revision: @row.revision,
     crew: @crew(),
     required,
-    is_today: calendar.today().has(@row.starts_at),
+    now: calendar.now(),
   }
 }
 
@@ -86,6 +85,7 @@ pub spec fn is_crew_of(crew: Crew, outing: Outing) -> Bool {
 pub spec fn are_facts_of(facts: Facts, outing: Outing) -> Bool {
   facts.outing_id == outing.row.id.value
     and facts.coach_id == outing.row.coach_id
+    and facts.starts_at == outing.row.starts_at
     and facts.state == outing.row.state
     and facts.revision == outing.row.revision
     and is_crew_of(facts.crew, outing)

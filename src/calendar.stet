@@ -20,6 +20,13 @@ pub fn day_of(date: Date) -> Day? {
   Day { start: club.start_of_day(date), end: club.start_of_day(try date.plus_days(1)) }
 }
 
-pub fn today() -> Day {
-  day_of(Given<Zone>.get().to_local(Clock.now()).date) else panic("it isn't the year 9999 yet")
+// One reading of the clock, and the club's day that it falls in.
+pub data Now { moment: Moment, today: Day }
+
+pub fn now() -> Now {
+  claim Clock.now() returned result.moment
+
+  moment = Clock.now()
+  today = day_of(Given<Zone>.get().to_local(moment).date) else panic("it isn't the year 9999 yet")
+  Now { moment, today }
 }

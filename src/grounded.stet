@@ -32,7 +32,7 @@ data Answer is Json { status: Status, crews: List<Grounded> }
 
 fn list_grounded(_: Captain, edit tx: Tx, question: Question) -> Answer {
   required = river.requirement_at(edit tx, question.status)
-  today = calendar.today()
+  today = calendar.now().today
   rows = tx.all<OutingRow>("""
     select * from {access.outings()}
     where starts_at >= {today.start} and starts_at < {today.end} order by starts_at, id

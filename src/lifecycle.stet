@@ -2,6 +2,7 @@
 // clock.
 import json { Json }
 import sql { Row }
+import ./calendar { Now }
 import ./fitness { Crew, Problem, Requirement }
 
 // A crew is *waiting* while it's approved. Launched and canceled are final.
@@ -20,11 +21,12 @@ pub type Action = change | ask | approve(Int) | decline | launch | cancel
 pub data Facts {
   outing_id: Int,
   coach_id: Int,
+  starts_at: Moment,
   state: State,
   revision: Int,
   crew: Crew,
   required: Requirement,  // by the river as it is now
-  is_today: Bool,
+  now: Now,
 }
 
 // Only this module can make one, and a state can't be saved without one.
@@ -71,6 +73,7 @@ pub fn act(facts: Facts, actor: Actor, action: Action) -> Move {
   spec is_captain = actor is :captain
   spec is_its_coach = actor is :coach(caller) and caller == facts.coach_id
   spec is_open = facts.state is not :launched | :canceled
+  spec is_today = facts.now.today.start <= facts.starts_at < facts.now.today.end
   claim if action is :change { succeeds == (is_its_coach and is_open) }
   claim if action is :ask {
     succeeds == (is_its_coach and facts.state is :draft | :withdrawn | :declined)
@@ -85,7 +88,7 @@ pub fn act(facts: Facts, actor: Actor, action: Action) -> Move {
     succeeds
       == ((is_captain or is_its_coach)
         and facts.state is :approved
-        and facts.is_today
+        and is_today
         and fitness.is_fit(facts.crew, facts.required))
   }
 
@@ -112,8 +115,12 @@ pub fn act(facts: Facts, actor: Actor, action: Action) -> Move {
 
   // Nobody launches without an approval, on another day, or in an unfit crew.
   claim if succeeds and result.to is :launched {
-    facts.state is :approved and facts.is_today and fitness.is_fit(facts.crew, facts.required)
+    facts.state is :approved and is_today and fitness.is_fit(facts.crew, facts.required)
   }
+
+  // A crew that's more than half an hour from its start is still ashore. Nothing makes it count as
+  // being on the water, where a worsening river would leave it alone.
+  claim if succeeds and facts.starts_at - facts.now.moment > 30m { result.to is not :launched }
 
   // One coach can't touch another's outing, and nobody can touch one that's over.
   claim if actor is :coach(id) and id != facts.coach_id { fails }
@@ -122,7 +129,7 @@ pub fn act(facts: Facts, actor: Actor, action: Action) -> Move {
   if not is_allowed(actor, action, facts.coach_id) { fail Refusal.not_allowed }
   to = next_state(facts.state, action) else fail Refusal.wrong_state(facts.state)
   if action is :approve(seen) and seen != facts.revision { fail Refusal.crew_changed }
-  if action is :launch and not facts.is_today { fail Refusal.not_today }
+  if action is :launch and not facts.now.today.has(facts.starts_at) { fail Refusal.not_today }
   if to is :approved | :launched {
     if facts.crew.problems(facts.required).first() is some(problem) { fail Refusal.unfit(problem) }
   }

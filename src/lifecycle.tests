@@ -1,6 +1,16 @@
+import ./calendar { Day }
 import ./fitness { Person, Seat }
 
+const midnight = Moment.from_ms(0)
+
+// That long after the first day began.
+fn clock_at(time: Duration) -> Now {
+  start = midnight + 24h * (time.ms() / 24h.ms())
+  Now { moment: midnight + time, today: Day { start, end: start + 24h } }
+}
+
 // Coach 7's pair, at its third revision, which is steered by someone with a level 1 qualification.
+// It starts at 18:00 on the first day, and that's the time now.
 fn pair(state: State, required: Requirement = :at_least(1)) -> Facts {
   person = Person { side: :either, weight: 75, level: 1 }
   crew = Crew {
@@ -10,7 +20,8 @@ fn pair(state: State, required: Requirement = :at_least(1)) -> Facts {
     max_average: 80,
   }
 
-  Facts { outing_id: 1, coach_id: 7, state, revision: 3, crew, required, is_today: true }
+  (starts_at, now) = (midnight + 18h, clock_at(18h))
+  Facts { outing_id: 1, coach_id: 7, starts_at, state, revision: 3, crew, required, now }
 }
 
 test "a crew asks, is approved and launches" {
@@ -26,7 +37,7 @@ test "each refusal gives its reason" {
   expect act(pair(:requested), :captain, :approve(2)) fails Refusal.crew_changed
   expect act(pair(:requested, :closed), :captain, :approve(3)) fails Refusal.unfit(:river_closed)
   expect act(
-    Facts { ..pair(:approved), is_today: false },
+    Facts { ..pair(:approved), starts_at: midnight + 24h },
     :captain,
     :launch,
   ) fails Refusal.not_today

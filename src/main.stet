@@ -34,7 +34,7 @@ claim before lifecycle.act(_, actor, _) inside db.change {
 claim before lifecycle.act(facts, _, _) inside db.change {
   (any board.load(_, _) returned outing {
     board.are_facts_of(facts, outing)
-      and board.Outing.facts(outing, _) returned facts  // So no route makes up `is_today` either.
+      and board.Outing.facts(outing, _) returned facts  // So no route makes up the time either.
   }) and river.requirement_now(_) returned facts.required
 }
 
