@@ -6,8 +6,6 @@
 - **Should an unused approval expire with its day?** It doesn't. It can't launch, but a later river
   still withdraws it and sends a notice, and the captain may approve a past outing. They pile up, and
   a post that has to withdraw more than about 30,000 would run out of time and change nothing.
-- **How early may a launch be recorded?** At any time on its day. So a coach can record an evening
-  launch in the morning, and that crew then escapes a worsening river and the grounded list.
 - **Does a higher steering qualification cover a lower one?** Taken to be so: each has a level.
 - **May a rower or a boat be in two outings at once?** The spec gives outings no length and doesn't
   forbid it, so nothing checks it. Both outings can be approved and launched.
@@ -27,6 +25,7 @@
 7. Changes take turns, so a worsening river is never lost to coaches who are busy at the time.
 8. Once a token has been revoked or replaced, nothing more is saved with it, even by a request that
    had already begun.
+9. No launch is recorded more than 30 minutes before its outing's start.
 
 ## Other rules
 - Only the captain edits members, boats and qualifications, so a coach can't make a crew fit by
@@ -45,7 +44,8 @@
   that changes nothing isn't. Each change raises the outing's revision, which never falls.
 - The captain may decline a request, or an approval that hasn't been used. Its coach may ask again.
 - An outing may be approved ahead of its day, by the river as it is then, but only launches on its
-  day.
+  day. A crew that wants to go more than 30 minutes early changes its start and asks again.
+- `too_early` is only given when no other refusal applies, so on an earlier day it's `not_today`.
 - A change to the river's rules, a member or a boat withdraws approval as a worsening river does,
   from just the waiting crews that it leaves unfit.
 - A withdrawn approval doesn't come back when the river improves. The coach has to ask again.

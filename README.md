@@ -57,7 +57,8 @@ In a shell that has the same `CAPTAIN_TOKEN`:
 | `POST /outings/:id/ask` | its coach | Makes a `draft`, `withdrawn` or `declined` outing `requested` |
 | `POST /outings/:id/approve` | captain | Makes it `approved`. Send the `revision` that you looked at |
 | `POST /outings/:id/decline` | captain | Makes it `declined` |
-| `POST /outings/:id/launch`, `/cancel` | its coach, captain | Makes it `launched` or `canceled` |
+| `POST /outings/:id/launch` | its coach, captain | Makes it `launched`, on its own day and from 30 minutes before its start. Sooner gets 409 `too_early` |
+| `POST /outings/:id/cancel` | its coach, captain | Makes it `canceled` |
 | `GET /notices`, `DELETE /notices/:id` | coach | Lists the coach's own notices, or dismisses one |
 | `GET /outings?day=&state=&coach_id=` | both | Each has the `problems` that would stop an approval now |
 | `GET /outings/:id`, `/members`, `/members/:id`, `/boats`, `/boats/:id`, `/qualifications`, `/river`, `/river/rules` | both | |
@@ -73,9 +74,9 @@ again, and gets its first reply, which may be out of date. If that had a token, 
 - A crew is found fit just when every seat has someone who suits it, the rowers' exact average
   weight is in the boat's range, and the person steering is qualified.
 - An approval is given just when the captain approves the current revision of a fit crew that has
-  asked. Only an approved, fit crew launches, and only on its day.
-- A change, an ask, a decline, a launch and a cancel are each allowed just when the caller and the
-  outing's state are right for it. Each leads to its own state, and none to `withdrawn`. So a change
+  asked. Only an approved, fit crew launches, only on its day, and at most 30 minutes before its start.
+- A change, an ask, a decline, a launch and a cancel are each allowed just when the caller, the
+  outing's state and the time are right for it. Each leads to its own state, and none to `withdrawn`. So a change
   makes a draft, only its own coach can ask again, and only the captain declines.
 - A recheck withdraws approval from just the waiting crews that aren't fit. Of the approved, fit crews,
   those called grounded at a status are just those that it would withdraw.

@@ -38,6 +38,10 @@ pub type Refusal =
   | crew_changed
   | unfit(Problem)  // the first of its problems
   | not_today
+  | too_early
+
+// How long before its start an outing may launch.
+const launch_lead = 30m
 
 fn is_allowed(actor: Actor, action: Action, coach_id: Int) -> Bool {
   match action {
@@ -89,6 +93,7 @@ pub fn act(facts: Facts, actor: Actor, action: Action) -> Move {
       == ((is_captain or is_its_coach)
         and facts.state is :approved
         and is_today
+        and facts.starts_at - facts.now.moment <= 30m
         and fitness.is_fit(facts.crew, facts.required))
   }
 
@@ -132,6 +137,10 @@ pub fn act(facts: Facts, actor: Actor, action: Action) -> Move {
   if action is :launch and not facts.now.today.has(facts.starts_at) { fail Refusal.not_today }
   if to is :approved | :launched {
     if facts.crew.problems(facts.required).first() is some(problem) { fail Refusal.unfit(problem) }
+  }
+
+  if action is :launch and facts.now.moment < facts.starts_at - launch_lead {
+    fail Refusal.too_early
   }
 
   Move { outing_id: facts.outing_id, to }

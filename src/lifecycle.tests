@@ -43,6 +43,22 @@ test "each refusal gives its reason" {
   ) fails Refusal.not_today
 }
 
+test "a crew launches from 30 minutes before its start, to the instant, until its day ends" {
+  actor = each(Actor.captain, :coach(7))
+  in_time = Facts { ..pair(:approved), now: clock_at(each(17h + 30m, 24h - 1us)) }
+  expect act(in_time, actor, :launch).to == :launched
+
+  early = Facts { ..pair(:approved), now: clock_at(17h + 30m - 1us) }
+  expect act(early, actor, :launch) fails Refusal.too_early
+
+  // The other refusals come first.
+  expect act(early, :coach(8), :launch) fails Refusal.not_allowed
+  expect act(Facts { ..early, state: :draft }, actor, :launch) fails Refusal.wrong_state(:draft)
+  expect act(Facts { ..early, required: :closed }, actor, :launch) fails Refusal.unfit(
+    :river_closed
+  )
+}
+
 test "a recheck only touches a waiting crew that no longer qualifies" {
   state = each(State.all)
   expect recheck(pair(state)) is none

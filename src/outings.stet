@@ -132,6 +132,7 @@ fn as_error(refusal: Refusal) -> error.Error {
     :wrong_state(state) => error.conflict("the outing's state is {state}", code: "wrong_state")
     :crew_changed => error.conflict("the crew is at another revision", code: "crew_changed")
     :not_today => error.conflict("an outing only launches on its own day", code: "not_today")
+    :too_early => error.conflict("the outing starts in over 30 minutes", code: "too_early")
     :unfit(problem) => error.conflict("the crew isn't fit: {problem.reason()}", code: "unfit")
   }
 }

@@ -1,9 +1,10 @@
 // Takes the same steps on the server and on the plain model, and compares them after each one.
 import json
 import random { Rng }
-import server/scenarios { Reply, TestClient, move_clock }
-import ./club { add_coach, captain, post_river, with_club }
-import ./model { Flag, Hand, Model, Outing, Plan, Rower, Time, Verb, Who }
+import time
+import server/scenarios { Reply, TestClient }
+import ./club { add_coach, captain, post_river, set_clock, with_club }
+import ./model { Flag, Hand, Hour, Model, Outing, Plan, Rower, Time, Verb, Who }
 
 with scenarios
 
@@ -31,6 +32,7 @@ type Step =
   | approve_last_revision(Recent)
   | ask_and_approve(Recent)
   | dismiss(Who, Who)  // The first tries to dismiss the second's oldest notice.
+  | wait_until(Hour)
   | next_day
 
 type Steps = List<Step> where it.size <= 16
@@ -51,6 +53,7 @@ fn with_both(scene: fn(edit Both)) {
       + `"min_average_kg":75,"max_average_kg":90}`
     expect captain().post("/boats", boat).status() == 201
     var both = Both { model: Model {}, clients: [ann, add_coach("Bo"), captain()] }
+    both.match_clocks()
     for outing in first_outings { both.add_approved(outing) }
     expect both.model.outings.all(outing => outing.state == "approved")
     scene(edit both)
@@ -64,16 +67,12 @@ fn answer(reply: Reply) -> Text {
   "{reply.status()} {reply.text_at("code")}"
 }
 
-fn start_of(plan: Plan) -> Text {
-  date = if plan.day == 0 { "02-28" } else { "03-{plan.day.zero_pad(2)}" }
-  time = match plan.time {
-    :midnight => "00:00:00"
-    :evening => "17:00:00"
-    :last_second => "23:59:59"
-  }
-
-  "2027-{date}T{time}.000Z"
+fn instant(day: Int, since_midnight: Duration) -> Text {
+  day_zero = time.parse("2027-02-28T00:00:00Z") else panic("it's a time")
+  time.format(day_zero + 24h * day + since_midnight)
 }
+
+fn start_of(plan: Plan) -> Text { instant(plan.day, plan.time.since_midnight) }
 
 fn grade_id(grade: Int) -> Int? {
   if grade == 0 { none } else { grade }
@@ -85,6 +84,9 @@ fn Both.who(self, by: By, at: Int, verb: Verb = :ask) -> Who {
   if by is :named(who) { return who }
   if verb is :approve | :decline { :captain } else { @model.outings[at].coach }
 }
+
+// The model's clock stands still between steps, and the server's doesn't.
+fn Both.match_clocks(self) { set_clock(instant(@model.today, @model.hour.since_midnight)) }
 
 fn Both.add(edit self, outing: Outing) {
   body = club.plan(outing.plan.crew, outing.plan.boat, start_of(outing.plan))
@@ -180,11 +182,11 @@ fn Both.take_step(edit self, step: Step) {
     :approve_last_revision(recent) => @act(:usual, @at(recent), :approve, revisions_behind: 1)
     :ask_and_approve(recent) => @ask_and_approve(@at(recent))
     :dismiss(who, owner) => @dismiss(who, owner)
-    :next_day => {
-      move_clock(24h)
-      @model.today += 1
-    }
+    :wait_until(hour) => @model.wait_until(hour)
+    :next_day => @model.wait_until(@model.hour)
   }
+
+  @match_clocks()
 }
 
 // ## Comparing
@@ -323,6 +325,7 @@ fn likely_step(edit rng: Rng) -> Step {
       pick<Kilos>(edit rng, [74, 80, 90, 90]),
     )
     14..=17 => :add(recent)
+    18 | 21 => :wait_until(pick(edit rng, Hour.all))
     19..=20 =>
       :reseat(by, recent, SeatAt(rng.below(3)), if rng.below(6) == 0 { none } else { member })
     22 => :change_boat(by, recent, boat)
@@ -374,7 +377,8 @@ test "they agree through a long, busy spell" {
 
     // The spell mustn't be so quiet that agreeing is easy.
     for code in [
-      "not_allowed", "wrong_state", "crew_changed", "unfit", "not_today", "seated_twice",
+      "not_allowed", "wrong_state", "crew_changed", "unfit", "not_today", "too_early",
+      "seated_twice",
     ] {
       expect both.answers.keys().join(",").contains(code)
     }

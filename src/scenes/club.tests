@@ -108,7 +108,8 @@ pub fn with_london_club(scene: fn(TestClient)) {
   })
 }
 
-pub fn plan(crew: [Int?], boat_id: Int = 1, starts_at: Str = "2027-03-01T17:00:00Z") -> Text {
+// Unless it's given another start, it's near enough to launch as soon as it's approved.
+pub fn plan(crew: [Int?], boat_id: Int = 1, starts_at: Str = "2027-03-01T09:15:00Z") -> Text {
   json.object().put("boat_id", boat_id).put("starts_at", starts_at).put("crew", crew).finish()
 }
 

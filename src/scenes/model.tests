@@ -11,7 +11,20 @@ pub data Rower { hand: Hand?, kilos: Int, grade: Int }
 // `oars` has none for a cox's seat, and `helm` is an index into it.
 pub data Hull { oars: List<Hand?>, helm: Int, least: Int = 70, most: Int = 80 }
 
-pub type Time = midnight | evening | last_second
+// When an outing starts.
+pub table Time | since_midnight: Duration {
+  midnight     | 0s
+  evening      | 17h
+  last_second  | 24h - 1s
+}
+
+// What the clock shows.
+pub table Hour   | since_midnight: Duration {
+  first_minute   | 0s
+  just_too_early | 16h + 29m
+  just_in_time   | 16h + 30m
+  last_minute    | 24h - 1m
+}
 
 // Day 1 is 1 March 2027. Boats and members go by their ids.
 pub data Plan { boat: Int, crew: List<Int?>, day: Int = 1, time: Time = :evening }
@@ -25,6 +38,7 @@ pub data Notice { coach: Who, outing_id: Int, state: Text, flag: Flag, problems:
 // It starts as the club that `with_club` sets up, with a third boat that's steered from seat 2.
 pub data Model {
   today: Int = 1,
+  hour: Hour = :just_in_time,
   flag: Flag = :green,
   needs: List<Int> = [1, 2, 3, 0],  // the grade for each flag
   rowers: List<Rower> = [
@@ -86,6 +100,14 @@ pub fn Model.problems(self, plan: Plan) -> Text {
 }
 
 fn Model.qualifies(self, plan: Plan) -> Bool { @problems(plan) == "[]" }
+
+// ## Time
+
+// Goes on to the next time that the clock shows this, which may be tomorrow.
+pub fn Model.wait_until(edit self, hour: Hour) {
+  if hour.since_midnight <= @hour.since_midnight { @today += 1 }
+  @hour = hour
+}
 
 // ## The captain's records
 
@@ -175,6 +197,9 @@ pub fn Model.act(edit self, who: Who, at: Int, verb: Verb, revision: Int) -> Tex
   if verb is :approve and revision != outing.revision { return "409 crew_changed" }
   if verb is :approve and not @qualifies(outing.plan) { return "409 unfit" }
   if verb is :launch and outing.plan.day != @today { return "409 not_today" }
+  if verb is :launch and @hour.since_midnight + 30m < outing.plan.time.since_midnight {
+    return "409 too_early"
+  }
 
   @outings[at].state = state
   if who is :captain and verb is :decline | :cancel { @tell(at) }
