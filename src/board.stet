@@ -6,7 +6,7 @@ import server/row
 import server/row_ids { Id }
 import ./access { Boats, Coach, Members, Outings }
 import ./boats { Boat }
-import ./calendar
+import ./calendar { Now }
 import ./fitness { Crew, Person, Requirement, Seat }
 import ./lifecycle { Facts, Move, State }
 import ./plans { Plan }
@@ -22,8 +22,16 @@ pub data OutingRow is Row {
 
 pub data Occupant is Row { id: Id<Members>, name: Text, person: Person }
 
-// `occupants` has an entry for each of the boat's seats.
-pub data Outing { row: OutingRow, boat: Boat, occupants: List<Occupant?> }
+// An outing as it stands at the moment `now`. Only loading makes one, and every decision and reply
+// is made from one.
+pub type Outing {
+  pub readonly row: OutingRow,
+  pub readonly boat: Boat,
+  pub readonly occupants: List<Occupant?>,  // one for each of the boat's seats
+  pub readonly now: Now,
+}
+  // No outing is requested or approved once its day is over.
+  claim if @row.starts_at < @now.today.start { @row.state is not :requested | :approved }
 
 pub fn Outing.crew(self) -> Crew {
   claim is_crew_of(result, self)
@@ -42,7 +50,6 @@ pub fn Outing.crew(self) -> Crew {
 
 pub fn Outing.facts(self, required: Requirement) -> Facts {
   claim are_facts_of(result, self) and result.required == required
-  claim calendar.now() returned result.now
 
   Facts {
     outing_id: @row.id.value,
@@ -52,7 +59,7 @@ pub fn Outing.facts(self, required: Requirement) -> Facts {
     revision: @row.revision,
     crew: @crew(),
     required,
-    now: calendar.now(),
+    now: @now,
   }
 }
 
@@ -89,6 +96,7 @@ pub spec fn are_facts_of(facts: Facts, outing: Outing) -> Bool {
     and facts.state == outing.row.state
     and facts.revision == outing.row.revision
     and is_crew_of(facts.crew, outing)
+    and facts.now == outing.now
 }
 
 // ## Loading
@@ -100,10 +108,11 @@ data Seated is Row { outing_id: Id<Outings>, number: Int, occupant: Occupant }
 pub const batch_size = 100
 
 // Fills in each outing's boat and crew, in two statements however many there are.
-pub fn load_all(edit tx: Tx, rows: [OutingRow]) -> List<Outing> {
+pub fn load_all(edit tx: Tx, rows: [OutingRow], now: Now) -> List<Outing> {
   // No outing is dropped, and none of the seats that were read is lost or goes to another crew.
   claim if succeeds {
-    result.size == rows.size and every at, outing in result { outing.row == rows[at] }
+    result.size == rows.size
+      and every at, outing in result { outing.row == rows[at] and outing.now == now }
   }
 
   claim if succeeds {
@@ -124,12 +133,12 @@ pub fn load_all(edit tx: Tx, rows: [OutingRow]) -> List<Outing> {
     """)
 
   by_outing = seated.group_by(each => each.outing_id)
-  rows.map(each => assemble(each, boats, by_outing.get(each.id) else []))
+  rows.map(each => assemble(each, boats, by_outing.get(each.id) else [], now))
 }
 
-fn assemble(row: OutingRow, boats: [Boat], seated: [Seated]) -> Outing {
+fn assemble(row: OutingRow, boats: [Boat], seated: [Seated], now: Now) -> Outing {
   proved require every each in seated { each.outing_id == row.id }
-  claim result.row == row
+  claim result.row == row and result.now == now
   claim result.boat.id == row.boat_id and boats.has(result.boat)
   claim result.occupants.size == result.boat.details.value.seats.size
   claim is_seated_as(result, seated)
@@ -138,7 +147,7 @@ fn assemble(row: OutingRow, boats: [Boat], seated: [Seated]) -> Outing {
     else panic("a foreign key keeps an outing's boat")
   var occupants = List<Occupant?>.filled(boat.details.value.seats.size, none)
   for each in seated { occupants[each.number - 1] = each.occupant }
-  Outing { row, boat, occupants }
+  Outing { row, boat, occupants, now }
 }
 
 // A seat is empty only if no row names it, and otherwise has the person that a row puts there.
@@ -154,7 +163,8 @@ spec fn is_seated_as(outing: Outing, seated: [Seated]) -> Bool {
 }
 
 pub fn load(edit tx: Tx, id: Id<Outings>) -> Outing {
-  load_all(edit tx, [error.found(tx.find<OutingRow>(access.outings(), id))])[0]
+  row = error.found(tx.find<OutingRow>(access.outings(), id))
+  load_all(edit tx, [row], calendar.now())[0]
 }
 
 // ## Saving

@@ -32,15 +32,15 @@ data Answer is Json { status: Status, crews: List<Grounded> }
 
 fn list_grounded(_: Captain, edit tx: Tx, question: Question) -> Answer {
   required = river.requirement_at(edit tx, question.status)
-  today = calendar.now().today
+  now = calendar.now()
   rows = tx.all<OutingRow>("""
     select * from {access.outings()}
-    where starts_at >= {today.start} and starts_at < {today.end} order by starts_at, id
+    where starts_at >= {now.today.start} and starts_at < {now.today.end} order by starts_at, id
     """)
 
   var crews = List<Grounded>()
   for batch in rows.chunks(board.batch_size) {
-    for outing in board.load_all(edit tx, batch) {
+    for outing in board.load_all(edit tx, batch, now) {
       if lifecycle.is_grounded(outing.row.state, outing.crew(), required) {
         crews.push(show(outing))
       }

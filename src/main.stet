@@ -30,23 +30,37 @@ claim before lifecycle.act(_, actor, _) inside db.change {
     or access.Coach.actor(_) returned actor
 }
 
-// A decision is made on an outing and a river that were read in the same transaction.
+// A decision is made on an outing, a river and a clock that were read in the same transaction.
 claim before lifecycle.act(facts, _, _) inside db.change {
-  (any board.load(_, _) returned outing {
-    board.are_facts_of(facts, outing)
-      and board.Outing.facts(outing, _) returned facts  // So no route makes up the time either.
-  }) and river.requirement_now(_) returned facts.required
+  (any board.load(_, _) returned outing { board.are_facts_of(facts, outing) })
+    and river.requirement_now(_) returned facts.required
+    and calendar.now() returned facts.now
 }
 
 claim before lifecycle.recheck(facts) inside db.change {
-  (any board.load_all(_, _) returned loaded {
+  (any board.load_all(_, _, _) returned loaded {
     any outing in loaded { board.are_facts_of(facts, outing) }
-  }) and river.requirement_now(_) returned facts.required
+  })
+    and river.requirement_now(_) returned facts.required
+    and calendar.now() returned facts.now
 }
 
 // What's saved was decided in that transaction too.
 claim before board.save(_, saved) inside db.change {
   lifecycle.act(_, _, _) returned saved or lifecycle.recheck(_) returned some(saved)
+}
+
+// Once an outing's day is over, it's never put before the captain, approved or withdrawn.
+claim before board.save(_, saved) inside db.change {
+  if saved.to is :requested | :approved {
+    any lifecycle.act(facts, _, _) returned move {
+      move == saved and facts.starts_at >= facts.now.today.start
+    }
+  }
+}
+
+claim before lifecycle.recheck(facts) inside db.change {
+  if facts.state is :approved { facts.starts_at >= facts.now.today.start }
 }
 
 claim before board.change_plan(_, saved, _) inside db.change {

@@ -31,6 +31,7 @@ pub fn add_routes(edit router: http.Router<Identity>) {
 data Filter is http.Query { day: Date?, state: State?, coach_id: Int? }
 
 fn list_outings(_: Official, edit tx: Tx, filter: Filter, paging: Paging) -> Page<OutingView> {
+  now = calendar.now()
   var rows = access.outings()
   if filter.state is some(state) { rows = rows.where("state = {state}") }
   if filter.coach_id is some(coach_id) { rows = rows.where("coach_id = {coach_id}") }
@@ -41,7 +42,7 @@ fn list_outings(_: Official, edit tx: Tx, filter: Filter, paging: Paging) -> Pag
 
   page = tx.page<OutingRow>(rows, "starts_at, id", paging.page())
   required = river.requirement_now(edit tx)
-  items = board.load_all(edit tx, page.items).map(outing => views.of_outing(outing, required))
+  items = board.load_all(edit tx, page.items, now).map(outing => views.of_outing(outing, required))
   Page { items, next: page.next }
 }
 

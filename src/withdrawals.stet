@@ -2,6 +2,7 @@
 import server/db { Tx }
 import ./access
 import ./board { OutingRow }
+import ./calendar
 import ./lifecycle
 import ./notices
 import ./river
@@ -27,6 +28,7 @@ pub fn withdraw_unfit(edit tx: Tx) -> List<Int> {
     }
   }
 
+  now = calendar.now()
   required = river.requirement_now(edit tx)
   waiting =
     tx.all<OutingRow>("select * from {access.outings()} where state = 'approved' order by id")
@@ -36,7 +38,7 @@ pub fn withdraw_unfit(edit tx: Tx) -> List<Int> {
       was_rechecked(row) or any later in _rest.remaining() { later.has(row) }
     }
 
-    for at, outing in board.load_all(edit tx, batch) {
+    for at, outing in board.load_all(edit tx, batch, now) {
       invariant every row in batch[..at] { was_rechecked(row) }
 
       facts = outing.facts(required)
