@@ -45,7 +45,9 @@
 - The captain may decline a request, or an approval that hasn't been used. Its coach may ask again.
 - An outing may be approved ahead of its day, by the river as it is then, but only launches on its
   day. A crew that wants to go more than 30 minutes early changes its start and asks again.
-- `too_early` is only given when no other refusal applies, so on an earlier day it's `not_today`.
+- A draft may have any date, and may ask for an earlier hour of today.
+- `too_early` and `day_over` are only given when no other refusal applies. So a launch on the day
+  before gets `not_today`, however near its start is.
 - A change to the river's rules, a member or a boat withdraws approval as a worsening river does,
   from just the waiting crews that it leaves unfit.
 - A withdrawn approval doesn't come back when the river improves. The coach has to ask again.

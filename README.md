@@ -54,7 +54,7 @@ In a shell that has the same `CAPTAIN_TOKEN`:
 | `GET /river/grounded?status=` | captain | Lists today's crews that the status would ground, and who steers them |
 | `POST /outings` | coach | Makes a `draft`. `crew` has a member's id or null for each seat |
 | `PATCH /outings/:id` | its coach | Makes it a `draft` again, with the next `revision` |
-| `POST /outings/:id/ask` | its coach | Makes a `draft`, `withdrawn` or `declined` outing `requested` |
+| `POST /outings/:id/ask` | its coach | Makes a `draft`, `withdrawn` or `declined` outing `requested`. Once its day is over, that gets 409 `day_over` |
 | `POST /outings/:id/approve` | captain | Makes it `approved`. Send the `revision` that you looked at |
 | `POST /outings/:id/decline` | captain | Makes it `declined` |
 | `POST /outings/:id/launch` | its coach, captain | Makes it `launched`, on its own day and from 30 minutes before its start. Sooner gets 409 `too_early` |

@@ -23,6 +23,8 @@ pub fn day_of(date: Date) -> Day? {
 // One reading of the clock, and the club's day that it falls in.
 pub data Now { moment: Moment, today: Day }
 
+pub fn Now.is_past_day_of(self, moment: Moment) -> Bool { moment < @today.start }
+
 pub fn now() -> Now {
   claim Clock.now() returned result.moment
 

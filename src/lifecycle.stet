@@ -39,6 +39,7 @@ pub type Refusal =
   | unfit(Problem)  // the first of its problems
   | not_today
   | too_early
+  | day_over
 
 // How long before its start an outing may launch.
 const launch_lead = 30m
@@ -80,7 +81,10 @@ pub fn act(facts: Facts, actor: Actor, action: Action) -> Move {
   spec is_today = facts.now.today.start <= facts.starts_at < facts.now.today.end
   claim if action is :change { succeeds == (is_its_coach and is_open) }
   claim if action is :ask {
-    succeeds == (is_its_coach and facts.state is :draft | :withdrawn | :declined)
+    succeeds
+      == (is_its_coach
+        and facts.state is :draft | :withdrawn | :declined
+        and facts.starts_at >= facts.now.today.start)
   }
 
   claim if action is :decline {
@@ -134,6 +138,7 @@ pub fn act(facts: Facts, actor: Actor, action: Action) -> Move {
   if not is_allowed(actor, action, facts.coach_id) { fail Refusal.not_allowed }
   to = next_state(facts.state, action) else fail Refusal.wrong_state(facts.state)
   if action is :approve(seen) and seen != facts.revision { fail Refusal.crew_changed }
+  if action is :ask and facts.now.is_past_day_of(facts.starts_at) { fail Refusal.day_over }
   if action is :launch and not facts.now.today.has(facts.starts_at) { fail Refusal.not_today }
   if to is :approved | :launched {
     if facts.crew.problems(facts.required).first() is some(problem) { fail Refusal.unfit(problem) }

@@ -59,6 +59,18 @@ test "a crew launches from 30 minutes before its start, to the instant, until it
   )
 }
 
+test "a crew may ask until its day ends" {
+  late = Facts { ..pair(each(:draft, :withdrawn, :declined)), now: clock_at(24h - 1us) }
+  expect act(late, :coach(7), :ask).to == :requested
+
+  over = Facts { ..late, now: clock_at(24h) }
+  expect act(over, :coach(7), :ask) fails Refusal.day_over
+
+  // The other refusals come first.
+  expect act(over, :coach(8), :ask) fails Refusal.not_allowed
+  expect act(Facts { ..over, state: :canceled }, :coach(7), :ask) fails Refusal.wrong_state(_)
+}
+
 test "a recheck only touches a waiting crew that no longer qualifies" {
   state = each(State.all)
   expect recheck(pair(state)) is none

@@ -10,7 +10,19 @@ with scenarios
 test "an outing of 30 days ago isn't put before the captain" {
   with_london_club(ann => {
     id = drafted(ann, novices_at("2027-05-11T18:00:00+01:00"))
-    expect act(ann, id, "ask").status() == 409
+    expect refusal(act(ann, id, "ask")) == "409 day_over"
+  })
+}
+
+test "a draft may have any date, and may ask for an earlier hour of today" {
+  with_london_club(ann => {
+    set_clock(june(11, "09:00:00"))
+    yesterday = drafted(ann, novices_at(june(10, "23:59:59")))
+    expect refusal(act(ann, yesterday, "ask")) == "409 day_over"
+    expect state_of(yesterday) == "draft"
+
+    today = approved(ann, novices_at(june(11, "00:00:00")))
+    expect act(ann, today, "launch").text_at("state") == "launched"
   })
 }
 

@@ -194,6 +194,7 @@ pub fn Model.act(edit self, who: Who, at: Int, verb: Verb, revision: Int) -> Tex
   }
 
   if not may { return "409 wrong_state" }
+  if verb is :ask and outing.plan.day < @today { return "409 day_over" }
   if verb is :approve and revision != outing.revision { return "409 crew_changed" }
   if verb is :approve and not @qualifies(outing.plan) { return "409 unfit" }
   if verb is :launch and outing.plan.day != @today { return "409 not_today" }
