@@ -3,9 +3,6 @@
 ## Open questions
 - **Which crews are "waiting"?** Taken to be those that are approved and haven't launched, on any
   day. So today's river also withdraws tomorrow's approvals, and a crew on the water is left alone.
-- **Should an unused approval expire with its day?** It doesn't. It can't launch, but a later river
-  still withdraws it and sends a notice, and the captain may approve a past outing. They pile up, and
-  a post that has to withdraw more than about 30,000 would run out of time and change nothing.
 - **Does a higher steering qualification cover a lower one?** Taken to be so: each has a level.
 - **May a rower or a boat be in two outings at once?** The spec gives outings no length and doesn't
   forbid it, so nothing checks it. Both outings can be approved and launched.
@@ -26,6 +23,7 @@
 8. Once a token has been revoked or replaced, nothing more is saved with it, even by a request that
    had already begun.
 9. No launch is recorded more than 30 minutes before its outing's start.
+10. No outing is requested or approved once its day is over.
 
 ## Other rules
 - Only the captain edits members, boats and qualifications, so a coach can't make a crew fit by
@@ -48,6 +46,10 @@
 - A draft may have any date, and may ask for an earlier hour of today.
 - `too_early` and `day_over` are only given when no other refusal applies. So a launch on the day
   before gets `not_today`, however near its start is.
+- No state but `requested` and `approved` expires. An expired outing keeps its revision and still
+  shows its crew's `problems`. Nothing withdraws it, and its coach gets no notice of the expiry.
+- An expired outing can be changed or canceled. An ask, an approval, a decline or a launch gets
+  `wrong_state`.
 - A change to the river's rules, a member or a boat withdraws approval as a worsening river does,
   from just the waiting crews that it leaves unfit.
 - A withdrawn approval doesn't come back when the river improves. The coach has to ask again.

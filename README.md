@@ -14,9 +14,10 @@ database, at http://127.0.0.1:8080:
     CLUB_TIME_ZONE=Europe/London kit/bin/with-database tmp/main
 
 For real use, build it with `stet release`, and run that with `DATABASE_URL` set. It makes its own
-tables, and several copies of the same build can share them. `CAPTAIN_TOKEN` has at least 16 bytes,
-and whoever holds it is the captain. `CLUB_TIME_ZONE` decides what "today" is, and is UTC unless
-it's set. `HOST` and `PORT` say where to listen, and `HOSTS` lists the names to answer to.
+tables, and several copies of the same build can share them. Stop an older build before starting a
+newer one. `CAPTAIN_TOKEN` has at least 16 bytes, and whoever holds it is the captain.
+`CLUB_TIME_ZONE` decides what "today" is, and is UTC unless it's set. `HOST` and `PORT` say where to
+listen, and `HOSTS` lists the names to answer to.
 
 In a shell that has the same `CAPTAIN_TOKEN`:
 
@@ -64,6 +65,9 @@ In a shell that has the same `CAPTAIN_TOKEN`:
 | `GET /outings/:id`, `/members`, `/members/:id`, `/boats`, `/boats/:id`, `/qualifications`, `/river`, `/river/rules` | both | |
 | `GET /healthz` | anyone | |
 
+A `requested` or `approved` outing becomes `expired` when its day ends, at midnight in the club's
+time zone. Every reply shows that from then on, even if the service was stopped at the time.
+
 A list has up to 100 `items`. If it has a `next`, pass that as `?after=` for the rest. A refusal has
 an `error` in words, and often a `code`. A write that repeats an `Idempotency-Key` header isn't done
 again, and gets its first reply, which may be out of date. If that had a token, the repeat gets 409.
@@ -74,17 +78,22 @@ again, and gets its first reply, which may be out of date. If that had a token, 
 - A crew is found fit just when every seat has someone who suits it, the rowers' exact average
   weight is in the boat's range, and the person steering is qualified.
 - An approval is given just when the captain approves the current revision of a fit crew that has
-  asked. Only an approved, fit crew launches, only on its day, and at most 30 minutes before its start.
+  asked. Only an approved, fit crew launches, only on its day, and at most 30 minutes before its
+  start.
 - A change, an ask, a decline, a launch and a cancel are each allowed just when the caller, the
-  outing's state and the time are right for it. Each leads to its own state, and none to `withdrawn`. So a change
-  makes a draft, only its own coach can ask again, and only the captain declines.
+  outing's state and the time are right for it. Each leads to its own state, and none to
+  `withdrawn` or `expired`. So a change makes a draft, only its own coach can ask again, and only the
+  captain declines. An expired outing can only be changed or canceled.
 - A recheck withdraws approval from just the waiting crews that aren't fit. Of the approved, fit crews,
   those called grounded at a status are just those that it would withdraw.
 
 **Proved of the code around them:**
+- An outing is loaded as `expired`, at the same revision, if it was saved as requested or approved
+  and its day is over. Otherwise it's loaded just as it was saved.
 - Each person that's read from the database is put in their own seat of their own outing. A decision
-  is given those people, and that outing's steering seat, weight range, coach, state and revision.
-  An outing is shown with the same people and revision, and a grounded one with whoever steers it.
+  is given those people, and that outing's steering seat, weight range, coach, start, state and
+  revision. An outing is shown with the same people, state and revision, and a grounded one with
+  whoever steers it.
 - The qualification that's needed now is looked up for the status that the river was found to have.
 - A request that alters the boat, the start or any seat is saved as a change of crew. An ask, an
   approval, a decline, a launch or a cancel that succeeds has saved what was decided.
@@ -93,9 +102,10 @@ again, and gets its first reply, which may be out of date. If that had a token, 
 - A coach is only let in if their token is found again once their request has asked for its turn.
 
 **Proved of every route,** including one that's added later, in src/main.stet: it decides as whoever
-signed in, on an outing and a river that it read in the same transaction, and an outing's state is
-only ever updated with the result of such a decision. A change asks for the club's one lock before
-it decides or writes.
+signed in, on an outing, a river and a clock that it read in the same transaction. An outing's state
+is only ever updated with the result of such a decision, or by the one statement that saves expired
+approvals. An outing whose day is over by that clock is never saved as requested or approved, or
+rechecked as a waiting crew. A change asks for the club's one lock before it decides or writes.
 
 The proofs stop at the SQL. They know that a statement was sent, and not what it finds or changes.
 They also take the caller's role and the bounds of "today" as given.
@@ -103,6 +113,7 @@ They also take the caller's role and the bounds of "today" as given.
 **Checked by the database at every commit,** whatever sent it (src/database.stet):
 - No approved crew is unfit, nobody has two seats in a boat, and only a fit crew launches.
 - An approval follows a request, a launch follows an approval, and no state is reached out of order.
+  Only a request or an approval expires.
 - A crew only changes as a draft, and a change of boat or start is refused unless the revision goes
   up. If a seat changes without that, the database raises the revision itself. A revision never
   falls, and a boat's seats never change.
@@ -112,14 +123,15 @@ They also take the caller's role and the bounds of "today" as given.
 The database doesn't know who is calling, which revision the captain named, or what day it is.
 
 **Only tested:** telling the captain from a coach by their token, which action each route asks for,
-that the lock makes changes take turns, the statements that load and save, finding the waiting crews
-and today's, putting the grounded list together, which problems an unfit crew is said to have, what a
-notice says and who can read it, and the JSON. The tests in src/scenes/ run the server on Postgres:
+that the lock makes changes take turns, the statements that load and save, finding the waiting crews,
+today's and those in a given state, which approvals are saved as expired, putting the grounded list
+together, which problems an unfit crew is said to have, what a notice says and who can read it, and
+the JSON. The tests in src/scenes/ run the server on Postgres:
 - against a plain model with two coaches and several days, on every request by every caller in
   every state, and on generated steps
 - with overlapping requests, crashes and lost replies
 - with each route tried by each role, and on another coach's outings and notices
-- with bad writes sent straight to the database, and on rows that the first release left
+- with bad writes sent straight to the database, and on rows that earlier releases left
 
 test/two-copies.py races two copies of the built program, and withdraws 3,000 approvals at once while
 a coach is editing. It needs psql.

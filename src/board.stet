@@ -11,6 +11,7 @@ import ./fitness { Crew, Person, Requirement, Seat }
 import ./lifecycle { Facts, Move, State }
 import ./plans { Plan }
 
+// Its `state` is the one that was last saved, which may have expired since. An Outing's is current.
 pub data OutingRow is Row {
   id: Id<Outings>,
   coach_id: Int,
@@ -107,12 +108,26 @@ data Seated is Row { outing_id: Id<Outings>, number: Int, occupant: Occupant }
 // out of memory nor holds up other requests.
 pub const batch_size = 100
 
+// The outings that are in this state at that moment, whichever one was last saved.
+pub fn in_state(state: State, now: Now) -> sql.Rows<Outings> {
+  match state {
+    :requested | :approved =>
+      access.outings().where("state = {state} and starts_at >= {now.today.start}")
+    :expired => access.outings().where_any([
+      "state = 'expired'",
+      "state = 'requested' and starts_at < {now.today.start}",
+      "state = 'approved' and starts_at < {now.today.start}",
+    ])
+    else => access.outings().where("state = {state}")
+  }
+}
+
 // Fills in each outing's boat and crew, in two statements however many there are.
 pub fn load_all(edit tx: Tx, rows: [OutingRow], now: Now) -> List<Outing> {
   // No outing is dropped, and none of the seats that were read is lost or goes to another crew.
   claim if succeeds {
     result.size == rows.size
-      and every at, outing in result { outing.row == rows[at] and outing.now == now }
+      and every at, outing in result { is_loaded_from(outing, rows[at], now) }
   }
 
   claim if succeeds {
@@ -138,7 +153,7 @@ pub fn load_all(edit tx: Tx, rows: [OutingRow], now: Now) -> List<Outing> {
 
 fn assemble(row: OutingRow, boats: [Boat], seated: [Seated], now: Now) -> Outing {
   proved require every each in seated { each.outing_id == row.id }
-  claim result.row == row and result.now == now
+  claim is_loaded_from(result, row, now)
   claim result.boat.id == row.boat_id and boats.has(result.boat)
   claim result.occupants.size == result.boat.details.value.seats.size
   claim is_seated_as(result, seated)
@@ -147,7 +162,15 @@ fn assemble(row: OutingRow, boats: [Boat], seated: [Seated], now: Now) -> Outing
     else panic("a foreign key keeps an outing's boat")
   var occupants = List<Occupant?>.filled(boat.details.value.seats.size, none)
   for each in seated { occupants[each.number - 1] = each.occupant }
-  Outing { row, boat, occupants, now }
+  state = lifecycle.state_at(now, row.state, row.starts_at)
+  Outing { row: OutingRow { ..row, state }, boat, occupants, now }
+}
+
+// It's just as it was saved, except that a request or an approval for an earlier day has expired.
+spec fn is_loaded_from(outing: Outing, saved: OutingRow, now: Now) -> Bool {
+  has_expired = saved.state is :requested | :approved and saved.starts_at < now.today.start
+  outing.now == now
+    and outing.row == if has_expired { OutingRow { ..saved, state: :expired } } else { saved }
 }
 
 // A seat is empty only if no row names it, and otherwise has the person that a row puts there.
@@ -186,6 +209,15 @@ pub fn save(edit tx: Tx, move: Move) {
   tx.must_change(
     "update {access.outings_to_edit()} set state = {move.to} where id = {move.outing_id}"
   )
+}
+
+// The database doesn't know what day it is, and refuses any change that leaves an approved row
+// unfit. So the approvals that have expired are saved as such before a recheck passes over them.
+pub fn save_expired_approvals(edit tx: Tx, now: Now) {
+  tx.execute("""
+    update {access.outings_to_edit()} set state = 'expired'
+    where state = 'approved' and starts_at < {now.today.start}
+    """)
 }
 
 pub fn change_plan(edit tx: Tx, move: Move, plan: Plan) {

@@ -309,5 +309,22 @@ pub Migrations is db.Schema {
     ),
     db_rules.on_update("notice_is_never_updated", "notice", "false"),
     db_rules.on_update("outing_keeps_its_coach", "outing", "new.coach_id = old.coach_id"),
+
+    // An older build can't read an expired outing, so it mustn't start.
+    db.step(
+      "allow_expired",
+      """
+        alter table outing drop constraint outing_state_check,
+          add constraint outing_state_check check (state in (
+            'draft', 'requested', 'approved', 'withdrawn', 'declined', 'launched', 'canceled',
+            'expired')) not valid
+        """,
+    ).block_rollback(),
+    db.step("validate_states", "alter table outing validate constraint outing_state_check"),
+    db_rules.on_update(
+      "outing_expires_in_order",
+      "outing",
+      "new.state <> 'expired' or old.state in ('requested', 'approved', 'expired')",
+    ),
   ]
 }

@@ -6,11 +6,16 @@ import ./calendar { Now }
 import ./fitness { Crew, Problem, Requirement }
 
 // A crew is *waiting* while it's approved. Launched and canceled are final.
-pub type State = draft | requested | approved | withdrawn | declined | launched | canceled
+pub type State = draft | requested | approved | withdrawn | declined | launched | canceled | expired
 pub State is Json
 pub State is Row
 
 pub fn State.is_over(self) -> Bool { self is :launched | :canceled }
+
+// A request or an approval expires as its day ends, though nothing is saved at that moment.
+pub fn state_at(now: Now, saved: State, starts_at: Moment) -> State {
+  if saved is :requested | :approved and now.is_past_day_of(starts_at) { :expired } else { saved }
+}
 
 pub type Actor = captain | coach(Int)
 
@@ -29,7 +34,7 @@ pub data Facts {
   now: Now,
 }
 
-// Only this module can make one, and a state can't be saved without one.
+// Only this module can make one, and no state but `expired` can be saved without one.
 pub type Move { pub readonly outing_id: Int, pub readonly to: State }
 
 pub type Refusal =
@@ -101,7 +106,7 @@ pub fn act(facts: Facts, actor: Actor, action: Action) -> Move {
         and fitness.is_fit(facts.crew, facts.required))
   }
 
-  // Each action leads to a state of its own, so none leads to `withdrawn`.
+  // Each action leads to a state of its own, so none leads to `withdrawn` or `expired`.
   claim if succeeds {
     match action {
       :change => result.to is :draft
@@ -134,6 +139,9 @@ pub fn act(facts: Facts, actor: Actor, action: Action) -> Move {
   // One coach can't touch another's outing, and nobody can touch one that's over.
   claim if actor is :coach(id) and id != facts.coach_id { fails }
   claim if facts.state is :launched | :canceled { fails }
+
+  // An expired outing never comes back, except as a draft.
+  claim if succeeds and facts.state is :expired { result.to is :draft | :canceled }
 
   if not is_allowed(actor, action, facts.coach_id) { fail Refusal.not_allowed }
   to = next_state(facts.state, action) else fail Refusal.wrong_state(facts.state)

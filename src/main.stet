@@ -76,8 +76,16 @@ claim before Tx.execute_one(_, _) inside db.change { Tx.lock returned _ }
 claim before Tx.must_change(_, _) inside db.change { Tx.lock returned _ }
 claim before Tx.save(_, _, _, _) inside db.change { Tx.lock returned _ }
 
+claim before board.save_expired_approvals(_, now) inside db.change { calendar.now() returned now }
+
 // There's no other way to write an outing or its seats.
-claim never uses access.outings_to_edit except [board.add, board.save, board.change_plan]
+claim never uses access.outings_to_edit except [
+  board.add,
+  board.save,
+  board.save_expired_approvals,
+  board.change_plan,
+]
+
 claim never uses access.seats_to_edit except [board.add, board.change_plan]
 
 fn add_routes(edit router: http.Router<Identity>) {

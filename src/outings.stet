@@ -32,8 +32,7 @@ data Filter is http.Query { day: Date?, state: State?, coach_id: Int? }
 
 fn list_outings(_: Official, edit tx: Tx, filter: Filter, paging: Paging) -> Page<OutingView> {
   now = calendar.now()
-  var rows = access.outings()
-  if filter.state is some(state) { rows = rows.where("state = {state}") }
+  var rows = if filter.state is some(state) { board.in_state(state, now) } else { access.outings() }
   if filter.coach_id is some(coach_id) { rows = rows.where("coach_id = {coach_id}") }
   if filter.day is some(date) {
     day = error.check_field("day", calendar.day_of(date), "is too late")

@@ -28,7 +28,11 @@ pub fn withdraw_unfit(edit tx: Tx) -> List<Int> {
     }
   }
 
+  // Midnight can't come between saving what has expired and rechecking the rest.
+  claim before board.load_all(_, _, then) { board.save_expired_approvals(_, then) returned _ }
+
   now = calendar.now()
+  board.save_expired_approvals(edit tx, now)
   required = river.requirement_now(edit tx)
   waiting =
     tx.all<OutingRow>("select * from {access.outings()} where state = 'approved' order by id")

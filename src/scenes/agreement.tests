@@ -3,7 +3,7 @@ import json
 import random { Rng }
 import time
 import server/scenarios { Reply, TestClient }
-import ./club { add_coach, captain, post_river, set_clock, with_club }
+import ./club { add_coach, captain, ids, post_river, set_clock, with_club }
 import ./model { Flag, Hand, Hour, Model, Outing, Plan, Rower, Time, Verb, Who }
 
 with scenarios
@@ -42,6 +42,10 @@ const first_outings: List<Outing> = [
   Outing { coach: :bo, plan: Plan { boat: 1, crew: [2, 3], time: :midnight } },
   Outing { coach: :ann, plan: Plan { boat: 2, crew: [4, 1, 3], time: :last_second } },
   Outing { coach: :bo, plan: Plan { boat: 3, crew: [6, 2], day: 2 } },
+]
+
+const states: List<Text> = [
+  "draft", "requested", "approved", "withdrawn", "declined", "launched", "canceled", "expired",
 ]
 
 // `clients` has one for each Who, and `answers` has those that requests about outings have had.
@@ -220,6 +224,11 @@ fn Both.compare_outings(self) {
   }
 }
 
+fn Both.compare_listed(self, state: Str) {
+  expected = @in_order().filter(at => @model.outings[at].state == state)
+  expect ids(captain().get("/outings?state={state}")) == expected.map(at => at + 1)
+}
+
 fn Both.compare_grounded(self, flag: Flag) {
   expected = @in_order().filter(at => {
     outing = @model.outings[at]
@@ -258,6 +267,7 @@ fn Both.run(edit self, steps: [Step]) {
   for at, step in steps {
     @take_step(step)
     @compare(Flag.all[at % 4])
+    @compare_listed(states[at % states.size])
   }
 }
 
@@ -277,13 +287,14 @@ fn steps_to(state: Str) -> List<Step> {
     "declined" => [:act(:usual, 0, :decline)]
     "launched" => [:act(:usual, 0, :launch)]
     "canceled" => [:act(:usual, 0, :cancel)]
+    "expired" => [:next_day]
     else => []
   }
 }
 
 test "they agree on every request, by every caller, in every state" {
   set_time_limit(5m)
-  state = each("draft", "requested", "approved", "withdrawn", "declined", "launched", "canceled")
+  state = each(states)
   with_both(both => {
     for who in Who.all {
       by = By.named(who)
@@ -324,7 +335,7 @@ fn likely_step(edit rng: Rng) -> Step {
       pick<Kilos>(edit rng, [60, 70, 70, 78]),
       pick<Kilos>(edit rng, [74, 80, 90, 90]),
     )
-    14..=17 => :add(recent)
+    14..=17 | 30..=31 => :add(recent)
     18 | 21 => :wait_until(pick(edit rng, Hour.all))
     19..=20 =>
       :reseat(by, recent, SeatAt(rng.below(3)), if rng.below(6) == 0 { none } else { member })
@@ -365,7 +376,13 @@ fn sequel(step: Step) -> List<Step> {
 test "they agree through a long, busy spell" {
   set_time_limit(5m)
   var rng = random.new(each(1, 2))
-  var steps: List<Step> = [:reseat(:usual, 0, 0, 2)]  // Chance seldom seats someone twice.
+
+  // Chance seldom seats someone twice, launches tomorrow's outing or touches another coach's.
+  var steps: List<Step> = [
+    :reseat(:usual, 0, 0, 2),
+    :act(:usual, 0, :launch),
+    :act(:named(:ann), 0, :cancel),
+  ]
   for _ in 0..200 {
     step = likely_step(edit rng)
     steps.push(step)
@@ -384,5 +401,6 @@ test "they agree through a long, busy spell" {
     }
 
     expect both.model.withdrawals >= 10 and both.model.today > 2
+    expect both.model.outings.any(outing => outing.state == "expired")
   })
 }

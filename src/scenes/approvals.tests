@@ -98,7 +98,7 @@ test "an approval is only good on the outing's own day" {
     tomorrow = approved(ann, plan([novice, rob], starts_at: "2027-03-02T00:00:00Z"))
     expect refusal(act(ann, tomorrow, "launch")) == "409 not_today"
     move_clock(24h)
-    expect refusal(act(ann, today, "launch")) == "409 not_today"
+    expect refusal(act(ann, today, "launch")) == "409 wrong_state"
     expect act(captain(), tomorrow, "launch").text_at("state") == "launched"
   })
 }

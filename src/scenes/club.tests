@@ -140,3 +140,7 @@ pub fn approve(id: Int, revision: Int = 1) -> Reply {
 }
 
 pub fn state_of(id: Int) -> Text { captain().get("/outings/{id}").text_at("state") }
+
+pub fn ids(page: Reply) -> List<Int> {
+  List.filled_by(page.int_at("items.size"), at => page.int_at("items.{at}.id"))
+}

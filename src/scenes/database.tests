@@ -163,6 +163,18 @@ test "the database never lets an approval be lost quietly" {
   })
 }
 
+test "the database only lets a request or an approval expire, and never lets it come back" {
+  with_club(ann => {
+    id = drafted(ann, plan([novice, rob]))
+    expect_refused(move_to("expired"), "outing_expires_in_order")
+    _ = act(ann, id, "ask")
+    expect outcome(move_to("expired")) == ""
+    for state in ["requested", "approved", "launched"] {
+      expect_refused(move_to(state), "_in_order")
+    }
+  })
+}
+
 test "the database never withdraws an approval without a new notice to the crew's own coach" {
   with_club(ann => {
     _ = add_coach("Bo")

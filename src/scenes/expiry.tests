@@ -1,8 +1,8 @@
 // What becomes of an outing when its day ends.
-import server/scenarios
+import server/scenarios { TestClient, kill, start }
 import ./club {
-  act, approved, drafted, june, novices_at, post_river, refusal, set_clock, state_of,
-  with_london_club,
+  act, approve, approved, captain, drafted, ids, june, novices_at, post_river, refusal, requested,
+  set_clock, state_of, with_london_club,
 }
 
 with scenarios
@@ -33,5 +33,77 @@ test "an approval that was never used raises no false alarm on a later day" {
     expect post_river("amber").json_at("withdrawn_outing_ids") == "[]"
     expect ann.get("/notices").int_at("items.size") == 0
     expect state_of(id) == "expired"
+  })
+}
+
+// The outings that `with_four_outings` adds. All but the last are for 18:00 on the 10th.
+const unused = 1
+const asking = 2
+const draft = 3
+const next_morning = 4
+
+fn with_four_outings(scene: fn(TestClient)) {
+  with_london_club(ann => {
+    evening = novices_at(june(10, "18:00:00"))
+    expect approved(ann, evening) == unused
+    expect requested(ann, evening) == asking
+    expect drafted(ann, evening) == draft
+    expect approved(ann, novices_at(june(11, "07:00:00"))) == next_morning
+    scene(ann)
+  })
+}
+
+fn states() -> List<Text> {
+  listed = captain().get("/outings")
+  List.filled_by(listed.int_at("items.size"), at => listed.text_at("items.{at}.state"))
+}
+
+fn listed(state: Str) -> List<Int> { ids(captain().get("/outings?state={state}")) }
+
+test "a request and an approval expire at the club's midnight, with nothing saved" {
+  is_stopped = each(false, true)
+  with_four_outings(ann => {
+    set_clock(june(10, "23:59:59"))
+    expect states() == ["approved", "requested", "draft", "approved"] and listed("expired") == []
+
+    if is_stopped { kill() }
+    set_clock(june(11, "00:00:00"))
+    if is_stopped { start(["CLUB_TIME_ZONE=Europe/London"]) }
+    for id in [unused, asking] {
+      shown = ann.get("/outings/{id}")
+      expect shown.text_at("state") == "expired" and shown.int_at("revision") == 1
+    }
+
+    expect listed("expired") == [unused, asking] and listed("requested") == []
+    expect listed("approved") == [next_morning] and listed("draft") == [draft]
+  })
+}
+
+test "an expired outing isn't withdrawn, and can only be changed or canceled" {
+  has_worsened = each(false, true)
+  with_four_outings(ann => {
+    set_clock(june(11, "00:00:00"))
+    if has_worsened {
+      expect post_river("amber").json_at("withdrawn_outing_ids") == "[{next_morning}]"
+      told = ann.get("/notices")
+      expect told.int_at("items.size") == 1 and told.int_at("items.0.outing_id") == next_morning
+      expect states() == ["expired", "expired", "draft", "withdrawn"]
+    }
+
+    for refused in [
+      act(ann, unused, "launch"),
+      act(captain(), unused, "decline"),
+      act(ann, unused, "ask"),
+      approve(asking),
+    ] {
+      expect refusal(refused) == "409 wrong_state"
+    }
+
+    expect refusal(act(ann, draft, "ask")) == "409 day_over" and state_of(draft) == "draft"
+    expect ann.patch("/outings/{unused}", "\{}").text_at("state") == "expired"
+    moved = ann.patch("/outings/{unused}", novices_at(june(12, "18:00:00")))
+    expect moved.text_at("state") == "draft" and moved.int_at("revision") == 2
+    expect act(ann, unused, "ask").text_at("state") == "requested"
+    expect act(ann, asking, "cancel").text_at("state") == "canceled"
   })
 }

@@ -105,8 +105,18 @@ fn Model.qualifies(self, plan: Plan) -> Bool { @problems(plan) == "[]" }
 
 // Goes on to the next time that the clock shows this, which may be tomorrow.
 pub fn Model.wait_until(edit self, hour: Hour) {
-  if hour.since_midnight <= @hour.since_midnight { @today += 1 }
+  if hour.since_midnight <= @hour.since_midnight { @end_day() }
   @hour = hour
+}
+
+fn Model.end_day(edit self) {
+  for edit outing in @outings {
+    if outing.plan.day == @today and outing.state is "requested" | "approved" {
+      outing.state = "expired"
+    }
+  }
+
+  @today += 1
 }
 
 // ## The captain's records

@@ -1,5 +1,7 @@
-import server/scenarios { Reply, kill, start }
-import ./club { add_coach, captain, coxed_pair, heavy, lea, novice, plan, refusal, rob, with_club }
+import server/scenarios { kill, start }
+import ./club {
+  add_coach, captain, coxed_pair, heavy, ids, lea, novice, plan, refusal, rob, with_club,
+}
 
 with scenarios
 
@@ -29,10 +31,6 @@ test "a crew that couldn't sit in its boat is refused" {
     expect refusal(ann.post("/outings", plan([novice, rob], 99))) == "400 unknown_boat"
     expect ann.get("/outings").int_at("items.size") == 0
   })
-}
-
-fn ids(page: Reply) -> List<Int> {
-  List.filled_by(page.int_at("items.size"), at => page.int_at("items.{at}.id"))
 }
 
 test "outings are listed in order of their start, and by the club's own days" {

@@ -1,17 +1,18 @@
-// The rules that were added after the first release have to suit the rows that it left.
+// The rules that a release adds have to suit the rows that earlier ones left.
 import sql
 import server/db { Schema }
 import server/scenarios
 import server/test_db
 import ../database
 import ../main
-import ./club { act, approve, captain, captain_token, plan, post_river, with_token }
+import ./club { act, approve, captain, captain_token, plan, post_river, state_of, with_token }
 
 with scenarios
 
 const first_release_steps = 17
+const steps_before_expiry = 31
 
-// Two approved crews, the first of which still has a notice from an earlier withdrawal.
+// Two approved crews.
 const old_rows: List<Sql> = [
   """
     insert into coach (name) values ('Ann');
@@ -23,12 +24,18 @@ const old_rows: List<Sql> = [
     insert into boat (name, seats, steering_seat, min_average_kg, max_average_kg)
       values ('Swift', array['left', 'right'], 1, 70, 80);
     insert into outing (coach_id, boat_id, starts_at) values (1, 1, now()), (1, 1, now());
-    insert into seat values (1, 1, 1), (1, 2, 2), (2, 1, 1), (2, 2, 2);
-    insert into notice (coach_id, outing_id, state, river, problems)
-      values (1, 1, 'withdrawn', 'black', '[]')
+    insert into seat values (1, 1, 1), (1, 2, 2), (2, 1, 1), (2, 2, 2)
     """,
   "update outing set state = 'requested'",
   "update outing set state = 'approved'",
+]
+
+// The first still has a notice from an earlier withdrawal.
+const old_notice: List<Sql> = [
+  """
+    insert into notice (coach_id, outing_id, state, river, problems)
+    values (1, 1, 'withdrawn', 'black', '[]')
+    """,
 ]
 
 test "the first release's outings can still be changed, launched and withdrawn" {
@@ -36,7 +43,7 @@ test "the first release's outings can still be changed, launched and withdrawn" 
     main.main,
     database.Migrations.steps[..first_release_steps],
     settings: ["CAPTAIN_TOKEN={captain_token}"],
-    inserts: old_rows,
+    inserts: old_rows + old_notice,
     () => {
       ann = with_token("Ann", captain().post("/coaches/1/token", "").text_at("token"))
       expect ann.patch("/outings/2", plan([2, 1])).int_at("revision") == 2
@@ -45,6 +52,31 @@ test "the first release's outings can still be changed, launched and withdrawn" 
       expect act(ann, 2, "launch").status() == 200
       expect post_river("amber").json_at("withdrawn_outing_ids") == "[1]"
       expect ann.get("/notices").int_at("items.size") == 2
+    },
+  )
+}
+
+// The first is approved again, for 30 days ago, and the second for later today.
+const left_over: List<Sql> = [
+  """
+    update outing set state = 'draft', revision = revision + 1,
+      starts_at = now() + case id when 1 then interval '-30 days' else interval '9 hours' end
+    """,
+  "update outing set state = 'requested'",
+  "update outing set state = 'approved'",
+]
+
+test "an approval that an earlier release left over has expired" {
+  test_db.run(
+    main.main,
+    database.Migrations.steps[..steps_before_expiry],
+    settings: ["CAPTAIN_TOKEN={captain_token}", "CLUB_TIME_ZONE=Europe/London"],
+    inserts: old_rows + left_over,
+    () => {
+      ann = with_token("Ann", captain().post("/coaches/1/token", "").text_at("token"))
+      expect state_of(1) == "expired" and state_of(2) == "approved"
+      expect post_river("amber").json_at("withdrawn_outing_ids") == "[2]"
+      expect state_of(1) == "expired" and ann.get("/notices").int_at("items.size") == 1
     },
   )
 }
