@@ -133,5 +133,5 @@ the JSON. The tests in src/scenes/ run the server on Postgres:
 - with each route tried by each role, and on another coach's outings and notices
 - with bad writes sent straight to the database, and on rows that earlier releases left
 
-test/two-copies.py races two copies of the built program, and withdraws 3,000 approvals at once while
-a coach is editing. It needs psql.
+test/two-copies.py races two copies of the built program, and posts a river that withdraws 3,000
+approvals and passes over 3,000 expired ones, while a coach is editing. It needs psql.

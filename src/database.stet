@@ -326,5 +326,14 @@ pub Migrations is db.Schema {
       "outing",
       "new.state <> 'expired' or old.state in ('requested', 'approved', 'expired')",
     ),
+    // Earlier builds may have left more approvals than a request has time to save as expired. After
+    // two days, an outing's day is over in any time zone.
+    db.step(
+      "expire_old_approvals",
+      """
+        update outing set state = 'expired'
+        where state = 'approved' and starts_at < now() - interval '2 days'
+        """,
+    ),
   ]
 }

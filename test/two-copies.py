@@ -129,7 +129,7 @@ def races(novice, expert):
 
 
 def backlog(novice):
-    """The river worsens on a year's unused approvals, while a coach edits a draft on the other copy."""
+    """The river worsens on many approvals, half expired, while a coach edits a draft on the other copy."""
     coach = call(CAPTAIN, "POST", "/coaches", {"name": "Cy"})
     boat = add_boat(["cox"] + ["left"] * 8)
     crew = [novice] + [add_member(None) for _ in range(8)]
@@ -138,7 +138,8 @@ def backlog(novice):
     # Making these by requests would take a minute.
     statements = [
         f"""insert into outing (coach_id, boat_id, starts_at)
-            select {coach["id"]}, {boat}, now() from generate_series(1, {BACKLOG})""",
+            select {coach["id"]}, {boat}, now() - days * interval '1 day'
+            from generate_series(1, {BACKLOG}), generate_series(0, 1) as days""",
         f"""insert into seat select id, number, member
             from outing, unnest(array{crew}) with ordinality as crew (member, number) where boat_id = {boat}""",
         "analyze outing, seat",
@@ -164,6 +165,9 @@ def backlog(novice):
             posted.set()
         editing.result()
     assert len(withdrawn) == BACKLOG
+    assert noticed(coach["token"]) == withdrawn
+    expired = timed(CAPTAIN, "GET", "/outings?state=expired")["items"]
+    assert len(expired) == min(BACKLOG, 100) and not {outing["id"] for outing in expired} & set(withdrawn)
     assert call(CAPTAIN, "GET", "/outings?state=approved")["items"] == []
 
 

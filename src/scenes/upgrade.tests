@@ -75,6 +75,9 @@ test "an approval that an earlier release left over has expired" {
     () => {
       ann = with_token("Ann", captain().post("/coaches/1/token", "").text_at("token"))
       expect state_of(1) == "expired" and state_of(2) == "approved"
+
+      // It was saved at startup, so the river's next post doesn't have to.
+      expect test_db.rows("select state from outing order by id") == [["expired"], ["approved"]]
       expect post_river("amber").json_at("withdrawn_outing_ids") == "[2]"
       expect state_of(1) == "expired" and ann.get("/notices").int_at("items.size") == 1
     },
