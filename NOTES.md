@@ -50,6 +50,7 @@
   shows its crew's `problems`. Nothing withdraws it, and its coach gets no notice of the expiry.
 - An expired outing can be changed or canceled. An ask, an approval, a decline or a launch gets
   `wrong_state`.
+- A change goes by the time at which it gets its turn, even if midnight comes before it's saved.
 - A change to the river's rules, a member or a boat withdraws approval as a worsening river does,
   from just the waiting crews that it leaves unfit.
 - A withdrawn approval doesn't come back when the river improves. The coach has to ask again.

@@ -129,7 +129,7 @@ together, which problems an unfit crew is said to have, what a notice says and w
 the JSON. The tests in src/scenes/ run the server on Postgres:
 - against a plain model with two coaches and several days, on every request by every caller in
   every state, and on generated steps
-- with overlapping requests, crashes and lost replies
+- with overlapping requests, crashes, lost replies, and midnight falling in the middle of a request
 - with each route tried by each role, and on another coach's outings and notices
 - with bad writes sent straight to the database, and on rows that earlier releases left
 

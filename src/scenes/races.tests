@@ -1,9 +1,9 @@
 // Requests that overlap, and requests that meet a fault.
 import tasks
-import server/scenarios { kill, start }
+import server/scenarios { TestClient, kill, move_clock, start }
 import ./club {
-  act, approve, approved, captain, expert, novice, plan, post_river, requested, rob, state_of,
-  with_club,
+  act, approve, approved, captain, expert, june, novice, novices_at, plan, post_river, refusal,
+  requested, rob, set_clock, state_of, with_club, with_london_club,
 }
 
 with scenarios
@@ -91,5 +91,65 @@ test "a retry doesn't add an outing twice, even if a reply is lost" {
     _ = simulate(only: [:lost_reply], () => retrying.post("/outings", plan([novice, rob])))
     expect retrying.post("/outings", plan([novice, rob])).status() == 201
     expect ann.get("/outings").int_at("items.size") == 1
+  })
+}
+
+// ## Requests that midnight overtakes
+
+// Approves a crew for the 10th and runs `scene`, again and again, with midnight falling a little
+// later in it each time. Returns each thing that the scene was seen to return.
+fn across_midnight(scene: fn(TestClient, Int) -> Text) -> List<Text> {
+  var seen = Set<Text>()
+  with_london_club(ann => {
+    for lead in 0..60 {
+      set_clock(june(10, "09:00:00"))
+      _ = post_river("green")
+      id = approved(ann, novices_at(june(10, "18:00:00")))
+      set_clock(june(11, "00:00:00"))
+      move_clock(-2ms * lead)
+      seen.add(scene(ann, id))
+    }
+  })
+
+  seen.keys().sorted()
+}
+
+test "a river that worsens at midnight is posted, and a crew launches, is withdrawn or expires" {
+  set_time_limit(5m)
+  is_launching = each(false, true)
+  seen = across_midnight((ann, id) => {
+    (post, has_launched) = tasks.all(
+      () => post_river("amber"),
+      () => is_launching and act(ann, id, "launch").status() == 200,
+    )
+
+    (state, notices) = (state_of(id), ann.get("/notices"))
+    is_withdrawn = state == "withdrawn"
+    expect post.json_at("withdrawn_outing_ids") == if is_withdrawn { "[{id}]" } else { "[]" }
+    expect notices.body.contains("\"outing_id\":{id},") == is_withdrawn
+    expect has_launched == (state == "launched")
+    state
+  })
+
+  expect seen.filter(state => not is_launching or state != "launched") == ["expired", "withdrawn"]
+}
+
+test "a list that's read at midnight only has outings in the state that was asked for" {
+  set_time_limit(5m)
+  seen = across_midnight((ann, id) => {
+    listed = ann.get("/outings?state=approved")
+    _ = act(ann, id, "cancel")
+    if listed.int_at("items.size") == 0 { "none" } else { listed.text_at("items.0.state") }
+  })
+
+  expect seen == ["approved", "none"]
+}
+
+test "an approval that's still being sent at midnight doesn't go through" {
+  with_london_club(ann => {
+    id = requested(ann, novices_at(june(10, "18:00:00")))
+    set_clock(june(10, "23:59:59"))
+    late = captain().with_slow_body(2s).post("/outings/{id}/approve", `{"revision":1}`)
+    expect refusal(late) == "409 wrong_state"
   })
 }
