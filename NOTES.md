@@ -1,14 +1,7 @@
 # Notes
 
 ## Open questions
-- **Which crews are "waiting"?** Taken to be those that are approved and haven't launched, on any
-  day. So today's river also withdraws tomorrow's approvals, and a crew on the water is left alone.
-- **Does a higher steering qualification cover a lower one?** Taken to be so: each has a level.
-- **May a rower or a boat be in two outings at once?** The spec gives outings no length and doesn't
-  forbid it, so nothing checks it. Both outings can be approved and launched.
-- **Are there sculling boats?** The spec only speaks of an oar on one side, so no seat has two.
-- **Who should hear of a withdrawal once its coach's token is revoked?** The notice still goes to that
-  coach, who can't read it. The captain can approve their outings, but can't hand them to another.
+None.
 
 ## What must always hold
 1. Nobody but the captain approves a launch, and only of the crew that the captain was shown.
@@ -24,6 +17,16 @@
    had already begun.
 9. No launch is recorded more than 30 minutes before its outing's start.
 10. No outing is requested or approved once its day is over.
+
+## Rules that the owner has settled
+- A crew is *waiting* while it's approved, for today or a later day. So today's river also withdraws
+  tomorrow's approvals. A launched crew is left alone, and an expired one isn't waiting.
+- A higher steering qualification covers a lower one.
+- There are no sculling seats.
+- While outings have no length, a rower or a boat may be in two at once.
+- A revoked coach's outings may still be approved. Their notices are kept until they get a new token.
+- A repeated `Idempotency-Key` gets its first reply.
+- Drafts have no quota.
 
 ## Other rules
 - Only the captain edits members, boats and qualifications, so a coach can't make a crew fit by

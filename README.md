@@ -3,7 +3,7 @@
 An HTTP service on Postgres for a rowing club. Coaches seat crews, and the captain approves their
 launches and posts the river's status. When the river worsens, the waiting crews that no longer
 qualify lose their approval at once, and their coaches find a notice at `GET /notices`. SPEC.md is
-the brief, and NOTES.md has the rules and the open questions.
+the brief, and NOTES.md has the rules.
 
 ## Running it
 
@@ -71,6 +71,13 @@ time zone. Every reply shows that from then on, even if the service was stopped 
 A list has up to 100 `items`. If it has a `next`, pass that as `?after=` for the rest. A refusal has
 an `error` in words, and often a `code`. A write that repeats an `Idempotency-Key` header isn't done
 again, and gets its first reply, which may be out of date. If that had a token, the repeat gets 409.
+
+## Limits
+
+- An outing has no length, so nothing stops a rower or a boat from being in two at once. Both can be
+  approved and launched.
+- A request has 30 s. That's time for a change to the river to withdraw about 30,000 approvals, or to
+  pass over about 70,000 that have expired since the last such change. With more, it saves nothing.
 
 ## How the rules are checked
 
