@@ -107,3 +107,20 @@ test "an expired outing isn't withdrawn, and can only be changed or canceled" {
     expect act(ann, asking, "cancel").text_at("state") == "canceled"
   })
 }
+
+test "the expired list is paged in order, whichever of its outings have been saved as expired" {
+  with_four_outings(ann => {
+    set_clock(june(11, "00:00:00"))
+    _ = post_river("green")
+    set_clock(june(12, "00:00:00"))
+    var page = ann.get("/outings?state=expired&limit=1")
+    for id in [unused, asking] {
+      expect ids(page) == [id]
+      page = ann.get("/outings?state=expired&limit=1&after={page.text_at("next")}")
+    }
+
+    expect ids(page) == [next_morning]
+    expect ids(ann.get("/outings?state=expired&day=2027-06-11&coach_id=1")) == [next_morning]
+    expect ids(ann.get("/outings?state=expired&coach_id=2")) == []
+  })
+}
