@@ -53,6 +53,8 @@ None.
   shows its crew's `problems`. Nothing withdraws it, and its coach gets no notice of the expiry.
 - An expired outing can be changed or canceled. An ask, an approval, a decline or a launch gets
   `wrong_state`.
+- Setting the clock back or changing `CLUB_TIME_ZONE` can put an expired outing in today again. It's
+  then as it was, unless it was approved and the river, its rules, a member or a boat changed since.
 - A change goes by the time at which it gets its turn, even if midnight comes before it's saved.
 - A change to the river's rules, a member or a boat withdraws approval as a worsening river does,
   from just the waiting crews that it leaves unfit.

@@ -45,6 +45,9 @@ claim before lifecycle.recheck(facts) inside db.change {
     and calendar.now() returned facts.now
 }
 
+// Nor does a route make up the time by which approvals are saved as expired.
+claim before board.save_expired_approvals(_, now) inside db.change { calendar.now() returned now }
+
 // What's saved was decided in that transaction too.
 claim before board.save(_, saved) inside db.change {
   lifecycle.act(_, _, _) returned saved or lifecycle.recheck(_) returned some(saved)
@@ -75,8 +78,6 @@ claim before Tx.execute(_, _) inside db.change { Tx.lock returned _ }
 claim before Tx.execute_one(_, _) inside db.change { Tx.lock returned _ }
 claim before Tx.must_change(_, _) inside db.change { Tx.lock returned _ }
 claim before Tx.save(_, _, _, _) inside db.change { Tx.lock returned _ }
-
-claim before board.save_expired_approvals(_, now) inside db.change { calendar.now() returned now }
 
 // There's no other way to write an outing or its seats.
 claim never uses access.outings_to_edit except [
