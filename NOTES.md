@@ -1,7 +1,11 @@
 # Notes
 
 ## Open questions
-None.
+- Should the upgrade that brings recalls itself recall a crew that's already out on a river that it
+  doesn't qualify for? It doesn't. The next change to the river, its rules or a member's
+  qualification does, so the captain should post the river again after upgrading.
+- Should a notice's `problems` include clashes, as when the captain declines a double booking? They
+  don't. They're the crew's own, and a recall's include sides and weights, which didn't cause it.
 
 ## What must always hold
 1. Nobody but the captain approves a launch, and only of the crew that the captain was shown.
@@ -16,14 +20,26 @@ None.
 8. Once a token has been revoked or replaced, nothing more is saved with it, even by a request that
    had already begun.
 9. No launch is recorded more than 30 minutes before its outing's start.
-10. No outing is requested or approved once its day is over.
+10. No outing is requested or approved once its slot or its day is over.
+11. No approval books a boat or a person for a time when they're already booked.
+12. No launch puts a boat or a person on the water while they're still out.
+13. A worsening river recalls exactly the crews on the water that no longer qualify and haven't yet
+    been recalled, and their coaches are told.
 
 ## Rules that the owner has settled
 - A crew is *waiting* while it's approved, for today or a later day. So today's river also withdraws
-  tomorrow's approvals. A launched crew is left alone, and an expired one isn't waiting.
+  tomorrow's approvals. A launched or expired crew isn't waiting.
 - A higher steering qualification covers a lower one.
 - There are no sculling seats.
-- While outings have no length, a rower or a boat may be in two at once.
+- An outing's *slot* runs from its start up to its end, so one may begin just as another ends. It
+  may cross midnight.
+- An approved or launched outing books its boat and everyone in it, the cox included, for its slot.
+  No other state books anything. A clash never withdraws an approval or stops a launch.
+- A launched crew is *recalled* when a change to the river, its rules or a member leaves it on a
+  closed river, or without someone qualified steering. Sides and weights recall nobody. It stays
+  `launched`, and is recalled once at most.
+- Outings from before slots have 90 minutes. A launched one whose slot had ended by the upgrade is
+  `returned`. Times that were never recorded are left out.
 - A revoked coach's outings may still be approved. Their notices are kept until they get a new token.
 - A repeated `Idempotency-Key` gets its first reply.
 - Drafts have no quota.
@@ -40,27 +56,37 @@ None.
 - Only a coach plans an outing, and every official sees them all. A draft may have empty or
   unsuitable seats, but never one person in two.
 - Only an outing's own coach changes it or asks for approval. That coach or the captain records its
-  launch, or cancels it. A launched or canceled outing never changes again.
-- A different boat or start time is a change of crew too, and so is changing a crew back. A request
-  that changes nothing isn't. Each change raises the outing's revision, which never falls.
+  launch or its return, or cancels it. A launched outing can only be recalled or returned, and a
+  returned or canceled one never changes again.
+- A different boat, start time or `minutes` is a change of crew too, and so is changing a crew back.
+  A request that changes nothing isn't. Each change raises the outing's revision, which never falls.
 - The captain may decline a request, or an approval that hasn't been used. Its coach may ask again.
 - An outing may be approved ahead of its day, by the river as it is then, but only launches on its
   day. A crew that wants to go more than 30 minutes early changes its start and asks again.
-- A draft may have any date, and may ask for an earlier hour of today.
-- `too_early` and `day_over` are only given when no other refusal applies. So a launch on the day
-  before gets `not_today`, however near its start is.
+- A draft may have any date, and may ask for an earlier hour of today until its slot ends.
+- `slot_over`, `double_booked` and `still_out` are only given when no other refusal applies, and
+  `too_early` and `day_over` come just before them. So asking for yesterday's outing gets `day_over`,
+  and a launch on the day before gets `not_today`, however near its start is.
+- An overdue crew has still only booked its slot. Its boat and people can be approved for a later
+  one, which can't launch until they're back.
+- Only a launched outing shows `overdue` and `recalled`, except that one which was recalled still
+  says so once it's returned. Only a recall's notice has `recalled`.
 - No state but `requested` and `approved` expires. An expired outing keeps its revision and still
-  shows its crew's `problems`. Nothing withdraws it, and its coach gets no notice of the expiry.
+  shows its `problems`. Nothing withdraws it, and its coach gets no notice of the expiry.
 - An expired outing can be changed or canceled. An ask, an approval, a decline or a launch gets
   `wrong_state`.
-- Setting the clock back or changing `CLUB_TIME_ZONE` can put an expired outing in today again. It's
-  then as it was, unless it was approved and the river, its rules, a member or a boat changed since.
-- A change goes by the time at which it gets its turn, even if midnight comes before it's saved.
+- Setting the clock back or changing `CLUB_TIME_ZONE` can undo an expiry. The outing is then as it
+  was, unless it was approved and there has since been another approval, or a change to the river,
+  its rules, a member or a boat.
+- A change goes by the time at which it gets its turn, even if a slot or a day ends before it's
+  saved.
 - A change to the river's rules, a member or a boat withdraws approval as a worsening river does,
   from just the waiting crews that it leaves unfit.
 - A withdrawn approval doesn't come back when the river improves. The coach has to ask again.
 - A coach also gets a notice when the captain declines or cancels their outing.
 - A coach's notices are their own. Nobody else, even the captain, sees or dismisses them.
 - The grounded list has each of today's crews that hasn't launched or been canceled, approved or
-  not, unless someone qualified for that status is steering it. Its other problems don't count.
-- Revoking a coach's token leaves their outings as they are, for the captain to launch or cancel.
+  not, unless its slot has ended or someone qualified for that status is steering it. Its other
+  problems don't count.
+- Revoking a coach's token leaves their outings as they are, for the captain to launch, return or
+  cancel.
