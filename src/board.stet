@@ -6,7 +6,7 @@ import server/row
 import server/row_ids { Id }
 import ./access { Boats, Coach, Members, Outings }
 import ./boats { Boat }
-import ./calendar { Now }
+import ./calendar { Minutes, Now }
 import ./fitness { Crew, Person, Requirement, Seat }
 import ./lifecycle { Facts, Move, State }
 import ./plans { Plan }
@@ -17,8 +17,15 @@ pub data OutingRow is Row {
   coach_id: Int,
   boat_id: Id<Boats>,
   starts_at: Moment,
+  minutes: Minutes,
   state: State,
   revision: Int,
+}
+
+pub fn OutingRow.ends_at(self) -> Moment {
+  claim result == @starts_at + 1m * @minutes
+
+  calendar.slot_end(@starts_at, @minutes)
 }
 
 pub data Occupant is Row { id: Id<Members>, name: Text, person: Person }
@@ -66,12 +73,14 @@ pub fn Outing.facts(self, required: Requirement) -> Facts {
 
 pub fn Outing.plan(self) -> Plan {
   claim result.boat_id == @row.boat_id and result.starts_at == @row.starts_at
+  claim result.minutes == @row.minutes
   claim result.crew.size == @occupants.size
   claim every at, member in result.crew { member == @occupants[at]?.id }
 
   Plan {
     boat_id: @row.boat_id,
     starts_at: @row.starts_at,
+    minutes: @row.minutes,
     crew: @occupants.map(occupant => occupant?.id),
   }
 }
@@ -195,8 +204,8 @@ pub fn load(edit tx: Tx, id: Id<Outings>) -> Outing {
 pub fn add(edit tx: Tx, coach: Coach, plan: Plan) -> Id<Outings> {
   plan.check(edit tx)
   id = row.required(tx.execute_one<Id<Outings>>("""
-    insert into {access.outings_to_edit()} (coach_id, boat_id, starts_at)
-    values ({coach.id}, {plan.boat_id}, {plan.starts_at}) returning id
+    insert into {access.outings_to_edit()} (coach_id, boat_id, starts_at, minutes)
+    values ({coach.id}, {plan.boat_id}, {plan.starts_at}, {plan.minutes}) returning id
     """))
 
   add_seats(edit tx, id, plan)
@@ -228,7 +237,7 @@ pub fn change_plan(edit tx: Tx, move: Move, plan: Plan) {
   tx.must_change("""
     update {access.outings_to_edit()}
     set state = {move.to}, revision = revision + 1, boat_id = {plan.boat_id},
-      starts_at = {plan.starts_at}
+      starts_at = {plan.starts_at}, minutes = {plan.minutes}
     where id = {id}
     """)
 

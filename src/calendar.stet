@@ -1,4 +1,4 @@
-// The club's days, which begin at midnight in its own time zone.
+// The club's days, which begin at midnight in its own time zone, and the slots that outings take.
 import settings { Given }
 import time { Date }
 import tzdata
@@ -32,3 +32,9 @@ pub fn now() -> Now {
   today = day_of(Given<Zone>.get().to_local(moment).date) else panic("it isn't the year 9999 yet")
   Now { moment, today }
 }
+
+pub const max_minutes = 720
+pub type Minutes = Int where 15 <= it <= max_minutes
+
+// An outing's slot runs from its start up to this, which isn't part of it.
+pub fn slot_end(starts_at: Moment, minutes: Minutes) -> Moment { starts_at + 1m * minutes }

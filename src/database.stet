@@ -335,5 +335,19 @@ pub Migrations is db.Schema {
         where state = 'approved' and starts_at < now() - interval '2 days'
         """,
     ),
+
+    // An older build would take no notice of a slot's end, so it mustn't start.
+    db.step(
+      "add_minutes",
+      """
+        alter table outing add column minutes bigint not null default 90
+          check (minutes between 15 and 720)
+        """,
+    ).block_rollback(),
+    db_rules.on_update(
+      "changed_minutes_are_revised",
+      "outing",
+      "new.minutes = old.minutes or (new.revision > old.revision and new.state = 'draft')",
+    ),
   ]
 }

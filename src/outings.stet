@@ -61,7 +61,7 @@ fn change_outing(
 ) -> OutingView {
   claim before board.load(_, loaded) { loaded == id }
 
-  // Every difference in the boat, the start or a seat is saved as a change of crew, and nothing
+  // Every difference in the boat, the slot or a seat is saved as a change of crew, and nothing
   // else is.
   claim if succeeds {
     any http.Patch<Plan>.applied_to(_, was) returned wanted {

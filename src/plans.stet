@@ -5,10 +5,12 @@ import server/db { Tx }
 import server/row_ids { Id }
 import ./access { Boats, Members }
 import ./boats { Boat }
+import ./calendar { Minutes }
 
 pub data Plan is Json {
   boat_id: Id<Boats>,
   starts_at: Moment,
+  minutes: Minutes = 90,
   crew: List<Id<Members>?>,  // one for each of the boat's seats, and none for one that's empty
 }
 

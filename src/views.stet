@@ -17,6 +17,8 @@ pub data OutingView is Json {
   id: Id<Outings>,
   coach_id: Int,
   starts_at: Moment,
+  minutes: Int,
+  ends_at: Moment,
   state: State,
   revision: Int,
   boat: BoatName,
@@ -29,10 +31,11 @@ pub fn of_boat(boat: Boat) -> BoatName { BoatName { id: boat.id, name: boat.deta
 pub fn of_member(member: Occupant) -> MemberName { MemberName { id: member.id, name: member.name } }
 
 pub fn of_outing(outing: Outing, required: Requirement) -> OutingView {
-  // The captain is shown a revision beside the very boat, start and people that it stands for.
+  // The captain is shown a revision beside the very boat, slot and people that it stands for.
   claim result.id == outing.row.id and result.state == outing.row.state
   claim result.revision == outing.row.revision
   claim result.boat.id == outing.boat.id and result.starts_at == outing.row.starts_at
+  claim result.minutes == outing.row.minutes and result.ends_at == outing.row.ends_at()
   claim result.seats.size == outing.boat.details.value.seats.size
   claim every at, seat in result.seats {
     seat.number == at + 1
@@ -47,6 +50,8 @@ pub fn of_outing(outing: Outing, required: Requirement) -> OutingView {
     id: outing.row.id,
     coach_id: outing.row.coach_id,
     starts_at: outing.row.starts_at,
+    minutes: outing.row.minutes,
+    ends_at: outing.row.ends_at(),
     state: outing.row.state,
     revision: outing.row.revision,
     boat: of_boat(outing.boat),

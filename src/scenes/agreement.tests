@@ -14,6 +14,7 @@ type MemberId = Int where 1 <= it <= 6
 type BoatId = Int where 1 <= it <= 3
 type Grade = Int where 0 <= it <= 3
 type Kilos = Int where 59 <= it <= 91
+type Length = Int where 14 <= it <= 721  // in minutes
 type DaysAhead = Int where -1 <= it <= 1
 
 // Who sends a request about an outing. `usual` is whoever it's meant for.
@@ -28,6 +29,7 @@ type Step =
   | reseat(By, Recent, SeatAt, MemberId?)
   | change_boat(By, Recent, BoatId)
   | change_start(By, Recent, DaysAhead, Time)
+  | change_minutes(By, Recent, Length)
   | act(By, Recent, Verb)
   | approve_last_revision(Recent)
   | ask_and_approve(Recent)
@@ -78,6 +80,10 @@ fn instant(day: Int, since_midnight: Duration) -> Text {
 
 fn start_of(plan: Plan) -> Text { instant(plan.day, plan.time.since_midnight) }
 
+fn end_of(plan: Plan) -> Text {
+  instant(plan.day, plan.time.since_midnight + 1m * plan.minutes)
+}
+
 fn grade_id(grade: Int) -> Int? {
   if grade == 0 { none } else { grade }
 }
@@ -93,7 +99,7 @@ fn Both.who(self, by: By, at: Int, verb: Verb = :ask) -> Who {
 fn Both.match_clocks(self) { set_clock(instant(@model.today, @model.hour.since_midnight)) }
 
 fn Both.add(edit self, outing: Outing) {
-  body = club.plan(outing.plan.crew, outing.plan.boat, start_of(outing.plan))
+  body = club.plan(outing.plan.crew, outing.plan.boat, start_of(outing.plan), outing.plan.minutes)
   expect @clients[Int(outing.coach)].post("/outings", body).status() == 201
   @model.outings.push(outing)
 }
@@ -124,6 +130,7 @@ fn Both.change(edit self, by: By, at: Int, plan: Plan) {
   if plan.boat != was.boat { body = body.put("boat_id", plan.boat) }
   if plan.crew != was.crew { body = body.put("crew", plan.crew) }
   if start_of(plan) != start_of(was) { body = body.put("starts_at", start_of(plan)) }
+  if plan.minutes != was.minutes { body = body.put("minutes", plan.minutes) }
   reply = @clients[Int(who)].patch("/outings/{at + 1}", body.finish())
   expect answer(reply) == @model.change(who, at, plan)
   @answers.add(answer(reply))
@@ -182,6 +189,8 @@ fn Both.take_step(edit self, step: Step) {
       was = @model.outings[@at(recent)].plan
       @change(by, @at(recent), Plan { ..was, day: @model.today + ahead, time })
     }
+    :change_minutes(by, recent, minutes) =>
+      @change(by, @at(recent), Plan { ..@model.outings[@at(recent)].plan, minutes })
     :act(by, recent, verb) => @act(by, @at(recent), verb)
     :approve_last_revision(recent) => @act(:usual, @at(recent), :approve, revisions_behind: 1)
     :ask_and_approve(recent) => @ask_and_approve(@at(recent))
@@ -215,6 +224,8 @@ fn Both.compare_outings(self) {
     expect listed.int_at("{item}.revision") == outing.revision
     expect listed.int_at("{item}.boat.id") == outing.plan.boat
     expect listed.text_at("{item}.starts_at") == start_of(outing.plan)
+    expect listed.int_at("{item}.minutes") == outing.plan.minutes
+    expect listed.text_at("{item}.ends_at") == end_of(outing.plan)
     seats = listed.int_at("{item}.seats.size")
     expect List.filled_by(seats, seat => member_at(listed, "{item}.seats.{seat}.member"))
       == outing.plan.crew
@@ -321,7 +332,7 @@ fn likely_step(edit rng: Rng) -> Step {
   who = pick(edit rng, Who.all)
   by: By = if rng.below(5) == 0 { :named(who) } else { :usual }
   (member, boat) = (MemberId(1 + rng.below(6)), BoatId(1 + rng.below(3)))
-  match rng.below(40) {
+  match rng.below(42) {
     0..=4 => :river(pick<Flag>(edit rng, [:green, :green, :green, :amber, :red, :black]))
     5..=7 => :rules(Grade(1 + rng.below(2)), 2, Grade(rng.below(4)), pick<Grade>(edit rng, [0, 3]))
     8..=10 => :change_member(
@@ -345,6 +356,7 @@ fn likely_step(edit rng: Rng) -> Step {
       :act(by, recent, pick<Verb>(edit rng, [:ask, :approve, :decline, :launch, :launch, :cancel]))
     32..=36 => :ask_and_approve(recent)
     37..=38 => :dismiss(who, pick<Who>(edit rng, [:ann, :bo]))
+    39..=40 => :change_minutes(by, recent, pick<Length>(edit rng, [14, 15, 90, 419, 420, 720]))
     else => :next_day
   }
 }
@@ -363,12 +375,15 @@ fn sequel(step: Step) -> List<Step> {
       hull = first.hulls[boat - 1]
       [:change_range(boat, Kilos(hull.least), Kilos(hull.most))]
     }
-    :reseat(_, recent, _, _) | :change_boat(_, recent, _) | :change_start(_, recent, _, _) => [
-      :act(:usual, recent, :ask),
-      :approve_last_revision(recent),
-      :act(:usual, recent, :approve),
-      :act(:usual, recent, :launch),
-    ]
+    :reseat(_, recent, _, _)
+      | :change_boat(_, recent, _)
+      | :change_start(_, recent, _, _)
+      | :change_minutes(_, recent, _) => [
+        :act(:usual, recent, :ask),
+        :approve_last_revision(recent),
+        :act(:usual, recent, :approve),
+        :act(:usual, recent, :launch),
+      ]
     else => []
   }
 }

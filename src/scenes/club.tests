@@ -109,8 +109,15 @@ pub fn with_london_club(scene: fn(TestClient)) {
 }
 
 // Unless it's given another start, it's near enough to launch as soon as it's approved.
-pub fn plan(crew: [Int?], boat_id: Int = 1, starts_at: Str = "2027-03-01T09:15:00Z") -> Text {
-  json.object().put("boat_id", boat_id).put("starts_at", starts_at).put("crew", crew).finish()
+pub fn plan(
+  crew: [Int?],
+  boat_id: Int = 1,
+  starts_at: Str = "2027-03-01T09:15:00Z",
+  minutes: Int? = none,
+) -> Text {
+  var body = json.object().put("boat_id", boat_id).put("starts_at", starts_at).put("crew", crew)
+  if minutes is some(given) { body = body.put("minutes", given) }
+  body.finish()
 }
 
 // A pair that a green river allows, and an amber one doesn't.

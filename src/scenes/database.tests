@@ -62,11 +62,13 @@ test "the database never lets a crew skip asking" {
   })
 }
 
-test "the database never lets a boat or a start change under the same revision" {
+test "the database never lets a boat or a slot change under the same revision" {
   with_club(ann => {
     _ = drafted(ann, plan([novice, none]))
     expect_refused("update outing set boat_id = 2", "changed_outing_is_revised")
     expect_refused("update outing set starts_at = now()", "changed_outing_is_revised")
+    expect_refused("update outing set minutes = 60", "changed_minutes_are_revised")
+    expect_refused("update outing set minutes = 721, revision = 2", "outing_minutes_check")
     expect_refused("update outing set revision = 0", "changed_outing_is_revised")
     expect_refused("update outing set revision = 2, state = 'requested'", "outing_is_revised")
     expect_refused("update boat set steering_seat = 2 where id = 1", "rigging_never_changes")

@@ -27,7 +27,13 @@ pub table Hour   | since_midnight: Duration {
 }
 
 // Day 1 is 1 March 2027. Boats and members go by their ids.
-pub data Plan { boat: Int, crew: List<Int?>, day: Int = 1, time: Time = :evening }
+pub data Plan {
+  boat: Int,
+  crew: List<Int?>,
+  day: Int = 1,
+  time: Time = :evening,
+  minutes: Int = 90,
+}
 
 pub data Outing { coach: Who, plan: Plan, state: Text = "draft", revision: Int = 1 }
 
@@ -172,6 +178,7 @@ pub fn Model.change(edit self, who: Who, at: Int, plan: Plan) -> Text {
   if who is :captain { return "403" }
   if who != outing.coach { return "403 not_allowed" }
   if outing.is_over() { return "409 wrong_state" }
+  if plan.minutes < 15 or plan.minutes > 720 { return "400" }
   if plan.crew.any(id => id is not none and plan.crew.count(other => other == id) > 1) {
     return "400 seated_twice"
   }

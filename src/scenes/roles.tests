@@ -43,8 +43,8 @@ fn set_up_coach(name: Str) -> Customer {
   _ = act(coach, approved(coach, plan([expert, rob])), "launch")
   _ = approved(coach, plan([expert, rob]))
   _ = requested(coach, plan([expert, rob]))
-  draft = drafted(coach, plan([expert, none]))
-  id = coach.patch("/outings/{draft}", plan([expert, rob])).int_at("coach_id")
+  draft = drafted(coach, plan([expert, none], minutes: 60))
+  id = coach.patch("/outings/{draft}", plan([expert, rob], minutes: 45)).int_at("coach_id")
   _ = coach.get("/notices")
   _ = captain()
     .post("/qualifications", json.object().put("name", "Q{id}").put("level", id).finish())

@@ -1,0 +1,40 @@
+// How long an outing is.
+import server/scenarios
+import ./club { approved, drafted, state_of }
+import ./pairs { plan_a, with_pairs }
+
+with scenarios
+
+test "an outing has 15 to 720 minutes, and 90 unless it's given any" {
+  with_pairs((ann, _) => {
+    a = ann.post("/outings", plan_a())
+    expect a.int_at("minutes") == 90 and a.text_at("ends_at") == "2027-06-10T07:30:00.000Z"
+    for minutes in [15, 720] {
+      expect ann.post("/outings", plan_a(minutes)).int_at("minutes") == minutes
+    }
+
+    for minutes in ["14", "721", "60.5", "0", "-90", "null", `"60"`] {
+      body = plan_a(15).replace(`"minutes":15`, `"minutes":` + minutes)
+      expect ann.post("/outings", body).status() == 400
+      expect ann.patch("/outings/1", body).status() == 400
+    }
+
+    expect ann.get("/outings").int_at("items.size") == 3 and ann.get("/outings/1").body == a.body
+  })
+}
+
+test "changing the minutes is a change of crew" {
+  with_pairs((ann, bo) => {
+    a = approved(ann, plan_a())
+    same = ann.patch("/outings/{a}", `{"minutes":90}`)
+    expect same.text_at("state") == "approved" and same.int_at("revision") == 1
+    expect bo.patch("/outings/{a}", `{"minutes":14}`).status() == 403
+
+    shorter = ann.patch("/outings/{a}", `{"minutes":60}`)
+    expect shorter.text_at("state") == "draft" and shorter.int_at("revision") == 2
+    expect shorter.text_at("ends_at") == "2027-06-10T07:00:00.000Z"
+
+    // A change that leaves them out doesn't put them back to 90.
+    expect ann.patch("/outings/{a}", plan_a()).body == shorter.body
+  })
+}
