@@ -38,8 +38,12 @@ pub type Outing {
   pub readonly occupants: List<Occupant?>,  // one for each of the boat's seats
   pub readonly now: Now,
 }
-  // No outing is requested or approved once its day is over.
-  claim if @row.starts_at < @now.today.start { @row.state is not :requested | :approved }
+  // No outing is requested or approved once its slot or its day is over.
+  claim if is_late(@row, @now) { @row.state is not :requested | :approved }
+
+spec fn is_late(row: OutingRow, now: Now) -> Bool {
+  row.starts_at < now.today.start or row.starts_at + 1m * row.minutes <= now.moment
+}
 
 pub fn Outing.crew(self) -> Crew {
   claim is_crew_of(result, self)
@@ -63,6 +67,7 @@ pub fn Outing.facts(self, required: Requirement) -> Facts {
     outing_id: @row.id.value,
     coach_id: @row.coach_id,
     starts_at: @row.starts_at,
+    ends_at: @row.ends_at(),
     state: @row.state,
     revision: @row.revision,
     crew: @crew(),
@@ -103,6 +108,7 @@ pub spec fn are_facts_of(facts: Facts, outing: Outing) -> Bool {
   facts.outing_id == outing.row.id.value
     and facts.coach_id == outing.row.coach_id
     and facts.starts_at == outing.row.starts_at
+    and facts.ends_at == outing.row.starts_at + 1m * outing.row.minutes
     and facts.state == outing.row.state
     and facts.revision == outing.row.revision
     and is_crew_of(facts.crew, outing)
@@ -117,15 +123,26 @@ data Seated is Row { outing_id: Id<Outings>, number: Int, occupant: Occupant }
 // out of memory nor holds up other requests.
 pub const batch_size = 100
 
+const slot_end: Sql = "outing.starts_at + outing.minutes * interval '1 minute'"
+
+// The outings that were saved in this state, and whose slot or day has ended. All of them have
+// started, and saying so lets an index find them.
+fn saved_and_late(state: State, now: Now) -> sql.Where<Outings> {
+  """
+    state = {state} and starts_at < {now.moment}
+    and (starts_at < {now.today.start} or {slot_end} <= {now.moment})
+    """
+}
+
 // The outings that are in this state at that moment, whichever one was last saved.
 pub fn in_state(state: State, now: Now) -> sql.Rows<Outings> {
   match state {
-    :requested | :approved =>
-      access.outings().where("state = {state} and starts_at >= {now.today.start}")
+    :requested | :approved => access.outings()
+      .where("state = {state} and starts_at >= {now.today.start} and {slot_end} > {now.moment}")
     :expired => access.outings().where_any([
       "state = 'expired'",
-      "state = 'requested' and starts_at < {now.today.start}",
-      "state = 'approved' and starts_at < {now.today.start}",
+      saved_and_late(:requested, now),
+      saved_and_late(:approved, now),
     ])
     else => access.outings().where("state = {state}")
   }
@@ -171,13 +188,13 @@ fn assemble(row: OutingRow, boats: [Boat], seated: [Seated], now: Now) -> Outing
     else panic("a foreign key keeps an outing's boat")
   var occupants = List<Occupant?>.filled(boat.details.value.seats.size, none)
   for each in seated { occupants[each.number - 1] = each.occupant }
-  state = lifecycle.state_at(now, row.state, row.starts_at)
+  state = lifecycle.state_at(now, row.state, row.starts_at, row.ends_at())
   Outing { row: OutingRow { ..row, state }, boat, occupants, now }
 }
 
-// It's just as it was saved, except that a request or an approval for an earlier day has expired.
+// It's just as it was saved, except that a request or an approval that's too late has expired.
 spec fn is_loaded_from(outing: Outing, saved: OutingRow, now: Now) -> Bool {
-  has_expired = saved.state is :requested | :approved and saved.starts_at < now.today.start
+  has_expired = saved.state is :requested | :approved and is_late(saved, now)
   outing.now == now
     and outing.row == if has_expired { OutingRow { ..saved, state: :expired } } else { saved }
 }
@@ -220,13 +237,11 @@ pub fn save(edit tx: Tx, move: Move) {
   )
 }
 
-// The database doesn't know what day it is, and refuses any change that leaves an approved row
+// The database doesn't know what time it is, and refuses any change that leaves an approved row
 // unfit. So the approvals that have expired are saved as such before a recheck passes over them.
 pub fn save_expired_approvals(edit tx: Tx, now: Now) {
-  tx.execute("""
-    update {access.outings_to_edit()} set state = 'expired'
-    where state = 'approved' and starts_at < {now.today.start}
-    """)
+  late = access.outings_to_edit().where(saved_and_late(:approved, now))
+  tx.execute("update {late} set state = 'expired'")
 }
 
 pub fn change_plan(edit tx: Tx, move: Move, plan: Plan) {

@@ -41,9 +41,7 @@ fn list_grounded(_: Captain, edit tx: Tx, question: Question) -> Answer {
   var crews = List<Grounded>()
   for batch in rows.chunks(board.batch_size) {
     for outing in board.load_all(edit tx, batch, now) {
-      if lifecycle.is_grounded(outing.row.state, outing.crew(), required) {
-        crews.push(show(outing))
-      }
+      if lifecycle.is_grounded(outing.facts(required)) { crews.push(show(outing)) }
     }
   }
 

@@ -12,9 +12,10 @@ pub State is Row
 
 pub fn State.is_over(self) -> Bool { self is :launched | :canceled }
 
-// A request or an approval expires as its day ends, though nothing is saved at that moment.
-pub fn state_at(now: Now, saved: State, starts_at: Moment) -> State {
-  if saved is :requested | :approved and now.is_past_day_of(starts_at) { :expired } else { saved }
+// A request or an approval expires as its slot or its day ends, though nothing is saved then.
+pub fn state_at(now: Now, saved: State, starts_at: Moment, ends_at: Moment) -> State {
+  is_late = now.is_past_day_of(starts_at) or now.moment >= ends_at
+  if saved is :requested | :approved and is_late { :expired } else { saved }
 }
 
 pub type Actor = captain | coach(Int)
@@ -27,10 +28,11 @@ pub data Facts {
   outing_id: Int,
   coach_id: Int,
   starts_at: Moment,
+  ends_at: Moment,
   state: State,
   revision: Int,
   crew: Crew,
-  required: Requirement,  // by the river as it is now
+  required: Requirement,  // by the river as it is now, or at the status that the captain asks about
   now: Now,
 }
 
@@ -45,6 +47,7 @@ pub type Refusal =
   | not_today
   | too_early
   | day_over
+  | slot_over
 
 // How long before its start an outing may launch.
 const launch_lead = 30m
@@ -89,7 +92,8 @@ pub fn act(facts: Facts, actor: Actor, action: Action) -> Move {
     succeeds
       == (is_its_coach
         and facts.state is :draft | :withdrawn | :declined
-        and facts.starts_at >= facts.now.today.start)
+        and facts.starts_at >= facts.now.today.start
+        and facts.now.moment < facts.ends_at)
   }
 
   claim if action is :decline {
@@ -147,6 +151,7 @@ pub fn act(facts: Facts, actor: Actor, action: Action) -> Move {
   to = next_state(facts.state, action) else fail Refusal.wrong_state(facts.state)
   if action is :approve(seen) and seen != facts.revision { fail Refusal.crew_changed }
   if action is :ask and facts.now.is_past_day_of(facts.starts_at) { fail Refusal.day_over }
+  if action is :ask and facts.now.moment >= facts.ends_at { fail Refusal.slot_over }
   if action is :launch and not facts.now.today.has(facts.starts_at) { fail Refusal.not_today }
   if to is :approved | :launched {
     if facts.crew.problems(facts.required).first() is some(problem) { fail Refusal.unfit(problem) }
@@ -170,18 +175,24 @@ pub fn recheck(facts: Facts) -> Move? {
 }
 
 // Whether the river keeps ashore a crew that's still to go out, whether or not it's approved.
-pub fn is_grounded(state: State, crew: Crew, required: Requirement) -> Bool {
+pub fn is_grounded(facts: Facts) -> Bool {
   claim result
-    == (state is not :launched | :canceled and not fitness.is_well_steered(crew, required))
+    == (facts.state is not :launched | :canceled
+      and facts.now.moment < facts.ends_at
+      and not fitness.is_well_steered(facts.crew, facts.required))
 
-  not state.is_over() and crew.steering_problem(required) is not none
+  not facts.state.is_over()
+    and facts.now.moment < facts.ends_at
+    and facts.crew.steering_problem(facts.required) is not none
 }
 
 // The captain is never misled: of the crews that are rightly approved, those said to be grounded
 // are just those that would lose their approval.
 pub proof fn grounding_foretells_withdrawal(facts: Facts, then: Requirement) {
-  claim if facts.state is :approved and fitness.is_fit(facts.crew, facts.required) {
-    is_grounded(facts.state, facts.crew, then)
+  claim if facts.state is :approved
+      and facts.now.moment < facts.ends_at
+      and fitness.is_fit(facts.crew, facts.required) {
+    is_grounded(Facts { ..facts, required: then })
       == (recheck(Facts { ..facts, required: then }) is not none)
   }
 }

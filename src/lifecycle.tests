@@ -10,7 +10,7 @@ fn clock_at(time: Duration) -> Now {
 }
 
 // Coach 7's pair, at its third revision, which is steered by someone with a level 1 qualification.
-// It starts at 18:00 on the first day, and that's the time now.
+// It starts at 18:00 on the first day, which is the time now, and ends at 01:00.
 fn pair(state: State, required: Requirement = :at_least(1)) -> Facts {
   person = Person { side: :either, weight: 75, level: 1 }
   crew = Crew {
@@ -21,7 +21,17 @@ fn pair(state: State, required: Requirement = :at_least(1)) -> Facts {
   }
 
   (starts_at, now) = (midnight + 18h, clock_at(18h))
-  Facts { outing_id: 1, coach_id: 7, starts_at, state, revision: 3, crew, required, now }
+  Facts {
+    outing_id: 1,
+    coach_id: 7,
+    starts_at,
+    ends_at: starts_at + 7h,
+    state,
+    revision: 3,
+    crew,
+    required,
+    now,
+  }
 }
 
 test "a crew asks, is approved and launches" {
@@ -69,6 +79,19 @@ test "a crew may ask until its day ends" {
   // The other refusals come first.
   expect act(over, :coach(8), :ask) fails Refusal.not_allowed
   expect act(Facts { ..over, state: :canceled }, :coach(7), :ask) fails Refusal.wrong_state(_)
+}
+
+test "a crew may ask until its slot ends" {
+  short = Facts { ..pair(each(:draft, :withdrawn, :declined)), ends_at: midnight + 19h }
+  expect act(Facts { ..short, now: clock_at(19h - 1us) }, :coach(7), :ask).to == :requested
+
+  over = Facts { ..short, now: clock_at(19h) }
+  expect act(over, :coach(7), :ask) fails Refusal.slot_over
+
+  // The other refusals come first.
+  expect act(over, :coach(8), :ask) fails Refusal.not_allowed
+  expect act(Facts { ..over, state: :expired }, :coach(7), :ask) fails Refusal.wrong_state(_)
+  expect act(Facts { ..over, now: clock_at(24h) }, :coach(7), :ask) fails Refusal.day_over
 }
 
 test "a recheck only touches a waiting crew that no longer qualifies" {

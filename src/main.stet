@@ -53,17 +53,21 @@ claim before board.save(_, saved) inside db.change {
   lifecycle.act(_, _, _) returned saved or lifecycle.recheck(_) returned some(saved)
 }
 
-// Once an outing's day is over, it's never put before the captain, approved or withdrawn.
+// Once an outing's slot or day is over, it's never put before the captain, approved or withdrawn.
 claim before board.save(_, saved) inside db.change {
   if saved.to is :requested | :approved {
     any lifecycle.act(facts, _, _) returned move {
-      move == saved and facts.starts_at >= facts.now.today.start
+      move == saved
+        and facts.starts_at >= facts.now.today.start
+        and facts.now.moment < facts.ends_at
     }
   }
 }
 
 claim before lifecycle.recheck(facts) inside db.change {
-  if facts.state is :approved { facts.starts_at >= facts.now.today.start }
+  if facts.state is :approved {
+    facts.starts_at >= facts.now.today.start and facts.now.moment < facts.ends_at
+  }
 }
 
 claim before board.change_plan(_, saved, _) inside db.change {

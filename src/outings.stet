@@ -134,6 +134,7 @@ fn as_error(refusal: Refusal) -> error.Error {
     :not_today => error.conflict("an outing only launches on its own day", code: "not_today")
     :too_early => error.conflict("the outing starts in over 30 minutes", code: "too_early")
     :day_over => error.conflict("the outing's day is over", code: "day_over")
+    :slot_over => error.conflict("the outing's slot is over", code: "slot_over")
     :unfit(problem) => error.conflict("the crew isn't fit: {problem.reason()}", code: "unfit")
   }
 }

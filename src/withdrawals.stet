@@ -28,7 +28,7 @@ pub fn withdraw_unfit(edit tx: Tx) -> List<Int> {
     }
   }
 
-  // Midnight can't come between saving what has expired and rechecking the rest.
+  // Nothing can expire between saving what has expired and rechecking the rest.
   claim before board.load_all(_, _, then) { board.save_expired_approvals(_, then) returned _ }
 
   now = calendar.now()

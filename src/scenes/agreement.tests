@@ -41,7 +41,7 @@ type Steps = List<Step> where it.size <= 16
 
 const first_outings: List<Outing> = [
   Outing { coach: :ann, plan: Plan { boat: 1, crew: [1, 5] } },
-  Outing { coach: :bo, plan: Plan { boat: 1, crew: [2, 3], time: :midnight } },
+  Outing { coach: :bo, plan: Plan { boat: 1, crew: [2, 3], time: :dawn, minutes: 720 } },
   Outing { coach: :ann, plan: Plan { boat: 2, crew: [4, 1, 3], time: :last_second } },
   Outing { coach: :bo, plan: Plan { boat: 3, crew: [6, 2], day: 2 } },
 ]
@@ -78,11 +78,9 @@ fn instant(day: Int, since_midnight: Duration) -> Text {
   time.format(day_zero + 24h * day + since_midnight)
 }
 
-fn start_of(plan: Plan) -> Text { instant(plan.day, plan.time.since_midnight) }
+fn start_of(plan: Plan) -> Text { instant(0, plan.start()) }
 
-fn end_of(plan: Plan) -> Text {
-  instant(plan.day, plan.time.since_midnight + 1m * plan.minutes)
-}
+fn end_of(plan: Plan) -> Text { instant(0, plan.end()) }
 
 fn grade_id(grade: Int) -> Int? {
   if grade == 0 { none } else { grade }
@@ -245,6 +243,7 @@ fn Both.compare_grounded(self, flag: Flag) {
     outing = @model.outings[at]
     outing.plan.day == @model.today
       and not outing.is_over()
+      and not @model.has_ended(outing.plan)
       and not @model.can_steer(outing.plan, flag)
   })
 
@@ -292,8 +291,8 @@ test "the server agrees with a plain model of the club" (steps: Steps) {
 // The steps that take the newest outing from approved to this state.
 fn steps_to(state: Str) -> List<Step> {
   match state {
-    "draft" => [:change_start(:usual, 0, 0, :midnight)]
-    "requested" => [:change_start(:usual, 0, 0, :midnight), :act(:usual, 0, :ask)]
+    "draft" => [:change_minutes(:usual, 0, 60)]
+    "requested" => [:change_minutes(:usual, 0, 60), :act(:usual, 0, :ask)]
     "withdrawn" => [:river(:amber), :river(:green)]
     "declined" => [:act(:usual, 0, :decline)]
     "launched" => [:act(:usual, 0, :launch)]
@@ -361,7 +360,7 @@ fn likely_step(edit rng: Rng) -> Step {
   }
 }
 
-// What often comes next: the club's records are put back, or a changed crew tries to go out.
+// What often comes next: the club's records are put back, or a new or changed crew tries to go out.
 fn sequel(step: Step) -> List<Step> {
   first = Model {}
   match step {
@@ -384,6 +383,7 @@ fn sequel(step: Step) -> List<Step> {
         :act(:usual, recent, :approve),
         :act(:usual, recent, :launch),
       ]
+    :wait_until(_) => [:add(0), :act(:usual, 0, :launch), :add(2)]
     else => []
   }
 }
@@ -410,7 +410,7 @@ test "they agree through a long, busy spell" {
     // The spell mustn't be so quiet that agreeing is easy.
     for code in [
       "not_allowed", "wrong_state", "crew_changed", "unfit", "not_today", "too_early", "day_over",
-      "seated_twice",
+      "slot_over", "seated_twice",
     ] {
       expect both.answers.keys().join(",").contains(code)
     }

@@ -95,7 +95,7 @@ test "a coach can't touch another's outing, and the captain can decline or cance
 test "an approval is only good on the outing's own day" {
   with_club(ann => {
     today = approved(ann, plan([novice, rob]))
-    tomorrow = approved(ann, plan([novice, rob], starts_at: "2027-03-02T00:00:00Z"))
+    tomorrow = approved(ann, plan([novice, rob], starts_at: "2027-03-02T00:00:00Z", minutes: 720))
     expect refusal(act(ann, tomorrow, "launch")) == "409 not_today"
     move_clock(24h)
     expect refusal(act(ann, today, "launch")) == "409 wrong_state"

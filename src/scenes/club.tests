@@ -121,7 +121,12 @@ pub fn plan(
 }
 
 // A pair that a green river allows, and an amber one doesn't.
-pub fn novices_at(starts_at: Str) -> Text { plan([novice, rob], starts_at: starts_at) }
+pub fn novices_at(starts_at: Str, minutes: Int? = none) -> Text {
+  plan([novice, rob], starts_at: starts_at, minutes: minutes)
+}
+
+// From 18:00 on 10 June until 01:00, so that its day ends before its slot does.
+pub fn overnight_novices() -> Text { novices_at(june(10, "18:00:00"), 420) }
 
 // Each of these three returns the id of a new outing.
 pub fn drafted(coach: TestClient, body: Str) -> Int { coach.post("/outings", body).int_at("id") }
@@ -147,6 +152,13 @@ pub fn approve(id: Int, revision: Int = 1) -> Reply {
 }
 
 pub fn state_of(id: Int) -> Text { captain().get("/outings/{id}").text_at("state") }
+
+pub fn grounded(status: Str) -> List<Int> {
+  answer = captain().get("/river/grounded?status={status}")
+  List.filled_by(answer.int_at("crews.size"), at => answer.int_at("crews.{at}.outing_id"))
+}
+
+pub fn listed(state: Str) -> List<Int> { ids(captain().get("/outings?state={state}")) }
 
 pub fn ids(page: Reply) -> List<Int> {
   List.filled_by(page.int_at("items.size"), at => page.int_at("items.{at}.id"))

@@ -1,8 +1,8 @@
 // What becomes of an outing when its day ends.
 import server/scenarios { TestClient, kill, start }
 import ./club {
-  act, approve, approved, captain, drafted, ids, june, novices_at, post_river, refusal, requested,
-  set_clock, state_of, with_london_club,
+  act, approve, approved, captain, drafted, ids, june, listed, novices_at, overnight_novices,
+  post_river, refusal, requested, set_clock, state_of, with_london_club,
 }
 
 with scenarios
@@ -21,7 +21,7 @@ test "a draft may have any date, and may ask for an earlier hour of today" {
     expect refusal(act(ann, yesterday, "ask")) == "409 day_over"
     expect state_of(yesterday) == "draft"
 
-    today = approved(ann, novices_at(june(11, "00:00:00")))
+    today = approved(ann, novices_at(june(11, "00:00:00"), 720))
     expect act(ann, today, "launch").text_at("state") == "launched"
   })
 }
@@ -44,7 +44,7 @@ const next_morning = 4
 
 fn with_four_outings(scene: fn(TestClient)) {
   with_london_club(ann => {
-    evening = novices_at(june(10, "18:00:00"))
+    evening = overnight_novices()
     expect approved(ann, evening) == unused
     expect requested(ann, evening) == asking
     expect drafted(ann, evening) == draft
@@ -54,11 +54,9 @@ fn with_four_outings(scene: fn(TestClient)) {
 }
 
 fn states() -> List<Text> {
-  listed = captain().get("/outings")
-  List.filled_by(listed.int_at("items.size"), at => listed.text_at("items.{at}.state"))
+  page = captain().get("/outings")
+  List.filled_by(page.int_at("items.size"), at => page.text_at("items.{at}.state"))
 }
-
-fn listed(state: Str) -> List<Int> { ids(captain().get("/outings?state={state}")) }
 
 test "a request and an approval expire at the club's midnight, with nothing saved" {
   is_stopped = each(false, true)

@@ -1,15 +1,10 @@
 import server/scenarios { kill, start }
 import ./club {
-  act, approved, captain, coxed_pair, drafted, expert, heavy, intermediate, lea, novice, plan,
-  requested, rob, state_of, with_club,
+  act, approved, captain, coxed_pair, drafted, expert, grounded, heavy, intermediate, lea, novice,
+  plan, requested, rob, state_of, with_club,
 }
 
 with scenarios
-
-fn grounded(status: Str) -> List<Int> {
-  answer = captain().get("/river/grounded?status={status}")
-  List.filled_by(answer.int_at("crews.size"), at => answer.int_at("crews.{at}.outing_id"))
-}
 
 test "the captain learns which crews a status would ground, and who steers them" {
   with_club(ann => {
@@ -42,7 +37,7 @@ test "today runs from midnight to midnight at the club" {
       "2027-03-01T23:59:59Z",
       "2027-03-02T00:00:00Z",
     ] {
-      _ = drafted(ann, plan([novice, rob], starts_at: starts_at))
+      _ = drafted(ann, plan([novice, rob], starts_at: starts_at, minutes: 720))
     }
 
     expect grounded("red") == [2, 3]

@@ -1,8 +1,8 @@
 // When a launch may be recorded.
 import server/scenarios
 import ./club {
-  act, approved, captain, june, novices_at, post_river, refusal, set_clock, state_of,
-  with_london_club,
+  act, approved, captain, coxed_pair, expert, intermediate, june, lea, novices_at, plan, post_river,
+  refusal, set_clock, state_of, with_london_club,
 }
 
 with scenarios
@@ -23,15 +23,16 @@ test "an evening crew can't escape a worsening river by launching in the morning
 test "a launch is recorded from 30 minutes before the start until the day ends" {
   with_london_club(ann => {
     evening = approved(ann, novices_at(june(10, "18:00:00")))
-    morning = approved(ann, novices_at(june(10, "07:00:00")))
+    all_day =
+      approved(ann, plan([lea, intermediate, expert], coxed_pair, june(10, "12:00:00"), 720))
     set_clock(june(10, "17:29:59"))
     expect refusal(act(ann, evening, "launch")) == "409 too_early"
     set_clock(june(10, "17:30:00"))
     expect act(ann, evening, "launch").text_at("state") == "launched"
     set_clock(june(10, "23:59:59"))
-    expect act(ann, morning, "launch").text_at("state") == "launched"
+    expect act(ann, all_day, "launch").text_at("state") == "launched"
     set_clock(june(11, "09:00:00"))
-    expect state_of(morning) == "launched"
+    expect state_of(all_day) == "launched"
   })
 }
 

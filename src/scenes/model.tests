@@ -14,6 +14,7 @@ pub data Hull { oars: List<Hand?>, helm: Int, least: Int = 70, most: Int = 80 }
 // When an outing starts.
 pub table Time | since_midnight: Duration {
   midnight     | 0s
+  dawn         | 5h
   evening      | 17h
   last_second  | 24h - 1s
 }
@@ -23,6 +24,8 @@ pub table Hour   | since_midnight: Duration {
   first_minute   | 0s
   just_too_early | 16h + 29m
   just_in_time   | 16h + 30m
+  nearly_over    | 18h + 29m
+  just_over      | 18h + 30m
   last_minute    | 24h - 1m
 }
 
@@ -34,6 +37,11 @@ pub data Plan {
   time: Time = :evening,
   minutes: Int = 90,
 }
+
+// Both are counted from the start of day 0.
+pub fn Plan.start(self) -> Duration { 24h * @day + @time.since_midnight }
+
+pub fn Plan.end(self) -> Duration { @start() + 1m * @minutes }
 
 pub data Outing { coach: Who, plan: Plan, state: Text = "draft", revision: Int = 1 }
 
@@ -111,18 +119,18 @@ fn Model.qualifies(self, plan: Plan) -> Bool { @problems(plan) == "[]" }
 
 // Goes on to the next time that the clock shows this, which may be tomorrow.
 pub fn Model.wait_until(edit self, hour: Hour) {
-  if hour.since_midnight <= @hour.since_midnight { @end_day() }
+  if hour.since_midnight <= @hour.since_midnight { @today += 1 }
   @hour = hour
-}
-
-fn Model.end_day(edit self) {
-  for edit outing in @outings {
-    if outing.plan.day == @today and outing.state is "requested" | "approved" {
-      outing.state = "expired"
+  for at in 0..@outings.size {
+    is_too_late = @outings[at].plan.day < @today or @has_ended(@outings[at].plan)
+    if is_too_late and @outings[at].state is "requested" | "approved" {
+      @outings[at].state = "expired"
     }
   }
+}
 
-  @today += 1
+pub fn Model.has_ended(self, plan: Plan) -> Bool {
+  plan.end() <= 24h * @today + @hour.since_midnight
 }
 
 // ## The captain's records
@@ -212,6 +220,7 @@ pub fn Model.act(edit self, who: Who, at: Int, verb: Verb, revision: Int) -> Tex
 
   if not may { return "409 wrong_state" }
   if verb is :ask and outing.plan.day < @today { return "409 day_over" }
+  if verb is :ask and @has_ended(outing.plan) { return "409 slot_over" }
   if verb is :approve and revision != outing.revision { return "409 crew_changed" }
   if verb is :approve and not @qualifies(outing.plan) { return "409 unfit" }
   if verb is :launch and outing.plan.day != @today { return "409 not_today" }

@@ -2,8 +2,8 @@
 import tasks
 import server/scenarios { TestClient, kill, move_clock, start }
 import ./club {
-  act, approve, approved, captain, expert, june, novice, novices_at, plan, post_river, refusal,
-  requested, rob, set_clock, state_of, with_club, with_london_club,
+  act, approve, approved, captain, expert, june, novice, overnight_novices, plan, post_river,
+  refusal, requested, rob, set_clock, state_of, with_club, with_london_club,
 }
 
 with scenarios
@@ -104,7 +104,7 @@ fn across_midnight(scene: fn(TestClient, Int) -> Text) -> List<Text> {
     for lead in 0..60 {
       set_clock(june(10, "09:00:00"))
       _ = post_river("green")
-      id = approved(ann, novices_at(june(10, "18:00:00")))
+      id = approved(ann, overnight_novices())
       set_clock(june(11, "00:00:00"))
       move_clock(-2ms * lead)
       seen.add(scene(ann, id))
@@ -147,7 +147,7 @@ test "a list that's read at midnight only has outings in the state that was aske
 
 test "an approval that's still being sent at midnight doesn't go through" {
   with_london_club(ann => {
-    id = requested(ann, novices_at(june(10, "18:00:00")))
+    id = requested(ann, overnight_novices())
     set_clock(june(10, "23:59:59"))
     late = captain().with_slow_body(2s).post("/outings/{id}/approve", `{"revision":1}`)
     expect refusal(late) == "409 wrong_state"

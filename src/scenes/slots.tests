@@ -1,7 +1,10 @@
-// How long an outing is.
+// How long an outing is, and what becomes of it when its slot ends.
 import server/scenarios
-import ./club { approved, drafted, state_of }
-import ./pairs { plan_a, with_pairs }
+import ./club {
+  act, approve, approved, drafted, grounded, listed, post_river, refusal, requested, set_clock,
+  state_of,
+}
+import ./pairs { at, plan_a, with_pairs }
 
 with scenarios
 
@@ -36,5 +39,24 @@ test "changing the minutes is a change of crew" {
 
     // A change that leaves them out doesn't put them back to 90.
     expect ann.patch("/outings/{a}", plan_a()).body == shorter.body
+  })
+}
+
+test "a request and an approval expire when their slot ends" {
+  with_pairs((ann, _) => {
+    (a, draft, asking) = (approved(ann, plan_a()), drafted(ann, plan_a()), requested(ann, plan_a()))
+    set_clock(at("08:29:59"))
+    expect grounded("amber") == [a, draft, asking] and listed("expired") == []
+    expect listed("approved") == [a] and listed("requested") == [asking]
+
+    set_clock(at("08:30:00"))
+    expect grounded("amber") == [] and listed("expired") == [a, asking]
+    expect listed("approved") == [] and listed("requested") == []
+    expect state_of(a) == "expired" and refusal(act(ann, a, "launch")) == "409 wrong_state"
+    expect refusal(approve(asking)) == "409 wrong_state"
+    expect refusal(act(ann, draft, "ask")) == "409 slot_over" and state_of(draft) == "draft"
+
+    expect post_river("amber").json_at("withdrawn_outing_ids") == "[]"
+    expect state_of(a) == "expired" and ann.get("/notices").int_at("items.size") == 0
   })
 }
