@@ -20,6 +20,8 @@ pub data OutingRow is Row {
   minutes: Minutes,
   state: State,
   revision: Int,
+  launched_at: Moment?,  // Earlier builds recorded neither of these.
+  returned_at: Moment?,
 }
 
 pub fn OutingRow.ends_at(self) -> Moment {
@@ -232,9 +234,10 @@ pub fn add(edit tx: Tx, coach: Coach, plan: Plan) -> Id<Outings> {
 pub fn save(edit tx: Tx, move: Move) {
   proved require move.to is not :draft  // That takes a new revision, which `change_plan` gives it.
 
-  tx.must_change(
-    "update {access.outings_to_edit()} set state = {move.to} where id = {move.outing_id}"
-  )
+  var changes: sql.Assign<Outings, sql.Everyone> = "state = {move.to}"
+  if move.to is :launched { changes.add("launched_at = {move.at}") }
+  if move.to is :returned { changes.add("returned_at = {move.at}") }
+  tx.must_change("update {access.outings_to_edit()} set {changes} where id = {move.outing_id}")
 }
 
 // The database doesn't know what time it is, and refuses any change that leaves an approved row

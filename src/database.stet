@@ -349,5 +349,47 @@ pub Migrations is db.Schema {
       "outing",
       "new.minutes = old.minutes or (new.revision > old.revision and new.state = 'draft')",
     ),
+
+    // Nor can an older build read a returned outing.
+    db.step(
+      "allow_returned",
+      """
+        alter table outing add column launched_at timestamptz, add column returned_at timestamptz,
+          drop constraint outing_state_check,
+          add constraint outing_state_check check (state in (
+            'draft', 'requested', 'approved', 'withdrawn', 'declined', 'launched', 'canceled',
+            'expired', 'returned')) not valid
+        """,
+    ).block_rollback(),
+    db.step("validate_returned", "alter table outing validate constraint outing_state_check"),
+    db_rules.on_update(
+      "state_moves_in_order",
+      "outing",
+      """
+        case old.state
+          when 'launched' then new.state in ('launched', 'returned')
+          else old.state not in ('returned', 'canceled') and new.state <> 'returned'
+            and (new.state <> 'approved' or old.state = 'requested')
+            and (new.state not in ('launched', 'withdrawn') or old.state = 'approved')
+        end
+        """,
+    ),
+    db_rules.drop("outing_moves_in_order"),
+    db_rules.on_update(
+      "times_are_recorded_once",
+      "outing",
+      """
+        (new.launched_at is not distinct from old.launched_at
+          or (old.state = 'approved' and new.state = 'launched'))
+        and (new.returned_at is not distinct from old.returned_at or new.state = 'returned')
+        """,
+    ),
+    db.step(
+      "return_old_launches",
+      """
+        update outing set state = 'returned'
+        where state = 'launched' and starts_at + minutes * interval '1 minute' <= now()
+        """,
+    ),
   ]
 }

@@ -5,12 +5,24 @@ import sql { Row }
 import ./calendar { Now }
 import ./fitness { Crew, Problem, Requirement }
 
-// A crew is *waiting* while it's approved. Launched and canceled are final.
-pub type State = draft | requested | approved | withdrawn | declined | launched | canceled | expired
+// A crew is *waiting* while it's approved, and *out* while it's launched. Returned and canceled are
+// final.
+pub type State =
+  | draft
+  | requested
+  | approved
+  | withdrawn
+  | declined
+  | launched
+  | canceled
+  | expired
+  | returned
+
 pub State is Json
 pub State is Row
 
-pub fn State.is_over(self) -> Bool { self is :launched | :canceled }
+// Whether it's past being changed or approved.
+pub fn State.is_over(self) -> Bool { self is :launched | :returned | :canceled }
 
 // A request or an approval expires as its slot or its day ends, though nothing is saved then.
 pub fn state_at(now: Now, saved: State, starts_at: Moment, ends_at: Moment) -> State {
@@ -21,7 +33,7 @@ pub fn state_at(now: Now, saved: State, starts_at: Moment, ends_at: Moment) -> S
 pub type Actor = captain | coach(Int)
 
 // An approval names the revision of the crew that the captain was shown.
-pub type Action = change | ask | approve(Int) | decline | launch | cancel
+pub type Action = change | ask | approve(Int) | decline | launch | come_back | cancel
 
 // All that the rules need to know of an outing.
 pub data Facts {
@@ -37,7 +49,7 @@ pub data Facts {
 }
 
 // Only this module can make one, and no state but `expired` can be saved without one.
-pub type Move { pub readonly outing_id: Int, pub readonly to: State }
+pub type Move { pub readonly outing_id: Int, pub readonly to: State, pub readonly at: Moment }
 
 pub type Refusal =
   | not_allowed
@@ -56,23 +68,26 @@ fn is_allowed(actor: Actor, action: Action, coach_id: Int) -> Bool {
   match action {
     :change | :ask => actor == :coach(coach_id)
     :approve(_) | :decline => actor is :captain
-    :launch | :cancel => actor is :captain or actor == :coach(coach_id)
+    :launch | :come_back | :cancel => actor is :captain or actor == :coach(coach_id)
   }
 }
 
 table next_state(state: State, action: Action) -> State? {
-  :launched or :canceled            | _           => none
-  _                                 | :change     => :draft
-  :draft or :withdrawn or :declined | :ask        => :requested
-  :requested                        | :approve(_) => :approved
-  :requested or :approved           | :decline    => :declined
-  :approved                         | :launch     => :launched
-  _                                 | :cancel     => :canceled
-  _                                 | _           => none
+  :launched                           | :come_back  => :returned
+  :launched or :returned or :canceled | _           => none
+  _                                   | :change     => :draft
+  :draft or :withdrawn or :declined   | :ask        => :requested
+  :requested                          | :approve(_) => :approved
+  :requested or :approved             | :decline    => :declined
+  :approved                           | :launch     => :launched
+  _                                   | :cancel     => :canceled
+  _                                   | _           => none
 }
 
 pub fn act(facts: Facts, actor: Actor, action: Action) -> Move {
-  claim if succeeds { result.outing_id == facts.outing_id }
+  claim if succeeds {
+    result.outing_id == facts.outing_id and result.at == facts.now.moment
+  }
 
   // Only the captain approves, and only a fit crew that has asked, as the captain was shown it.
   // Such a crew is never refused.
@@ -85,7 +100,7 @@ pub fn act(facts: Facts, actor: Actor, action: Action) -> Move {
   // Each other request works just when NOTES.md says that it may.
   spec is_captain = actor is :captain
   spec is_its_coach = actor is :coach(caller) and caller == facts.coach_id
-  spec is_open = facts.state is not :launched | :canceled
+  spec is_open = facts.state is not :launched | :returned | :canceled
   spec is_today = facts.now.today.start <= facts.starts_at < facts.now.today.end
   claim if action is :change { succeeds == (is_its_coach and is_open) }
   claim if action is :ask {
@@ -101,6 +116,10 @@ pub fn act(facts: Facts, actor: Actor, action: Action) -> Move {
   }
 
   claim if action is :cancel { succeeds == ((is_captain or is_its_coach) and is_open) }
+  claim if action is :come_back {
+    succeeds == ((is_captain or is_its_coach) and facts.state is :launched)
+  }
+
   claim if action is :launch {
     succeeds
       == ((is_captain or is_its_coach)
@@ -118,6 +137,7 @@ pub fn act(facts: Facts, actor: Actor, action: Action) -> Move {
       :approve(_) => result.to is :approved
       :decline => result.to is :declined
       :launch => result.to is :launched
+      :come_back => result.to is :returned
       :cancel => result.to is :canceled
     }
   }
@@ -140,9 +160,12 @@ pub fn act(facts: Facts, actor: Actor, action: Action) -> Move {
   // being on the water, where a worsening river would leave it alone.
   claim if succeeds and facts.starts_at - facts.now.moment > 30m { result.to is not :launched }
 
-  // One coach can't touch another's outing, and nobody can touch one that's over.
+  // One coach can't touch another's outing, and nobody can touch one that's final.
   claim if actor is :coach(id) and id != facts.coach_id { fails }
-  claim if facts.state is :launched | :canceled { fails }
+  claim if facts.state is :returned | :canceled { fails }
+
+  // A crew is never lost sight of: it's out from its launch until someone says that it's back.
+  claim if succeeds { (facts.state is :launched) == (result.to is :returned) }
 
   // An expired outing never comes back, except as a draft.
   claim if succeeds and facts.state is :expired { result.to is :draft | :canceled }
@@ -161,7 +184,7 @@ pub fn act(facts: Facts, actor: Actor, action: Action) -> Move {
     fail Refusal.too_early
   }
 
-  Move { outing_id: facts.outing_id, to }
+  Move { outing_id: facts.outing_id, to, at: facts.now.moment }
 }
 
 // Withdraws the approval of a waiting crew that no longer qualifies, and of no other.
@@ -171,13 +194,13 @@ pub fn recheck(facts: Facts) -> Move? {
   claim if result is some(move) { move.outing_id == facts.outing_id and move.to is :withdrawn }
 
   if facts.state is not :approved or facts.crew.problems(facts.required).is_empty() { return none }
-  Move { outing_id: facts.outing_id, to: :withdrawn }
+  Move { outing_id: facts.outing_id, to: :withdrawn, at: facts.now.moment }
 }
 
 // Whether the river keeps ashore a crew that's still to go out, whether or not it's approved.
 pub fn is_grounded(facts: Facts) -> Bool {
   claim result
-    == (facts.state is not :launched | :canceled
+    == (facts.state is not :launched | :returned | :canceled
       and facts.now.moment < facts.ends_at
       and not fitness.is_well_steered(facts.crew, facts.required))
 

@@ -40,6 +40,18 @@ test "a crew asks, is approved and launches" {
   expect act(pair(:approved), each(:captain, :coach(7)), :launch).to == :launched
 }
 
+test "only a launched crew comes back, on any day" {
+  (state, actor) = (each(State.all), each(Actor.captain, :coach(7)))
+  late = Facts { ..pair(state, :closed), now: clock_at(each(18h, 72h)) }
+  if state is :launched {
+    expect act(late, actor, :come_back).to == :returned
+  } else {
+    expect act(late, actor, :come_back) fails Refusal.wrong_state(_)
+  }
+
+  expect act(late, :coach(8), :come_back) fails Refusal.not_allowed
+}
+
 test "each refusal gives its reason" {
   expect act(pair(:requested), :coach(7), :approve(3)) fails Refusal.not_allowed
   expect act(pair(:draft), :captain, :change) fails Refusal.not_allowed

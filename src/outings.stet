@@ -25,6 +25,7 @@ pub fn add_routes(edit router: http.Router<Identity>) {
   router.change("POST /outings/:id/approve", approve)
   router.change("POST /outings/:id/decline", decline)
   router.change("POST /outings/:id/launch", launch)
+  router.change("POST /outings/:id/return", come_back)
   router.change("POST /outings/:id/cancel", cancel)
 }
 
@@ -94,6 +95,10 @@ fn decline(captain: Captain, edit tx: Tx, id: Id<Outings>) -> OutingView {
 
 fn launch(official: Official, edit tx: Tx, id: Id<Outings>) -> OutingView {
   act(edit tx, id, access.actor(official), :launch)
+}
+
+fn come_back(official: Official, edit tx: Tx, id: Id<Outings>) -> OutingView {
+  act(edit tx, id, access.actor(official), :come_back)
 }
 
 fn cancel(official: Official, edit tx: Tx, id: Id<Outings>) -> OutingView {

@@ -24,6 +24,9 @@ pub data OutingView is Json {
   boat: BoatName,
   seats: List<SeatView>,
   problems: List<Problem>?,  // what would stop an approval now, or none once the outing is over
+  launched_at: Moment?,
+  returned_at: Moment?,
+  overdue: Bool?,  // none unless it's launched
 }
 
 pub fn of_boat(boat: Boat) -> BoatName { BoatName { id: boat.id, name: boat.details.value.name } }
@@ -45,7 +48,16 @@ pub fn of_outing(outing: Outing, required: Requirement) -> OutingView {
       and seat.member?.name == outing.occupants[at]?.name
   }
 
+  // A crew is overdue from the end of its slot until it's back.
+  claim result.launched_at == outing.row.launched_at
+    and result.returned_at == outing.row.returned_at
+  claim (result.overdue is not none) == (result.state is :launched)
+  claim if result.overdue is some(is_overdue) {
+    is_overdue == (outing.now.moment >= result.ends_at)
+  }
+
   boat = outing.boat.details.value
+  is_out = outing.row.state is :launched
   OutingView {
     id: outing.row.id,
     coach_id: outing.row.coach_id,
@@ -62,5 +74,8 @@ pub fn of_outing(outing: Outing, required: Requirement) -> OutingView {
       member: outing.occupants[at].map(member => of_member(member)),
     }),
     problems: if outing.row.state.is_over() { none } else { outing.crew().problems(required) },
+    launched_at: outing.row.launched_at,
+    returned_at: outing.row.returned_at,
+    overdue: if is_out { outing.now.moment >= outing.row.ends_at() } else { none },
   }
 }

@@ -48,6 +48,7 @@ const first_outings: List<Outing> = [
 
 const states: List<Text> = [
   "draft", "requested", "approved", "withdrawn", "declined", "launched", "canceled", "expired",
+  "returned",
 ]
 
 // `clients` has one for each Who, and `answers` has those that requests about outings have had.
@@ -106,7 +107,8 @@ fn Both.act(edit self, by: By, at: Int, verb: Verb, revisions_behind: Int = 0) {
   who = @who(by, at, verb)
   revision = @model.outings[at].revision - revisions_behind
   body = if verb is :approve { json.object().put("revision", revision).finish() } else { "" }
-  reply = @clients[Int(who)].post("/outings/{at + 1}/{verb.name}", body)
+  route = if verb is :come_back { "return" } else { verb.name }
+  reply = @clients[Int(who)].post("/outings/{at + 1}/{route}", body)
   expect answer(reply) == @model.act(who, at, verb, revision)
   @answers.add(answer(reply))
 }
@@ -230,6 +232,10 @@ fn Both.compare_outings(self) {
     if not outing.is_over() {
       expect listed.json_at("{item}.problems") == @model.problems(outing.plan)
     }
+
+    if outing.state == "launched" {
+      expect listed.json_at("{item}.overdue") == "{@model.has_ended(outing.plan)}"
+    }
   }
 }
 
@@ -296,6 +302,7 @@ fn steps_to(state: Str) -> List<Step> {
     "withdrawn" => [:river(:amber), :river(:green)]
     "declined" => [:act(:usual, 0, :decline)]
     "launched" => [:act(:usual, 0, :launch)]
+    "returned" => [:act(:usual, 0, :launch), :act(:usual, 0, :come_back)]
     "canceled" => [:act(:usual, 0, :cancel)]
     "expired" => [:next_day]
     else => []
@@ -351,8 +358,15 @@ fn likely_step(edit rng: Rng) -> Step {
       :reseat(by, recent, SeatAt(rng.below(3)), if rng.below(6) == 0 { none } else { member })
     22 => :change_boat(by, recent, boat)
     23..=25 => :change_start(by, recent, DaysAhead(rng.below(3) - 1), pick(edit rng, Time.all))
-    24..=29 =>
-      :act(by, recent, pick<Verb>(edit rng, [:ask, :approve, :decline, :launch, :launch, :cancel]))
+    24..=29 => :act(by, recent, pick<Verb>(edit rng, [
+      :ask,
+      :approve,
+      :decline,
+      :launch,
+      :launch,
+      :come_back,
+      :cancel,
+    ]))
     32..=36 => :ask_and_approve(recent)
     37..=38 => :dismiss(who, pick<Who>(edit rng, [:ann, :bo]))
     39..=40 => :change_minutes(by, recent, pick<Length>(edit rng, [14, 15, 90, 419, 420, 720]))

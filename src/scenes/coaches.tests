@@ -2,8 +2,8 @@ import tasks
 import server/scenarios { anonymous, wait }
 import server/test_db
 import ./club {
-  add_coach, approved, captain, expert, novice, plan, post_river, rob, state_of, with_club,
-  with_server, with_token,
+  act, add_coach, approved, captain, coxed_pair, expert, intermediate, lea, novice, plan,
+  post_river, rob, state_of, with_club, with_server, with_token,
 }
 
 with scenarios
@@ -66,13 +66,16 @@ test "once the captain is told that a token has ended, nothing more is saved wit
     ("PATCH", "/outings/2", plan([novice, rob])),
     ("POST", "/outings/1/ask", "\{ }"),
     ("POST", "/outings/2/launch", "\{ }"),
+    ("POST", "/outings/3/return", "\{ }"),
     ("POST", "/outings/2/cancel", "\{ }"),
     ("DELETE", "/notices/1", "\{ }"),
   )
 
   with_club(ann => {
-    for steerer in [novice, expert] { _ = approved(ann, plan([steerer, rob])) }
+    _ = approved(ann, plan([novice, rob]))
     _ = post_river("amber")
+    _ = approved(ann, plan([expert, rob]))
+    _ = act(ann, approved(ann, plan([lea, novice, intermediate], coxed_pair)), "launch")
     before = coaches_rows()
     (late, _) = tasks.all(
       () => ann.with_slow_body(2s).call(method, path, body),

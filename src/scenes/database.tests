@@ -201,3 +201,21 @@ test "the database never withdraws an approval without a new notice to the crew'
     expect ann.get("/notices").int_at("items.size") == 2
   })
 }
+
+test "the database only lets a launched outing be returned, and keeps its times" {
+  with_club(ann => {
+    id = approved(ann, plan([novice, rob]))
+    expect_refused(move_to("returned"), "state_moves_in_order")
+    expect_refused("update outing set state = 'canceled', launched_at = now()", "recorded_once")
+    _ = act(ann, id, "launch")
+    for state in ["approved", "canceled", "expired"] { expect_refused(move_to(state), "_in_order") }
+    expect_refused("update outing set state = 'draft', revision = 2", "state_moves_in_order")
+    expect_refused("update outing set launched_at = null", "times_are_recorded_once")
+    expect_refused("update outing set returned_at = now()", "times_are_recorded_once")
+
+    expect outcome(move_to("returned")) == ""
+    for state in ["launched", "returned", "canceled"] {
+      expect_refused(move_to(state), "_in_order")
+    }
+  })
+}

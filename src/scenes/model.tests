@@ -45,7 +45,7 @@ pub fn Plan.end(self) -> Duration { @start() + 1m * @minutes }
 
 pub data Outing { coach: Who, plan: Plan, state: Text = "draft", revision: Int = 1 }
 
-pub fn Outing.is_over(self) -> Bool { @state is "launched" | "canceled" }
+pub fn Outing.is_over(self) -> Bool { @state is "launched" | "returned" | "canceled" }
 
 pub data Notice { coach: Who, outing_id: Int, state: Text, flag: Flag, problems: Text }
 
@@ -198,7 +198,7 @@ pub fn Model.change(edit self, who: Who, at: Int, plan: Plan) -> Text {
   "200"
 }
 
-pub type Verb = ask | approve | decline | launch | cancel
+pub type Verb = ask | approve | decline | launch | come_back | cancel
 
 // `revision` is the one that an approval names.
 pub fn Model.act(edit self, who: Who, at: Int, verb: Verb, revision: Int) -> Text {
@@ -215,6 +215,7 @@ pub fn Model.act(edit self, who: Who, at: Int, verb: Verb, revision: Int) -> Tex
     :approve => (outing.state == "requested", "approved")
     :decline => (outing.state is "requested" | "approved", "declined")
     :launch => (outing.state == "approved", "launched")
+    :come_back => (outing.state == "launched", "returned")
     :cancel => (not outing.is_over(), "canceled")
   }
 

@@ -40,7 +40,12 @@ fn set_up_coach(name: Str) -> Customer {
   _ = post_river("green")
   _ = approved(coach, plan([novice, rob]))
   _ = post_river("amber")
-  _ = act(coach, approved(coach, plan([expert, rob])), "launch")
+  for is_back in [true, false] {
+    out = approved(coach, plan([expert, rob]))
+    _ = act(coach, out, "launch")
+    if is_back { _ = act(coach, out, "return") }
+  }
+
   _ = approved(coach, plan([expert, rob]))
   _ = requested(coach, plan([expert, rob]))
   draft = drafted(coach, plan([expert, none], minutes: 60))

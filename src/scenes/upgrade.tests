@@ -1,19 +1,22 @@
 // The rules that a release adds have to suit the rows that earlier ones left.
 import sql
 import server/db { Schema }
-import server/scenarios
+import server/scenarios { TestClient, becomes_true, start }
 import server/test_db
 import ../database
 import ../main
-import ./club { act, approve, captain, captain_token, plan, post_river, state_of, with_token }
+import ./club {
+  act, approve, captain, captain_token, june, listed, plan, post_river, refusal, set_clock,
+  state_of, with_token,
+}
 
 with scenarios
 
 const first_release_steps = 17
 const steps_before_expiry = 31
+const steps_before_slots = 35
 
-// Two approved crews.
-const old_rows: List<Sql> = [
+const old_club: List<Sql> = [
   """
     insert into coach (name) values ('Ann');
     insert into qualification (name, level) values ('Novice', 1);
@@ -22,7 +25,13 @@ const old_rows: List<Sql> = [
     insert into member (name, side, weight_kg, qualification_id)
       values ('Nora', 'either', 75, 1), ('Ivy', 'either', 75, 1);
     insert into boat (name, seats, steering_seat, min_average_kg, max_average_kg)
-      values ('Swift', array['left', 'right'], 1, 70, 80);
+      values ('Swift', array['left', 'right'], 1, 70, 80)
+    """,
+]
+
+// Two approved crews.
+const old_rows: List<Sql> = old_club + [
+  """
     insert into outing (coach_id, boat_id, starts_at) values (1, 1, now()), (1, 1, now());
     insert into seat values (1, 1, 1), (1, 2, 2), (2, 1, 1), (2, 2, 2)
     """,
@@ -82,4 +91,55 @@ test "an approval that an earlier release left over has expired" {
       expect state_of(1) == "expired" and ann.get("/notices").int_at("items.size") == 1
     },
   )
+}
+
+// Four outings of the same pair. The first two have launched, and the others are approved.
+const before_slots: List<Sql> = [
+  """
+    with added as (
+      insert into outing (coach_id, boat_id, starts_at) values
+        (1, 1, '2027-06-09 18:00+01'), (1, 1, '2027-06-10 04:50+01'),
+        (1, 1, '2027-06-10 07:00+01'), (1, 1, '2027-06-10 07:00+01')
+      returning id)
+    insert into seat select added.id, member.id, member.id from added, member
+    """,
+  "update outing set state = 'requested'",
+  "update outing set state = 'approved'",
+  "update outing set state = 'launched' where id <= 2",
+]
+
+// Upgrades those at that time on 10 June.
+fn with_upgrade_at(time_of_day: Str, scene: fn(TestClient)) {
+  test_db.run(
+    main.main,
+    database.Migrations.steps[..steps_before_slots],
+    autostart: false,
+    settings: ["CAPTAIN_TOKEN={captain_token}", "CLUB_TIME_ZONE=Europe/London"],
+    inserts: old_club + before_slots,
+    () => {
+      set_clock(june(10, time_of_day))
+      start([])
+      expect becomes_true(5s, () => captain().get("/healthz").end is :status(200))
+      scene(with_token("Ann", captain().post("/coaches/1/token", "").text_at("token")))
+    },
+  )
+}
+
+test "old outings get 90 minutes, and a launched one is returned if those are over" {
+  with_upgrade_at("05:00:00", ann => {
+    for id in 1..=4 {
+      outing = ann.get("/outings/{id}")
+      expect outing.int_at("minutes") == 90 and outing.int_at("revision") == 1
+      expect not outing.body.contains("launched_at") and not outing.body.contains("returned_at")
+    }
+
+    expect listed("returned") == [1] and listed("launched") == [2] and listed("approved") == [3, 4]
+    back = act(ann, 2, "return").body
+    expect back.contains("returned_at") and not back.contains("launched_at")
+  })
+}
+
+test "an old launch is still out if the upgrade comes just before its end" {
+  (time_of_day, state) = each(("06:19:50", "launched"), ("06:20:00", "returned"))
+  with_upgrade_at(time_of_day, _ => { expect state_of(2) == state })
 }
