@@ -6,6 +6,7 @@ import server/row
 import server/row_ids { Id }
 import ./access { Boats, Coach, Members, Outings }
 import ./boats { Boat }
+import ./bookings { Rival }
 import ./calendar { Minutes, Now }
 import ./fitness { Crew, Person, Requirement, Seat }
 import ./lifecycle { Facts, Move, State }
@@ -72,6 +73,8 @@ pub fn Outing.facts(self, required: Requirement) -> Facts {
     ends_at: @row.ends_at(),
     state: @row.state,
     revision: @row.revision,
+    boat_id: @row.boat_id.value,
+    people: @occupants.map(occupant => occupant?.id.value),
     crew: @crew(),
     required,
     now: @now,
@@ -113,6 +116,9 @@ pub spec fn are_facts_of(facts: Facts, outing: Outing) -> Bool {
     and facts.ends_at == outing.row.starts_at + 1m * outing.row.minutes
     and facts.state == outing.row.state
     and facts.revision == outing.row.revision
+    and facts.boat_id == outing.row.boat_id.value
+    and facts.people.size == outing.occupants.size
+    and (every at, person in facts.people { person == outing.occupants[at]?.id.value })
     and is_crew_of(facts.crew, outing)
     and facts.now == outing.now
 }
@@ -216,6 +222,27 @@ spec fn is_seated_as(outing: Outing, seated: [Seated]) -> Bool {
 pub fn load(edit tx: Tx, id: Id<Outings>) -> Outing {
   row = error.found(tx.find<OutingRow>(access.outings(), id))
   load_all(edit tx, [row], calendar.now())[0]
+}
+
+// Finds the outings that could be in the way of any of these, in order of id. They have one of the
+// same boats or people, and are launched, or were approved for part of one of the same slots.
+pub fn rivals_of(edit tx: Tx, outings: [Outing]) -> List<Rival> {
+  boats = outings.map(outing => outing.row.boat_id)
+  people = outings.flat_map(outing => outing.occupants.filter_map(occupant => occupant?.id))
+  tx.all<Rival>("""
+    with slot as (
+      select distinct starts_at, {slot_end} as ends_at from {access.outings()}
+      where id = any({outings.map(outing => outing.row.id)})
+    ), near as (
+      select id, state, starts_at, minutes, boat_id,
+        array(select member_id from {access.seats()} where seat.outing_id = outing.id) as people
+      from {access.outings()} where id in (
+        select outing.id from slot join {access.outings()} on outing.state = 'approved'
+          and outing.starts_at > slot.starts_at - {1m * calendar.max_minutes}::interval
+          and outing.starts_at < slot.ends_at and {slot_end} > slot.starts_at
+        union select id from {access.outings()} where state = 'launched'))
+    select * from near where boat_id = any({boats}) or people && {people}::bigint[] order by id
+    """)
 }
 
 // ## Saving

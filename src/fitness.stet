@@ -2,6 +2,7 @@
 import error { Sentence }
 import json { Json }
 import sql { Row }
+import ./bookings { Clash }
 
 pub type Kilograms = Decimal(1)
 pub type Weight = Kilograms where 0 < it < 1000
@@ -50,6 +51,7 @@ pub type Problem =
   | too_heavy
   | steerer_unqualified
   | river_closed
+  | double_booked(Clash)  // This one depends on other outings, so bookings.stet finds it.
 
 pub Problem is Json { tag = :member("code") }
 
@@ -61,6 +63,7 @@ pub fn Problem.reason(self) -> Sentence {
     :too_heavy => "the rowers are too heavy for the boat"
     :steerer_unqualified => "nobody who is qualified for the river is steering"
     :river_closed => "the river is closed"
+    :double_booked(clash) => "outing {clash.outing_id} has booked the boat or someone in it"
   }
 }
 

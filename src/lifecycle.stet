@@ -43,6 +43,8 @@ pub data Facts {
   ends_at: Moment,
   state: State,
   revision: Int,
+  boat_id: Int,
+  people: List<Int?>,  // the id of the member in each seat
   crew: Crew,
   required: Requirement,  // by the river as it is now, or at the status that the captain asks about
   now: Now,

@@ -28,6 +28,8 @@ fn pair(state: State, required: Requirement = :at_least(1)) -> Facts {
     ends_at: starts_at + 7h,
     state,
     revision: 3,
+    boat_id: 1,
+    people: [1, 2],
     crew,
     required,
     now,

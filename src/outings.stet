@@ -42,8 +42,9 @@ fn list_outings(_: Official, edit tx: Tx, filter: Filter, paging: Paging) -> Pag
 
   page = tx.page<OutingRow>(rows, "starts_at, id", paging.page())
   required = river.requirement_now(edit tx)
-  items = board.load_all(edit tx, page.items, now).map(outing => views.of_outing(outing, required))
-  Page { items, next: page.next }
+  loaded = board.load_all(edit tx, page.items, now)
+  rivals = board.rivals_of(edit tx, loaded)
+  Page { items: loaded.map(outing => views.of_outing(outing, required, rivals)), next: page.next }
 }
 
 fn show_outing(_: Official, edit tx: Tx, id: Id<Outings>) -> OutingView { view(edit tx, id) }
@@ -146,5 +147,6 @@ fn as_error(refusal: Refusal) -> error.Error {
 
 fn view(edit tx: Tx, id: Id<Outings>) -> OutingView {
   outing = board.load(edit tx, id)
-  views.of_outing(outing, river.requirement_now(edit tx))
+  rivals = board.rivals_of(edit tx, [outing])
+  views.of_outing(outing, river.requirement_now(edit tx), rivals)
 }

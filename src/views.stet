@@ -4,8 +4,9 @@ import server/row_ids { Id }
 import ./access { Boats, Members, Outings }
 import ./board { Occupant, Outing }
 import ./boats { Boat }
+import ./bookings { Rival }
 import ./fitness { Problem, Requirement, SeatKind }
-import ./lifecycle { State }
+import ./lifecycle { Facts, State }
 
 pub data BoatName is Json { id: Id<Boats>, name: Text }
 pub data MemberName is Json { id: Id<Members>, name: Text }
@@ -33,7 +34,15 @@ pub fn of_boat(boat: Boat) -> BoatName { BoatName { id: boat.id, name: boat.deta
 
 pub fn of_member(member: Occupant) -> MemberName { MemberName { id: member.id, name: member.name } }
 
-pub fn of_outing(outing: Outing, required: Requirement) -> OutingView {
+fn problems_of(facts: Facts, rivals: [Rival]) -> List<Problem> {
+  claim result.is_empty()
+    == (fitness.is_fit(facts.crew, facts.required) and bookings.is_free(facts, rivals))
+
+  facts.crew.problems(facts.required)
+    + bookings.clashes(facts, rivals).map(clash => Problem.double_booked(clash))
+}
+
+pub fn of_outing(outing: Outing, required: Requirement, rivals: [Rival]) -> OutingView {
   // The captain is shown a revision beside the very boat, slot and people that it stands for.
   claim result.id == outing.row.id and result.state == outing.row.state
   claim result.revision == outing.row.revision
@@ -73,7 +82,11 @@ pub fn of_outing(outing: Outing, required: Requirement) -> OutingView {
       steers: at + 1 == boat.steering_seat,
       member: outing.occupants[at].map(member => of_member(member)),
     }),
-    problems: if outing.row.state.is_over() { none } else { outing.crew().problems(required) },
+    problems: if outing.row.state.is_over() {
+      none
+    } else {
+      problems_of(outing.facts(required), rivals)
+    },
     launched_at: outing.row.launched_at,
     returned_at: outing.row.returned_at,
     overdue: if is_out { outing.now.moment >= outing.row.ends_at() } else { none },

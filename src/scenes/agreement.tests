@@ -230,7 +230,7 @@ fn Both.compare_outings(self) {
     expect List.filled_by(seats, seat => member_at(listed, "{item}.seats.{seat}.member"))
       == outing.plan.crew
     if not outing.is_over() {
-      expect listed.json_at("{item}.problems") == @model.problems(outing.plan)
+      expect listed.json_at("{item}.problems") == @model.problems(at)
     }
 
     if outing.state == "launched" {

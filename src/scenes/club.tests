@@ -160,6 +160,18 @@ pub fn grounded(status: Str) -> List<Int> {
 
 pub fn listed(state: Str) -> List<Int> { ids(captain().get("/outings?state={state}")) }
 
+pub fn problems_of(id: Int) -> Text { captain().get("/outings/{id}").json_at("problems") }
+
+// One of an outing's problems, as JSON.
+pub fn clash(outing_id: Int, boat: Bool, seats: [Int]) -> Text {
+  json.object()
+    .put("code", "double_booked")
+    .put("outing_id", outing_id)
+    .put("boat", boat)
+    .put("seats", seats)
+    .finish()
+}
+
 pub fn ids(page: Reply) -> List<Int> {
   List.filled_by(page.int_at("items.size"), at => page.int_at("items.{at}.id"))
 }

@@ -82,8 +82,8 @@ pub fn Model.can_steer(self, plan: Plan, flag: Flag) -> Bool {
   @needs[Int(flag)] != 0 and @rowers[steerer - 1].grade >= @needs[Int(flag)]
 }
 
-// As the JSON that the server sends.
-pub fn Model.problems(self, plan: Plan) -> Text {
+// Each is the JSON that follows "code".
+fn Model.crew_problems(self, plan: Plan) -> List<Text> {
   hull = @hulls[plan.boat - 1]
   var found = List<Text>(), weights = List<Int>()
   for at, oar in hull.oars {
@@ -110,10 +110,43 @@ pub fn Model.problems(self, plan: Plan) -> Text {
     found.push(if @needs[Int(@flag)] == 0 { `"river_closed"` } else { `"steerer_unqualified"` })
   }
 
-  "[" + found.map(problem => "\{\"code\":{problem}}").join(",") + "]"
+  found
 }
 
-fn Model.qualifies(self, plan: Plan) -> Bool { @problems(plan) == "[]" }
+fn Model.qualifies(self, plan: Plan) -> Bool { @crew_problems(plan).is_empty() }
+
+fn as_json(problems: [Text]) -> Text {
+  "[" + problems.map(problem => "\{\"code\":{problem}}").join(",") + "]"
+}
+
+// As the JSON that the server sends.
+pub fn Model.problems(self, at: Int) -> Text {
+  as_json(@crew_problems(@outings[at].plan) + @clashes(at))
+}
+
+// ## Bookings
+
+fn Model.clashes(self, at: Int) -> List<Text> {
+  plan = @outings[at].plan
+  var found = List<Text>()
+  for other_at, other in @outings {
+    if other_at == at or other.state is not "approved" | "launched" { continue }
+    if max(plan.start(), other.plan.start()) >= min(plan.end(), other.plan.end()) { continue }
+    var seats = List<Text>()
+    for seat, id in plan.crew {
+      if id is not none and other.plan.crew.has(id) { seats.push("{seat + 1}") }
+    }
+
+    boat = plan.boat == other.plan.boat
+    if boat or not seats.is_empty() {
+      found.push(
+        "\"double_booked\",\"outing_id\":{other_at + 1},\"boat\":{boat},\"seats\":[{seats.join(",")}]"
+      )
+    }
+  }
+
+  found
+}
 
 // ## Time
 
@@ -142,7 +175,7 @@ fn Model.tell(edit self, at: Int) {
     outing_id: at + 1,
     state: outing.state,
     flag: @flag,
-    problems: @problems(outing.plan),
+    problems: as_json(@crew_problems(outing.plan)),
   })
 }
 

@@ -6,8 +6,8 @@ import server/test_db
 import ../database
 import ../main
 import ./club {
-  act, approve, captain, captain_token, june, listed, plan, post_river, refusal, set_clock,
-  state_of, with_token,
+  act, approve, captain, captain_token, clash, june, problems_of, listed, plan, post_river, refusal,
+  set_clock, state_of, with_token,
 }
 
 with scenarios
@@ -142,4 +142,13 @@ test "old outings get 90 minutes, and a launched one is returned if those are ov
 test "an old launch is still out if the upgrade comes just before its end" {
   (time_of_day, state) = each(("06:19:50", "launched"), ("06:20:00", "returned"))
   with_upgrade_at(time_of_day, _ => { expect state_of(2) == state })
+}
+
+test "old approvals that clash stand, and show their clashes" {
+  with_upgrade_at("05:00:00", _ => {
+    expect problems_of(3) == "[{clash(4, true, [1, 2])}]"
+    expect problems_of(4) == "[{clash(3, true, [1, 2])}]"
+    expect post_river("green").json_at("withdrawn_outing_ids") == "[]"
+    expect listed("approved") == [3, 4]
+  })
 }
