@@ -4,6 +4,7 @@ import concurrent.futures
 import datetime
 import http.client
 import json
+import math
 import os
 import subprocess
 import threading
@@ -18,7 +19,8 @@ PORTS = [int(os.environ["PORT"]), int(os.environ["PORT"]) + 1]
 
 # A zone in which it's about noon, so that the club's day can't end during the run.
 ZONE = "Etc/GMT%+d" % (datetime.datetime.now(datetime.timezone.utc).hour - 12)
-NOW = datetime.datetime.now(zoneinfo.ZoneInfo(ZONE)).isoformat()
+NOW = datetime.datetime.now(zoneinfo.ZoneInfo(ZONE))
+SLOTS_TODAY = 42  # how many quarters of an hour are sure to be left
 
 
 def send(token, method, path, body=None, copy=0):
@@ -68,8 +70,14 @@ def add_boat(seats):
     return call(CAPTAIN, "POST", "/boats", boat)["id"]
 
 
-def requested(coach, boat, crew):
-    outing = call(coach, "POST", "/outings", {"boat_id": boat, "starts_at": NOW, "crew": crew})["id"]
+def plan(boat, crew, slot=0):
+    """Each slot is a quarter of an hour, and the first starts soon enough to launch."""
+    starts_at = NOW + datetime.timedelta(minutes=15 * (slot + 1))
+    return {"boat_id": boat, "starts_at": starts_at.isoformat(), "minutes": 15, "crew": crew}
+
+
+def requested(coach, boat, crew, slot=0):
+    outing = call(coach, "POST", "/outings", plan(boat, crew, slot))["id"]
     call(coach, "POST", "/outings/%d/ask" % outing)
     return outing
 
@@ -83,16 +91,17 @@ def noticed(coach):
     return sorted(notice["outing_id"] for notice in notices)
 
 
-def busy_day(novice, expert):
+def busy_day():
     coach = call(CAPTAIN, "POST", "/coaches", {"name": "Ann"})["token"]
-    boat = add_boat(["cox"] + ["left"] * (SEATS - 1))
-    rowers = [add_member(None) for _ in range(SEATS - 1)]
-    outings = [requested(coach, boat, [(novice, expert)[n % 2]] + rowers) for n in range(CREWS)]
+    # Novices and experts steer alternate boats, and each boat goes out in every slot.
+    fleet = [(add_boat(["cox"] + ["left"] * (SEATS - 1)), [add_member(level)] + [add_member(None) for _ in range(SEATS - 1)])
+             for level in [1, 2] * math.ceil(CREWS / SLOTS_TODAY / 2)]
+    outings = [requested(coach, *fleet[n % len(fleet)], n // len(fleet)) for n in range(CREWS)]
     for outing in outings:
         call(CAPTAIN, "POST", "/outings/%d/approve" % outing, {"revision": 1})
 
     assert len(timed(coach, "GET", "/outings")["items"]) == min(CREWS, 100)
-    timed(CAPTAIN, "PATCH", "/members/%d" % rowers[0], {"weight_kg": 76})
+    timed(CAPTAIN, "PATCH", "/members/%d" % fleet[0][1][1], {"weight_kg": 76})
     grounded = timed(CAPTAIN, "GET", "/river/grounded?status=amber")["crews"]
     assert [crew["outing_id"] for crew in grounded] == outings[::2]
     for status, lost in [("amber", outings[::2]), ("black", outings[1::2])]:
@@ -107,7 +116,7 @@ def races(novice, expert):
     all_withdrawn = []
     for _ in range(20):
         call(CAPTAIN, "PUT", "/river", {"status": "green"})
-        outings = [requested(coach, boat, [novice, expert]) for _ in range(4)]
+        outings = [requested(coach, boat, [novice, expert], slot) for slot in range(4)]
         requests = [("POST", "/outings/%d/approve" % outing, {"revision": 1}, 0) for outing in outings]
         requests.append(("PUT", "/river", {"status": "amber"}, 1))
         together = threading.Barrier(len(requests))
@@ -137,9 +146,9 @@ def backlog(novice):
 
     # Making these by requests would take a minute.
     statements = [
-        f"""insert into outing (coach_id, boat_id, starts_at)
-            select {coach["id"]}, {boat}, now() - days * interval '1 day'
-            from generate_series(1, {BACKLOG}), generate_series(0, 1) as days""",
+        f"""insert into outing (coach_id, boat_id, starts_at, minutes)
+            select {coach["id"]}, {boat}, now() + slot * direction * interval '15 minutes', 15
+            from generate_series(1, {BACKLOG}) as slot, unnest(array[1, -1]) as direction""",
         f"""insert into seat select id, number, member
             from outing, unnest(array{crew}) with ordinality as crew (member, number) where boat_id = {boat}""",
         "analyze outing, seat",
@@ -149,7 +158,7 @@ def backlog(novice):
     subprocess.run(["psql", "-q", "-v", "ON_ERROR_STOP=1", os.environ["DATABASE_URL"]],
                    input=";".join(statements), text=True, check=True)
 
-    draft = call(coach["token"], "POST", "/outings", {"boat_id": boat, "starts_at": NOW, "crew": crew})["id"]
+    draft = call(coach["token"], "POST", "/outings", plan(boat, crew))["id"]
     posted = threading.Event()
 
     def keep_editing():
@@ -177,7 +186,7 @@ def main():
     call(CAPTAIN, "PUT", "/river/rules", {"green": 1, "amber": 2, "red": 2, "black": None})
     call(CAPTAIN, "PUT", "/river", {"status": "green"})
     novice, expert = add_member(1), add_member(2)
-    busy_day(novice, expert)
+    busy_day()
     races(novice, expert)
     backlog(novice)
 

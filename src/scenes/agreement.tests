@@ -319,6 +319,13 @@ test "they agree on every request, by every caller, in every state" {
         // A request that was refused leaves the outing fit for the next.
         if both.model.outings.size == first_outings.size
             or both.model.outings[both.at(0)].state != state {
+          // The last one in that slot has to give it up first.
+          last = if both.model.outings.size == first_outings.size { 0 } else { both.at(0) }
+          both.act(
+            :usual,
+            last,
+            if both.model.outings[last].state == "launched" { :come_back } else { :cancel },
+          )
           both.take_step(:add(0))
           for step in steps_to(state) { both.take_step(step) }
         }

@@ -120,6 +120,9 @@ pub fn plan(
   body.finish()
 }
 
+// That hour of 1 March, which is the day that the clock starts on.
+pub fn at_hour(hour: Int) -> Text { "2027-03-01T{hour.zero_pad(2)}:00:00Z" }
+
 // A pair that a green river allows, and an amber one doesn't.
 pub fn novices_at(starts_at: Str, minutes: Int? = none) -> Text {
   plan([novice, rob], starts_at: starts_at, minutes: minutes)

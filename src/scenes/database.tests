@@ -5,8 +5,8 @@ import server/db
 import server/scenarios
 import server/test_db
 import ./club {
-  act, add_coach, approve, approved, captain, coxed_pair, drafted, lea, novice, plan, post_river,
-  refusal, requested, rob, state_of, with_club,
+  act, add_coach, approve, approved, at_hour, captain, coxed_pair, drafted, lea, novice, plan,
+  post_river, refusal, requested, rob, state_of, with_club,
 }
 
 with scenarios
@@ -45,7 +45,8 @@ test "the database never lets an approved crew be unfit" {
 
 test "the database never lets a crew skip asking" {
   with_club(ann => {
-    (waiting, draft) = (approved(ann, plan([novice, rob])), drafted(ann, plan([novice, rob])))
+    waiting = approved(ann, plan([novice, rob]))
+    draft = drafted(ann, plan([novice, rob], starts_at: at_hour(12)))
     expect_refused("update outing set state = 'approved' where id = {draft}", "moves_in_order")
     expect_refused("update outing set state = 'launched' where id = {draft}", "moves_in_order")
     expect_refused(

@@ -1,19 +1,19 @@
 import server/scenarios { kill, start }
 import ./club {
-  act, approved, captain, coxed_pair, drafted, expert, grounded, heavy, intermediate, lea, novice,
-  plan, requested, rob, state_of, with_club,
+  act, approved, at_hour, captain, coxed_pair, drafted, expert, grounded, heavy, intermediate, lea,
+  novice, plan, requested, rob, state_of, with_club,
 }
 
 with scenarios
 
 test "the captain learns which crews a status would ground, and who steers them" {
   with_club(ann => {
-    novices = approved(ann, plan([expert, rob, novice], coxed_pair))
-    intermediates = requested(ann, plan([intermediate, rob]))
-    too_heavy = drafted(ann, plan([expert, heavy]))
-    no_cox = drafted(ann, plan([lea, rob, none], coxed_pair))
+    novices = approved(ann, plan([expert, rob, novice], coxed_pair, at_hour(12)))
+    intermediates = requested(ann, plan([intermediate, rob], starts_at: at_hour(12)))
+    too_heavy = drafted(ann, plan([expert, heavy], starts_at: at_hour(12)))
+    no_cox = drafted(ann, plan([lea, rob, none], coxed_pair, at_hour(12)))
     _ = act(ann, approved(ann, plan([novice, rob])), "launch")
-    _ = act(ann, approved(ann, plan([novice, rob])), "cancel")
+    _ = act(ann, approved(ann, plan([novice, rob], starts_at: at_hour(14))), "cancel")
 
     expect grounded("green") == [no_cox]
     expect grounded("amber") == [novices, no_cox]

@@ -128,6 +128,7 @@ test "a river that worsens at midnight is posted, and a crew launches, is withdr
     expect post.json_at("withdrawn_outing_ids") == if is_withdrawn { "[{id}]" } else { "[]" }
     expect notices.body.contains("\"outing_id\":{id},") == is_withdrawn
     expect has_launched == (state == "launched")
+    if has_launched { _ = act(ann, id, "return") }
     state
   })
 

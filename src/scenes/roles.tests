@@ -7,8 +7,8 @@ import server/scenarios
 import server/test_db
 import server/two_worlds
 import ./club {
-  act, add_coach, approved, captain, drafted, expert, novice, plan, post_river, requested, rob,
-  with_club,
+  act, add_coach, approved, at_hour, captain, drafted, expert, novices_at, plan, post_river,
+  requested, rob, with_club,
 }
 
 with scenarios
@@ -25,42 +25,60 @@ fn spread_ids() {
   }
 }
 
+const first_spare = 7
+
+fn add_spare_experts() {
+  with db.Pool = db.new_pool(), db.Db = test_db.of_scene() {
+    db.transaction(tx => tx.execute("""
+      insert into member (name, side, weight_kg, qualification_id)
+      select 'Spare', 'either', 75, 3 from generate_series(1, 8)
+      """))
+  }
+}
+
 // Ann's outing is there for the other coaches to leave alone.
 fn with_server(scene: fn()) {
   with_club(ann => {
+    add_spare_experts()
     spread_ids()
     _ = approved(ann, plan([expert, rob]))
     scene()
   })
 }
 
+// Adds a boat with these seats, and returns its id.
+fn add_boat(seats: Str) -> Int {
+  boat = `{"name":"Tern","steering_seat":1,"min_average_kg":70,"max_average_kg":80,"seats":`
+    + seats
+    + `}`
+  captain().patch("/boats/{captain().post("/boats", boat).int_at("id")}", boat).int_at("id")
+}
+
 // A coach who has a notice, and an outing in each state that a request can move it from.
 fn set_up_coach(name: Str) -> Customer {
   coach = add_coach(name)
+  draft = drafted(coach, plan([expert, none], minutes: 60))
+  id = coach.patch("/outings/{draft}", plan([expert, rob], minutes: 45)).int_at("coach_id")
   _ = post_river("green")
-  _ = approved(coach, plan([novice, rob]))
+  _ = approved(coach, novices_at(at_hour(12)))
   _ = post_river("amber")
+
+  // Each coach has two of the spare experts, and a boat for each, so they're in nobody's way.
+  (afloat, afloat_boat) = (first_spare + 2 * (id - 1001), add_boat(`["left"]`))
+  (ashore, ashore_boat) = (afloat + 1, add_boat(`["right"]`))
   for is_back in [true, false] {
-    out = approved(coach, plan([expert, rob]))
+    out = approved(coach, plan([afloat], afloat_boat))
     _ = act(coach, out, "launch")
     if is_back { _ = act(coach, out, "return") }
   }
 
-  _ = approved(coach, plan([expert, rob]))
-  _ = requested(coach, plan([expert, rob]))
-  draft = drafted(coach, plan([expert, none], minutes: 60))
-  id = coach.patch("/outings/{draft}", plan([expert, rob], minutes: 45)).int_at("coach_id")
+  _ = approved(coach, plan([ashore], ashore_boat))
+  _ = requested(coach, plan([ashore], ashore_boat, at_hour(12)))
   _ = coach.get("/notices")
   _ = captain()
     .post("/qualifications", json.object().put("name", "Q{id}").put("level", id).finish())
   _ = captain().put("/river/rules", `{"green":1,"amber":2,"red":3,"black":null}`)
-  for seats in [`["left"]`, `["right"]`, `["cox","left"]`] {
-    boat = `{"name":"Tern","steering_seat":1,"min_average_kg":70,"max_average_kg":80,"seats":`
-      + seats
-      + `}`
-    _ = captain().patch("/boats/{captain().post("/boats", boat).int_at("id")}", boat)
-  }
-
+  _ = add_boat(`["cox","left"]`)
   _ = coach.get("/members?after={coach.get("/members?limit=1").text_at("next")}")
   Customer {
     people: [coach],
@@ -108,7 +126,7 @@ test "nobody else can tell whether a coach has dismissed a notice" {
   set_time_limit(10m)
   two_worlds.run(with_server, worlds => {
     (cy, bo) = (add_coach("Cy"), add_coach("Bo"))
-    for coach in [cy, bo] { _ = approved(coach, plan([novice, rob])) }
+    for at, coach in [cy, bo] { _ = approved(coach, novices_at(at_hour(12 + 2 * at))) }
     _ = post_river("amber")
     notice = cy.get("/notices").int_at("items.0.id")
     _ = worlds.secretly(owner: cy, outsiders: [bo, captain()], () => cy.delete("/notices/{notice}"))

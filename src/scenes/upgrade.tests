@@ -55,7 +55,10 @@ test "the first release's outings can still be changed, launched and withdrawn" 
     inserts: old_rows + old_notice,
     () => {
       ann = with_token("Ann", captain().post("/coaches/1/token", "").text_at("token"))
-      expect ann.patch("/outings/2", plan([2, 1])).int_at("revision") == 2
+      set_clock("2027-03-01T09:15:00Z")
+      expect ann.patch("/outings/2", plan([2, 1], starts_at: "2027-03-01T09:40:00Z"))
+          .int_at("revision")
+        == 2
       _ = act(ann, 2, "ask")
       expect approve(2, revision: 2).status() == 200
       expect act(ann, 2, "launch").status() == 200

@@ -1,18 +1,18 @@
 import server/scenarios
 import ./club {
-  act, add_coach, approve, approved, captain, coxed_pair, expert, intermediate, lea, novice, plan,
-  post_river, refusal, requested, rob, state_of, with_club,
+  act, add_coach, approve, approved, at_hour, captain, coxed_pair, expert, intermediate, lea,
+  novice, plan, post_river, refusal, requested, rob, state_of, with_club,
 }
 
 with scenarios
 
 test "a worsening river withdraws approval from just the waiting crews that no longer qualify" {
   with_club(ann => {
-    novices = approved(ann, plan([novice, rob]))
+    novices = approved(ann, plan([novice, rob], starts_at: at_hour(12)))
     tomorrow = approved(ann, plan([novice, rob], starts_at: "2027-03-02T09:00:00Z"))
-    expert_rows = approved(ann, plan([expert, rob, novice], coxed_pair))
-    intermediates = approved(ann, plan([intermediate, rob]))
-    experts = approved(ann, plan([lea, rob, expert], coxed_pair))
+    expert_rows = approved(ann, plan([expert, rob, novice], coxed_pair, at_hour(14)))
+    intermediates = approved(ann, plan([intermediate, rob], starts_at: at_hour(16)))
+    experts = approved(ann, plan([lea, rob, expert], coxed_pair, at_hour(18)))
     asking = requested(ann, plan([novice, rob]))
     afloat = approved(ann, plan([novice, rob]))
     _ = act(ann, afloat, "launch")
@@ -87,7 +87,7 @@ test "a change to the club's records withdraws just the approvals that it underm
 
   with_club(ann => {
     undermined = approved(ann, plan([novice, rob]))
-    other = approved(ann, plan([lea, rob, expert], coxed_pair))
+    other = approved(ann, plan([lea, rob, expert], coxed_pair, at_hour(12)))
     expect captain().patch("/members/1", `{"weight_kg":75.1}`).status() == 200
     expect state_of(undermined) == "approved"
 
