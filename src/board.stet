@@ -268,7 +268,8 @@ pub fn save(edit tx: Tx, move: Move) {
 }
 
 // The database doesn't know what time it is, and refuses any change that leaves an approved row
-// unfit. So the approvals that have expired are saved as such before a recheck passes over them.
+// unfit or approves one that clashes with it. So the approvals that have expired are saved as such
+// before a recheck or an approval passes over them.
 pub fn save_expired_approvals(edit tx: Tx, now: Now) {
   late = access.outings_to_edit().where(saved_and_late(:approved, now))
   tx.execute("update {late} set state = 'expired'")

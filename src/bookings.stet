@@ -101,3 +101,14 @@ spec fn are_shared_seats(seats: [Int], facts: Facts, rival: Rival) -> Bool {
       seats.has(at + 1) == (person is some(id) and rival.people.has(id))
     }
 }
+
+// ## For claims about harm
+
+pub spec fn holds_at(rival: Rival, instant: Moment, now: Now) -> Bool {
+  has_booking(rival, now) and rival.starts_at <= instant < rival.starts_at + 1m * rival.minutes
+}
+
+// They're in different boats, and nobody is in both.
+pub spec fn is_apart(facts: Facts, rival: Rival) -> Bool {
+  rival.boat_id != facts.boat_id and every id in rival.people { not facts.people.has(some(id)) }
+}

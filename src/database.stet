@@ -391,5 +391,22 @@ pub Migrations is db.Schema {
         where state = 'launched' and starts_at + minutes * interval '1 minute' <= now()
         """,
     ),
+
+    // Approvals that clashed before there were slots stand, so this is a rule about each new one.
+    db_rules.on_update(
+      "new_approval_has_no_clash",
+      "outing",
+      """
+        new.state <> 'approved' or not exists (
+          select 1 from outing other
+          where other.state in ('approved', 'launched') and other.id <> new.id
+            and other.starts_at > new.starts_at - interval '720 minutes'
+            and other.starts_at < new.starts_at + new.minutes * interval '1 minute'
+            and other.starts_at + other.minutes * interval '1 minute' > new.starts_at
+            and (other.boat_id = new.boat_id or exists (
+              select 1 from seat ours join seat theirs on theirs.member_id = ours.member_id
+              where ours.outing_id = new.id and theirs.outing_id = other.id)))
+        """,
+    ),
   ]
 }

@@ -2,6 +2,7 @@
 // clock.
 import json { Json }
 import sql { Row }
+import ./bookings { Rival }
 import ./calendar { Now }
 import ./fitness { Crew, Problem, Requirement }
 
@@ -62,6 +63,7 @@ pub type Refusal =
   | too_early
   | day_over
   | slot_over
+  | double_booked(Int)  // the first outing that it clashes with
 
 // How long before its start an outing may launch.
 const launch_lead = 30m
@@ -86,18 +88,20 @@ table next_state(state: State, action: Action) -> State? {
   _                                   | _           => none
 }
 
-pub fn act(facts: Facts, actor: Actor, action: Action) -> Move {
+// `rivals` has every outing that could be in this one's way, and may have others.
+pub fn act(facts: Facts, actor: Actor, action: Action, rivals: [Rival]) -> Move {
   claim if succeeds {
     result.outing_id == facts.outing_id and result.at == facts.now.moment
   }
 
-  // Only the captain approves, and only a fit crew that has asked, as the captain was shown it.
-  // Such a crew is never refused.
+  // Only the captain approves, and only a fit crew that has asked, as the captain was shown it,
+  // and whose boat and people are free for its slot. Such a crew is never refused.
   claim (succeeds and result.to is :approved)
     == (actor is :captain
       and action == :approve(facts.revision)
       and facts.state is :requested
-      and fitness.is_fit(facts.crew, facts.required))
+      and fitness.is_fit(facts.crew, facts.required)
+      and bookings.is_free(facts, rivals))
 
   // Each other request works just when NOTES.md says that it may.
   spec is_captain = actor is :captain
@@ -162,6 +166,19 @@ pub fn act(facts: Facts, actor: Actor, action: Action) -> Move {
   // being on the water, where a worsening river would leave it alone.
   claim if succeeds and facts.starts_at - facts.now.moment > 30m { result.to is not :launched }
 
+  // Whichever instant is picked in an approved slot, no other crew has been promised the boat or
+  // one of the people for it.
+  claim if succeeds and result.to is :approved {
+    every rival in rivals {
+      every instant: Moment {
+        if facts.starts_at <= instant < facts.ends_at
+            and bookings.holds_at(rival, instant, facts.now) {
+          rival.id == facts.outing_id or bookings.is_apart(facts, rival)
+        }
+      }
+    }
+  }
+
   // One coach can't touch another's outing, and nobody can touch one that's final.
   claim if actor is :coach(id) and id != facts.coach_id { fails }
   claim if facts.state is :returned | :canceled { fails }
@@ -184,6 +201,10 @@ pub fn act(facts: Facts, actor: Actor, action: Action) -> Move {
 
   if action is :launch and facts.now.moment < facts.starts_at - launch_lead {
     fail Refusal.too_early
+  }
+
+  if action is :approve(_) and bookings.clashes(facts, rivals).first() is some(clash) {
+    fail Refusal.double_booked(clash.outing_id)
   }
 
   Move { outing_id: facts.outing_id, to, at: facts.now.moment }

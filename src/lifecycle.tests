@@ -36,31 +36,35 @@ fn pair(state: State, required: Requirement = :at_least(1)) -> Facts {
   }
 }
 
+fn act_alone(facts: Facts, actor: Actor, action: Action) -> Move { act(facts, actor, action, []) }
+
 test "a crew asks, is approved and launches" {
-  expect act(pair(each(:draft, :withdrawn, :declined)), :coach(7), :ask).to == :requested
-  expect act(pair(:requested), :captain, :approve(3)).to == :approved
-  expect act(pair(:approved), each(:captain, :coach(7)), :launch).to == :launched
+  expect act_alone(pair(each(:draft, :withdrawn, :declined)), :coach(7), :ask).to == :requested
+  expect act_alone(pair(:requested), :captain, :approve(3)).to == :approved
+  expect act_alone(pair(:approved), each(:captain, :coach(7)), :launch).to == :launched
 }
 
 test "only a launched crew comes back, on any day" {
   (state, actor) = (each(State.all), each(Actor.captain, :coach(7)))
   late = Facts { ..pair(state, :closed), now: clock_at(each(18h, 72h)) }
   if state is :launched {
-    expect act(late, actor, :come_back).to == :returned
+    expect act_alone(late, actor, :come_back).to == :returned
   } else {
-    expect act(late, actor, :come_back) fails Refusal.wrong_state(_)
+    expect act_alone(late, actor, :come_back) fails Refusal.wrong_state(_)
   }
 
-  expect act(late, :coach(8), :come_back) fails Refusal.not_allowed
+  expect act_alone(late, :coach(8), :come_back) fails Refusal.not_allowed
 }
 
 test "each refusal gives its reason" {
-  expect act(pair(:requested), :coach(7), :approve(3)) fails Refusal.not_allowed
-  expect act(pair(:draft), :captain, :change) fails Refusal.not_allowed
-  expect act(pair(:draft), :captain, :approve(3)) fails Refusal.wrong_state(:draft)
-  expect act(pair(:requested), :captain, :approve(2)) fails Refusal.crew_changed
-  expect act(pair(:requested, :closed), :captain, :approve(3)) fails Refusal.unfit(:river_closed)
-  expect act(
+  expect act_alone(pair(:requested), :coach(7), :approve(3)) fails Refusal.not_allowed
+  expect act_alone(pair(:draft), :captain, :change) fails Refusal.not_allowed
+  expect act_alone(pair(:draft), :captain, :approve(3)) fails Refusal.wrong_state(:draft)
+  expect act_alone(pair(:requested), :captain, :approve(2)) fails Refusal.crew_changed
+  expect act_alone(pair(:requested, :closed), :captain, :approve(3)) fails Refusal.unfit(
+    :river_closed
+  )
+  expect act_alone(
     Facts { ..pair(:approved), starts_at: midnight + 24h },
     :captain,
     :launch,
@@ -70,42 +74,70 @@ test "each refusal gives its reason" {
 test "a crew launches from 30 minutes before its start, to the instant, until its day ends" {
   actor = each(Actor.captain, :coach(7))
   in_time = Facts { ..pair(:approved), now: clock_at(each(17h + 30m, 24h - 1us)) }
-  expect act(in_time, actor, :launch).to == :launched
+  expect act_alone(in_time, actor, :launch).to == :launched
 
   early = Facts { ..pair(:approved), now: clock_at(17h + 30m - 1us) }
-  expect act(early, actor, :launch) fails Refusal.too_early
+  expect act_alone(early, actor, :launch) fails Refusal.too_early
 
   // The other refusals come first.
-  expect act(early, :coach(8), :launch) fails Refusal.not_allowed
-  expect act(Facts { ..early, state: :draft }, actor, :launch) fails Refusal.wrong_state(:draft)
-  expect act(Facts { ..early, required: :closed }, actor, :launch) fails Refusal.unfit(
+  expect act_alone(early, :coach(8), :launch) fails Refusal.not_allowed
+  expect act_alone(Facts { ..early, state: :draft }, actor, :launch) fails Refusal.wrong_state(
+    :draft
+  )
+  expect act_alone(Facts { ..early, required: :closed }, actor, :launch) fails Refusal.unfit(
     :river_closed
   )
 }
 
 test "a crew may ask until its day ends" {
   late = Facts { ..pair(each(:draft, :withdrawn, :declined)), now: clock_at(24h - 1us) }
-  expect act(late, :coach(7), :ask).to == :requested
+  expect act_alone(late, :coach(7), :ask).to == :requested
 
   over = Facts { ..late, now: clock_at(24h) }
-  expect act(over, :coach(7), :ask) fails Refusal.day_over
+  expect act_alone(over, :coach(7), :ask) fails Refusal.day_over
 
   // The other refusals come first.
-  expect act(over, :coach(8), :ask) fails Refusal.not_allowed
-  expect act(Facts { ..over, state: :canceled }, :coach(7), :ask) fails Refusal.wrong_state(_)
+  expect act_alone(over, :coach(8), :ask) fails Refusal.not_allowed
+  expect act_alone(Facts { ..over, state: :canceled }, :coach(7), :ask) fails Refusal.wrong_state(_)
 }
 
 test "a crew may ask until its slot ends" {
   short = Facts { ..pair(each(:draft, :withdrawn, :declined)), ends_at: midnight + 19h }
-  expect act(Facts { ..short, now: clock_at(19h - 1us) }, :coach(7), :ask).to == :requested
+  expect act_alone(Facts { ..short, now: clock_at(19h - 1us) }, :coach(7), :ask).to == :requested
 
   over = Facts { ..short, now: clock_at(19h) }
-  expect act(over, :coach(7), :ask) fails Refusal.slot_over
+  expect act_alone(over, :coach(7), :ask) fails Refusal.slot_over
 
   // The other refusals come first.
-  expect act(over, :coach(8), :ask) fails Refusal.not_allowed
-  expect act(Facts { ..over, state: :expired }, :coach(7), :ask) fails Refusal.wrong_state(_)
-  expect act(Facts { ..over, now: clock_at(24h) }, :coach(7), :ask) fails Refusal.day_over
+  expect act_alone(over, :coach(8), :ask) fails Refusal.not_allowed
+  expect act_alone(Facts { ..over, state: :expired }, :coach(7), :ask) fails Refusal.wrong_state(_)
+  expect act_alone(Facts { ..over, now: clock_at(24h) }, :coach(7), :ask) fails Refusal.day_over
+}
+
+// Another outing of the same boat, for an hour from that long after the first day began.
+fn rival(state: State, start: Duration) -> Rival {
+  Rival { id: 2, state, starts_at: midnight + start, minutes: 60, boat_id: 1, people: [3, 4] }
+}
+
+test "only a booking for part of its slot stops an approval, to the instant" {
+  (state, asking) = (each(State.all), Facts { ..pair(:requested), now: clock_at(9h) })
+  expect act(asking, :captain, :approve(3), [rival(state, 17h), rival(state, 25h)]).to == :approved
+
+  rivals = [rival(state, each(17h + 1us, 20h, 25h - 1us))]
+  if state is :approved | :launched {
+    expect act(asking, :captain, :approve(3), rivals) fails Refusal.double_booked(2)
+  } else {
+    expect act(asking, :captain, :approve(3), rivals).to == :approved
+  }
+
+  // The other refusals come first.
+  expect act(asking, :captain, :approve(2), rivals) fails Refusal.crew_changed
+  expect act(
+    Facts { ..asking, required: :closed },
+    :captain,
+    :approve(3),
+    rivals,
+  ) fails Refusal.unfit(_)
 }
 
 test "a recheck only touches a waiting crew that no longer qualifies" {

@@ -24,17 +24,24 @@ import ./river
 // ## Rules for every route, including any that's added later
 
 // Nobody acts as the captain, or as a coach, unless they signed in as that person.
-claim before lifecycle.act(_, actor, _) inside db.change {
+claim before lifecycle.act(_, actor, _, _) inside db.change {
   access.actor(_) returned actor
     or access.as_captain(_) returned actor
     or access.Coach.actor(_) returned actor
 }
 
 // A decision is made on an outing, a river and a clock that were read in the same transaction.
-claim before lifecycle.act(facts, _, _) inside db.change {
+claim before lifecycle.act(facts, _, _, _) inside db.change {
   (any board.load(_, _) returned outing { board.are_facts_of(facts, outing) })
     and river.requirement_now(_) returned facts.required
     and calendar.now() returned facts.now
+}
+
+// Anything but a change of crew is decided with the rivals that were found for that very outing.
+claim before lifecycle.act(facts, _, action, rivals) inside db.change {
+  action is :change or any board.rivals_of(_, outings) returned found {
+    found == rivals and any outing in outings { board.are_facts_of(facts, outing) }
+  }
 }
 
 claim before lifecycle.recheck(facts) inside db.change {
@@ -50,13 +57,13 @@ claim before board.save_expired_approvals(_, now) inside db.change { calendar.no
 
 // What's saved was decided in that transaction too.
 claim before board.save(_, saved) inside db.change {
-  lifecycle.act(_, _, _) returned saved or lifecycle.recheck(_) returned some(saved)
+  lifecycle.act(_, _, _, _) returned saved or lifecycle.recheck(_) returned some(saved)
 }
 
 // Once an outing's slot or day is over, it's never put before the captain, approved or withdrawn.
 claim before board.save(_, saved) inside db.change {
   if saved.to is :requested | :approved {
-    any lifecycle.act(facts, _, _) returned move {
+    any lifecycle.act(facts, _, _, _) returned move {
       move == saved
         and facts.starts_at >= facts.now.today.start
         and facts.now.moment < facts.ends_at
@@ -71,12 +78,12 @@ claim before lifecycle.recheck(facts) inside db.change {
 }
 
 claim before board.change_plan(_, saved, _) inside db.change {
-  lifecycle.act(_, _, :change) returned saved
+  lifecycle.act(_, _, :change, _) returned saved
 }
 
 // Changes take turns: each has the club's lock before it decides or writes anything. So a long one,
 // such as a worsening river, is never overtaken and made to start again.
-claim before lifecycle.act(_, _, _) inside db.change { Tx.lock returned _ }
+claim before lifecycle.act(_, _, _, _) inside db.change { Tx.lock returned _ }
 claim before lifecycle.recheck(_) inside db.change { Tx.lock returned _ }
 claim before Tx.execute(_, _) inside db.change { Tx.lock returned _ }
 claim before Tx.execute_one(_, _) inside db.change { Tx.lock returned _ }

@@ -8,6 +8,7 @@ import server/row_ids { Id }
 import server/verbs { Verbs }
 import ./access { Captain, Coach, Identity, Official, Outings }
 import ./board { Outing, OutingRow }
+import ./bookings { Rival }
 import ./calendar
 import ./inputs { Paging }
 import ./lifecycle { Action, Actor, Facts, Move, Refusal, State }
@@ -73,7 +74,7 @@ fn change_outing(
   }
 
   outing = board.load(edit tx, id)
-  move = decide(outing.facts(river.requirement_now(edit tx)), coach.actor(), :change)
+  move = decide(outing.facts(river.requirement_now(edit tx)), coach.actor(), :change, [])
   before = outing.plan()
   after = patch.applied_to(before)
   if after != before { board.change_plan(edit tx, move, after) }
@@ -111,7 +112,7 @@ fn act(edit tx: Tx, id: Id<Outings>, actor: Actor, action: Action) -> OutingView
 
   // The outing that was named is the one that's loaded, and whatever is decided of it is saved.
   claim before board.load(_, loaded) { loaded == id }
-  claim after lifecycle.act(_, _, _) returned decided {
+  claim after lifecycle.act(_, _, _, _) returned decided {
     fails or board.save(move: decided) returned _
   }
 
@@ -122,14 +123,15 @@ fn act(edit tx: Tx, id: Id<Outings>, actor: Actor, action: Action) -> OutingView
 
   outing = board.load(edit tx, id)
   facts = outing.facts(river.requirement_now(edit tx))
-  move = decide(facts, actor, action)
+  move = decide(facts, actor, action, board.rivals_of(edit tx, [outing]))
+  if move.to is :approved { board.save_expired_approvals(edit tx, facts.now) }
   board.save(edit tx, move)
   if actor is :captain and action is :decline | :cancel { notices.send(edit tx, facts, move) }
   view(edit tx, id)
 }
 
-fn decide(facts: Facts, actor: Actor, action: Action) -> Move {
-  lifecycle.act(facts, actor, action) catch refusal { fail as_error(refusal) }
+fn decide(facts: Facts, actor: Actor, action: Action, rivals: [Rival]) -> Move {
+  lifecycle.act(facts, actor, action, rivals) catch refusal { fail as_error(refusal) }
 }
 
 fn as_error(refusal: Refusal) -> error.Error {
@@ -141,6 +143,8 @@ fn as_error(refusal: Refusal) -> error.Error {
     :too_early => error.conflict("the outing starts in over 30 minutes", code: "too_early")
     :day_over => error.conflict("the outing's day is over", code: "day_over")
     :slot_over => error.conflict("the outing's slot is over", code: "slot_over")
+    :double_booked(id) =>
+      error.conflict("outing {id} has booked the boat or someone in it", code: "double_booked")
     :unfit(problem) => error.conflict("the crew isn't fit: {problem.reason()}", code: "unfit")
   }
 }

@@ -431,7 +431,7 @@ test "they agree through a long, busy spell" {
     // The spell mustn't be so quiet that agreeing is easy.
     for code in [
       "not_allowed", "wrong_state", "crew_changed", "unfit", "not_today", "too_early", "day_over",
-      "slot_over", "seated_twice",
+      "slot_over", "double_booked", "seated_twice",
     ] {
       expect both.answers.keys().join(",").contains(code)
     }

@@ -5,8 +5,8 @@ import server/db
 import server/scenarios
 import server/test_db
 import ./club {
-  act, add_coach, approve, approved, at_hour, captain, coxed_pair, drafted, lea, novice, plan,
-  post_river, refusal, requested, rob, state_of, with_club,
+  act, add_coach, approve, approved, at_hour, captain, coxed_pair, drafted, expert, intermediate,
+  lea, novice, plan, post_river, refusal, requested, rob, state_of, with_club,
 }
 
 with scenarios
@@ -217,6 +217,24 @@ test "the database only lets a launched outing be returned, and keeps its times"
     expect outcome(move_to("returned")) == ""
     for state in ["launched", "returned", "canceled"] {
       expect_refused(move_to(state), "_in_order")
+    }
+  })
+}
+
+test "the database never approves a crew whose boat or people are booked" {
+  is_launched = each(false, true)
+  with_club(ann => {
+    booked = approved(ann, plan([novice, rob], minutes: 720))
+    if is_launched { _ = act(ann, booked, "launch") }
+    for (body, is_free) in [
+      (plan([expert, intermediate], 1, "2027-03-01T21:14:59Z"), false),
+      (plan([lea, intermediate, novice], coxed_pair, at_hour(9), 16), false),
+      (plan([lea, intermediate, novice], coxed_pair, at_hour(9), 15), true),
+      (plan([lea, intermediate, expert], coxed_pair, at_hour(12)), true),
+      (plan([novice, rob], 1, "2027-03-01T21:15:00Z"), true),
+    ] {
+      found = outcome("update outing set state = 'approved' where id = {requested(ann, body)}")
+      expect if is_free { found == "" } else { found.contains("new_approval_has_no_clash") }
     }
   })
 }

@@ -257,6 +257,7 @@ pub fn Model.act(edit self, who: Who, at: Int, verb: Verb, revision: Int) -> Tex
   if verb is :ask and @has_ended(outing.plan) { return "409 slot_over" }
   if verb is :approve and revision != outing.revision { return "409 crew_changed" }
   if verb is :approve and not @qualifies(outing.plan) { return "409 unfit" }
+  if verb is :approve and not @clashes(at).is_empty() { return "409 double_booked" }
   if verb is :launch and outing.plan.day != @today { return "409 not_today" }
   if verb is :launch and @hour.since_midnight + 30m < outing.plan.time.since_midnight {
     return "409 too_early"

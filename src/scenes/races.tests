@@ -2,8 +2,9 @@
 import tasks
 import server/scenarios { TestClient, kill, move_clock, start }
 import ./club {
-  act, approve, approved, captain, expert, june, novice, overnight_novices, plan, post_river,
-  refusal, requested, rob, set_clock, state_of, with_club, with_london_club,
+  act, approve, approved, captain, coxed_pair, expert, intermediate, lea, listed, june, novice,
+  overnight_novices, plan, post_river, refusal, requested, rob, set_clock, state_of, with_club,
+  with_london_club,
 }
 
 with scenarios
@@ -47,6 +48,18 @@ test "a crew that's changed as it's approved ends up a draft" {
 
     expect approval.status() is 200 | 409
     expect change.status() == 200 and state_of(id) == "draft"
+  })
+}
+
+test "of two clashing approvals that are sent together, only one is given" {
+  set_time_limit(5m)
+  other = each(plan([expert, intermediate]), plan([lea, rob, expert], coxed_pair))
+  with_club(ann => {
+    (first, second) = (requested(ann, plan([novice, rob])), requested(ann, other))
+    (one, two) =
+      simulate(only: [], () => { tasks.all(() => approve(first), () => approve(second)) })
+    (given, refused) = if one.status() == 200 { (first, two) } else { (second, one) }
+    expect refusal(refused) == "409 double_booked" and listed("approved") == [given]
   })
 }
 
@@ -138,9 +151,9 @@ test "a river that worsens at midnight is posted, and a crew launches, is withdr
 test "a list that's read at midnight only has outings in the state that was asked for" {
   set_time_limit(5m)
   seen = across_midnight((ann, id) => {
-    listed = ann.get("/outings?state=approved")
+    page = ann.get("/outings?state=approved")
     _ = act(ann, id, "cancel")
-    if listed.int_at("items.size") == 0 { "none" } else { listed.text_at("items.0.state") }
+    if page.int_at("items.size") == 0 { "none" } else { page.text_at("items.0.state") }
   })
 
   expect seen == ["approved", "none"]

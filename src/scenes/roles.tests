@@ -7,8 +7,8 @@ import server/scenarios
 import server/test_db
 import server/two_worlds
 import ./club {
-  act, add_coach, approved, at_hour, captain, drafted, expert, novices_at, plan, post_river,
-  requested, rob, with_club,
+  act, add_coach, approved, at_hour, captain, coxed_pair, drafted, expert, intermediate, lea,
+  novice, novices_at, plan, post_river, requested, rob, with_club,
 }
 
 with scenarios
@@ -63,17 +63,17 @@ fn set_up_coach(name: Str) -> Customer {
   _ = approved(coach, novices_at(at_hour(12)))
   _ = post_river("amber")
 
+  // This crew is free again afterward, so these requests also work when they're replayed.
+  back = approved(coach, plan([lea, novice, intermediate], coxed_pair))
+  for action in ["launch", "return"] { _ = act(coach, back, action) }
+
   // Each coach has two of the spare experts, and a boat for each, so they're in nobody's way.
   (afloat, afloat_boat) = (first_spare + 2 * (id - 1001), add_boat(`["left"]`))
   (ashore, ashore_boat) = (afloat + 1, add_boat(`["right"]`))
-  for is_back in [true, false] {
-    out = approved(coach, plan([afloat], afloat_boat))
-    _ = act(coach, out, "launch")
-    if is_back { _ = act(coach, out, "return") }
-  }
-
+  _ = act(coach, approved(coach, plan([afloat], afloat_boat)), "launch")
   _ = approved(coach, plan([ashore], ashore_boat))
   _ = requested(coach, plan([ashore], ashore_boat, at_hour(12)))
+  _ = act(captain(), requested(coach, plan([expert, rob])), "decline")
   _ = coach.get("/notices")
   _ = captain()
     .post("/qualifications", json.object().put("name", "Q{id}").put("level", id).finish())
