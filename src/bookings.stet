@@ -61,11 +61,29 @@ pub fn clashes(facts: Facts, rivals: [Rival]) -> List<Clash> {
   rivals.filter_map(rival => clash_with(facts, rival))
 }
 
-// ## The rule, in NOTES.md's words
+// Returns the id of a launched rival that has the outing's boat or any of its people, in any slot.
+pub fn still_out(facts: Facts, rivals: [Rival]) -> Int? {
+  claim (result is none) == is_all_ashore(facts, rivals)
+
+  rivals.first_where(rival => {
+    rival.state is :launched
+      and (rival.boat_id == facts.boat_id or not shared_seats(facts, rival).is_empty())
+  })?.id
+}
+
+// ## The rules, in NOTES.md's words
 // These share nothing with the code above, so that one slip can't change both.
 
 pub spec fn is_free(facts: Facts, rivals: [Rival]) -> Bool {
   every rival in rivals { not is_booked_by(facts, rival) }
+}
+
+pub spec fn is_all_ashore(facts: Facts, rivals: [Rival]) -> Bool {
+  every rival in rivals {
+    if rival.state is :launched {
+      rival.boat_id != facts.boat_id and not shares_someone(facts, rival)
+    }
+  }
 }
 
 spec fn is_booked_by(facts: Facts, rival: Rival) -> Bool {

@@ -408,5 +408,17 @@ pub Migrations is db.Schema {
               where ours.outing_id = new.id and theirs.outing_id = other.id)))
         """,
     ),
+    db_rules.on_update(
+      "new_launch_is_not_still_out",
+      "outing",
+      """
+        new.state <> 'launched' or old.state = 'launched' or not exists (
+          select 1 from outing other
+          where other.state = 'launched' and other.id <> new.id
+            and (other.boat_id = new.boat_id or exists (
+              select 1 from seat ours join seat theirs on theirs.member_id = ours.member_id
+              where ours.outing_id = new.id and theirs.outing_id = other.id)))
+        """,
+    ),
   ]
 }

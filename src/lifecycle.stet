@@ -64,6 +64,7 @@ pub type Refusal =
   | day_over
   | slot_over
   | double_booked(Int)  // the first outing that it clashes with
+  | still_out(Int)      // the first launched outing that has its boat or one of its people
 
 // How long before its start an outing may launch.
 const launch_lead = 30m
@@ -132,7 +133,8 @@ pub fn act(facts: Facts, actor: Actor, action: Action, rivals: [Rival]) -> Move 
         and facts.state is :approved
         and is_today
         and facts.starts_at - facts.now.moment <= 30m
-        and fitness.is_fit(facts.crew, facts.required))
+        and fitness.is_fit(facts.crew, facts.required)
+        and bookings.is_all_ashore(facts, rivals))
   }
 
   // Each action leads to a state of its own, so none leads to `withdrawn` or `expired`.
@@ -179,6 +181,13 @@ pub fn act(facts: Facts, actor: Actor, action: Action, rivals: [Rival]) -> Move 
     }
   }
 
+  // No boat and nobody is ever on the water twice over, however long ago the first slot ended.
+  claim if succeeds and result.to is :launched {
+    every rival in rivals {
+      rival.state is not :launched or bookings.is_apart(facts, rival)
+    }
+  }
+
   // One coach can't touch another's outing, and nobody can touch one that's final.
   claim if actor is :coach(id) and id != facts.coach_id { fails }
   claim if facts.state is :returned | :canceled { fails }
@@ -205,6 +214,10 @@ pub fn act(facts: Facts, actor: Actor, action: Action, rivals: [Rival]) -> Move 
 
   if action is :approve(_) and bookings.clashes(facts, rivals).first() is some(clash) {
     fail Refusal.double_booked(clash.outing_id)
+  }
+
+  if action is :launch and bookings.still_out(facts, rivals) is some(id) {
+    fail Refusal.still_out(id)
   }
 
   Move { outing_id: facts.outing_id, to, at: facts.now.moment }

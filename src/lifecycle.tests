@@ -140,6 +140,27 @@ test "only a booking for part of its slot stops an approval, to the instant" {
   ) fails Refusal.unfit(_)
 }
 
+test "only a launched rival stops a launch, whatever its slot" {
+  (state, ready) = (each(State.all), pair(:approved))
+  same_boat = rival(state, each(-72h, 18h, 30h))
+  rivals = [each(same_boat, Rival { ..same_boat, boat_id: 2, people: [3, 2] })]
+  if state is :launched {
+    expect act(ready, :captain, :launch, rivals) fails Refusal.still_out(2)
+  } else {
+    expect act(ready, :captain, :launch, rivals).to == :launched
+  }
+
+  expect act(ready, :captain, :launch, [Rival { ..same_boat, boat_id: 2 }]).to == :launched
+
+  // The other refusals come first.
+  expect act(
+    Facts { ..ready, now: clock_at(9h) },
+    :captain,
+    :launch,
+    rivals,
+  ) fails Refusal.too_early
+}
+
 test "a recheck only touches a waiting crew that no longer qualifies" {
   state = each(State.all)
   expect recheck(pair(state)) is none

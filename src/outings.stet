@@ -145,6 +145,8 @@ fn as_error(refusal: Refusal) -> error.Error {
     :slot_over => error.conflict("the outing's slot is over", code: "slot_over")
     :double_booked(id) =>
       error.conflict("outing {id} has booked the boat or someone in it", code: "double_booked")
+    :still_out(id) =>
+      error.conflict("outing {id} is still out with the boat or someone in it", code: "still_out")
     :unfit(problem) => error.conflict("the crew isn't fit: {problem.reason()}", code: "unfit")
   }
 }

@@ -33,6 +33,7 @@ type Step =
   | act(By, Recent, Verb)
   | approve_last_revision(Recent)
   | ask_and_approve(Recent)
+  | all_back           // Every launched crew is returned.
   | dismiss(Who, Who)  // The first tries to dismiss the second's oldest notice.
   | wait_until(Hour)
   | next_day
@@ -194,6 +195,9 @@ fn Both.take_step(edit self, step: Step) {
     :act(by, recent, verb) => @act(by, @at(recent), verb)
     :approve_last_revision(recent) => @act(:usual, @at(recent), :approve, revisions_behind: 1)
     :ask_and_approve(recent) => @ask_and_approve(@at(recent))
+    :all_back => for at in 0..@model.outings.size {
+      if @model.outings[at].state == "launched" { @act(:usual, at, :come_back) }
+    }
     :dismiss(who, owner) => @dismiss(who, owner)
     :wait_until(hour) => @model.wait_until(hour)
     :next_day => @model.wait_until(@model.hour)
@@ -345,7 +349,7 @@ fn likely_step(edit rng: Rng) -> Step {
   who = pick(edit rng, Who.all)
   by: By = if rng.below(5) == 0 { :named(who) } else { :usual }
   (member, boat) = (MemberId(1 + rng.below(6)), BoatId(1 + rng.below(3)))
-  match rng.below(42) {
+  match rng.below(43) {
     0..=4 => :river(pick<Flag>(edit rng, [:green, :green, :green, :amber, :red, :black]))
     5..=7 => :rules(Grade(1 + rng.below(2)), 2, Grade(rng.below(4)), pick<Grade>(edit rng, [0, 3]))
     8..=10 => :change_member(
@@ -377,6 +381,7 @@ fn likely_step(edit rng: Rng) -> Step {
     32..=36 => :ask_and_approve(recent)
     37..=38 => :dismiss(who, pick<Who>(edit rng, [:ann, :bo]))
     39..=40 => :change_minutes(by, recent, pick<Length>(edit rng, [14, 15, 90, 419, 420, 720]))
+    41 => :all_back
     else => :next_day
   }
 }
@@ -404,7 +409,7 @@ fn sequel(step: Step) -> List<Step> {
         :act(:usual, recent, :approve),
         :act(:usual, recent, :launch),
       ]
-    :wait_until(_) => [:add(0), :act(:usual, 0, :launch), :add(2)]
+    :wait_until(_) | :all_back => [:add(0), :act(:usual, 0, :launch), :add(2)]
     else => []
   }
 }
@@ -413,11 +418,14 @@ test "they agree through a long, busy spell" {
   set_time_limit(5m)
   var rng = random.new(each(1, 2))
 
-  // Chance seldom seats someone twice, launches tomorrow's outing or touches another coach's.
+  // Chance seldom seats someone twice, launches tomorrow's outing, touches another coach's or
+  // launches a boat that's out.
   var steps: List<Step> = [
     :reseat(:usual, 0, 0, 2),
     :act(:usual, 0, :launch),
     :act(:named(:ann), 0, :cancel),
+    :act(:usual, 2, :launch),
+    :act(:usual, 3, :launch),
   ]
   for _ in 0..200 {
     step = likely_step(edit rng)
@@ -431,7 +439,7 @@ test "they agree through a long, busy spell" {
     // The spell mustn't be so quiet that agreeing is easy.
     for code in [
       "not_allowed", "wrong_state", "crew_changed", "unfit", "not_today", "too_early", "day_over",
-      "slot_over", "double_booked", "seated_twice",
+      "slot_over", "double_booked", "still_out", "seated_twice",
     ] {
       expect both.answers.keys().join(",").contains(code)
     }

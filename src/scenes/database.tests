@@ -238,3 +238,17 @@ test "the database never approves a crew whose boat or people are booked" {
     }
   })
 }
+
+test "the database never launches a boat or a person that's still out" {
+  with_club(ann => {
+    _ = act(ann, approved(ann, plan([novice, rob])), "launch")
+    for (body, is_ashore) in [
+      (plan([expert, intermediate], 1, at_hour(12)), false),
+      (plan([lea, intermediate, novice], coxed_pair, at_hour(14)), false),
+      (plan([lea, intermediate, expert], coxed_pair, at_hour(16)), true),
+    ] {
+      found = outcome("update outing set state = 'launched' where id = {approved(ann, body)}")
+      expect if is_ashore { found == "" } else { found.contains("new_launch_is_not_still_out") }
+    }
+  })
+}

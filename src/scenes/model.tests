@@ -148,6 +148,13 @@ fn Model.clashes(self, at: Int) -> List<Text> {
   found
 }
 
+fn Model.is_still_out(self, plan: Plan) -> Bool {
+  afloat = @outings.filter(outing => outing.state == "launched")
+  people = afloat.flat_map(outing => outing.plan.crew.filter_map(id => id))
+  afloat.any(outing => outing.plan.boat == plan.boat)
+    or plan.crew.any(seated => seated is some(id) and people.has(id))
+}
+
 // ## Time
 
 // Goes on to the next time that the clock shows this, which may be tomorrow.
@@ -262,6 +269,8 @@ pub fn Model.act(edit self, who: Who, at: Int, verb: Verb, revision: Int) -> Tex
   if verb is :launch and @hour.since_midnight + 30m < outing.plan.time.since_midnight {
     return "409 too_early"
   }
+
+  if verb is :launch and @is_still_out(outing.plan) { return "409 still_out" }
 
   @outings[at].state = state
   if who is :captain and verb is :decline | :cancel { @tell(at) }

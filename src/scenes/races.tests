@@ -63,6 +63,20 @@ test "of two clashing approvals that are sent together, only one is given" {
   })
 }
 
+test "of two crews that launch with the same person together, only one goes out" {
+  set_time_limit(5m)
+  with_club(ann => {
+    first = approved(ann, plan([novice, rob], starts_at: "2027-03-01T09:00:00Z", minutes: 15))
+    second = approved(ann, plan([lea, rob, expert], coxed_pair))
+    (one, two) = simulate(only: [], () => {
+      tasks.all(() => act(ann, first, "launch"), () => act(captain(), second, "launch"))
+    })
+
+    (out, refused) = if one.status() == 200 { (first, two) } else { (second, one) }
+    expect refusal(refused) == "409 still_out" and listed("launched") == [out]
+  })
+}
+
 test "a crew either launches or is withdrawn, and both callers are told the same" {
   set_time_limit(5m)
   with_club(ann => {

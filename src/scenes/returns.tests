@@ -1,7 +1,7 @@
 // Following a crew from its launch until it's back.
 import server/scenarios { Reply }
-import ./club { act, approved, captain, grounded, june, listed, refusal, set_clock, state_of }
-import ./pairs { at, plan_a, with_pairs }
+import ./club { act, approved, captain, grounded, june, listed, plan, refusal, set_clock, state_of }
+import ./pairs { at, eve, heron, plan_a, rob, sam, swift, with_pairs }
 
 with scenarios
 
@@ -53,5 +53,22 @@ test "the captain may return a crew, early or on a later day" {
     set_clock(back_at)
     expect act(captain(), a, "return").text_at("state") == "returned"
     expect grounded("black") == [] and ann.get("/notices").int_at("items.size") == 0
+  })
+}
+
+test "a boat or a person that's still out doesn't launch again until it's back" {
+  (crew, boat) = each(([eve, rob], heron), ([eve, sam], swift))
+  day = each(10, 13)
+  with_pairs((ann, bo) => {
+    a = approved(ann, plan_a())
+    e = approved(bo, plan([crew[0], crew[1]], boat, june(day, "08:30:00")))
+    set_clock(at("07:00:00"))
+    _ = act(ann, a, "launch")
+    set_clock(june(day, "08:30:00"))
+    expect refusal(act(bo, e, "launch")) == "409 still_out" and state_of(e) == "approved"
+
+    set_clock(june(day, "08:40:00"))
+    _ = act(ann, a, "return")
+    expect act(bo, e, "launch").text_at("state") == "launched"
   })
 }

@@ -148,10 +148,17 @@ test "an old launch is still out if the upgrade comes just before its end" {
 }
 
 test "old approvals that clash stand, and show their clashes" {
-  with_upgrade_at("05:00:00", _ => {
+  with_upgrade_at("05:00:00", ann => {
     expect problems_of(3) == "[{clash(4, true, [1, 2])}]"
     expect problems_of(4) == "[{clash(3, true, [1, 2])}]"
     expect post_river("green").json_at("withdrawn_outing_ids") == "[]"
     expect listed("approved") == [3, 4]
+
+    // Only being out stops either from launching.
+    set_clock(june(10, "07:00:00"))
+    for id in [3, 4] { expect refusal(act(ann, id, "launch")) == "409 still_out" }
+    _ = act(ann, 2, "return")
+    expect act(ann, 3, "launch").text_at("state") == "launched"
+    expect refusal(act(ann, 4, "launch")) == "409 still_out"
   })
 }
