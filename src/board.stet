@@ -9,7 +9,7 @@ import ./boats { Boat }
 import ./bookings { Rival }
 import ./calendar { Minutes, Now }
 import ./fitness { Crew, Person, Requirement, Seat }
-import ./lifecycle { Facts, Move, State }
+import ./lifecycle { Facts, Move, Recall, State }
 import ./plans { Plan }
 
 // Its `state` is the one that was last saved, which may have expired since. An Outing's is current.
@@ -23,6 +23,7 @@ pub data OutingRow is Row {
   revision: Int,
   launched_at: Moment?,  // Earlier builds recorded neither of these.
   returned_at: Moment?,
+  is_recalled: Bool,
 }
 
 pub fn OutingRow.ends_at(self) -> Moment {
@@ -73,6 +74,7 @@ pub fn Outing.facts(self, required: Requirement) -> Facts {
     ends_at: @row.ends_at(),
     state: @row.state,
     revision: @row.revision,
+    is_recalled: @row.is_recalled,
     boat_id: @row.boat_id.value,
     people: @occupants.map(occupant => occupant?.id.value),
     crew: @crew(),
@@ -116,6 +118,7 @@ pub spec fn are_facts_of(facts: Facts, outing: Outing) -> Bool {
     and facts.ends_at == outing.row.starts_at + 1m * outing.row.minutes
     and facts.state == outing.row.state
     and facts.revision == outing.row.revision
+    and facts.is_recalled == outing.row.is_recalled
     and facts.boat_id == outing.row.boat_id.value
     and facts.people.size == outing.occupants.size
     and (every at, person in facts.people { person == outing.occupants[at]?.id.value })
@@ -265,6 +268,12 @@ pub fn save(edit tx: Tx, move: Move) {
   if move.to is :launched { changes.add("launched_at = {move.at}") }
   if move.to is :returned { changes.add("returned_at = {move.at}") }
   tx.must_change("update {access.outings_to_edit()} set {changes} where id = {move.outing_id}")
+}
+
+pub fn save_recall(edit tx: Tx, recall: Recall) {
+  tx.must_change(
+    "update {access.outings_to_edit()} set is_recalled = true where id = {recall.outing_id}"
+  )
 }
 
 // The database doesn't know what time it is, and refuses any change that leaves an approved row

@@ -420,5 +420,83 @@ pub Migrations is db.Schema {
               where ours.outing_id = new.id and theirs.outing_id = other.id)))
         """,
     ),
+
+    // Nor would an older build recall anyone.
+    db.step(
+      "add_is_recalled",
+      "alter table outing add column is_recalled boolean not null default false",
+    ).block_rollback(),
+    // A recall updates a launched outing that's unfit, so the rule has to let that through.
+    db_rules.on_update(
+      "only_withdrawn_if_unfit_launched_if_fit",
+      "outing",
+      """
+        new.state not in ('withdrawn', 'launched') or old.state = 'launched'
+        or (new.state = 'launched') = exists (
+          select 1 from boat where boat.id = new.boat_id
+          and cardinality(boat.seats) = (
+            select count(*) from seat join member on member.id = seat.member_id
+            where seat.outing_id = new.id and (
+              boat.seats[seat.number] = 'cox' or boat.seats[seat.number] = member.side
+              or (member.side = 'either' and boat.seats[seat.number] is not null)))
+          and (
+            select avg(member.weight_kg) from seat join member on member.id = seat.member_id
+            where seat.outing_id = new.id and boat.seats[seat.number] <> 'cox'
+          ) between boat.min_average_kg and boat.max_average_kg
+          and (
+            select held.level from seat
+            join member on member.id = seat.member_id
+            join qualification held on held.id = member.qualification_id
+            where seat.outing_id = new.id and seat.number = boat.steering_seat
+          ) >= (
+            select needed.level from river
+            join river_rule on river_rule.status = river.status
+            join qualification needed on needed.id = river_rule.qualification_id))
+        """,
+    ),
+    db_rules.drop("withdrawn_if_unfit_launched_if_fit"),
+    // A crew that an earlier build launched, with no time, may be unqualified already.
+    db_rules.always(
+      "launched_is_qualified_or_recalled",
+      "outing",
+      """
+        state <> 'launched' or is_recalled or launched_at is null or (
+          select held.level from seat
+          join boat on boat.id = outing.boat_id and boat.steering_seat = seat.number
+          join member on member.id = seat.member_id
+          join qualification held on held.id = member.qualification_id
+          where seat.outing_id = outing.id
+        ) >= (
+          select needed.level from river
+          join river_rule on river_rule.status = river.status
+          join qualification needed on needed.id = river_rule.qualification_id)
+        """,
+    ),
+    db_rules.on_update(
+      "recalled_once_if_unqualified",
+      "outing",
+      """
+        new.is_recalled = old.is_recalled or (
+          new.is_recalled and old.state = 'launched' and ((
+            select held.level from seat
+            join boat on boat.id = new.boat_id and boat.steering_seat = seat.number
+            join member on member.id = seat.member_id
+            join qualification held on held.id = member.qualification_id
+            where seat.outing_id = new.id
+          ) >= (
+            select needed.level from river
+            join river_rule on river_rule.status = river.status
+            join qualification needed on needed.id = river_rule.qualification_id)) is not true)
+        """,
+    ),
+    db_rules.on_update(
+      "coach_is_told_of_recall",
+      "outing",
+      """
+        new.is_recalled = old.is_recalled or exists (
+          select 1 from notice where notice.outing_id = new.id
+            and notice.state = 'launched' and notice.sent_in = new.updated_in)
+        """,
+    ),
   ]
 }

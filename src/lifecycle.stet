@@ -44,6 +44,7 @@ pub data Facts {
   ends_at: Moment,
   state: State,
   revision: Int,
+  is_recalled: Bool,
   boat_id: Int,
   people: List<Int?>,  // the id of the member in each seat
   crew: Crew,
@@ -165,7 +166,7 @@ pub fn act(facts: Facts, actor: Actor, action: Action, rivals: [Rival]) -> Move 
   }
 
   // A crew that's more than half an hour from its start is still ashore. Nothing makes it count as
-  // being on the water, where a worsening river would leave it alone.
+  // being on the water, where a worsening river wouldn't withdraw its approval.
   claim if succeeds and facts.starts_at - facts.now.moment > 30m { result.to is not :launched }
 
   // Whichever instant is picked in an approved slot, no other crew has been promised the boat or
@@ -231,6 +232,27 @@ pub fn recheck(facts: Facts) -> Move? {
 
   if facts.state is not :approved or facts.crew.problems(facts.required).is_empty() { return none }
   Move { outing_id: facts.outing_id, to: :withdrawn, at: facts.now.moment }
+}
+
+// Only this module can make one, and no recall can be saved without one.
+pub type Recall { pub readonly outing_id: Int }
+
+// Calls in a crew on the water that isn't qualified for the river, unless it's been called already.
+pub fn recall(facts: Facts) -> Recall? {
+  claim (result is not none)
+    == (facts.state is :launched
+      and not facts.is_recalled
+      and not fitness.is_well_steered(facts.crew, facts.required))
+  claim if result is some(call) { call.outing_id == facts.outing_id }
+
+  // Nobody is left out on a closed river without having been called in.
+  claim if facts.state is :launched and facts.required is :closed {
+    facts.is_recalled or result is not none
+  }
+
+  if facts.state is not :launched or facts.is_recalled { return none }
+  if facts.crew.steering_problem(facts.required) is none { return none }
+  Recall { outing_id: facts.outing_id }
 }
 
 // Whether the river keeps ashore a crew that's still to go out, whether or not it's approved.

@@ -28,6 +28,7 @@ fn pair(state: State, required: Requirement = :at_least(1)) -> Facts {
     ends_at: starts_at + 7h,
     state,
     revision: 3,
+    is_recalled: false,
     boat_id: 1,
     people: [1, 2],
     crew,
@@ -165,4 +166,11 @@ test "a recheck only touches a waiting crew that no longer qualifies" {
   state = each(State.all)
   expect recheck(pair(state)) is none
   expect (recheck(pair(state, :at_least(2))) is not none) == (state == :approved)
+}
+
+test "a recall only touches a launched crew that no longer qualifies, and only once" {
+  (state, worse) = (each(State.all), each(Requirement.at_least(2), :closed))
+  expect recall(pair(state)) is none
+  expect (recall(pair(state, worse)) is not none) == (state == :launched)
+  expect recall(Facts { ..pair(state, worse), is_recalled: true }) is none
 }

@@ -52,12 +52,22 @@ claim before lifecycle.recheck(facts) inside db.change {
     and calendar.now() returned facts.now
 }
 
+claim before lifecycle.recall(facts) inside db.change {
+  (any board.load_all(_, _, _) returned loaded {
+    any outing in loaded { board.are_facts_of(facts, outing) }
+  }) and river.requirement_now(_) returned facts.required
+}
+
 // Nor does a route make up the time by which approvals are saved as expired.
 claim before board.save_expired_approvals(_, now) inside db.change { calendar.now() returned now }
 
 // What's saved was decided in that transaction too.
 claim before board.save(_, saved) inside db.change {
   lifecycle.act(_, _, _, _) returned saved or lifecycle.recheck(_) returned some(saved)
+}
+
+claim before board.save_recall(_, saved) inside db.change {
+  lifecycle.recall(_) returned some(saved)
 }
 
 // Once an outing's slot or day is over, it's never put before the captain, approved or withdrawn.
@@ -85,6 +95,7 @@ claim before board.change_plan(_, saved, _) inside db.change {
 // such as a worsening river, is never overtaken and made to start again.
 claim before lifecycle.act(_, _, _, _) inside db.change { Tx.lock returned _ }
 claim before lifecycle.recheck(_) inside db.change { Tx.lock returned _ }
+claim before lifecycle.recall(_) inside db.change { Tx.lock returned _ }
 claim before Tx.execute(_, _) inside db.change { Tx.lock returned _ }
 claim before Tx.execute_one(_, _) inside db.change { Tx.lock returned _ }
 claim before Tx.must_change(_, _) inside db.change { Tx.lock returned _ }
@@ -94,6 +105,7 @@ claim before Tx.save(_, _, _, _) inside db.change { Tx.lock returned _ }
 claim never uses access.outings_to_edit except [
   board.add,
   board.save,
+  board.save_recall,
   board.save_expired_approvals,
   board.change_plan,
 ]

@@ -12,6 +12,7 @@ import ./access { Captain, Identity, Members, Official, Qualifications }
 import ./fitness { Side, Weight }
 import ./inputs { Name, Paging }
 import ./qualifications
+import ./recalls
 import ./withdrawals
 
 pub fn add_routes(edit router: http.Router<Identity>) {
@@ -59,12 +60,26 @@ fn change_member(
     after Tx.save(_, _, _, _) returned _ { withdrawals.withdraw_unfit(_) returned _ }
   }
 
+  // A change of qualification may recall a crew. Sides and weights recall nobody.
+  claim if succeeds {
+    any http.Patch<Details>.applied_to(_, was) returned wanted {
+      after Tx.save(_, _, _, _) returned _ {
+        (recalls.recall_unqualified(_) returned _)
+          == (wanted.qualification_id != was.qualification_id)
+      }
+    }
+  }
+
   before = error.found(tx.find<Member>(access.members(), id))
   details = patch.applied_to(before.details.value)
   check_qualification(edit tx, details)
   after = Member { id, details: Flat(details) }
   tx.save(access.members_to_edit(captain), before, after)
   _ = withdrawals.withdraw_unfit(edit tx)
+  if details.qualification_id != before.details.value.qualification_id {
+    _ = recalls.recall_unqualified(edit tx)
+  }
+
   after
 }
 

@@ -10,6 +10,7 @@ import server/verbs { Verbs }
 import ./access { Captain, Identity, Official, Qualifications }
 import ./fitness { Level, Requirement }
 import ./qualifications
+import ./recalls
 import ./withdrawals
 
 pub fn add_routes(edit router: http.Router<Identity>) {
@@ -54,16 +55,31 @@ pub fn requirement_now(edit tx: Tx) -> Requirement {
 fn show_river(_: Official, edit tx: Tx) -> River { current(edit tx) }
 
 data NewStatus is Json { status: Status }
-data Posted is Json { status: Status, posted_at: Moment, withdrawn_outing_ids: List<Int> }
+
+data Posted is Json {
+  status: Status,
+  posted_at: Moment,
+  withdrawn_outing_ids: List<Int>,
+  recalled_outing_ids: List<Int>,
+}
 
 fn post_status(captain: Captain, edit tx: Tx, new: NewStatus) -> Posted {
   claim if succeeds {
-    after access.river_to_edit(_) returned _ { withdrawals.withdraw_unfit(_) returned _ }
+    after access.river_to_edit(_) returned _ {
+      withdrawals.withdraw_unfit(_) returned _
+        and recalls.recall_unqualified(_) returned result.recalled_outing_ids
+    }
   }
 
   tx.execute("update {access.river_to_edit(captain)} set status = {new.status}, posted_at = now()")
   withdrawn_outing_ids = withdrawals.withdraw_unfit(edit tx)
-  Posted { status: new.status, posted_at: current(edit tx).posted_at, withdrawn_outing_ids }
+  recalled_outing_ids = recalls.recall_unqualified(edit tx)
+  Posted {
+    status: new.status,
+    posted_at: current(edit tx).posted_at,
+    withdrawn_outing_ids,
+    recalled_outing_ids,
+  }
 }
 
 // Null closes the river at that status. It has to be sent, so that a slip doesn't close it.
@@ -104,7 +120,9 @@ fn qualification_at(edit tx: Tx, status: Status) -> Id<Qualifications>? {
 
 fn set_rules(captain: Captain, edit tx: Tx, new: Rules) -> Rules {
   claim if succeeds {
-    after access.river_rules_to_edit(_) returned _ { withdrawals.withdraw_unfit(_) returned _ }
+    after access.river_rules_to_edit(_) returned _ {
+      withdrawals.withdraw_unfit(_) returned _ and recalls.recall_unqualified(_) returned _
+    }
   }
 
   var previous: Requirement? = none
@@ -126,5 +144,6 @@ fn set_rules(captain: Captain, edit tx: Tx, new: Rules) -> Rules {
   }
 
   _ = withdrawals.withdraw_unfit(edit tx)
+  _ = recalls.recall_unqualified(edit tx)
   new
 }

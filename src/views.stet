@@ -27,7 +27,8 @@ pub data OutingView is Json {
   problems: List<Problem>?,  // what would stop an approval now, or none once the outing is over
   launched_at: Moment?,
   returned_at: Moment?,
-  overdue: Bool?,  // none unless it's launched
+  overdue: Bool?,   // none unless it's launched
+  recalled: Bool?,  // the same, except that once it's true it stays so
 }
 
 pub fn of_boat(boat: Boat) -> BoatName { BoatName { id: boat.id, name: boat.details.value.name } }
@@ -56,6 +57,8 @@ pub fn of_outing(outing: Outing, required: Requirement, rivals: [Rival]) -> Outi
       and seat.member?.id == outing.occupants[at]?.id
       and seat.member?.name == outing.occupants[at]?.name
   }
+
+  claim (result.recalled == true) == outing.row.is_recalled
 
   // A crew is overdue from the end of its slot until it's back.
   claim result.launched_at == outing.row.launched_at
@@ -90,5 +93,6 @@ pub fn of_outing(outing: Outing, required: Requirement, rivals: [Rival]) -> Outi
     launched_at: outing.row.launched_at,
     returned_at: outing.row.returned_at,
     overdue: if is_out { outing.now.moment >= outing.row.ends_at() } else { none },
+    recalled: if is_out or outing.row.is_recalled { outing.row.is_recalled } else { none },
   }
 }

@@ -149,7 +149,9 @@ fn Both.take_step(edit self, step: Step) {
   match step {
     :river(flag) => {
       @model.flag = flag
-      expect post_river(flag.name).json_at("withdrawn_outing_ids") == json.encode(@model.withdraw())
+      posted = post_river(flag.name)
+      expect posted.json_at("withdrawn_outing_ids") == json.encode(@model.withdraw())
+      expect posted.json_at("recalled_outing_ids") == json.encode(@model.recall())
     }
     :rules(green, amber, red, black) => {
       needs: List<Int> = [green, amber, red, black]
@@ -165,6 +167,7 @@ fn Both.take_step(edit self, step: Step) {
       expect captain().patch("/members/{id}", body.finish()).status() == 200
       @model.rowers[id - 1] = Rower { hand, kilos, grade }
       _ = @model.withdraw()
+      _ = @model.recall()
     }
     :change_range(boat, least, most) => {
       body = json.object().put("min_average_kg", least).put("max_average_kg", most).finish()
@@ -239,6 +242,7 @@ fn Both.compare_outings(self) {
 
     if outing.state == "launched" {
       expect listed.json_at("{item}.overdue") == "{@model.has_ended(outing.plan)}"
+      expect listed.json_at("{item}.recalled") == "{outing.is_recalled}"
     }
   }
 }
@@ -272,6 +276,7 @@ fn Both.compare_notices(self, coach: Who) {
   for at, notice in expected {
     expect listed.int_at("items.{at}.outing_id") == notice.outing_id
     expect listed.text_at("items.{at}.state") == notice.state
+    expect listed.json_at("items.{at}").contains(`"recalled":true`) == (notice.state == "launched")
     expect listed.text_at("items.{at}.river") == notice.flag.name
     expect listed.json_at("items.{at}.problems") == notice.problems
   }
@@ -446,5 +451,6 @@ test "they agree through a long, busy spell" {
 
     expect both.model.withdrawals >= 10 and both.model.today > 2
     expect both.model.outings.any(outing => outing.state == "expired")
+    expect both.model.outings.count(outing => outing.is_recalled) >= 2
   })
 }

@@ -252,3 +252,24 @@ test "the database never launches a boat or a person that's still out" {
     }
   })
 }
+
+test "the database recalls just the crews that don't qualify, for good, and with a notice" {
+  with_club(ann => {
+    _ = act(ann, approved(ann, plan([novice, rob])), "launch")
+    worsen: sql.Statement = "update river set status = 'amber'"
+    recall: sql.Statement = "update outing set is_recalled = true"
+    told = notice_to(1, "launched")
+    expect_refused(worsen, "launched_is_qualified_or_recalled")
+    expect_refused("update river_rule set qualification_id = null", "qualified_or_recalled")
+    expect_refused("update member set qualification_id = null", "qualified_or_recalled")
+    expect outcome_of_all([recall, told]).contains("recalled_once_if_unqualified")
+    expect outcome_of_all([worsen, recall]).contains("coach_is_told_of_recall")
+
+    expect outcome_of_all([worsen, recall, told]) == ""
+    expect outcome_of_all([
+      "update river set status = 'green'",
+      "update outing set is_recalled = false",
+      told,
+    ]).contains("recalled_once_if_unqualified")
+  })
+}

@@ -43,7 +43,13 @@ pub fn Plan.start(self) -> Duration { 24h * @day + @time.since_midnight }
 
 pub fn Plan.end(self) -> Duration { @start() + 1m * @minutes }
 
-pub data Outing { coach: Who, plan: Plan, state: Text = "draft", revision: Int = 1 }
+pub data Outing {
+  coach: Who,
+  plan: Plan,
+  state: Text = "draft",
+  revision: Int = 1,
+  is_recalled: Bool = false,
+}
 
 pub fn Outing.is_over(self) -> Bool { @state is "launched" | "returned" | "canceled" }
 
@@ -201,6 +207,23 @@ pub fn Model.withdraw(edit self) -> List<Int> {
   lost
 }
 
+// Follows any change to the river, its rules or a member. Returns the outings' ids.
+pub fn Model.recall(edit self) -> List<Int> {
+  var called = List<Int>()
+  for at in 0..@outings.size {
+    outing = @outings[at]
+    if outing.state == "launched"
+        and not outing.is_recalled
+        and not @can_steer(outing.plan, @flag) {
+      @outings[at].is_recalled = true
+      @tell(at)
+      called.push(at + 1)
+    }
+  }
+
+  called
+}
+
 pub fn Model.set_rules(edit self, needs: [Int]) -> Text {
   if not needs.map(grade => if grade == 0 { 99 } else { grade }).is_sorted() {
     return "400 rules_out_of_order"
@@ -208,6 +231,7 @@ pub fn Model.set_rules(edit self, needs: [Int]) -> Text {
 
   @needs = copy needs
   _ = @withdraw()
+  _ = @recall()
   "200"
 }
 

@@ -90,6 +90,11 @@ test "a crew either launches or is withdrawn, and both callers are told the same
       0,
       "launched",
     ) | (409, 1, "withdrawn")
+
+    // One that got away is recalled, so its coach is told either way.
+    expect post.json_at("recalled_outing_ids")
+      == if launch.status() == 200 { "[{id}]" } else { "[]" }
+    expect ann.get("/notices").int_at("items.size") == 1
   })
 }
 
@@ -108,6 +113,23 @@ test "whatever fails, the status, the withdrawal and the notice are saved togeth
       "withdrawn",
       1,
     ) | ("green", "approved", 0)
+  })
+}
+
+test "whatever fails, the status, the recall and the notice are saved together or not at all" {
+  set_time_limit(5m)
+  with_club(ann => {
+    id = approved(ann, plan([novice, rob]))
+    _ = act(ann, id, "launch")
+    post = simulate(() => post_river("amber"))
+    kill()
+    start([])
+
+    (river, recalled) =
+      (ann.get("/river").text_at("status"), ann.get("/outings/{id}").json_at("recalled"))
+    if post.end is :status(200) { expect river == "amber" }
+    expect (river, recalled, ann.get("/notices").int_at("items.size")) is ("amber", "true", 1)
+      | ("green", "false", 0)
   })
 }
 
@@ -153,7 +175,8 @@ test "a river that worsens at midnight is posted, and a crew launches, is withdr
     (state, notices) = (state_of(id), ann.get("/notices"))
     is_withdrawn = state == "withdrawn"
     expect post.json_at("withdrawn_outing_ids") == if is_withdrawn { "[{id}]" } else { "[]" }
-    expect notices.body.contains("\"outing_id\":{id},") == is_withdrawn
+    expect notices.body.contains("\"outing_id\":{id},") == (is_withdrawn or has_launched)
+    expect post.json_at("recalled_outing_ids") == if has_launched { "[{id}]" } else { "[]" }
     expect has_launched == (state == "launched")
     if has_launched { _ = act(ann, id, "return") }
     state

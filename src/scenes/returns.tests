@@ -7,7 +7,7 @@ with scenarios
 
 // Which of the fields that come and go an outing has.
 fn extras(outing: Reply) -> List<Text> {
-  fields: List<Text> = ["problems", "launched_at", "returned_at", "overdue"]
+  fields: List<Text> = ["problems", "launched_at", "returned_at", "overdue", "recalled"]
   fields.filter(field => outing.body.contains("\"{field}\":"))
 }
 
@@ -18,7 +18,7 @@ test "a launched crew is overdue from its end until it's returned" {
     expect extras(ann.get("/outings/{a}")) == ["problems"]
 
     set_clock(at("07:00:00"))
-    expect extras(act(ann, a, "launch")) == ["launched_at", "overdue"]
+    expect extras(act(ann, a, "launch")) == ["launched_at", "overdue", "recalled"]
     set_clock(at("08:29:59"))
     expect ann.get("/outings/{a}").json_at("overdue") == "false"
     set_clock(at("08:30:00"))

@@ -62,8 +62,10 @@ test "the first release's outings can still be changed, launched and withdrawn" 
       _ = act(ann, 2, "ask")
       expect approve(2, revision: 2).status() == 200
       expect act(ann, 2, "launch").status() == 200
-      expect post_river("amber").json_at("withdrawn_outing_ids") == "[1]"
-      expect ann.get("/notices").int_at("items.size") == 2
+      posted = post_river("amber")
+      expect posted.json_at("withdrawn_outing_ids") == "[1]"
+      expect posted.json_at("recalled_outing_ids") == "[2]"
+      expect ann.get("/notices").int_at("items.size") == 3
     },
   )
 }
@@ -112,13 +114,13 @@ const before_slots: List<Sql> = [
 ]
 
 // Upgrades those at that time on 10 June.
-fn with_upgrade_at(time_of_day: Str, scene: fn(TestClient)) {
+fn with_upgrade_at(time_of_day: Str, then: List<Sql> = [], scene: fn(TestClient)) {
   test_db.run(
     main.main,
     database.Migrations.steps[..steps_before_slots],
     autostart: false,
     settings: ["CAPTAIN_TOKEN={captain_token}", "CLUB_TIME_ZONE=Europe/London"],
-    inserts: old_club + before_slots,
+    inserts: old_club + before_slots + then,
     () => {
       set_clock(june(10, time_of_day))
       start([])
@@ -160,5 +162,20 @@ test "old approvals that clash stand, and show their clashes" {
     _ = act(ann, 2, "return")
     expect act(ann, 3, "launch").text_at("state") == "launched"
     expect refusal(act(ann, 4, "launch")) == "409 still_out"
+  })
+}
+
+test "an old launch that's already unqualified is recalled when the river is next posted" {
+  closed: List<Sql> = [
+    "update outing set state = 'canceled' where state = 'approved'",
+    "update river set status = 'black'",
+  ]
+
+  with_upgrade_at("05:00:00", closed, ann => {
+    expect captain().patch("/members/1", `{"weight_kg":76}`).status() == 200
+    expect captain().patch("/boats/1", `{"min_average_kg":71}`).status() == 200
+    expect ann.get("/outings/2").json_at("recalled") == "false"
+    expect post_river("black").json_at("recalled_outing_ids") == "[2]"
+    expect ann.get("/notices").int_at("items.size") == 1
   })
 }

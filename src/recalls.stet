@@ -1,0 +1,56 @@
+// Calls in the crews on the water that no longer qualify.
+import server/db { Tx }
+import ./access
+import ./board { OutingRow }
+import ./calendar
+import ./lifecycle
+import ./notices
+import ./river
+
+// Call this in the transaction that changes the river, its rules or a member's qualification.
+// Returns the ids of the outings that it recalled.
+pub fn recall_unqualified(edit tx: Tx) -> List<Int> {
+  // No crew is recalled without a notice.
+  claim after board.save_recall(_, saved) returned _ { notices.send_recall(recall: saved) called }
+
+  // Every launched outing that's found is considered, and each recall is saved and reported.
+  claim if succeeds {
+    any Tx.all<OutingRow>(_, _) returned found {
+      every row in found { was_considered(row) }
+    }
+  }
+
+  claim if succeeds {
+    after lifecycle.recall(_) returned answer {
+      if answer is some(call) {
+        board.save_recall(recall: call) returned _ and result.has(call.outing_id)
+      }
+    }
+  }
+
+  now = calendar.now()
+  required = river.requirement_now(edit tx)
+  out = tx.all<OutingRow>("select * from {access.outings()} where state = 'launched' order by id")
+  var recalled = List<Int>()
+  for batch in out.chunks(board.batch_size) {
+    invariant every row in out {
+      was_considered(row) or any later in _rest.remaining() { later.has(row) }
+    }
+
+    for at, outing in board.load_all(edit tx, batch, now) {
+      invariant every row in batch[..at] { was_considered(row) }
+
+      facts = outing.facts(required)
+      recall = lifecycle.recall(facts) else continue
+      board.save_recall(edit tx, recall)
+      notices.send_recall(edit tx, facts, recall)
+      recalled.push(recall.outing_id)
+    }
+  }
+
+  recalled
+}
+
+spec fn was_considered(row: OutingRow) -> Bool {
+  any lifecycle.recall(checked) returned _ { checked.outing_id == row.id.value }
+}

@@ -1,0 +1,78 @@
+// Calling in the crews that are on the water.
+import server/scenarios { TestClient }
+import ./club { act, approved, captain, june, listed, plan, post_river, set_clock, state_of }
+import ./pairs { at, eve, heron, nora, plan_a, rob, sam, swift, with_pairs }
+
+with scenarios
+
+// The outings that `with_two_out` launches. Ann's novice steers the first, and Bo's expert the
+// other.
+const a = 1
+const g = 2
+
+fn with_two_out(scene: fn(TestClient, TestClient)) {
+  with_pairs((ann, bo) => {
+    expect approved(ann, plan_a()) == a
+      and approved(bo, plan([eve, sam], heron, at("07:00:00"))) == g
+    set_clock(at("07:00:00"))
+    expect act(ann, a, "launch").status() == 200 and act(bo, g, "launch").status() == 200
+    scene(ann, bo)
+  })
+}
+
+fn recalled() -> List<Int> {
+  listed("launched").filter(id => captain().get("/outings/{id}").json_at("recalled") == "true")
+}
+
+fn notices(coach: TestClient) -> Int { coach.get("/notices").int_at("items.size") }
+
+test "a worsening river recalls just the crews that no longer qualify, and each only once" {
+  with_two_out((ann, bo) => {
+    h = approved(ann, plan([nora, rob], swift, at("18:00:00")))
+    expect captain().patch("/members/{sam}", `{"weight_kg":120}`).status() == 200
+    expect ann.get("/outings/{a}").json_at("recalled") == "false" and recalled() == []
+
+    amber = post_river("amber")
+    expect amber.json_at("withdrawn_outing_ids") == "[{h}]"
+    expect amber.json_at("recalled_outing_ids") == "[{a}]"
+    told = ann.get("/notices")
+    expect told.int_at("items.0.outing_id") == h
+      and not told.json_at("items.0").contains("recalled")
+    expect told.int_at("items.1.outing_id") == a and told.text_at("items.1.state") == "launched"
+    expect told.json_at("items.1.recalled") == "true" and told.text_at("items.1.river") == "amber"
+
+    expect post_river("green").json_at("recalled_outing_ids") == "[]" and recalled() == [a]
+    expect post_river("black").json_at("recalled_outing_ids") == "[{g}]"
+    expect notices(bo) == 1 and notices(ann) == 2 and listed("launched") == [a, g]
+
+    back = act(ann, a, "return")
+    expect back.text_at("state") == "returned" and back.json_at("recalled") == "true"
+  })
+}
+
+test "a change to the rules or a qualification recalls a crew, and no other record does" {
+  (method, path, body, ids) = each(
+    ("PUT", "/river/rules", `{"green":2,"amber":2,"red":2,"black":null}`, "1"),
+    ("PUT", "/river/rules", `{"green":null,"amber":null,"red":null,"black":null}`, "1,2"),
+    ("PUT", "/river/rules", `{"green":1,"amber":null,"red":null,"black":null}`, ""),
+    ("PATCH", "/members/1", `{"qualification_id":null}`, "1"),
+    ("PATCH", "/members/3", `{"qualification_id":1}`, ""),
+    ("PATCH", "/members/1", `{"side":null,"weight_kg":200}`, ""),
+    ("PATCH", "/boats/1", `{"min_average_kg":80}`, ""),
+  )
+
+  with_two_out((ann, bo) => {
+    expect captain().call(method, path, body).status() == 200
+    expect recalled().map(id => "{id}").join(",") == ids
+    expect notices(ann) + notices(bo) == recalled().size and listed("launched") == [a, g]
+  })
+}
+
+test "a crew is recalled however overdue it is, but not once it's back" {
+  with_two_out((ann, bo) => {
+    _ = act(ann, a, "return")
+    set_clock(june(13, "12:00:00"))
+    expect post_river("black").json_at("recalled_outing_ids") == "[{g}]"
+    expect notices(ann) == 0 and notices(bo) == 1 and state_of(a) == "returned"
+  })
+}
