@@ -232,6 +232,8 @@ pub fn load(edit tx: Tx, id: Id<Outings>) -> Outing {
 pub fn rivals_of(edit tx: Tx, outings: [Outing]) -> List<Rival> {
   boats = outings.map(outing => outing.row.boat_id)
   people = outings.flat_map(outing => outing.occupants.filter_map(occupant => occupant?.id))
+
+  // With `id in` for `any(array(…))`, Postgres expects so many rows that it stops to compile this.
   tx.all<Rival>("""
     with slot as (
       select distinct starts_at, {slot_end} as ends_at from {access.outings()}
@@ -239,11 +241,11 @@ pub fn rivals_of(edit tx: Tx, outings: [Outing]) -> List<Rival> {
     ), near as (
       select id, state, starts_at, minutes, boat_id,
         array(select member_id from {access.seats()} where seat.outing_id = outing.id) as people
-      from {access.outings()} where id in (
+      from {access.outings()} where id = any(array(
         select outing.id from slot join {access.outings()} on outing.state = 'approved'
           and outing.starts_at > slot.starts_at - {1m * calendar.max_minutes}::interval
           and outing.starts_at < slot.ends_at and {slot_end} > slot.starts_at
-        union select id from {access.outings()} where state = 'launched'))
+        union select id from {access.outings()} where state = 'launched')))
     select * from near where boat_id = any({boats}) or people && {people}::bigint[] order by id
     """)
 }
