@@ -1,5 +1,5 @@
 #!/usr/bin/env python3
-"""Runs two copies of the built server on one database: a busy day, races and a long backlog."""
+"""Runs two copies of the built server on one database: a busy day, races, a full river and a long backlog."""
 import concurrent.futures
 import datetime
 import http.client
@@ -13,6 +13,7 @@ import zoneinfo
 
 CREWS = int(os.environ.get("CREWS", 250))
 BACKLOG = int(os.environ.get("BACKLOG", 3000))
+AFLOAT = int(os.environ.get("AFLOAT", 500))
 SEATS = 64  # the largest boat allowed
 CAPTAIN = "a captain's token for this script"
 PORTS = [int(os.environ["PORT"]), int(os.environ["PORT"]) + 1]
@@ -91,6 +92,23 @@ def noticed(coach):
     return sorted(notice["outing_id"] for notice in notices)
 
 
+def race(requests):
+    """Sends them all at once, as the captain."""
+    together = threading.Barrier(len(requests))
+
+    def run(request):
+        together.wait()
+        return send(CAPTAIN, *request)
+
+    with concurrent.futures.ThreadPoolExecutor(len(requests)) as pool:
+        return list(pool.map(run, requests))
+
+
+def run_sql(statements):
+    subprocess.run(["psql", "-q", "-v", "ON_ERROR_STOP=1", os.environ["DATABASE_URL"]],
+                   input=";".join(statements), text=True, check=True)
+
+
 def busy_day():
     coach = call(CAPTAIN, "POST", "/coaches", {"name": "Ann"})["token"]
     # Novices and experts steer alternate boats, and each boat goes out in every slot.
@@ -104,6 +122,14 @@ def busy_day():
     timed(CAPTAIN, "PATCH", "/members/%d" % fleet[0][1][1], {"weight_kg": 76})
     grounded = timed(CAPTAIN, "GET", "/river/grounded?status=amber")["crews"]
     assert [crew["outing_id"] for crew in grounded] == outings[::2]
+
+    # A page of the longest outings, whose people are drawn from every boat, so each clashes with all.
+    mixed = [fleet[seat % len(fleet)][1][seat] for seat in range(SEATS)]
+    for _ in range(100):
+        call(coach, "POST", "/outings", dict(plan(fleet[0][0], mixed), minutes=720))
+    drafts = timed(coach, "GET", "/outings?state=draft")["items"]
+    assert [[clash["outing_id"] for clash in draft["problems"]] for draft in drafts] == [outings] * 100
+
     for status, lost in [("amber", outings[::2]), ("black", outings[1::2])]:
         assert timed(CAPTAIN, "PUT", "/river", {"status": status})["withdrawn_outing_ids"] == lost
     assert noticed(coach) == outings
@@ -119,15 +145,7 @@ def races(novice, expert):
         outings = [requested(coach, boat, [novice, expert], slot) for slot in range(4)]
         requests = [("POST", "/outings/%d/approve" % outing, {"revision": 1}, 0) for outing in outings]
         requests.append(("PUT", "/river", {"status": "amber"}, 1))
-        together = threading.Barrier(len(requests))
-
-        def race(request):
-            together.wait()
-            return send(CAPTAIN, *request)
-
-        with concurrent.futures.ThreadPoolExecutor(len(requests)) as pool:
-            *approvals, (status, posted) = pool.map(race, requests)
-
+        *approvals, (status, posted) = race(requests)
         assert status == 200, posted
         assert all(status == 200 or reply["code"] == "unfit" for status, reply in approvals), approvals
         approved = [outing for outing, (status, _) in zip(outings, approvals) if status == 200]
@@ -135,6 +153,24 @@ def races(novice, expert):
         assert call(CAPTAIN, "GET", "/outings?state=approved")["items"] == []
         all_withdrawn += approved
     assert noticed(coach) == all_withdrawn
+
+
+def rivals(expert):
+    """Both copies approve the same person at once, and then launch them at once."""
+    coach = call(CAPTAIN, "POST", "/coaches", {"name": "Di"})["token"]
+    boats = [add_boat(["left"]) for _ in range(4)]
+    for _ in range(10):
+        given = []
+        for slot in (0, 1):
+            outings = [requested(coach, boat, [expert], slot) for boat in boats]
+            replies = race([("POST", "/outings/%d/approve" % outing, {"revision": 1}, outing % 2) for outing in outings])
+            assert sorted(reply.get("code", "ok") for _, reply in replies) == ["double_booked"] * 3 + ["ok"], replies
+            given += [reply["id"] for status, reply in replies if status == 200]
+
+        replies = race([("POST", "/outings/%d/launch" % outing, None, copy) for copy, outing in enumerate(given)])
+        assert sorted(reply.get("code", "ok") for _, reply in replies) == ["ok", "still_out"], replies
+        for outing, (status, _) in zip(given, replies):
+            call(coach, "POST", "/outings/%d/%s" % (outing, "return" if status == 200 else "cancel"))
 
 
 def backlog(novice):
@@ -155,8 +191,7 @@ def backlog(novice):
         f"update outing set state = 'requested' where boat_id = {boat}",
         f"update outing set state = 'approved' where boat_id = {boat}",
     ]
-    subprocess.run(["psql", "-q", "-v", "ON_ERROR_STOP=1", os.environ["DATABASE_URL"]],
-                   input=";".join(statements), text=True, check=True)
+    run_sql(statements)
 
     draft = call(coach["token"], "POST", "/outings", plan(boat, crew))["id"]
     posted = threading.Event()
@@ -180,6 +215,34 @@ def backlog(novice):
     assert call(CAPTAIN, "GET", "/outings?state=approved")["items"] == []
 
 
+def full_river():
+    """The river worsens on many crews that are out, of which every other one is steered by a novice."""
+    coach = call(CAPTAIN, "POST", "/coaches", {"name": "Ed"})
+    call(CAPTAIN, "PUT", "/river", {"status": "green"})
+    theirs = f"coach_id = {coach['id']}"
+    run_sql([
+        f"""insert into boat (name, seats, steering_seat, min_average_kg, max_average_kg)
+            select 'Single ' || n, array['left'], 1, 70, 80 from generate_series(1, {AFLOAT}) as n""",
+        f"""insert into member (name, side, weight_kg, qualification_id)
+            select 'Single ' || n, 'left', 75, 2 - n % 2 from generate_series(1, {AFLOAT}) as n""",
+        f"""insert into outing (coach_id, boat_id, starts_at)
+            select {coach["id"]}, id, now() from boat where name like 'Single %' order by id""",
+        f"""insert into seat select outing.id, 1, member.id
+            from outing join boat on boat.id = boat_id join member on member.name = boat.name where {theirs}""",
+        "analyze outing, seat, boat, member",
+        f"update outing set state = 'requested' where {theirs}",
+        f"update outing set state = 'approved' where {theirs}",
+        f"update outing set state = 'launched', launched_at = now() where {theirs}",
+    ])
+
+    first = timed(CAPTAIN, "GET", "/outings?state=launched")["items"][0]["id"]
+    out = list(range(first, first + AFLOAT))
+    for status, recalled in [("amber", out[::2]), ("black", out[1::2]), ("black", [])]:
+        assert timed(CAPTAIN, "PUT", "/river", {"status": status})["recalled_outing_ids"] == recalled
+    assert noticed(coach["token"]) == out
+    assert timed(CAPTAIN, "POST", "/outings/%d/return" % first)["state"] == "returned"
+
+
 def main():
     for level in (1, 2):
         call(CAPTAIN, "POST", "/qualifications", {"name": "Level %d" % level, "level": level})
@@ -188,6 +251,8 @@ def main():
     novice, expert = add_member(1), add_member(2)
     busy_day()
     races(novice, expert)
+    rivals(expert)
+    full_river()
     backlog(novice)
 
 
