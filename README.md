@@ -2,8 +2,8 @@
 
 An HTTP service on Postgres for a rowing club. Coaches seat crews, and the captain approves their
 launches and posts the river's status. When the river worsens, the waiting crews that no longer
-qualify lose their approval at once, and their coaches find a notice at `GET /notices`. SPEC.md is
-the brief, and NOTES.md has the rules.
+qualify lose their approval at once, those on the water are recalled, and their coaches find a notice
+at `GET /notices`. SPEC.md is the brief, and NOTES.md has the rules.
 
 ## Running it
 
@@ -51,22 +51,32 @@ In a shell that has the same `CAPTAIN_TOKEN`:
 | `POST /members`, `PATCH /members/:id` | captain | `side` is `left`, `right`, `either`, or null for someone who only coxes |
 | `POST /boats`, `PATCH /boats/:id` | captain | Each of `seats` is `left`, `right` or `cox`, and they're numbered from 1. The cox isn't in the average weight |
 | `PUT /river/rules` | captain | Gives each status a qualification's id, or null to close the river |
-| `PUT /river` | captain | Posts `green`, `amber`, `red` or `black`, and says which outings lost their approval |
+| `PUT /river` | captain | Posts `green`, `amber`, `red` or `black`, and gives `withdrawn_outing_ids` and `recalled_outing_ids` |
 | `GET /river/grounded?status=` | captain | Lists today's crews that the status would ground, and who steers them |
-| `POST /outings` | coach | Makes a `draft`. `crew` has a member's id or null for each seat |
+| `POST /outings` | coach | Makes a `draft`. `crew` has a member's id or null for each seat. `minutes` is 15 to 720, or 90 if it's left out |
 | `PATCH /outings/:id` | its coach | Makes it a `draft` again, with the next `revision` |
-| `POST /outings/:id/ask` | its coach | Makes a `draft`, `withdrawn` or `declined` outing `requested`. Once its day is over, that gets 409 `day_over` |
-| `POST /outings/:id/approve` | captain | Makes it `approved`. Send the `revision` that you looked at |
+| `POST /outings/:id/ask` | its coach | Makes a `draft`, `withdrawn` or `declined` outing `requested`. Once its day is over, that gets 409 `day_over`, and once its slot is, `slot_over` |
+| `POST /outings/:id/approve` | captain | Makes it `approved`. Send the `revision` that you looked at. A clash gets 409 `double_booked` |
 | `POST /outings/:id/decline` | captain | Makes it `declined` |
-| `POST /outings/:id/launch` | its coach, captain | Makes it `launched`, on its own day and from 30 minutes before its start. Sooner gets 409 `too_early` |
+| `POST /outings/:id/launch` | its coach, captain | Makes it `launched`, on its own day and from 30 minutes before its start. Sooner gets 409 `too_early`, and a boat or a person in another launched outing gets `still_out` |
+| `POST /outings/:id/return` | its coach, captain | Makes a `launched` outing `returned`, on any day |
 | `POST /outings/:id/cancel` | its coach, captain | Makes it `canceled` |
-| `GET /notices`, `DELETE /notices/:id` | coach | Lists the coach's own notices, or dismisses one |
-| `GET /outings?day=&state=&coach_id=` | both | Each has the `problems` that would stop an approval now |
+| `GET /notices`, `DELETE /notices/:id` | coach | Lists the coach's own notices, or dismisses one. A recall's has the state `launched` and `"recalled":true` |
+| `GET /outings?day=&state=&coach_id=` | both | Each has the `problems` that would stop an approval now, unless it's launched, returned or canceled |
 | `GET /outings/:id`, `/members`, `/members/:id`, `/boats`, `/boats/:id`, `/qualifications`, `/river`, `/river/rules` | both | |
 | `GET /healthz` | anyone | |
 
-A `requested` or `approved` outing becomes `expired` when its day ends, at midnight in the club's
-time zone. Every reply shows that from then on, even if the service was stopped at the time.
+An outing's slot runs from `starts_at` up to `ends_at`. A `requested` or `approved` outing becomes
+`expired` when its slot ends, or its day does, at midnight in the club's time zone. Every reply shows
+that from then on, even if the service was stopped at the time.
+
+An `approved` or `launched` outing books its boat and its people for its slot. Any other that wants
+them for part of that has a clash with it. Clashes come last in `problems`, in order of id, as in
+`{"code":"double_booked","outing_id":7,"boat":true,"seats":[1,2]}`. That says whether the boat is
+shared, and which of this outing's own seats have someone who is.
+
+`GET /outings?state=launched` is who is on the water. Each shows `recalled`, and `overdue`, which is
+true from its `ends_at` on. An outing shows `launched_at` and `returned_at` once each has happened.
 
 A list has up to 100 `items`. If it has a `next`, pass that as `?after=` for the rest. A refusal has
 an `error` in words, and often a `code`. A write that repeats an `Idempotency-Key` header isn't done
@@ -74,45 +84,57 @@ again, and gets its first reply, which may be out of date. If that had a token, 
 
 ## Limits
 
-- An outing has no length, so nothing stops a rower or a boat from being in two at once. Both can be
-  approved and launched.
-- A request has 30 s. That's time for a change to the river to withdraw about 30,000 approvals, or to
-  pass over about 70,000 that have expired since the last such change. With more, it saves nothing.
+- Approvals that already clashed before outings had slots stand, and show their clashes. A clash never
+  withdraws an approval or stops a launch, though the second crew can't launch while the first is out.
+- A request has 30 s. That's time for a change to the river to withdraw about 15,000 approvals. That
+  or an approval can pass over about 40,000 that have expired since the last of either. With more, it
+  saves nothing.
 
 ## How the rules are checked
 
-**Proved of the decisions,** in src/fitness.stet and src/lifecycle.stet:
+**Proved of the decisions,** in src/fitness.stet, src/bookings.stet and src/lifecycle.stet:
 - A crew is found fit just when every seat has someone who suits it, the rowers' exact average
   weight is in the boat's range, and the person steering is qualified.
 - An approval is given just when the captain approves the current revision of a fit crew that has
-  asked. Only an approved, fit crew launches, only on its day, and at most 30 minutes before its
-  start.
-- A change, an ask, a decline, a launch and a cancel are each allowed just when the caller, the
-  outing's state and the time are right for it. Each leads to its own state, and none to
-  `withdrawn` or `expired`. So a change makes a draft, only its own coach can ask again, and only the
-  captain declines. An expired outing can only be changed or canceled.
+  asked, and none of the other outings that were found has booked its boat or its people for any
+  instant of its slot.
+- Of the outings that were found, those called clashes are just the ones with such a booking, and
+  each says rightly whether the boat is shared and which seats are.
+- Only an approved, fit crew launches, only on its day, and at most 30 minutes before its start. It
+  never shares its boat or a person with a launched outing that was found.
+- A change, an ask, a decline, a launch, a return and a cancel are each allowed just when the caller,
+  the outing's state and the time are right for it, and for a launch, the crews that are out. Each
+  leads to its own state, and none to `withdrawn` or `expired`. So a change makes a draft, only its
+  own coach can ask again, and only the captain declines. An expired outing can only be changed or
+  canceled, and a launched one only returned.
+- A crew is recalled just when it's launched, hasn't been recalled, and is on a closed river or has
+  nobody qualified steering.
 - A recheck withdraws approval from just the waiting crews that aren't fit. Of the approved, fit crews,
   those called grounded at a status are just those that it would withdraw.
 
 **Proved of the code around them:**
 - An outing is loaded as `expired`, at the same revision, if it was saved as requested or approved
-  and its day is over. Otherwise it's loaded just as it was saved.
+  and its slot or its day is over. Otherwise it's loaded just as it was saved.
 - Each person that's read from the database is put in their own seat of their own outing. A decision
-  is given those people, and that outing's steering seat, weight range, coach, start, state and
-  revision. An outing is shown with the same people, state and revision, and a grounded one with
-  whoever steers it.
+  is given those people, and that outing's steering seat, weight range, coach, boat, slot, state and
+  revision. An outing is shown with the same people, slot, state and revision, and a grounded one
+  with whoever steers it. A launched one is shown as overdue just when its slot has ended.
 - The qualification that's needed now is looked up for the status that the river was found to have.
-- A request that alters the boat, the start or any seat is saved as a change of crew. An ask, an
-  approval, a decline, a launch or a cancel that succeeds has saved what was decided.
+- A request that alters the boat, the slot or any seat is saved as a change of crew. An ask, an
+  approval, a decline, a launch, a return or a cancel that succeeds has saved what was decided.
 - A change to the river, its rules, a member or a boat is followed by a recheck of every waiting crew
   that's found. Each withdrawal is saved, and followed by a notice.
+- A change to the river, its rules or a member's qualification is followed by a look at every launched
+  crew that's found. Each recall is saved, and followed by a notice.
 - A coach is only let in if their token is found again once their request has asked for its turn.
 
 **Proved of every route,** including one that's added later, in src/main.stet: it decides as whoever
 signed in, on an outing, a river and a clock that it read in the same transaction. An outing's state
 is only ever updated with the result of such a decision, or by the one statement that saves expired
-approvals. An outing whose day is over by that clock is never saved as requested or approved, or
-rechecked as a waiting crew. A change asks for the club's one lock before it decides or writes.
+approvals, and a recall is only saved once it's been decided. An approval or a launch is decided with
+the outings that a search for that one's rivals found. An outing whose slot or day is over by that
+clock is never saved as requested or approved, or rechecked as a waiting crew. A change asks for the
+club's one lock before it decides or writes.
 
 The proofs stop at the SQL. They know that a statement was sent, and not what it finds or changes.
 They also take the caller's role and the bounds of "today" as given.
@@ -120,25 +142,32 @@ They also take the caller's role and the bounds of "today" as given.
 **Checked by the database at every commit,** whatever sent it (src/database.stet):
 - No approved crew is unfit, nobody has two seats in a boat, and only a fit crew launches.
 - An approval follows a request, a launch follows an approval, and no state is reached out of order.
-  Only a request or an approval expires.
-- A crew only changes as a draft, and a change of boat or start is refused unless the revision goes
+  Only a request or an approval expires, only a launched outing is returned, and its times never
+  change.
+- No new approval clashes with an approved or launched outing, and no launch shares a boat or a person
+  with another that's launched.
+- A crew with a `launched_at` that's still out is qualified for the river, or recalled. Only an
+  unqualified one is recalled, that comes with a new notice, and it's never undone.
+- A crew only changes as a draft, and a change of boat or slot is refused unless the revision goes
   up. If a seat changes without that, the database raises the revision itself. A revision never
   falls, and a boat's seats never change.
 - Only an unfit crew is withdrawn. A withdrawal or a decline comes with a new notice, and a notice
   only goes to the outing's own coach.
 
-The database doesn't know who is calling, which revision the captain named, or what day it is.
+The database doesn't know who is calling, which revision the captain named, or what time it is.
 
 **Only tested:** telling the captain from a coach by their token, which action each route asks for,
 that the lock makes changes take turns, the statements that load and save, finding the waiting crews,
-today's and those in a given state, which approvals are saved as expired, putting the grounded list
-together, which problems an unfit crew is said to have, what a notice says and who can read it, and
-the JSON. The tests in src/scenes/ run the server on Postgres:
+the launched ones, today's, those in a given state and those that could be in an outing's way, which
+approvals are saved as expired, putting the grounded list together, which problems an outing is shown
+with and in what order, the times of a launch and a return, what a notice says and who can read it,
+the upgrade, and the JSON. The tests in src/scenes/ run the server on Postgres:
 - against a plain model with two coaches and several days, on every request by every caller in
   every state, and on generated steps
 - with overlapping requests, crashes, lost replies, and midnight falling in the middle of a request
 - with each route tried by each role, and on another coach's outings and notices
 - with bad writes sent straight to the database, and on rows that earlier releases left
 
-test/two-copies.py races two copies of the built program, and posts a river that withdraws 3,000
-approvals and passes over 3,000 expired ones, while a coach is editing. It needs psql.
+test/two-copies.py races two copies of the built program, lists pages full of clashes, and recalls 500
+crews. It also posts a river that withdraws 3,000 approvals and passes over 3,000 expired ones, while
+a coach is editing. It needs psql.
