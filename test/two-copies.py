@@ -180,14 +180,16 @@ def backlog(novice):
     crew = [novice] + [add_member(None) for _ in range(8)]
     call(CAPTAIN, "PUT", "/river", {"status": "green"})
 
-    # Making these by requests would take a minute.
+    # Making these by requests would take a minute. Seating them as they're added saves revising each.
     statements = [
+        "begin",
         f"""insert into outing (coach_id, boat_id, starts_at, minutes)
             select {coach["id"]}, {boat}, now() + slot * direction * interval '15 minutes', 15
             from generate_series(1, {BACKLOG}) as slot, unnest(array[1, -1]) as direction""",
         f"""insert into seat select id, number, member
             from outing, unnest(array{crew}) with ordinality as crew (member, number) where boat_id = {boat}""",
         "analyze outing, seat",
+        "commit",
         f"update outing set state = 'requested' where boat_id = {boat}",
         f"update outing set state = 'approved' where boat_id = {boat}",
     ]
