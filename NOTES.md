@@ -1,11 +1,10 @@
 # Notes
 
 ## Open questions
-- Should the upgrade that brings recalls itself recall a crew that's already out on a river that it
-  doesn't qualify for? It doesn't. The next change to the river, its rules or a member's
-  qualification does, so the captain should post the river again after upgrading.
-- Should a notice's `problems` include clashes, as when the captain declines a double booking? They
-  don't. They're the crew's own, and a recall's include sides and weights, which didn't cause it.
+- Should more time be given when another outing has booked the boat, or one of the people, for part
+  of it? The ticket lists no such refusal, but the captain would be approving a double booking, which
+  rule 11 forbids. So it gets 409 `double_booked`. The captain can decline or cancel the other outing,
+  and then give the time.
 
 ## What must always hold
 1. Nobody but the captain approves a launch, and only of the crew that the captain was shown.
@@ -21,10 +20,14 @@
    had already begun.
 9. No launch is recorded more than 30 minutes before its outing's start.
 10. No outing is requested or approved once its slot or its day is over.
-11. No approval books a boat or a person for a time when they're already booked.
+11. No approval books a boat or a person for a time when they're already booked. That includes an
+    approval of more time.
 12. No launch puts a boat or a person on the water while they're still out.
 13. A worsening river recalls exactly the crews on the water that no longer qualify and haven't yet
     been recalled, and their coaches are told.
+14. Only the captain gives more time, and only to a crew that's on the water and hasn't been recalled.
+15. More time never alters an outing's start, boat or people, and never makes it longer than 720
+    minutes.
 
 ## Rules that the owner has settled
 - A crew is *waiting* while it's approved, for today or a later day. So today's river also withdraws
@@ -40,6 +43,11 @@
   `launched`, and is recalled once at most.
 - Outings from before slots have 90 minutes. A launched one whose slot had ended by the upgrade is
   `returned`. Times that were never recorded are left out.
+- An upgrade recalls nobody, even a crew that's already out on a river that it doesn't qualify for.
+- A notice's `problems` are the crew's own, with no clashes. A recall's include sides and weights.
+- *More time* is added to a launched outing's `minutes`, so it counts from the slot's end. It may be
+  given again, to an overdue crew, and on any day. It isn't a change of crew: the outing keeps its
+  state, its revision and its `launched_at`, and its coach gets no notice.
 - A revoked coach's outings may still be approved. Their notices are kept until they get a new token.
 - A repeated `Idempotency-Key` gets its first reply.
 - Drafts have no quota.
@@ -56,10 +64,11 @@
 - Only a coach plans an outing, and every official sees them all. A draft may have empty or
   unsuitable seats, but never one person in two.
 - Only an outing's own coach changes it or asks for approval. That coach or the captain records its
-  launch or its return, or cancels it. A launched outing can only be recalled or returned, and a
-  returned or canceled one never changes again.
-- A different boat, start time or `minutes` is a change of crew too, and so is changing a crew back.
-  A request that changes nothing isn't. Each change raises the outing's revision, which never falls.
+  launch or its return, or cancels it. A launched outing can only be given more time, recalled or
+  returned, and a returned or canceled one never changes again.
+- A coach's change of boat, start time or `minutes` is a change of crew too, and so is changing a crew
+  back. A request that changes nothing isn't. Each change raises the outing's revision, which never
+  falls.
 - The captain may decline a request, or an approval that hasn't been used. Its coach may ask again.
 - An outing may be approved ahead of its day, by the river as it is then, but only launches on its
   day. A crew that wants to go more than 30 minutes early changes its start and asks again.
@@ -67,6 +76,8 @@
 - `slot_over`, `double_booked` and `still_out` are only given when no other refusal applies, and
   `too_early` and `day_over` come just before them. So asking for yesterday's outing gets `day_over`,
   and a launch on the day before gets `not_today`, however near its start is.
+- More time only gets `double_booked` when no other refusal applies. Just the added minutes count,
+  even if they've already passed, so a clash from before there were slots doesn't itself stop it.
 - An overdue crew has still only booked its slot. Its boat and people can be approved for a later
   one, which can't launch until they're back.
 - Only a launched outing shows `overdue` and `recalled`, except that one which was recalled still

@@ -15,7 +15,10 @@ database, at http://127.0.0.1:8080:
 
 For real use, build it with `stet release`, and run that with `DATABASE_URL` set. It makes its own
 tables, and several copies of the same build can share them. Stop an older build before starting a
-newer one. `CAPTAIN_TOKEN` has at least 16 bytes, and whoever holds it is the captain.
+newer one. **After upgrading, the captain should post the river once,** since the upgrade itself
+recalls nobody.
+
+`CAPTAIN_TOKEN` has at least 16 bytes, and whoever holds it is the captain.
 `CLUB_TIME_ZONE` decides what "today" is, and is UTC unless it's set. `HOST` and `PORT` say where to
 listen, and `HOSTS` lists the names to answer to.
 
