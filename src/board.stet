@@ -9,7 +9,7 @@ import ./boats { Boat }
 import ./bookings { Rival }
 import ./calendar { Minutes, Now }
 import ./fitness { Crew, Person, Requirement, Seat }
-import ./lifecycle { Facts, Move, Recall, State }
+import ./lifecycle { Extension, Facts, Move, Recall, State }
 import ./plans { Plan }
 
 // Its `state` is the one that was last saved, which may have expired since. An Outing's is current.
@@ -270,6 +270,13 @@ pub fn save(edit tx: Tx, move: Move) {
   if move.to is :launched { changes.add("launched_at = {move.at}") }
   if move.to is :returned { changes.add("returned_at = {move.at}") }
   tx.must_change("update {access.outings_to_edit()} set {changes} where id = {move.outing_id}")
+}
+
+pub fn save_extension(edit tx: Tx, extension: Extension) {
+  tx.must_change("""
+    update {access.outings_to_edit()} set minutes = minutes + {extension.extra_minutes}
+    where id = {extension.outing_id}
+    """)
 }
 
 pub fn save_recall(edit tx: Tx, recall: Recall) {

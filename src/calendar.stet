@@ -35,6 +35,7 @@ pub fn now() -> Now {
 
 pub const max_minutes = 720
 pub type Minutes = Int where 15 <= it <= max_minutes
+pub type ExtraMinutes = Int where 1 <= it <= max_minutes
 
 // An outing's slot runs from its start up to this, which isn't part of it.
 pub fn slot_end(starts_at: Moment, minutes: Minutes) -> Moment { starts_at + 1m * minutes }

@@ -498,5 +498,17 @@ pub Migrations is db.Schema {
             and notice.state = 'launched' and notice.sent_in = new.updated_in)
         """,
     ),
+
+    // More time is the one change of slot that isn't a change of crew.
+    db_rules.on_update(
+      "changed_minutes_are_revised_or_extended",
+      "outing",
+      """
+        new.minutes = old.minutes or (new.revision > old.revision and new.state = 'draft') or (
+          new.minutes > old.minutes and old.state = 'launched' and new.state = 'launched'
+          and not new.is_recalled)
+        """,
+    ),
+    db_rules.drop("changed_minutes_are_revised"),
   ]
 }

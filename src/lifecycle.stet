@@ -3,7 +3,7 @@
 import json { Json }
 import sql { Row }
 import ./bookings { Rival }
-import ./calendar { Now }
+import ./calendar { ExtraMinutes, Now }
 import ./fitness { Crew, Problem, Requirement }
 
 // A crew is *waiting* while it's approved, and *out* while it's launched. Returned and canceled are
@@ -66,6 +66,8 @@ pub type Refusal =
   | slot_over
   | double_booked(Int)  // the first outing that it clashes with
   | still_out(Int)      // the first launched outing that has its boat or one of its people
+  | recalled
+  | too_long
 
 // How long before its start an outing may launch.
 const launch_lead = 30m
@@ -222,6 +224,31 @@ pub fn act(facts: Facts, actor: Actor, action: Action, rivals: [Rival]) -> Move 
   }
 
   Move { outing_id: facts.outing_id, to, at: facts.now.moment }
+}
+
+// Only this module can make one, and no more time can be saved without one.
+pub type Extension { pub readonly outing_id: Int, pub readonly extra_minutes: ExtraMinutes }
+
+// Gives a crew on the water more time, from the end of its slot.
+pub fn extend(facts: Facts, actor: Actor, extra_minutes: ExtraMinutes) -> Extension {
+  claim if succeeds {
+    result.outing_id == facts.outing_id and result.extra_minutes == extra_minutes
+  }
+
+  claim succeeds
+    == (actor is :captain
+      and facts.state is :launched
+      and not facts.is_recalled
+      and facts.ends_at + 1m * extra_minutes - facts.starts_at <= 12h)
+
+  if actor is not :captain { fail Refusal.not_allowed }
+  if facts.state is not :launched { fail Refusal.wrong_state(facts.state) }
+  if facts.is_recalled { fail Refusal.recalled }
+
+  ends_at = facts.ends_at + 1m * extra_minutes
+  if ends_at - facts.starts_at > 1m * calendar.max_minutes { fail Refusal.too_long }
+
+  Extension { outing_id: facts.outing_id, extra_minutes }
 }
 
 // Withdraws the approval of a waiting crew that no longer qualifies, and of no other.

@@ -30,6 +30,8 @@ claim before lifecycle.act(_, actor, _, _) inside db.change {
     or access.Coach.actor(_) returned actor
 }
 
+claim before lifecycle.extend(_, actor, _) inside db.change { access.as_captain(_) returned actor }
+
 // A decision is made on an outing, a river and a clock that were read in the same transaction.
 claim before lifecycle.act(facts, _, _, _) inside db.change {
   (any board.load(_, _) returned outing { board.are_facts_of(facts, outing) })
@@ -58,12 +60,20 @@ claim before lifecycle.recall(facts) inside db.change {
   }) and river.requirement_now(_) returned facts.required
 }
 
+claim before lifecycle.extend(facts, _, _) inside db.change {
+  any board.load(_, _) returned outing { board.are_facts_of(facts, outing) }
+}
+
 // Nor does a route make up the time by which approvals are saved as expired.
 claim before board.save_expired_approvals(_, now) inside db.change { calendar.now() returned now }
 
 // What's saved was decided in that transaction too.
 claim before board.save(_, saved) inside db.change {
   lifecycle.act(_, _, _, _) returned saved or lifecycle.recheck(_) returned some(saved)
+}
+
+claim before board.save_extension(_, saved) inside db.change {
+  lifecycle.extend(_, _, _) returned saved
 }
 
 claim before board.save_recall(_, saved) inside db.change {
@@ -94,6 +104,7 @@ claim before board.change_plan(_, saved, _) inside db.change {
 // Changes take turns: each has the club's lock before it decides or writes anything. So a long one,
 // such as a worsening river, is never overtaken and made to start again.
 claim before lifecycle.act(_, _, _, _) inside db.change { Tx.lock returned _ }
+claim before lifecycle.extend(_, _, _) inside db.change { Tx.lock returned _ }
 claim before lifecycle.recheck(_) inside db.change { Tx.lock returned _ }
 claim before lifecycle.recall(_) inside db.change { Tx.lock returned _ }
 claim before Tx.execute(_, _) inside db.change { Tx.lock returned _ }
@@ -105,6 +116,7 @@ claim before Tx.save(_, _, _, _) inside db.change { Tx.lock returned _ }
 claim never uses access.outings_to_edit except [
   board.add,
   board.save,
+  board.save_extension,
   board.save_recall,
   board.save_expired_approvals,
   board.change_plan,

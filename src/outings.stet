@@ -9,7 +9,7 @@ import server/verbs { Verbs }
 import ./access { Captain, Coach, Identity, Official, Outings }
 import ./board { Outing, OutingRow }
 import ./bookings { Rival }
-import ./calendar
+import ./calendar { ExtraMinutes }
 import ./inputs { Paging }
 import ./lifecycle { Action, Actor, Facts, Move, Refusal, State }
 import ./notices
@@ -26,6 +26,7 @@ pub fn add_routes(edit router: http.Router<Identity>) {
   router.change("POST /outings/:id/approve", approve)
   router.change("POST /outings/:id/decline", decline)
   router.change("POST /outings/:id/launch", launch)
+  router.change("POST /outings/:id/extend", extend)
   router.change("POST /outings/:id/return", come_back)
   router.change("POST /outings/:id/cancel", cancel)
 }
@@ -78,6 +79,33 @@ fn change_outing(
   before = outing.plan()
   after = patch.applied_to(before)
   if after != before { board.change_plan(edit tx, move, after) }
+  view(edit tx, id)
+}
+
+data MoreTime is Json { extra_minutes: ExtraMinutes }
+
+fn extend(captain: Captain, edit tx: Tx, id: Id<Outings>, more: MoreTime) -> OutingView {
+  // The time that was asked for is saved, for the outing that was named.
+  claim before board.load(_, loaded) { loaded == id }
+  claim if succeeds {
+    any board.save_extension(_, saved) returned _ { saved.extra_minutes == more.extra_minutes }
+  }
+
+  // It isn't a change of crew or of state, and nobody is told.
+  claim never uses access.outings_to_edit except [board.save_extension]
+  claim never uses access.seats_to_edit
+  claim never uses access.notices_to_send
+
+  facts = board.load(edit tx, id).facts(river.requirement_now(edit tx))
+  extension = lifecycle.extend(
+    facts,
+    access.as_captain(captain),
+    more.extra_minutes,
+  ) catch refusal {
+    fail as_error(refusal)
+  }
+
+  board.save_extension(edit tx, extension)
   view(edit tx, id)
 }
 
@@ -147,6 +175,9 @@ fn as_error(refusal: Refusal) -> error.Error {
       error.conflict("outing {id} has booked the boat or someone in it", code: "double_booked")
     :still_out(id) =>
       error.conflict("outing {id} is still out with the boat or someone in it", code: "still_out")
+    :recalled => error.conflict("the crew has been recalled", code: "recalled")
+    :too_long =>
+      error.conflict("the outing would last over {calendar.max_minutes} minutes", code: "too_long")
     :unfit(problem) => error.conflict("the crew isn't fit: {problem.reason()}", code: "unfit")
   }
 }

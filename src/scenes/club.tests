@@ -154,6 +154,12 @@ pub fn approve(id: Int, revision: Int = 1) -> Reply {
   captain().post("/outings/{id}/approve", json.object().put("revision", revision).finish())
 }
 
+pub fn give(id: Int, extra_minutes: Int, sender: TestClient = captain()) -> Reply {
+  sender.post("/outings/{id}/extend", json.object().put("extra_minutes", extra_minutes).finish())
+}
+
+pub fn minutes_of(id: Int) -> Int { captain().get("/outings/{id}").int_at("minutes") }
+
 pub fn state_of(id: Int) -> Text { captain().get("/outings/{id}").text_at("state") }
 
 pub fn grounded(status: Str) -> List<Int> {

@@ -273,3 +273,22 @@ test "the database recalls just the crews that don't qualify, for good, and with
     ]).contains("recalled_once_if_unqualified")
   })
 }
+
+test "the database only gives more time to a crew that's out and hasn't been recalled" {
+  with_club(ann => {
+    longer: sql.Statement = "update outing set minutes = minutes + 1"
+    id = approved(ann, plan([novice, rob]))
+    expect_refused("update outing set minutes = 91, state = 'launched'", "revised_or_extended")
+    _ = act(ann, id, "launch")
+    expect_refused("update outing set minutes = 89", "revised_or_extended")
+    expect_refused("update outing set minutes = 91, state = 'returned'", "revised_or_extended")
+    expect_refused("update outing set minutes = 721", "outing_minutes_check")
+    expect_refused("update outing set minutes = 91, starts_at = now()", "changed_outing_is_draft")
+    expect_refused("update outing set minutes = 91, boat_id = 2", "changed_outing_is_draft")
+    expect_refused("update outing set minutes = 91, revision = 2", "changed_outing_is_revised")
+    expect outcome(longer) == ""
+
+    _ = post_river("amber")
+    expect_refused(longer, "revised_or_extended")
+  })
+}

@@ -7,7 +7,7 @@ import server/scenarios
 import server/test_db
 import server/two_worlds
 import ./club {
-  act, add_coach, approved, at_hour, captain, coxed_pair, drafted, expert, intermediate, lea,
+  act, add_coach, approved, at_hour, captain, coxed_pair, drafted, expert, give, intermediate, lea,
   novice, novices_at, plan, post_river, requested, rob, with_club,
 }
 
@@ -65,7 +65,9 @@ fn set_up_coach(name: Str) -> Customer {
 
   // This crew is free again afterward, so these requests also work when they're replayed.
   back = approved(coach, plan([lea, novice, intermediate], coxed_pair))
-  for action in ["launch", "return"] { _ = act(coach, back, action) }
+  _ = act(coach, back, "launch")
+  _ = give(back, 5)
+  _ = act(coach, back, "return")
 
   // Each coach has two of the spare experts, and a boat for each, so they're in nobody's way.
   (afloat, afloat_boat) = (first_spare + 2 * (id - 1001), add_boat(`["left"]`))
@@ -83,7 +85,10 @@ fn set_up_coach(name: Str) -> Customer {
   Customer {
     people: [coach],
     staff: [captain()],
-    staff_only: ["/coaches/*", "/river/grounded", "/outings/:id/approve", "/outings/:id/decline"],
+    staff_only: [
+      "/coaches/*", "/river/grounded", "/outings/:id/approve", "/outings/:id/decline",
+      "/outings/:id/extend",
+    ],
     never_changes: [
       ([coach], "select * from outing where coach_id <> {id}"),
       ([coach], "select seat.* from seat join outing on id = outing_id where coach_id <> {id}"),
@@ -92,6 +97,7 @@ fn set_up_coach(name: Str) -> Customer {
     refused: [
       (coach, "POST PUT PATCH DELETE /* except /outings/* /notices/*"),
       (coach, "POST /outings/:id/approve"),
+      (coach, "POST /outings/:id/extend"),
     ],
   }
 }

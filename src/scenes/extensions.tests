@@ -1,0 +1,118 @@
+// Giving a crew on the water more time.
+import server/scenarios { TestClient, kill, start }
+import ./club {
+  act, approve, approved, captain, drafted, give, june, minutes_of, plan, post_river, refusal,
+  set_clock, state_of,
+}
+import ./pairs { at, eve, heron, nora, plan_a, rob, sam, swift, with_pairs }
+
+with scenarios
+
+// Launches Nora and Rob in Swift at 07:00, until 08:30. Returns the outing's id.
+fn launched_a(ann: TestClient) -> Int {
+  a = approved(ann, plan_a())
+  set_clock(at("07:00:00"))
+  expect act(ann, a, "launch").status() == 200
+  a
+}
+
+fn is_overdue(id: Int) -> Bool { captain().get("/outings/{id}").json_at("overdue") == "true" }
+
+test "more time moves the end of a launched outing's slot, and changes nothing else" {
+  with_pairs((ann, _) => {
+    a = launched_a(ann)
+    was = ann.get("/outings/{a}")
+    set_clock(at("08:20:00"))
+    given = give(a, 30)
+    expect given.text_at("state") == "launched" and given.int_at("revision") == 1
+    expect given.int_at("minutes") == 120 and given.text_at("ends_at") == "2027-06-10T08:00:00.000Z"
+    for field in ["launched_at", "starts_at", "boat", "seats", "coach_id", "recalled"] {
+      expect given.json_at(field) == was.json_at(field)
+    }
+
+    set_clock(at("08:59:59"))
+    expect not is_overdue(a)
+    set_clock(at("09:00:00"))
+    expect is_overdue(a) and ann.get("/notices").int_at("items.size") == 0
+  })
+}
+
+test "more time counts from the slot's end, even for an overdue crew, and may be given again" {
+  with_pairs((ann, _) => {
+    a = launched_a(ann)
+    set_clock(at("08:50:00"))
+    expect is_overdue(a)
+    expect give(a, 10).text_at("ends_at") == "2027-06-10T07:40:00.000Z" and is_overdue(a)
+    expect give(a, 20).text_at("ends_at") == "2027-06-10T08:00:00.000Z" and not is_overdue(a)
+    set_clock(at("08:55:00"))
+    expect act(ann, a, "return").int_at("minutes") == 120
+  })
+}
+
+test "only the captain gives more time, in whole minutes, and up to 720 in all" {
+  with_pairs((ann, bo) => {
+    a = launched_a(ann)
+    for coach in [ann, bo] {
+      expect give(a, 30, coach).status() == 403 and give(a, 0, coach).status() == 403
+    }
+
+    for extra in ["0", "-10", "7.5", "721", "null", `"30"`, "99999999999999999999"] {
+      expect captain().post("/outings/{a}/extend", `{"extra_minutes":` + extra + `}`).status()
+        == 400
+    }
+
+    expect captain().post("/outings/{a}/extend", `{}`).status() == 400
+    expect refusal(give(a, 631)) == "409 too_long" and minutes_of(a) == 90
+    expect give(a, 630).text_at("ends_at") == "2027-06-10T18:00:00.000Z"
+    expect refusal(give(a, 1)) == "409 too_long" and minutes_of(a) == 720
+  })
+}
+
+test "only a launched outing is given more time" {
+  with_pairs((ann, _) => {
+    a = drafted(ann, plan_a())
+    expect refusal(give(a, 30)) == "409 wrong_state" and give(a, 0).status() == 400
+    expect act(ann, a, "ask").status() == 200 and refusal(give(a, 30)) == "409 wrong_state"
+    expect approve(a).status() == 200 and refusal(give(a, 30)) == "409 wrong_state"
+    expect state_of(a) == "approved" and minutes_of(a) == 90
+
+    set_clock(at("07:00:00"))
+    for action in ["launch", "return"] { expect act(ann, a, action).status() == 200 }
+    expect refusal(give(a, 30)) == "409 wrong_state" and give(99, 30).status() == 404
+  })
+}
+
+test "a crew with more time is recalled like any other, and is then given no more" {
+  with_pairs((ann, bo) => {
+    g = approved(bo, plan([eve, sam], heron, at("07:00:00")))
+    a = launched_a(ann)
+    expect act(bo, g, "launch").status() == 200 and give(a, 30).status() == 200
+    expect post_river("amber").json_at("recalled_outing_ids") == "[{a}]"
+    expect ann.get("/notices").int_at("items.size") == 1
+    for extra in [15, 700] { expect refusal(give(a, extra)) == "409 recalled" }
+
+    expect post_river("green").status() == 200
+    for extra in [15, 700] { expect refusal(give(a, extra)) == "409 recalled" }
+    expect minutes_of(a) == 120 and give(g, 15).int_at("minutes") == 105
+    expect act(ann, a, "return").status() == 200 and refusal(give(a, 700)) == "409 wrong_state"
+  })
+}
+
+test "more time is given after midnight, once for each key, and outlasts a restart" {
+  with_pairs((ann, _) => {
+    j = approved(ann, plan([nora, rob], swift, at("22:30:00")))
+    set_clock(at("22:30:00"))
+    _ = act(ann, j, "launch")
+    set_clock(june(11, "00:05:00"))
+    expect is_overdue(j)
+
+    retrying = captain().with_header("idempotency-key", "k")
+    given = give(j, 45, retrying)
+    expect given.int_at("minutes") == 135 and given.text_at("ends_at") == "2027-06-10T23:45:00.000Z"
+    expect give(j, 45, retrying).body == given.body and minutes_of(j) == 135 and not is_overdue(j)
+
+    kill()
+    start(["CLUB_TIME_ZONE=Europe/London"])
+    expect ann.get("/outings/{j}").body == given.body and not is_overdue(j)
+  })
+}
