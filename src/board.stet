@@ -229,14 +229,15 @@ pub fn load(edit tx: Tx, id: Id<Outings>) -> Outing {
 
 // Finds the outings that could be in the way of any of these, in order of id. They have one of the
 // same boats or people, and are launched, or were approved for part of one of the same slots.
-pub fn rivals_of(edit tx: Tx, outings: [Outing]) -> List<Rival> {
+// Each of those slots is taken to be longer by `extra`.
+pub fn rivals_of(edit tx: Tx, outings: [Outing], extra: Duration = 0s) -> List<Rival> {
   boats = outings.map(outing => outing.row.boat_id)
   people = outings.flat_map(outing => outing.occupants.filter_map(occupant => occupant?.id))
 
   // With `id in` for `any(array(…))`, Postgres expects so many rows that it stops to compile this.
   tx.all<Rival>("""
     with slot as (
-      select distinct starts_at, {slot_end} as ends_at from {access.outings()}
+      select distinct starts_at, {slot_end} + {extra}::interval as ends_at from {access.outings()}
       where id = any({outings.map(outing => outing.row.id)})
     ), near as (
       select id, state, starts_at, minutes, boat_id,
@@ -287,7 +288,7 @@ pub fn save_recall(edit tx: Tx, recall: Recall) {
 
 // The database doesn't know what time it is, and refuses any change that leaves an approved row
 // unfit or approves one that clashes with it. So the approvals that have expired are saved as such
-// before a recheck or an approval passes over them.
+// before a recheck, an approval or an extension passes over them.
 pub fn save_expired_approvals(edit tx: Tx, now: Now) {
   late = access.outings_to_edit().where(saved_and_late(:approved, now))
   tx.execute("update {late} set state = 'expired'")

@@ -510,5 +510,22 @@ pub Migrations is db.Schema {
         """,
     ),
     db_rules.drop("changed_minutes_are_revised"),
+    // Only the added time counts, since the slot may have clashed before there were slots.
+    db_rules.on_update(
+      "more_time_has_no_clash",
+      "outing",
+      """
+        new.state <> 'launched' or new.minutes <= old.minutes or not exists (
+          select 1 from outing other
+          where other.state in ('approved', 'launched') and other.id <> new.id
+            and other.starts_at > new.starts_at - interval '720 minutes'
+            and other.starts_at < new.starts_at + new.minutes * interval '1 minute'
+            and other.starts_at + other.minutes * interval '1 minute'
+              > old.starts_at + old.minutes * interval '1 minute'
+            and (other.boat_id = new.boat_id or exists (
+              select 1 from seat ours join seat theirs on theirs.member_id = ours.member_id
+              where ours.outing_id = new.id and theirs.outing_id = other.id)))
+        """,
+    ),
   ]
 }

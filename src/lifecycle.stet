@@ -229,17 +229,37 @@ pub fn act(facts: Facts, actor: Actor, action: Action, rivals: [Rival]) -> Move 
 // Only this module can make one, and no more time can be saved without one.
 pub type Extension { pub readonly outing_id: Int, pub readonly extra_minutes: ExtraMinutes }
 
-// Gives a crew on the water more time, from the end of its slot.
-pub fn extend(facts: Facts, actor: Actor, extra_minutes: ExtraMinutes) -> Extension {
+// Gives a crew on the water more time, from the end of its slot. `rivals` has every outing that
+// could be in the way of that time, and may have others.
+pub fn extend(
+  facts: Facts,
+  actor: Actor,
+  extra_minutes: ExtraMinutes,
+  rivals: [Rival],
+) -> Extension {
   claim if succeeds {
     result.outing_id == facts.outing_id and result.extra_minutes == extra_minutes
   }
 
+  spec new_end = facts.ends_at + 1m * extra_minutes
   claim succeeds
     == (actor is :captain
       and facts.state is :launched
       and not facts.is_recalled
-      and facts.ends_at + 1m * extra_minutes - facts.starts_at <= 12h)
+      and new_end - facts.starts_at <= 12h
+      and bookings.is_free(Facts { ..facts, starts_at: facts.ends_at, ends_at: new_end }, rivals))
+
+  // Whichever instant is picked in the time that's given, no other crew has been promised the boat
+  // or one of the people for it.
+  claim if succeeds {
+    every rival in rivals {
+      every instant: Moment {
+        if facts.ends_at <= instant < new_end and bookings.holds_at(rival, instant, facts.now) {
+          rival.id == facts.outing_id or bookings.is_apart(facts, rival)
+        }
+      }
+    }
+  }
 
   if actor is not :captain { fail Refusal.not_allowed }
   if facts.state is not :launched { fail Refusal.wrong_state(facts.state) }
@@ -247,6 +267,11 @@ pub fn extend(facts: Facts, actor: Actor, extra_minutes: ExtraMinutes) -> Extens
 
   ends_at = facts.ends_at + 1m * extra_minutes
   if ends_at - facts.starts_at > 1m * calendar.max_minutes { fail Refusal.too_long }
+
+  added = Facts { ..facts, starts_at: facts.ends_at, ends_at }
+  if bookings.clashes(added, rivals).first() is some(clash) {
+    fail Refusal.double_booked(clash.outing_id)
+  }
 
   Extension { outing_id: facts.outing_id, extra_minutes }
 }

@@ -174,3 +174,17 @@ test "a recall only touches a launched crew that no longer qualifies, and only o
   expect (recall(pair(state, worse)) is not none) == (state == :launched)
   expect recall(Facts { ..pair(state, worse), is_recalled: true }) is none
 }
+
+test "more time is refused for the first reason that applies" {
+  (out, next) = (pair(:launched), [rival(each(:approved, :launched), 26h)])
+  expect extend(out, :captain, 60, next).extra_minutes == 60
+  expect extend(out, :captain, 61, next) fails Refusal.double_booked(2)
+  expect extend(out, :captain, 301, next) fails Refusal.too_long
+
+  recalled = Facts { ..out, is_recalled: true }
+  expect extend(recalled, :captain, 301, next) fails Refusal.recalled
+
+  ashore = Facts { ..recalled, state: each(State.all.filter(state => state is not :launched)) }
+  expect extend(ashore, :captain, 301, next) fails Refusal.wrong_state(_)
+  expect extend(ashore, :coach(7), 301, next) fails Refusal.not_allowed
+}

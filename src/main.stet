@@ -30,7 +30,9 @@ claim before lifecycle.act(_, actor, _, _) inside db.change {
     or access.Coach.actor(_) returned actor
 }
 
-claim before lifecycle.extend(_, actor, _) inside db.change { access.as_captain(_) returned actor }
+claim before lifecycle.extend(_, actor, _, _) inside db.change {
+  access.as_captain(_) returned actor
+}
 
 // A decision is made on an outing, a river and a clock that were read in the same transaction.
 claim before lifecycle.act(facts, _, _, _) inside db.change {
@@ -41,8 +43,8 @@ claim before lifecycle.act(facts, _, _, _) inside db.change {
 
 // Anything but a change of crew is decided with the rivals that were found for that very outing.
 claim before lifecycle.act(facts, _, action, rivals) inside db.change {
-  action is :change or any board.rivals_of(_, outings) returned found {
-    found == rivals and any outing in outings { board.are_facts_of(facts, outing) }
+  action is :change or any board.rivals_of(_, outings, extra) returned found {
+    found == rivals and extra == 0s and any outing in outings { board.are_facts_of(facts, outing) }
   }
 }
 
@@ -60,8 +62,18 @@ claim before lifecycle.recall(facts) inside db.change {
   }) and river.requirement_now(_) returned facts.required
 }
 
-claim before lifecycle.extend(facts, _, _) inside db.change {
-  any board.load(_, _) returned outing { board.are_facts_of(facts, outing) }
+claim before lifecycle.extend(facts, _, _, _) inside db.change {
+  (any board.load(_, _) returned outing { board.are_facts_of(facts, outing) })
+    and calendar.now() returned facts.now
+}
+
+// More time is decided with the rivals that were found for that outing's longer slot.
+claim before lifecycle.extend(facts, _, extra_minutes, rivals) inside db.change {
+  any board.rivals_of(_, outings, extra) returned found {
+    found == rivals
+      and extra == 1m * extra_minutes
+      and any outing in outings { board.are_facts_of(facts, outing) }
+  }
 }
 
 // Nor does a route make up the time by which approvals are saved as expired.
@@ -73,7 +85,7 @@ claim before board.save(_, saved) inside db.change {
 }
 
 claim before board.save_extension(_, saved) inside db.change {
-  lifecycle.extend(_, _, _) returned saved
+  lifecycle.extend(_, _, _, _) returned saved
 }
 
 claim before board.save_recall(_, saved) inside db.change {
@@ -104,7 +116,7 @@ claim before board.change_plan(_, saved, _) inside db.change {
 // Changes take turns: each has the club's lock before it decides or writes anything. So a long one,
 // such as a worsening river, is never overtaken and made to start again.
 claim before lifecycle.act(_, _, _, _) inside db.change { Tx.lock returned _ }
-claim before lifecycle.extend(_, _, _) inside db.change { Tx.lock returned _ }
+claim before lifecycle.extend(_, _, _, _) inside db.change { Tx.lock returned _ }
 claim before lifecycle.recheck(_) inside db.change { Tx.lock returned _ }
 claim before lifecycle.recall(_) inside db.change { Tx.lock returned _ }
 claim before Tx.execute(_, _) inside db.change { Tx.lock returned _ }

@@ -91,20 +91,23 @@ fn extend(captain: Captain, edit tx: Tx, id: Id<Outings>, more: MoreTime) -> Out
     any board.save_extension(_, saved) returned _ { saved.extra_minutes == more.extra_minutes }
   }
 
-  // It isn't a change of crew or of state, and nobody is told.
-  claim never uses access.outings_to_edit except [board.save_extension]
+  // It isn't a change of crew, and nobody is told.
+  claim never uses access.outings_to_edit except [
+    board.save_extension,
+    board.save_expired_approvals,
+  ]
   claim never uses access.seats_to_edit
   claim never uses access.notices_to_send
 
-  facts = board.load(edit tx, id).facts(river.requirement_now(edit tx))
-  extension = lifecycle.extend(
-    facts,
-    access.as_captain(captain),
-    more.extra_minutes,
-  ) catch refusal {
+  outing = board.load(edit tx, id)
+  facts = outing.facts(river.requirement_now(edit tx))
+  rivals = board.rivals_of(edit tx, [outing], extra: 1m * more.extra_minutes)
+  actor = access.as_captain(captain)
+  extension = lifecycle.extend(facts, actor, more.extra_minutes, rivals) catch refusal {
     fail as_error(refusal)
   }
 
+  board.save_expired_approvals(edit tx, facts.now)
   board.save_extension(edit tx, extension)
   view(edit tx, id)
 }

@@ -292,3 +292,19 @@ test "the database only gives more time to a crew that's out and hasn't been rec
     expect_refused(longer, "revised_or_extended")
   })
 }
+
+test "the database never gives more time for which the boat or a person is booked" {
+  (next, is_free) = each(
+    (plan([expert, intermediate], 1, at_hour(11)), false),
+    (plan([lea, intermediate, novice], coxed_pair, at_hour(11)), false),
+    (plan([lea, intermediate, expert], coxed_pair, at_hour(11)), true),
+  )
+
+  with_club(ann => {
+    _ = act(ann, approved(ann, plan([novice, rob])), "launch")
+    _ = approved(ann, next)
+    expect outcome("update outing set minutes = 105 where id = 1") == ""
+    found = outcome("update outing set minutes = 106 where id = 1")
+    expect if is_free { found == "" } else { found.contains("more_time_has_no_clash") }
+  })
+}

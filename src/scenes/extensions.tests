@@ -1,8 +1,8 @@
 // Giving a crew on the water more time.
 import server/scenarios { TestClient, kill, start }
 import ./club {
-  act, approve, approved, captain, drafted, give, june, minutes_of, plan, post_river, refusal,
-  set_clock, state_of,
+  act, approve, approved, captain, clash, drafted, give, june, minutes_of, plan, post_river,
+  problems_of, refusal, requested, set_clock, state_of,
 }
 import ./pairs { at, eve, heron, nora, plan_a, rob, sam, swift, with_pairs }
 
@@ -114,5 +114,46 @@ test "more time is given after midnight, once for each key, and outlasts a resta
     kill()
     start(["CLUB_TIME_ZONE=Europe/London"])
     expect ann.get("/outings/{j}").body == given.body and not is_overdue(j)
+  })
+}
+
+// ## More time and other bookings
+
+test "more time may run up to another booking of the boat or a person, but not into it" {
+  next = each(plan([eve, sam], swift, at("09:00:00")), plan([eve, rob], heron, at("09:00:00")))
+  with_pairs((ann, bo) => {
+    b = approved(bo, next)
+    a = launched_a(ann)
+    for extra in [31, 630] { expect refusal(give(a, extra)) == "409 double_booked" }
+    expect refusal(give(a, 631)) == "409 too_long" and minutes_of(a) == 90
+    expect give(a, 30).status() == 200 and refusal(give(a, 1)) == "409 double_booked"
+    expect state_of(b) == "approved" and problems_of(b) == "[]"
+
+    expect act(captain(), b, "decline").status() == 200 and give(a, 1).int_at("minutes") == 121
+  })
+}
+
+test "a request doesn't stand in the way of more time, which then books the boat and its people" {
+  with_pairs((ann, bo) => {
+    b = requested(bo, plan([eve, rob], swift, at("08:30:00")))
+    a = launched_a(ann)
+    expect problems_of(b) == "[]" and give(a, 1).status() == 200
+    expect problems_of(b) == "[{clash(a, true, [2])}]"
+      and refusal(approve(b)) == "409 double_booked"
+  })
+}
+
+test "an approval stands in the way of more time until it expires" {
+  with_pairs((ann, bo) => {
+    b = approved(bo, plan([eve, sam], swift, at("08:30:00"), 30))
+    a = launched_a(ann)
+    set_clock(at("08:59:59"))
+    expect refusal(give(a, 10)) == "409 double_booked"
+    set_clock(at("09:00:00"))
+    expect give(a, 60).int_at("minutes") == 150
+
+    // Not even a clock that's set back gives the boat to both.
+    set_clock(at("08:45:00"))
+    expect state_of(b) == "expired"
   })
 }

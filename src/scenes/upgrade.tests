@@ -6,8 +6,8 @@ import server/test_db
 import ../database
 import ../main
 import ./club {
-  act, approve, captain, captain_token, clash, june, problems_of, listed, plan, post_river, refusal,
-  set_clock, state_of, with_token,
+  act, approve, captain, captain_token, clash, give, june, problems_of, listed, plan, post_river,
+  refusal, set_clock, state_of, with_token,
 }
 
 with scenarios
@@ -177,5 +177,17 @@ test "an old launch that's already unqualified is recalled when the river is nex
     expect ann.get("/outings/2").json_at("recalled") == "false"
     expect post_river("black").json_at("recalled_outing_ids") == "[2]"
     expect ann.get("/notices").int_at("items.size") == 1
+  })
+}
+
+test "an old launch is given more time, and an old clash only stops the time that it covers" {
+  with_upgrade_at("05:00:00", ann => {
+    given = give(2, 40)
+    expect given.int_at("minutes") == 130 and not given.body.contains("launched_at")
+    expect refusal(give(2, 1)) == "409 double_booked"
+
+    set_clock(june(10, "07:00:00"))
+    expect act(ann, 2, "return").status() == 200 and act(ann, 3, "launch").status() == 200
+    expect give(3, 30).int_at("minutes") == 120 and state_of(4) == "approved"
   })
 }
