@@ -3,7 +3,7 @@ import json
 import random { Rng }
 import time
 import server/scenarios { Reply, TestClient }
-import ./club { add_coach, captain, ids, post_river, set_clock, with_club }
+import ./club { add_coach, captain, give, ids, post_river, set_clock, with_club }
 import ./model { Flag, Hand, Hour, Model, Outing, Plan, Rower, Time, Verb, Who }
 
 with scenarios
@@ -15,6 +15,7 @@ type BoatId = Int where 1 <= it <= 3
 type Grade = Int where 0 <= it <= 3
 type Kilos = Int where 59 <= it <= 91
 type Length = Int where 14 <= it <= 721  // in minutes
+type Extra = Int where 0 <= it <= 721
 type DaysAhead = Int where -1 <= it <= 1
 
 // Who sends a request about an outing. `usual` is whoever it's meant for.
@@ -31,8 +32,10 @@ type Step =
   | change_start(By, Recent, DaysAhead, Time)
   | change_minutes(By, Recent, Length)
   | act(By, Recent, Verb)
+  | extend(Who, Recent, Extra)
   | approve_last_revision(Recent)
   | ask_and_approve(Recent)
+  | extend_all(Extra)  // The captain tries to give that to every launched crew.
   | all_back           // Every launched crew is returned.
   | dismiss(Who, Who)  // The first tries to dismiss the second's oldest notice.
   | wait_until(Hour)
@@ -53,7 +56,13 @@ const states: List<Text> = [
 ]
 
 // `clients` has one for each Who, and `answers` has those that requests about outings have had.
-data Both { model: Model, clients: List<TestClient>, answers: Set<Text> = Set() }
+// Those about more time are kept apart, since they share some codes.
+data Both {
+  model: Model,
+  clients: List<TestClient>,
+  answers: Set<Text> = Set(),
+  answers_on_time: Set<Text> = Set(),
+}
 
 fn with_both(scene: fn(edit Both)) {
   with_club(ann => {
@@ -112,6 +121,12 @@ fn Both.act(edit self, by: By, at: Int, verb: Verb, revisions_behind: Int = 0) {
   reply = @clients[Int(who)].post("/outings/{at + 1}/{route}", body)
   expect answer(reply) == @model.act(who, at, verb, revision)
   @answers.add(answer(reply))
+}
+
+fn Both.extend(edit self, who: Who, at: Int, extra: Int) {
+  reply = give(at + 1, extra, @clients[Int(who)])
+  expect answer(reply) == @model.extend(who, at, extra)
+  @answers_on_time.add(answer(reply))
 }
 
 fn Both.ask_and_approve(edit self, at: Int) {
@@ -196,8 +211,12 @@ fn Both.take_step(edit self, step: Step) {
     :change_minutes(by, recent, minutes) =>
       @change(by, @at(recent), Plan { ..@model.outings[@at(recent)].plan, minutes })
     :act(by, recent, verb) => @act(by, @at(recent), verb)
+    :extend(who, recent, extra) => @extend(who, @at(recent), extra)
     :approve_last_revision(recent) => @act(:usual, @at(recent), :approve, revisions_behind: 1)
     :ask_and_approve(recent) => @ask_and_approve(@at(recent))
+    :extend_all(extra) => for at in 0..@model.outings.size {
+      if @model.outings[at].state == "launched" { @extend(:captain, at, extra) }
+    }
     :all_back => for at in 0..@model.outings.size {
       if @model.outings[at].state == "launched" { @act(:usual, at, :come_back) }
     }
@@ -324,7 +343,8 @@ test "they agree on every request, by every caller, in every state" {
   with_both(both => {
     for who in Who.all {
       by = By.named(who)
-      for request in Verb.all.map(verb => Step.act(by, 0, verb)) + [Step.reseat(by, 0, 1, 3)] {
+      others: List<Step> = [:reseat(by, 0, 1, 3), :extend(who, 0, 30)]
+      for request in Verb.all.map(verb => Step.act(by, 0, verb)) + others {
         // A request that was refused leaves the outing fit for the next.
         if both.model.outings.size == first_outings.size
             or both.model.outings[both.at(0)].state != state {
@@ -452,5 +472,24 @@ test "they agree through a long, busy spell" {
     expect both.model.withdrawals >= 10 and both.model.today > 2
     expect both.model.outings.any(outing => outing.state == "expired")
     expect both.model.outings.count(outing => outing.is_recalled) >= 2
+  })
+}
+
+test "they agree through a spell in which the captain keeps giving more time" {
+  set_time_limit(5m)
+  var rng = random.new(3)
+
+  // Nora is out until 18:30, and is booked again a second before midnight.
+  var steps: List<Step> = [:act(:usual, 3, :launch), :extend_all(330), :extend_all(329)]
+  for _ in 0..50 {
+    step = likely_step(edit rng)
+    steps.append([step] + sequel(step))
+    steps.push(:extend_all(pick<Extra>(edit rng, [0, 1, 30, 30, 330, 630, 721])))
+  }
+
+  with_both(both => {
+    both.run(steps)
+    expect both.answers_on_time.keys().sorted()
+      == ["200", "400", "409 double_booked", "409 recalled", "409 too_long"]
   })
 }

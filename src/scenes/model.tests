@@ -133,11 +133,15 @@ pub fn Model.problems(self, at: Int) -> Text {
 // ## Bookings
 
 fn Model.clashes(self, at: Int) -> List<Text> {
+  @clashes_between(at, @outings[at].plan.start(), @outings[at].plan.end())
+}
+
+fn Model.clashes_between(self, at: Int, start: Duration, end: Duration) -> List<Text> {
   plan = @outings[at].plan
   var found = List<Text>()
   for other_at, other in @outings {
     if other_at == at or other.state is not "approved" | "launched" { continue }
-    if max(plan.start(), other.plan.start()) >= min(plan.end(), other.plan.end()) { continue }
+    if max(start, other.plan.start()) >= min(end, other.plan.end()) { continue }
     var seats = List<Text>()
     for seat, id in plan.crew {
       if id is not none and other.plan.crew.has(id) { seats.push("{seat + 1}") }
@@ -259,6 +263,21 @@ pub fn Model.change(edit self, who: Who, at: Int, plan: Plan) -> Text {
     outing = Outing { coach: who, plan, revision: outing.revision + 1 }
   }
 
+  "200"
+}
+
+pub fn Model.extend(edit self, who: Who, at: Int, extra: Int) -> Text {
+  outing = @outings[at]
+  if who is not :captain { return "403" }
+  if extra < 1 or extra > 720 { return "400" }
+  if outing.state != "launched" { return "409 wrong_state" }
+  if outing.is_recalled { return "409 recalled" }
+  if outing.plan.minutes + extra > 720 { return "409 too_long" }
+
+  end = outing.plan.end()
+  if not @clashes_between(at, end, end + 1m * extra).is_empty() { return "409 double_booked" }
+
+  @outings[at].plan.minutes += extra
   "200"
 }
 
