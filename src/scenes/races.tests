@@ -2,9 +2,9 @@
 import tasks
 import server/scenarios { TestClient, kill, move_clock, start }
 import ./club {
-  act, approve, approved, captain, coxed_pair, expert, intermediate, lea, listed, june, novice,
-  overnight_novices, plan, post_river, refusal, requested, rob, set_clock, state_of, with_club,
-  with_london_club,
+  act, approve, approved, at_hour, captain, coxed_pair, expert, give, intermediate, lea, listed,
+  june, minutes_of, novice, overnight_novices, plan, post_river, refusal, requested, rob, set_clock,
+  state_of, with_club, with_london_club,
 }
 
 with scenarios
@@ -140,6 +140,63 @@ test "a retry doesn't add an outing twice, even if a reply is lost" {
     _ = simulate(only: [:lost_reply], () => retrying.post("/outings", plan([novice, rob])))
     expect retrying.post("/outings", plan([novice, rob])).status() == 201
     expect ann.get("/outings").int_at("items.size") == 1
+  })
+}
+
+// ## More time
+
+// The scene is given Ann, and the id of her outing, which is out until 10:45.
+fn with_novices_out(scene: fn(TestClient, Int)) {
+  with_club(ann => {
+    id = approved(ann, plan([novice, rob]))
+    expect act(ann, id, "launch").status() == 200
+    scene(ann, id)
+  })
+}
+
+test "two extensions that are sent together both count, unless that would be too long" {
+  set_time_limit(5m)
+  (extra, last_status, minutes) = each((315, 200, 720), (316, 409, 406))
+  with_novices_out((_, id) => {
+    (one, two) =
+      simulate(only: [], () => { tasks.all(() => give(id, extra), () => give(id, extra)) })
+    expect [one.status(), two.status()].sorted() == [200, last_status]
+    expect minutes_of(id) == minutes
+  })
+}
+
+test "of an extension and an approval that want the same time, only one is given" {
+  set_time_limit(5m)
+  with_novices_out((ann, id) => {
+    next = requested(ann, plan([expert, intermediate], 1, at_hour(11)))
+    (more, approval) =
+      simulate(only: [], () => { tasks.all(() => give(id, 30), () => approve(next)) })
+    expect (more.status(), minutes_of(id), state_of(next)) is (200, 120, "requested")
+      | (409, 90, "approved")
+    expect refusal(if more.status() == 200 { approval } else { more }) == "409 double_booked"
+  })
+}
+
+test "more time either comes before a recall or is refused" {
+  set_time_limit(5m)
+  with_novices_out((_, id) => {
+    (more, post) =
+      simulate(only: [], () => { tasks.all(() => give(id, 30), () => post_river("amber")) })
+    expect post.json_at("recalled_outing_ids") == "[{id}]"
+    if more.status() == 200 {
+      expect more.json_at("recalled") == "false" and minutes_of(id) == 120
+    } else {
+      expect refusal(more) == "409 recalled" and minutes_of(id) == 90
+    }
+  })
+}
+
+test "a retry doesn't give more time twice, even if a reply is lost" {
+  set_time_limit(5m)
+  with_novices_out((_, id) => {
+    retrying = captain().with_header("idempotency-key", "k")
+    _ = simulate(only: [:lost_reply], () => give(id, 30, retrying))
+    expect give(id, 30, retrying).status() == 200 and minutes_of(id) == 120
   })
 }
 
