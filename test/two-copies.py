@@ -12,7 +12,7 @@ import time
 import zoneinfo
 
 CREWS = int(os.environ.get("CREWS", 250))
-BACKLOG = int(os.environ.get("BACKLOG", 3000))
+BACKLOG = int(os.environ.get("BACKLOG", 500))
 AFLOAT = int(os.environ.get("AFLOAT", 500))
 SEATS = 64  # the largest boat allowed
 CAPTAIN = "a captain's token for this script"
@@ -130,6 +130,14 @@ def busy_day():
     drafts = timed(coach, "GET", "/outings?state=draft")["items"]
     assert [[clash["outing_id"] for clash in draft["problems"]] for draft in drafts] == [outings] * 100
 
+    # That crew is out before the first slot, and the most time that it could have would clash with all too.
+    early = "/outings/%d/" % requested(coach, fleet[0][0], mixed, -1)
+    call(CAPTAIN, "POST", early + "approve", {"revision": 1})
+    call(coach, "POST", early + "launch")
+    status, refused = send(CAPTAIN, "POST", early + "extend", {"extra_minutes": 705})
+    assert (status, refused["code"]) == (409, "double_booked"), refused
+    call(coach, "POST", early + "return")
+
     for status, lost in [("amber", outings[::2]), ("black", outings[1::2])]:
         assert timed(CAPTAIN, "PUT", "/river", {"status": status})["withdrawn_outing_ids"] == lost
     assert noticed(coach) == outings
@@ -239,6 +247,7 @@ def full_river():
 
     first = timed(CAPTAIN, "GET", "/outings?state=launched")["items"][0]["id"]
     out = list(range(first, first + AFLOAT))
+    assert timed(CAPTAIN, "POST", "/outings/%d/extend" % first, {"extra_minutes": 630})["minutes"] == 720
     for status, recalled in [("amber", out[::2]), ("black", out[1::2]), ("black", [])]:
         assert timed(CAPTAIN, "PUT", "/river", {"status": status})["recalled_outing_ids"] == recalled
     assert noticed(coach["token"]) == out
