@@ -87,8 +87,8 @@
 - An expired outing can be changed or canceled. An ask, an approval, a decline or a launch gets
   `wrong_state`.
 - Setting the clock back or changing `CLUB_TIME_ZONE` can undo an expiry. The outing is then as it
-  was, unless it was approved and there has since been another approval, or a change to the river,
-  its rules, a member or a boat.
+  was, unless it was approved and there has since been another approval, more time for any crew, or a
+  change to the river, its rules, a member or a boat.
 - A change goes by the time at which it gets its turn, even if a slot or a day ends before it's
   saved.
 - A change to the river's rules, a member or a boat withdraws approval as a worsening river does,

@@ -62,6 +62,7 @@ In a shell that has the same `CAPTAIN_TOKEN`:
 | `POST /outings/:id/approve` | captain | Makes it `approved`. Send the `revision` that you looked at. A clash gets 409 `double_booked` |
 | `POST /outings/:id/decline` | captain | Makes it `declined` |
 | `POST /outings/:id/launch` | its coach, captain | Makes it `launched`, on its own day and from 30 minutes before its start. Sooner gets 409 `too_early`, and a boat or a person in another launched outing gets `still_out` |
+| `POST /outings/:id/extend` | captain | Adds `extra_minutes`, from 1 to 720, to a `launched` outing's `minutes` |
 | `POST /outings/:id/return` | its coach, captain | Makes a `launched` outing `returned`, on any day |
 | `POST /outings/:id/cancel` | its coach, captain | Makes it `canceled` |
 | `GET /notices`, `DELETE /notices/:id` | coach | Lists the coach's own notices, or dismisses one. A recall's has the state `launched` and `"recalled":true` |
@@ -81,6 +82,15 @@ shared, and which of this outing's own seats have someone who is.
 `GET /outings?state=launched` is who is on the water. Each shows `recalled`, and `overdue`, which is
 true from its `ends_at` on. An outing shows `launched_at` and `returned_at` once each has happened.
 
+The captain gives a crew on the water more time with a body such as `{"extra_minutes":30}`. That
+counts from the slot's end, even if the crew is overdue, and isn't a change of crew. It gets 409 for
+the first of these that applies:
+- `wrong_state`, if the outing isn't launched
+- `recalled`, if it has been recalled
+- `too_long`, if its `minutes` would go over 720
+- `double_booked`, if another outing has booked its boat or one of its people for part of the added
+  time. The `error` names that outing, which the captain can decline or cancel first.
+
 A list has up to 100 `items`. If it has a `next`, pass that as `?after=` for the rest. A refusal has
 an `error` in words, and often a `code`. A write that repeats an `Idempotency-Key` header isn't done
 again, and gets its first reply, which may be out of date. If that had a token, the repeat gets 409.
@@ -89,9 +99,9 @@ again, and gets its first reply, which may be out of date. If that had a token, 
 
 - Approvals that already clashed before outings had slots stand, and show their clashes. A clash never
   withdraws an approval or stops a launch, though the second crew can't launch while the first is out.
-- A request has 30 s. That's time for a change to the river to withdraw about 15,000 approvals. That
-  or an approval can pass over about 40,000 that have expired since the last of either. With more, it
-  saves nothing.
+- A request has 30 s. That's time for a change to the river to withdraw about 10,000 approvals. That,
+  an approval or giving more time can pass over about 25,000 that have expired since the last of any
+  of those. With more, it saves nothing.
 
 ## How the rules are checked
 
@@ -109,7 +119,10 @@ again, and gets its first reply, which may be out of date. If that had a token, 
   the outing's state and the time are right for it, and for a launch, the crews that are out. Each
   leads to its own state, and none to `withdrawn` or `expired`. So a change makes a draft, only its
   own coach can ask again, and only the captain declines. An expired outing can only be changed or
-  canceled, and a launched one only returned.
+  canceled, and a launched one moves to no state but `returned`.
+- More time is given just when the captain gives it to a launched crew that hasn't been recalled, the
+  slot stays within 720 minutes, and none of the other outings that were found has booked its boat or
+  its people for any instant of the added time.
 - A crew is recalled just when it's launched, hasn't been recalled, and is on a closed river or has
   nobody qualified steering.
 - A recheck withdraws approval from just the waiting crews that aren't fit. Of the approved, fit crews,
@@ -125,6 +138,8 @@ again, and gets its first reply, which may be out of date. If that had a token, 
 - The qualification that's needed now is looked up for the status that the river was found to have.
 - A request that alters the boat, the slot or any seat is saved as a change of crew. An ask, an
   approval, a decline, a launch, a return or a cancel that succeeds has saved what was decided.
+- A request for more time that succeeds has saved the minutes that it asked for. It writes no seat and
+  no notice, and no outing except by that statement and the one that saves expired approvals.
 - A change to the river, its rules, a member or a boat is followed by a recheck of every waiting crew
   that's found. Each withdrawal is saved, and followed by a notice.
 - A change to the river, its rules or a member's qualification is followed by a look at every launched
@@ -134,10 +149,10 @@ again, and gets its first reply, which may be out of date. If that had a token, 
 **Proved of every route,** including one that's added later, in src/main.stet: it decides as whoever
 signed in, on an outing, a river and a clock that it read in the same transaction. An outing's state
 is only ever updated with the result of such a decision, or by the one statement that saves expired
-approvals, and a recall is only saved once it's been decided. An approval or a launch is decided with
-the outings that a search for that one's rivals found. An outing whose slot or day is over by that
-clock is never saved as requested or approved, or rechecked as a waiting crew. A change asks for the
-club's one lock before it decides or writes.
+approvals, and a recall or more time is only saved once it's been decided. An approval, a launch or
+more time is decided with the outings that a search for that one's rivals found. An outing whose slot
+or day is over by that clock is never saved as requested or approved, or rechecked as a waiting crew.
+A change asks for the club's one lock before it decides or writes.
 
 The proofs stop at the SQL. They know that a statement was sent, and not what it finds or changes.
 They also take the caller's role and the bounds of "today" as given.
@@ -151,8 +166,10 @@ They also take the caller's role and the bounds of "today" as given.
   with another that's launched.
 - A crew with a `launched_at` that's still out is qualified for the river, or recalled. Only an
   unqualified one is recalled, that comes with a new notice, and it's never undone.
-- A crew only changes as a draft, and a change of boat or slot is refused unless the revision goes
-  up. If a seat changes without that, the database raises the revision itself. A revision never
+- A launched outing keeps its start, boat and people. Its `minutes` only rise, up to 720, and not once
+  it's recalled. The added time clashes with no approved or launched outing.
+- A crew only changes as a draft, and any other change of boat or slot is refused unless the revision
+  goes up. If a seat changes without that, the database raises the revision itself. A revision never
   falls, and a boat's seats never change.
 - Only an unfit crew is withdrawn. A withdrawal or a decline comes with a new notice, and a notice
   only goes to the outing's own coach.
@@ -163,14 +180,15 @@ The database doesn't know who is calling, which revision the captain named, or w
 that the lock makes changes take turns, the statements that load and save, finding the waiting crews,
 the launched ones, today's, those in a given state and those that could be in an outing's way, which
 approvals are saved as expired, putting the grounded list together, which problems an outing is shown
-with and in what order, the times of a launch and a return, what a notice says and who can read it,
-the upgrade, and the JSON. The tests in src/scenes/ run the server on Postgres:
+with and in what order, which refusal comes first, the times of a launch and a return, what a notice
+says and who can read it, the upgrade, and the JSON. The tests in src/scenes/ run the server on
+Postgres:
 - against a plain model with two coaches and several days, on every request by every caller in
   every state, and on generated steps
 - with overlapping requests, crashes, lost replies, and midnight falling in the middle of a request
 - with each route tried by each role, and on another coach's outings and notices
 - with bad writes sent straight to the database, and on rows that earlier releases left
 
-test/two-copies.py races two copies of the built program, lists pages full of clashes, and recalls 500
-crews. It also posts a river that withdraws 3,000 approvals and passes over 3,000 expired ones, while
-a coach is editing. It needs psql.
+test/two-copies.py races two copies of the built program, lists pages full of clashes, gives more time
+and recalls 500 crews. It also posts a river that withdraws 500 approvals and passes over 500 expired
+ones, while a coach is editing. slow/long-backlog.sh runs it with 3,000 of each. Both need psql.
