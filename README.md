@@ -105,8 +105,14 @@ again, and gets its first reply, which may be out of date. If that had a token, 
 
 ## How the rules are checked
 
+The proofs stop at the functions that read and write the database. So in what's proved below:
+- *Found* means that a search of the database returned it. Whether searches return the right rows is
+  only tested.
+- *Saved*, or *followed by a notice*, means that the function for that job was called. Whether it then
+  writes the right thing, or anything at all, is only tested.
+
 **Proved of the decisions,** in src/fitness.stet, src/bookings.stet and src/lifecycle.stet:
-- A crew is found fit just when every seat has someone who suits it, the rowers' exact average
+- A crew counts as fit just when every seat has someone who suits it, the rowers' exact average
   weight is in the boat's range, and the person steering is qualified.
 - An approval is given just when the captain approves the current revision of a fit crew that has
   asked, and none of the other outings that were found has booked its boat or its people for any
@@ -116,17 +122,19 @@ again, and gets its first reply, which may be out of date. If that had a token, 
 - Only an approved, fit crew launches, only on its day, and at most 30 minutes before its start. It
   never shares its boat or a person with a launched outing that was found.
 - A change, an ask, a decline, a launch, a return and a cancel are each allowed just when the caller,
-  the outing's state and the time are right for it, and for a launch, the crews that are out. Each
-  leads to its own state, and none to `withdrawn` or `expired`. So a change makes a draft, only its
-  own coach can ask again, and only the captain declines. An expired outing can only be changed or
-  canceled, and a launched one moves to no state but `returned`.
+  the outing's state and the time are right for it. A launch also has to meet the rule above.
+- Each of those leads to its own state, and none to `withdrawn` or `expired`. So a change makes a
+  draft, only its own coach can ask again, and only the captain declines. An expired outing can only
+  be changed or canceled, and a launched one moves to no state but `returned`.
 - More time is given just when the captain gives it to a launched crew that hasn't been recalled, the
   slot stays within 720 minutes, and none of the other outings that were found has booked its boat or
   its people for any instant of the added time.
 - A crew is recalled just when it's launched, hasn't been recalled, and is on a closed river or has
   nobody qualified steering.
-- A recheck withdraws approval from just the waiting crews that aren't fit. Of the approved, fit crews,
-  those called grounded at a status are just those that it would withdraw.
+- When waiting (approved) crews are rechecked, just those that aren't fit lose their approval.
+- An approved, fit crew counts as grounded at a status just when that status would withdraw it. The
+  grounded list only has today's crews that are still ashore, so posting the status may also withdraw
+  later days' approvals and recall crews on the water.
 
 **Proved of the code around them:**
 - An outing is loaded as `expired`, at the same revision, if it was saved as requested or approved
@@ -136,26 +144,29 @@ again, and gets its first reply, which may be out of date. If that had a token, 
   revision. An outing is shown with the same people, slot, state and revision, and a grounded one
   with whoever steers it. A launched one is shown as overdue just when its slot has ended.
 - The qualification that's needed now is looked up for the status that the river was found to have.
+  The lookup's answer, including whether the river is closed, is only tested.
 - A request that alters the boat, the slot or any seat is saved as a change of crew. An ask, an
   approval, a decline, a launch, a return or a cancel that succeeds has saved what was decided.
-- A request for more time that succeeds has saved the minutes that it asked for. It writes no seat and
-  no notice, and no outing except by that statement and the one that saves expired approvals.
+- A request for more time that succeeds has saved the minutes that it asked for. That it adds them
+  just once is only tested. It changes no seat and sends no notice, and its only other change to
+  outings is to save expired approvals.
 - A change to the river, its rules, a member or a boat is followed by a recheck of every waiting crew
   that's found. Each withdrawal is saved, and followed by a notice.
 - A change to the river, its rules or a member's qualification is followed by a look at every launched
   crew that's found. Each recall is saved, and followed by a notice.
 - A coach is only let in if their token is found again once their request has asked for its turn.
 
-**Proved of every route,** including one that's added later, in src/main.stet: it decides as whoever
-signed in, on an outing, a river and a clock that it read in the same transaction. An outing's state
-is only ever updated with the result of such a decision, or by the one statement that saves expired
-approvals, and a recall or more time is only saved once it's been decided. An approval, a launch or
-more time is decided with the outings that a search for that one's rivals found. An outing whose slot
-or day is over by that clock is never saved as requested or approved, or rechecked as a waiting crew.
-A change asks for the club's one lock before it decides or writes.
-
-The proofs stop at the SQL. They know that a statement was sent, and not what it finds or changes.
-They also take the caller's role and the bounds of "today" as given.
+**Proved of every route that changes data,** including one that's added later, in src/main.stet:
+- It decides as whoever signed in, on an outing, a river and a clock that it read in the same
+  transaction.
+- A change of state, a recall or more time is only saved once it's been decided in that way. The one
+  exception is saving expired approvals.
+- An approval, a launch or more time is checked against every outing that was found by a search for
+  those in its way.
+- An outing whose slot or day is over by that clock is never saved as requested or approved, or
+  rechecked as a waiting crew.
+- It takes a lock before it decides, or saves a decision. To take turns, changes also have to take the
+  same lock, and before they read. That part is only tested.
 
 **Checked by the database at every commit,** whatever sent it (src/database.stet):
 - No approved crew is unfit, nobody has two seats in a boat, and only a fit crew launches.
@@ -176,13 +187,16 @@ They also take the caller's role and the bounds of "today" as given.
 
 The database doesn't know who is calling, which revision the captain named, or what time it is.
 
-**Only tested:** telling the captain from a coach by their token, which action each route asks for,
-that the lock makes changes take turns, the statements that load and save, finding the waiting crews,
-the launched ones, today's, those in a given state and those that could be in an outing's way, which
-approvals are saved as expired, putting the grounded list together, which problems an outing is shown
-with and in what order, which refusal comes first, the times of a launch and a return, what a notice
-says and who can read it, the upgrade, and the JSON. The tests in src/scenes/ run the server on
-Postgres:
+**Also only tested:**
+- telling the captain from a coach by their token, and which action each route asks for
+- that an approval is decided on the `revision` that the captain sent
+- when the club's day begins and ends, and which approvals are saved as expired
+- putting the grounded list together, which problems an outing is shown with and in what order, and
+  which refusal comes first
+- the times of a launch and a return, what a notice says and who can read it
+- the upgrade, and the JSON
+
+The tests in src/scenes/ run the server on Postgres:
 - against a plain model with two coaches and several days, on every request by every caller in
   every state, and on generated steps
 - with overlapping requests, crashes, lost replies, and midnight falling in the middle of a request
