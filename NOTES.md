@@ -28,6 +28,7 @@
 14. Only the captain gives more time, and only to a crew that's on the water and hasn't been recalled.
 15. More time never alters an outing's start, boat or people, and never makes it longer than 720
     minutes.
+16. Repeating a write that was done, while its `Idempotency-Key` lasts, changes nothing.
 
 ## Rules that the owner has settled
 - A crew is *waiting* while it's approved, for today or a later day. So today's river also withdraws
@@ -49,7 +50,8 @@
   given again, to an overdue crew, and on any day. It isn't a change of crew: the outing keeps its
   state, its revision and its `launched_at`, and its coach gets no notice.
 - A revoked coach's outings may still be approved. Their notices are kept until they get a new token.
-- A repeated `Idempotency-Key` gets its first reply.
+- A repeated `Idempotency-Key` gets its first reply, or 409 `already_done` if that had a token. A
+  captain who never got that token asks again with a new key, or none.
 - Drafts have no quota.
 
 ## Other rules

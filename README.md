@@ -93,7 +93,8 @@ the first of these that applies:
 
 A list has up to 100 `items`. If it has a `next`, pass that as `?after=` for the rest. A refusal has
 an `error` in words, and often a `code`. A write that repeats an `Idempotency-Key` header isn't done
-again, and gets its first reply, which may be out of date. If that had a token, the repeat gets 409.
+again, and gets its first reply, which may be out of date. If that had a token, the repeat gets 409
+`already_done`.
 
 ## Limits
 
@@ -200,6 +201,7 @@ The tests in src/scenes/ run the server on Postgres:
 - against a plain model with two coaches and several days, on every request by every caller in
   every state, and on generated steps
 - with overlapping requests, crashes, lost replies, and midnight falling in the middle of a request
+- with each write repeated under its key
 - with each route tried by each role, and on another coach's outings and notices
 - with bad writes sent straight to the database, and on rows that earlier releases left
 

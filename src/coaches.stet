@@ -12,9 +12,7 @@ import ./inputs { Name, Paging }
 pub fn add_routes(edit router: http.Router<Identity>) {
   router.change("POST /coaches", add_coach)
   router.read("GET /coaches", list_coaches)
-
-  // A token is never stored, so a retry can't be sent the same one. It gets a new one.
-  router.change("POST /coaches/:id/token", replace_token, key: :ignored)
+  router.change("POST /coaches/:id/token", replace_token)
   router.change("DELETE /coaches/:id/token", revoke_token)
 }
 
