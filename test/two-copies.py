@@ -1,6 +1,7 @@
 #!/usr/bin/env python3
 """Runs two copies of the built server on one database: a busy day, races, a full river and a long backlog."""
 import concurrent.futures
+import contextlib
 import datetime
 import http.client
 import json
@@ -83,13 +84,21 @@ def requested(coach, boat, crew, slot=0):
     return outing
 
 
-def noticed(coach):
+def notices_of(coach):
     page = call(coach, "GET", "/notices")
     notices = page["items"]
     while page.get("next"):
         page = call(coach, "GET", "/notices?after=" + page["next"])
         notices += page["items"]
-    return sorted(notice["outing_id"] for notice in notices)
+    return notices
+
+
+def noticed(coach):
+    return sorted(notice["outing_id"] for notice in notices_of(coach))
+
+
+def moment(text):
+    return datetime.datetime.fromisoformat(text.replace("Z", "+00:00"))
 
 
 def race(requests):
@@ -107,6 +116,27 @@ def race(requests):
 def run_sql(statements):
     subprocess.run(["psql", "-q", "-v", "ON_ERROR_STOP=1", os.environ["DATABASE_URL"]],
                    input=";".join(statements), text=True, check=True)
+
+
+@contextlib.contextmanager
+def slow_change():
+    """The second copy has its turn as this begins, and keeps it for another half second."""
+    script = """begin; lock table coach in exclusive mode; select 'locked';
+        do $$ begin for _ in 1..3000 loop
+          exit when exists (select from pg_locks where relation = 'coach'::regclass and not granted);
+          perform pg_sleep(0.01);
+        end loop; end $$;
+        select 'waiting'; select pg_sleep(0.5); commit;"""
+    psql = ["psql", "-qAt", "-v", "ON_ERROR_STOP=1", os.environ["DATABASE_URL"]]
+    with subprocess.Popen(psql, stdin=subprocess.PIPE, stdout=subprocess.PIPE, text=True) as holder, \
+            concurrent.futures.ThreadPoolExecutor(1) as pool:
+        holder.stdin.write(script)
+        holder.stdin.close()
+        assert holder.stdout.readline() == "locked\n"
+        slow = pool.submit(call, CAPTAIN, "POST", "/coaches", {"name": "Slow"}, 1)
+        assert holder.stdout.readline() == "waiting\n"
+        yield
+        slow.result()
 
 
 def busy_day():
@@ -179,6 +209,45 @@ def rivals(expert):
         assert sorted(reply.get("code", "ok") for _, reply in replies) == ["ok", "still_out"], replies
         for outing, (status, _) in zip(given, replies):
             call(coach, "POST", "/outings/%d/%s" % (outing, "return" if status == 200 else "cancel"))
+
+
+def times():
+    """Launches and returns race the river, and some of them wait for a slow change on the other copy."""
+    coach = call(CAPTAIN, "POST", "/coaches", {"name": "Flo"})["token"]
+    singles = [(add_boat(["left"]), [add_member(1)]) for _ in range(4)]
+
+    def race_river(status, outings, action, is_slow):
+        requests = [("POST", "/outings/%d/%s" % (outing, action), None, outing % 2) for outing in outings]
+        with slow_change() if is_slow else contextlib.nullcontext():
+            *replies, (code, posted) = race(requests + [("PUT", "/river", {"status": status}, 0)])
+        assert code == 200, posted
+        sent = {notice["outing_id"]: moment(notice["sent_at"]) for notice in notices_of(coach)}
+        return [reply for code, reply in replies if code == 200], posted, sent
+
+    def approved_on_green(crews):
+        call(CAPTAIN, "PUT", "/river", {"status": "green"})
+        outings = [requested(coach, *crew) for crew in crews]
+        for outing in outings:
+            call(CAPTAIN, "POST", "/outings/%d/approve" % outing, {"revision": 1})
+        return outings
+
+    for is_slow in [True] * 3 + [False] * 12:
+        outings = approved_on_green(singles)
+        launched, black, sent = race_river("black", outings, "launch", is_slow)
+        assert black["recalled_outing_ids"] == [outing["id"] for outing in launched]
+        assert sorted(black["recalled_outing_ids"] + black["withdrawn_outing_ids"]) == outings
+        assert all(moment(black["posted_at"]) <= sent[outing] for outing in outings), (black, sent)
+        for outing in launched:
+            assert moment(outing["launched_at"]) <= moment(black["posted_at"]), (outing, black)
+            call(coach, "POST", "/outings/%d/return" % outing["id"])
+
+        [outing] = approved_on_green(singles[:1])
+        call(coach, "POST", "/outings/%d/launch" % outing)
+        [back], amber, sent = race_river("amber", [outing], "return", is_slow)
+        if amber["recalled_outing_ids"] == [outing]:
+            assert moment(back["returned_at"]) >= sent[outing], (back, sent[outing])
+        else:
+            assert moment(back["returned_at"]) <= moment(amber["posted_at"]), (back, amber)
 
 
 def backlog(novice):
@@ -263,6 +332,7 @@ def main():
     busy_day()
     races(novice, expert)
     rivals(expert)
+    times()
     full_river()
     backlog(novice)
 
