@@ -29,6 +29,8 @@
 15. More time never alters an outing's start, boat or people, and never makes it longer than 720
     minutes.
 16. Repeating a write that was done, while its `Idempotency-Key` lasts, changes nothing.
+17. Recorded times never contradict the order in which changes took their turns, so long as the
+    servers' clocks agree and aren't set back.
 
 ## Rules that the owner has settled
 - A crew is *waiting* while it's approved, for today or a later day. So today's river also withdraws
@@ -92,7 +94,7 @@
   was, unless it was approved and there has since been another approval, more time for any crew, or a
   change to the river, its rules, a member or a boat.
 - A change goes by the time at which it gets its turn, even if a slot or a day ends before it's
-  saved.
+  saved. That's the time of its launch, return or post, and of every notice that it sends.
 - A change to the river's rules, a member or a boat withdraws approval as a worsening river does,
   from just the waiting crews that it leaves unfit.
 - A withdrawn approval doesn't come back when the river improves. The coach has to ask again.

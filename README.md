@@ -98,6 +98,9 @@ again, and gets its first reply, which may be out of date. If that had a token, 
 
 ## Limits
 
+- No `launched_at`, `returned_at`, `posted_at` or `sent_at` is earlier than one from a change that had
+  its turn before, so long as the copies' clocks agree and aren't set back. Times that an earlier
+  release saved are kept, and may be out of order.
 - Approvals that already clashed before outings had slots stand, and show their clashes. A clash never
   withdraws an approval or stops a launch, though the second crew can't launch while the first is out.
 - A request has 30 s. That's time for a change to the river to withdraw about 10,000 approvals. That,

@@ -9,6 +9,7 @@ import server/row
 import server/row_ids { Id }
 import server/verbs { Verbs }
 import ./access { Boats, Captain, Identity, Official }
+import ./calendar
 import ./fitness { SeatKind, Weight }
 import ./inputs { Name, Paging }
 import ./withdrawals
@@ -63,7 +64,7 @@ fn add_boat(captain: Captain, edit tx: Tx, new: Details) -> Created<Boat> {
 
 fn change_boat(captain: Captain, edit tx: Tx, id: Id<Boats>, patch: http.Patch<Details>) -> Boat {
   claim if succeeds {
-    after Tx.save(_, _, _, _) returned _ { withdrawals.withdraw_unfit(_) returned _ }
+    after Tx.save(_, _, _, _) returned _ { withdrawals.withdraw_unfit(_, _) returned _ }
   }
 
   before = error.found(tx.find<Boat>(access.boats(), id))
@@ -79,6 +80,6 @@ fn change_boat(captain: Captain, edit tx: Tx, id: Id<Boats>, patch: http.Patch<D
   details.check()
   after = Boat { id, details: Flat(details) }
   tx.save(access.boats_to_edit(captain), before, after)
-  _ = withdrawals.withdraw_unfit(edit tx)
+  _ = withdrawals.withdraw_unfit(edit tx, calendar.now())
   after
 }

@@ -25,6 +25,8 @@ pub data Now { moment: Moment, today: Day }
 
 pub fn Now.is_past_day_of(self, moment: Moment) -> Bool { moment < @today.start }
 
+// Every time that's recorded comes from here. SQL's `now()` won't do, since that's when the
+// transaction began, before it waited for its turn.
 pub fn now() -> Now {
   claim Clock.now() returned result.moment
 

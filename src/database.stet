@@ -527,5 +527,9 @@ pub Migrations is db.Schema {
               where ours.outing_id = new.id and theirs.outing_id = other.id)))
         """,
     ),
+
+    // The default was when the transaction began, which is before it had its turn.
+    db.step("require_sent_at", "alter table notice alter column sent_at drop default")
+      .block_rollback(),
   ]
 }

@@ -59,7 +59,9 @@ claim before lifecycle.recheck(facts) inside db.change {
 claim before lifecycle.recall(facts) inside db.change {
   (any board.load_all(_, _, _) returned loaded {
     any outing in loaded { board.are_facts_of(facts, outing) }
-  }) and river.requirement_now(_) returned facts.required
+  })
+    and river.requirement_now(_) returned facts.required
+    and calendar.now() returned facts.now
 }
 
 claim before lifecycle.extend(facts, _, _, _) inside db.change {
@@ -123,6 +125,9 @@ claim before Tx.execute(_, _) inside db.change { Tx.lock returned _ }
 claim before Tx.execute_one(_, _) inside db.change { Tx.lock returned _ }
 claim before Tx.must_change(_, _) inside db.change { Tx.lock returned _ }
 claim before Tx.save(_, _, _, _) inside db.change { Tx.lock returned _ }
+
+// Nor does it read the clock before then, so its times follow those of the changes before it.
+claim before calendar.now() inside db.change { Tx.lock returned _ }
 
 // There's no other way to write an outing or its seats.
 claim never uses access.outings_to_edit except [

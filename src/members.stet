@@ -9,6 +9,7 @@ import server/row
 import server/row_ids { Id }
 import server/verbs { Verbs }
 import ./access { Captain, Identity, Members, Official, Qualifications }
+import ./calendar
 import ./fitness { Side, Weight }
 import ./inputs { Name, Paging }
 import ./qualifications
@@ -57,14 +58,14 @@ fn change_member(
   patch: http.Patch<Details>,
 ) -> Member {
   claim if succeeds {
-    after Tx.save(_, _, _, _) returned _ { withdrawals.withdraw_unfit(_) returned _ }
+    after Tx.save(_, _, _, _) returned _ { withdrawals.withdraw_unfit(_, _) returned _ }
   }
 
   // A change of qualification may recall a crew. Sides and weights recall nobody.
   claim if succeeds {
     any http.Patch<Details>.applied_to(_, was) returned wanted {
       after Tx.save(_, _, _, _) returned _ {
-        (recalls.recall_unqualified(_) returned _)
+        (recalls.recall_unqualified(_, _) returned _)
           == (wanted.qualification_id != was.qualification_id)
       }
     }
@@ -75,9 +76,10 @@ fn change_member(
   check_qualification(edit tx, details)
   after = Member { id, details: Flat(details) }
   tx.save(access.members_to_edit(captain), before, after)
-  _ = withdrawals.withdraw_unfit(edit tx)
+  now = calendar.now()
+  _ = withdrawals.withdraw_unfit(edit tx, now)
   if details.qualification_id != before.details.value.qualification_id {
-    _ = recalls.recall_unqualified(edit tx)
+    _ = recalls.recall_unqualified(edit tx, now)
   }
 
   after

@@ -43,10 +43,10 @@ pub fn send_recall(edit tx: Tx, facts: Facts, recall: Recall) {
 fn add(edit tx: Tx, facts: Facts, state: State) {
   problems = AsText(facts.crew.problems(facts.required))
   tx.execute("""
-    insert into {access.notices_to_send()} (coach_id, outing_id, state, river, problems)
+    insert into {access.notices_to_send()} (coach_id, outing_id, state, river, problems, sent_at)
     values (
       {facts.coach_id}, {facts.outing_id}, {state}, (select status from {access.river()}),
-      {problems})
+      {problems}, {facts.now.moment})
     """)
 }
 

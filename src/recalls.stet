@@ -2,14 +2,14 @@
 import server/db { Tx }
 import ./access
 import ./board { OutingRow }
-import ./calendar
+import ./calendar { Now }
 import ./lifecycle
 import ./notices
 import ./river
 
 // Call this in the transaction that changes the river, its rules or a member's qualification.
 // Returns the ids of the outings that it recalled.
-pub fn recall_unqualified(edit tx: Tx) -> List<Int> {
+pub fn recall_unqualified(edit tx: Tx, now: Now) -> List<Int> {
   // No crew is recalled without a notice.
   claim after board.save_recall(_, saved) returned _ { notices.send_recall(recall: saved) called }
 
@@ -28,7 +28,6 @@ pub fn recall_unqualified(edit tx: Tx) -> List<Int> {
     }
   }
 
-  now = calendar.now()
   required = river.requirement_now(edit tx)
   out = tx.all<OutingRow>("select * from {access.outings()} where state = 'launched' order by id")
   var recalled = List<Int>()

@@ -8,6 +8,7 @@ import server/row
 import server/row_ids { Id }
 import server/verbs { Verbs }
 import ./access { Captain, Identity, Official, Qualifications }
+import ./calendar
 import ./fitness { Level, Requirement }
 import ./qualifications
 import ./recalls
@@ -66,20 +67,19 @@ data Posted is Json {
 fn post_status(captain: Captain, edit tx: Tx, new: NewStatus) -> Posted {
   claim if succeeds {
     after access.river_to_edit(_) returned _ {
-      withdrawals.withdraw_unfit(_) returned _
-        and recalls.recall_unqualified(_) returned result.recalled_outing_ids
+      withdrawals.withdraw_unfit(_, _) returned _
+        and recalls.recall_unqualified(_, _) returned result.recalled_outing_ids
     }
   }
 
-  tx.execute("update {access.river_to_edit(captain)} set status = {new.status}, posted_at = now()")
-  withdrawn_outing_ids = withdrawals.withdraw_unfit(edit tx)
-  recalled_outing_ids = recalls.recall_unqualified(edit tx)
-  Posted {
-    status: new.status,
-    posted_at: current(edit tx).posted_at,
-    withdrawn_outing_ids,
-    recalled_outing_ids,
-  }
+  now = calendar.now()
+  tx.execute(
+    "update {access.river_to_edit(captain)} set status = {new.status}, posted_at = {now.moment}"
+  )
+
+  withdrawn_outing_ids = withdrawals.withdraw_unfit(edit tx, now)
+  recalled_outing_ids = recalls.recall_unqualified(edit tx, now)
+  Posted { status: new.status, posted_at: now.moment, withdrawn_outing_ids, recalled_outing_ids }
 }
 
 // Null closes the river at that status. It has to be sent, so that a slip doesn't close it.
@@ -121,7 +121,7 @@ fn qualification_at(edit tx: Tx, status: Status) -> Id<Qualifications>? {
 fn set_rules(captain: Captain, edit tx: Tx, new: Rules) -> Rules {
   claim if succeeds {
     after access.river_rules_to_edit(_) returned _ {
-      withdrawals.withdraw_unfit(_) returned _ and recalls.recall_unqualified(_) returned _
+      withdrawals.withdraw_unfit(_, _) returned _ and recalls.recall_unqualified(_, _) returned _
     }
   }
 
@@ -143,7 +143,8 @@ fn set_rules(captain: Captain, edit tx: Tx, new: Rules) -> Rules {
     tx.execute("update {rules} set qualification_id = {id} where status = {status}")
   }
 
-  _ = withdrawals.withdraw_unfit(edit tx)
-  _ = recalls.recall_unqualified(edit tx)
+  now = calendar.now()
+  _ = withdrawals.withdraw_unfit(edit tx, now)
+  _ = recalls.recall_unqualified(edit tx, now)
   new
 }

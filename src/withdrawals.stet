@@ -2,14 +2,14 @@
 import server/db { Tx }
 import ./access
 import ./board { OutingRow }
-import ./calendar
+import ./calendar { Now }
 import ./lifecycle
 import ./notices
 import ./river
 
 // Call this in the transaction that changes anything which an approval relied on: the river, its
 // rules, a member or a boat. Returns the ids of the outings that lost their approval.
-pub fn withdraw_unfit(edit tx: Tx) -> List<Int> {
+pub fn withdraw_unfit(edit tx: Tx, now: Now) -> List<Int> {
   // No approval is withdrawn without a notice.
   claim after board.save(_, saved) returned _ { notices.send(move: saved) called }
 
@@ -31,7 +31,6 @@ pub fn withdraw_unfit(edit tx: Tx) -> List<Int> {
   // Nothing can expire between saving what has expired and rechecking the rest.
   claim before board.load_all(_, _, then) { board.save_expired_approvals(_, then) returned _ }
 
-  now = calendar.now()
   board.save_expired_approvals(edit tx, now)
   required = river.requirement_now(edit tx)
   waiting =

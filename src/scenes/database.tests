@@ -105,8 +105,8 @@ fn move_to(state: Str) -> sql.Statement { "update outing set state = {state} whe
 
 fn notice_to(coach_id: Int, state: Str = "withdrawn", outing_id: Int = 1) -> sql.Statement {
   """
-    insert into notice (coach_id, outing_id, state, river, problems)
-    values ({coach_id}, {outing_id}, {state}, 'amber', '[]')
+    insert into notice (coach_id, outing_id, state, river, problems, sent_at)
+    values ({coach_id}, {outing_id}, {state}, 'amber', '[]', now())
     """
 }
 
