@@ -1,0 +1,36 @@
+// The order of a coach's notices.
+import server/scenarios { Reply, TestClient }
+import ./club { act, approved, captain, drafted, ids, plan, post_river, set_clock }
+import ./pairs { at, nora, plan_a, rob, swift, with_pairs }
+
+with scenarios
+
+fn pages_of(coach: TestClient, limit: Int = 100) -> List<Reply> {
+  var pages: List<Reply> = [coach.get("/notices?limit={limit}")]
+  while pages.last() is some(page) and page.body.contains(`"next":"`) {
+    pages.push(coach.get("/notices?limit={limit}&after={page.text_at("next")}"))
+  }
+
+  pages
+}
+
+test "a new recall comes before 200 old notices, and before the withdrawal that came with it" {
+  set_time_limit(5m)
+  with_pairs((ann, _) => {
+    declined = drafted(ann, plan_a())
+    for _ in 0..200 {
+      expect act(ann, declined, "ask").status() == 200
+      expect act(captain(), declined, "decline").status() == 200
+    }
+
+    (a, h) = (approved(ann, plan_a()), approved(ann, plan([nora, rob], swift, at("18:00:00"))))
+    set_clock(at("07:00:00"))
+    expect act(ann, a, "launch").status() == 200 and post_river("amber").status() == 200
+
+    first = ann.get("/notices")
+    expect first.int_at("items.0.outing_id") == a and first.json_at("items.0.recalled") == "true"
+    expect first.int_at("items.1.outing_id") == h and first.text_at("items.1.state") == "withdrawn"
+    expect ids(first)[2..] == List.filled_by(98, back => 200 - back)
+    expect pages_of(ann).flat_map(page => ids(page)) == List.filled_by(202, back => 202 - back)
+  })
+}
