@@ -3,7 +3,7 @@ import json
 import random { Rng }
 import time
 import server/scenarios { Reply, TestClient }
-import ./club { add_coach, captain, give, ids, post_river, set_clock, with_club }
+import ./club { add_coach, captain, give, ids, notice_pages, post_river, set_clock, with_club }
 import ./model { Flag, Hand, Hour, Model, Outing, Plan, Rower, Time, Verb, Who }
 
 with scenarios
@@ -37,7 +37,7 @@ type Step =
   | ask_and_approve(Recent)
   | extend_all(Extra)  // The captain tries to give that to every launched crew.
   | all_back           // Every launched crew is returned.
-  | dismiss(Who, Who)  // The first tries to dismiss the second's oldest notice.
+  | dismiss(Who, Who)  // The first tries to dismiss the second's newest notice.
   | wait_until(Hour)
   | next_day
 
@@ -288,16 +288,20 @@ fn Both.compare_grounded(self, flag: Flag) {
   }
 }
 
+// Pages are small, so that a long spell fills several.
+const notices_on_page = 8
+
 fn Both.compare_notices(self, coach: Who) {
   expected = @model.notices.filter(notice => notice.coach == coach)
-  listed = @clients[Int(coach)].get("/notices")
-  expect listed.int_at("items.size") == expected.size
+  pages = notice_pages(@clients[Int(coach)], notices_on_page)
+  expect pages.sum(page => page.int_at("items.size")) == expected.size
   for at, notice in expected {
-    expect listed.int_at("items.{at}.outing_id") == notice.outing_id
-    expect listed.text_at("items.{at}.state") == notice.state
-    expect listed.json_at("items.{at}").contains(`"recalled":true`) == (notice.state == "launched")
-    expect listed.text_at("items.{at}.river") == notice.flag.name
-    expect listed.json_at("items.{at}.problems") == notice.problems
+    (page, item) = (pages[at / notices_on_page], "items.{at % notices_on_page}")
+    expect page.int_at("{item}.outing_id") == notice.outing_id
+    expect page.text_at("{item}.state") == notice.state
+    expect page.json_at(item).contains(`"recalled":true`) == (notice.state == "launched")
+    expect page.text_at("{item}.river") == notice.flag.name
+    expect page.json_at("{item}.problems") == notice.problems
   }
 }
 
@@ -469,6 +473,7 @@ test "they agree through a long, busy spell" {
       expect both.answers.keys().join(",").contains(code)
     }
 
+    expect both.model.notices.count(notice => notice.coach is :ann) > notices_on_page
     expect both.model.withdrawals >= 10 and both.model.today > 2
     expect both.model.outings.any(outing => outing.state == "expired")
     expect both.model.outings.count(outing => outing.is_recalled) >= 2

@@ -184,3 +184,12 @@ pub fn clash(outing_id: Int, boat: Bool, seats: [Int]) -> Text {
 pub fn ids(page: Reply) -> List<Int> {
   List.filled_by(page.int_at("items.size"), at => page.int_at("items.{at}.id"))
 }
+
+pub fn notice_pages(coach: TestClient, limit: Int = 100) -> List<Reply> {
+  var pages: List<Reply> = [coach.get("/notices?limit={limit}")]
+  while pages.last() is some(page) and page.body.contains(`"next":"`) {
+    pages.push(coach.get("/notices?limit={limit}&after={page.text_at("next")}"))
+  }
+
+  pages
+}

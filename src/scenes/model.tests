@@ -75,7 +75,7 @@ pub data Model {
     Hull { oars: [:right, :left], helm: 1, least: 75, most: 90 },
   ],
   outings: List<Outing> = [],
-  notices: List<Notice> = [],
+  notices: List<Notice> = [],  // newest first
   withdrawals: Int = 0,
 }
 
@@ -187,7 +187,7 @@ pub fn Model.has_ended(self, plan: Plan) -> Bool {
 
 fn Model.tell(edit self, at: Int) {
   outing = @outings[at]
-  @notices.push(Notice {
+  @notices.insert(0, Notice {
     coach: outing.coach,
     outing_id: at + 1,
     state: outing.state,
@@ -211,7 +211,8 @@ pub fn Model.withdraw(edit self) -> List<Int> {
   lost
 }
 
-// Follows any change to the river, its rules or a member. Returns the outings' ids.
+// Follows any change to the river, its rules or a member, and comes after `withdraw`, so that its
+// notices are listed first. Returns the outings' ids.
 pub fn Model.recall(edit self) -> List<Int> {
   var called = List<Int>()
   for at in 0..@outings.size {

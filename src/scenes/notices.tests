@@ -1,18 +1,9 @@
 // The order of a coach's notices.
-import server/scenarios { Reply, TestClient }
-import ./club { act, approved, captain, drafted, ids, plan, post_river, set_clock }
+import server/scenarios
+import ./club { act, approved, captain, drafted, ids, notice_pages, plan, post_river, set_clock }
 import ./pairs { at, nora, plan_a, rob, swift, with_pairs }
 
 with scenarios
-
-fn pages_of(coach: TestClient, limit: Int = 100) -> List<Reply> {
-  var pages: List<Reply> = [coach.get("/notices?limit={limit}")]
-  while pages.last() is some(page) and page.body.contains(`"next":"`) {
-    pages.push(coach.get("/notices?limit={limit}&after={page.text_at("next")}"))
-  }
-
-  pages
-}
 
 test "a new recall comes before 200 old notices, and before the withdrawal that came with it" {
   set_time_limit(5m)
@@ -31,6 +22,6 @@ test "a new recall comes before 200 old notices, and before the withdrawal that 
     expect first.int_at("items.0.outing_id") == a and first.json_at("items.0.recalled") == "true"
     expect first.int_at("items.1.outing_id") == h and first.text_at("items.1.state") == "withdrawn"
     expect ids(first)[2..] == List.filled_by(98, back => 200 - back)
-    expect pages_of(ann).flat_map(page => ids(page)) == List.filled_by(202, back => 202 - back)
+    expect notice_pages(ann).flat_map(page => ids(page)) == List.filled_by(202, back => 202 - back)
   })
 }
