@@ -51,6 +51,7 @@
 - *More time* is added to a launched outing's `minutes`, so it counts from the slot's end. It may be
   given again, to an overdue crew, and on any day. It isn't a change of crew: the outing keeps its
   state, its revision and its `launched_at`, and its coach gets no notice.
+- Notices are listed newest first, and a change's recalls come before its withdrawals.
 - A revoked coach's outings may still be approved. Their notices are kept until they get a new token.
 - A repeated `Idempotency-Key` gets its first reply, or 409 `already_done` if that had a token. A
   captain who never got that token asks again with a new key, or none.

@@ -65,7 +65,7 @@ In a shell that has the same `CAPTAIN_TOKEN`:
 | `POST /outings/:id/extend` | captain | Adds `extra_minutes`, from 1 to 720, to a `launched` outing's `minutes` |
 | `POST /outings/:id/return` | its coach, captain | Makes a `launched` outing `returned`, on any day |
 | `POST /outings/:id/cancel` | its coach, captain | Makes it `canceled` |
-| `GET /notices`, `DELETE /notices/:id` | coach | Lists the coach's own notices, or dismisses one. A recall's has the state `launched` and `"recalled":true` |
+| `GET /notices`, `DELETE /notices/:id` | coach | Lists the coach's own notices, newest first, or dismisses one. A change's recalls come before its withdrawals. A recall's has the state `launched` and `"recalled":true` |
 | `GET /outings?day=&state=&coach_id=` | both | Each has the `problems` that would stop an approval now, unless it's launched, returned or canceled |
 | `GET /outings/:id`, `/members`, `/members/:id`, `/boats`, `/boats/:id`, `/qualifications`, `/river`, `/river/rules` | both | |
 | `GET /healthz` | anyone | |

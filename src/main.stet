@@ -129,6 +129,9 @@ claim before Tx.save(_, _, _, _) inside db.change { Tx.lock returned _ }
 // Nor does it read the clock before then, so its times follow those of the changes before it.
 claim before calendar.now() inside db.change { Tx.lock returned _ }
 
+// Notices are listed newest first, so a change sends its recalls last, to put them on top.
+claim before notices.send(_, _, _) inside db.change { not notices.send_recall called }
+
 // There's no other way to write an outing or its seats.
 claim never uses access.outings_to_edit except [
   board.add,

@@ -50,10 +50,11 @@ fn add(edit tx: Tx, facts: Facts, state: State) {
     """)
 }
 
+// Changes take turns, so ids are in the order of sending. An earlier release's times may not be.
 fn list_notices(coach: Coach, paging: Paging) -> Page<Notice> {
   rows: sql.Rows<Notice> =
     "select *, nullif(state = 'launched', false) as recalled from {access.own_notices(coach)}"
-  db.page<Notice>(rows, "id", paging.page())
+  db.page<Notice>(rows, "id desc", paging.page())
 }
 
 // Another coach's notice gets 404.

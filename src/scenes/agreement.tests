@@ -289,7 +289,7 @@ fn Both.compare_grounded(self, flag: Flag) {
 }
 
 // Pages are small, so that a long spell fills several.
-const notices_on_page = 8
+const notices_on_page = 5
 
 fn Both.compare_notices(self, coach: Who) {
   expected = @model.notices.filter(notice => notice.coach == coach)

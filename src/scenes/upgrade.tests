@@ -6,8 +6,8 @@ import server/test_db
 import ../database
 import ../main
 import ./club {
-  act, approve, captain, captain_token, clash, give, june, problems_of, listed, plan, post_river,
-  refusal, set_clock, state_of, with_token,
+  act, approve, captain, captain_token, clash, give, ids, june, problems_of, listed, plan,
+  post_river, refusal, set_clock, state_of, with_token,
 }
 
 with scenarios
@@ -65,7 +65,8 @@ test "the first release's outings can still be changed, launched and withdrawn" 
       posted = post_river("amber")
       expect posted.json_at("withdrawn_outing_ids") == "[1]"
       expect posted.json_at("recalled_outing_ids") == "[2]"
-      expect ann.get("/notices").int_at("items.size") == 3
+      told = ann.get("/notices")
+      expect ids(told) == [3, 2, 1] and told.text_at("items.0.state") == "launched"
     },
   )
 }

@@ -71,8 +71,8 @@ test "a coach is told when the captain declines or cancels, and not of their own
     _ = act(captain(), id, "cancel")
     told = ann.get("/notices")
     expect told.int_at("items.size") == 2
-    expect told.text_at("items.0.state") == "declined"
-      and told.text_at("items.1.state") == "canceled"
+    expect told.text_at("items.0.state") == "canceled"
+      and told.text_at("items.1.state") == "declined"
   })
 }
 
