@@ -1,0 +1,57 @@
+// What the captain is told of the crews that a change has stopped.
+import server/scenarios
+import ./club { act, approved, captain, plan, set_clock }
+import ./pairs { at, eve, heron, nora, plan_a, rob, sam, swift, with_pairs }
+
+with scenarios
+
+fn plan_h() -> Text { plan([nora, rob], swift, at("18:00:00")) }
+
+test "the reply to new rules names the crews that they stop, even a revoked coach's" {
+  with_pairs((ann, _) => {
+    (a, h) = (approved(ann, plan_a()), approved(ann, plan_h()))
+    set_clock(at("07:00:00"))
+    expect (a, h) == (1, 2) and act(ann, a, "launch").status() == 200
+    expect captain().delete("/coaches/1/token").status() == 204
+
+    rules = `{"green":2,"amber":2,"red":2,"black":null`
+    expect captain().put("/river/rules", rules + `}`).body
+      == rules + `,"withdrawn_outing_ids":[2],"recalled_outing_ids":[1]}`
+    expect captain().put("/river/rules", rules + `}`).body
+      == rules + `,"withdrawn_outing_ids":[],"recalled_outing_ids":[]}`
+    expect captain().get("/river/rules").body == rules + `}`
+  })
+}
+
+test "the reply to a change of boat or member names the crews that it stops" {
+  with_pairs((ann, bo) => {
+    expect approved(bo, plan([eve, sam], heron, at("07:00:00"))) == 1
+    expect approved(ann, plan_h()) == 2
+    set_clock(at("07:00:00"))
+
+    for (least, withdrawn) in [("75.7", "[]"), ("75.8", "[2]")] {
+      boat = `{"id":1,"name":"Swift","seats":["left","right"],"steering_seat":1,`
+        + `"min_average_kg":`
+        + least
+        + `,"max_average_kg":80.0`
+      expect captain().patch("/boats/{swift}", `{"min_average_kg":` + least + `}`).body
+        == boat + `,"withdrawn_outing_ids":` + withdrawn + `}`
+      expect captain().get("/boats/{swift}").body == boat + `}`
+    }
+
+    member = `{"id":4,"name":"Sam","side":"either","weight_kg":120.0,"qualification_id":null`
+    expect captain().patch("/members/{sam}", `{"weight_kg":120}`).body
+      == member + `,"withdrawn_outing_ids":[1],"recalled_outing_ids":[]}`
+    expect captain().get("/members/{sam}").body == member + `}`
+  })
+}
+
+test "adding or listing members and boats names no crews" {
+  boat = `{"name":"Tern","seats":["left"],"steering_seat":1,"min_average_kg":1,"max_average_kg":9}`
+  (path, body) = each(("/members", `{"name":"Cox","weight_kg":55}`), ("/boats", boat))
+  with_pairs((_, _) => {
+    for reply in [captain().post(path, body), captain().get(path)] {
+      expect reply.status() < 300 and not reply.body.contains("outing_ids")
+    }
+  })
+}
