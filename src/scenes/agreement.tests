@@ -160,33 +160,43 @@ fn Both.dismiss(edit self, who: Who, owner: Who) {
   if who == owner { _ = @model.notices.remove(at) }
 }
 
+// The captain's reply names just the crews that the change stops.
+fn Both.stop_crews(edit self, reply: Reply, may_recall: Bool = true) {
+  expect reply.json_at("withdrawn_outing_ids") == json.encode(@model.withdraw())
+  if may_recall {
+    expect reply.json_at("recalled_outing_ids") == json.encode(@model.recall())
+  }
+}
+
 fn Both.take_step(edit self, step: Step) {
   match step {
     :river(flag) => {
       @model.flag = flag
-      posted = post_river(flag.name)
-      expect posted.json_at("withdrawn_outing_ids") == json.encode(@model.withdraw())
-      expect posted.json_at("recalled_outing_ids") == json.encode(@model.recall())
+      @stop_crews(post_river(flag.name))
     }
     :rules(green, amber, red, black) => {
       needs: List<Int> = [green, amber, red, black]
       var body = json.object()
       for flag in Flag.all { body = body.put(flag.name, grade_id(needs[Int(flag)])) }
-      expect answer(captain().put("/river/rules", body.finish())) == @model.set_rules(needs)
+      reply = captain().put("/river/rules", body.finish())
+      expect answer(reply) == @model.set_rules(needs)
+      if reply.status() == 200 { @stop_crews(reply) }
     }
     :change_member(id, hand, kilos, grade) => {
       body = json.object()
         .put("side", hand?.name)
         .put("weight_kg", kilos)
         .put("qualification_id", grade_id(grade))
-      expect captain().patch("/members/{id}", body.finish()).status() == 200
+      reply = captain().patch("/members/{id}", body.finish())
+      expect reply.status() == 200
       @model.rowers[id - 1] = Rower { hand, kilos, grade }
-      _ = @model.withdraw()
-      _ = @model.recall()
+      @stop_crews(reply)
     }
     :change_range(boat, least, most) => {
       body = json.object().put("min_average_kg", least).put("max_average_kg", most).finish()
-      expect answer(captain().patch("/boats/{boat}", body)) == @model.set_range(boat, least, most)
+      reply = captain().patch("/boats/{boat}", body)
+      expect answer(reply) == @model.set_range(boat, least, most)
+      if reply.status() == 200 { @stop_crews(reply, may_recall: false) }
     }
     :add(like) => {
       var outing = first_outings[like]

@@ -235,8 +235,6 @@ pub fn Model.set_rules(edit self, needs: [Int]) -> Text {
   }
 
   @needs = copy needs
-  _ = @withdraw()
-  _ = @recall()
   "200"
 }
 
@@ -244,7 +242,6 @@ pub fn Model.set_range(edit self, boat: Int, least: Int, most: Int) -> Text {
   if least > most { return "400" }
   @hulls[boat - 1].least = least
   @hulls[boat - 1].most = most
-  _ = @withdraw()
   "200"
 }
 
