@@ -31,6 +31,7 @@
 16. Repeating a write that was done, while its `Idempotency-Key` lasts, changes nothing.
 17. Recorded times never contradict the order in which changes took their turns, so long as the
     servers' clocks agree and aren't set back.
+18. The captain's reply names every crew that their change withdraws or recalls.
 
 ## Rules that the owner has settled
 - A crew is *waiting* while it's approved, for today or a later day. So today's river also withdraws

@@ -54,7 +54,7 @@ In a shell that has the same `CAPTAIN_TOKEN`:
 | `POST /members`, `PATCH /members/:id` | captain | `side` is `left`, `right`, `either`, or null for someone who only coxes |
 | `POST /boats`, `PATCH /boats/:id` | captain | Each of `seats` is `left`, `right` or `cox`, and they're numbered from 1. The cox isn't in the average weight |
 | `PUT /river/rules` | captain | Gives each status a qualification's id, or null to close the river |
-| `PUT /river` | captain | Posts `green`, `amber`, `red` or `black`, and gives `withdrawn_outing_ids` and `recalled_outing_ids` |
+| `PUT /river` | captain | Posts `green`, `amber`, `red` or `black` |
 | `GET /river/grounded?status=` | captain | Lists today's crews that the status would ground, and who steers them |
 | `POST /outings` | coach | Makes a `draft`. `crew` has a member's id or null for each seat. `minutes` is 15 to 720, or 90 if it's left out |
 | `PATCH /outings/:id` | its coach | Makes it a `draft` again, with the next `revision` |
@@ -69,6 +69,10 @@ In a shell that has the same `CAPTAIN_TOKEN`:
 | `GET /outings?day=&state=&coach_id=` | both | Each has the `problems` that would stop an approval now, unless it's launched, returned or canceled |
 | `GET /outings/:id`, `/members`, `/members/:id`, `/boats`, `/boats/:id`, `/qualifications`, `/river`, `/river/rules` | both | |
 | `GET /healthz` | anyone | |
+
+The replies to `PUT /river`, `PUT /river/rules` and `PATCH /members/:id` name the crews that the change
+stopped, in `withdrawn_outing_ids` and `recalled_outing_ids`. A boat recalls nobody, so the reply to
+`PATCH /boats/:id` has just the first. Each is in order of id, and is there even when it's empty.
 
 An outing's slot runs from `starts_at` up to `ends_at`. A `requested` or `approved` outing becomes
 `expired` when its slot ends, or its day does, at midnight in the club's time zone. Every reply shows

@@ -62,9 +62,18 @@ fn add_boat(captain: Captain, edit tx: Tx, new: Details) -> Created<Boat> {
     """)))
 }
 
-fn change_boat(captain: Captain, edit tx: Tx, id: Id<Boats>, patch: http.Patch<Details>) -> Boat {
+data Changed is Json { boat: Flat<Boat>, withdrawn_outing_ids: List<Int> }
+
+fn change_boat(
+  captain: Captain,
+  edit tx: Tx,
+  id: Id<Boats>,
+  patch: http.Patch<Details>,
+) -> Changed {
   claim if succeeds {
-    after Tx.save(_, _, _, _) returned _ { withdrawals.withdraw_unfit(_, _) returned _ }
+    after Tx.save(_, _, _, _) returned _ {
+      withdrawals.withdraw_unfit(_, _) returned result.withdrawn_outing_ids
+    }
   }
 
   before = error.found(tx.find<Boat>(access.boats(), id))
@@ -80,6 +89,6 @@ fn change_boat(captain: Captain, edit tx: Tx, id: Id<Boats>, patch: http.Patch<D
   details.check()
   after = Boat { id, details: Flat(details) }
   tx.save(access.boats_to_edit(captain), before, after)
-  _ = withdrawals.withdraw_unfit(edit tx, calendar.now())
-  after
+  withdrawn_outing_ids = withdrawals.withdraw_unfit(edit tx, calendar.now())
+  Changed { boat: Flat(after), withdrawn_outing_ids }
 }

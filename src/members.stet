@@ -51,22 +51,33 @@ fn add_member(captain: Captain, edit tx: Tx, new: Details) -> Created<Member> {
     """)))
 }
 
+data Changed is Json {
+  member: Flat<Member>,
+  withdrawn_outing_ids: List<Int>,
+  recalled_outing_ids: List<Int>,
+}
+
 fn change_member(
   captain: Captain,
   edit tx: Tx,
   id: Id<Members>,
   patch: http.Patch<Details>,
-) -> Member {
+) -> Changed {
   claim if succeeds {
-    after Tx.save(_, _, _, _) returned _ { withdrawals.withdraw_unfit(_, _) returned _ }
+    after Tx.save(_, _, _, _) returned _ {
+      withdrawals.withdraw_unfit(_, _) returned result.withdrawn_outing_ids
+    }
   }
 
   // A change of qualification may recall a crew. Sides and weights recall nobody.
   claim if succeeds {
     any http.Patch<Details>.applied_to(_, was) returned wanted {
       after Tx.save(_, _, _, _) returned _ {
-        (recalls.recall_unqualified(_, _) returned _)
-          == (wanted.qualification_id != was.qualification_id)
+        if wanted.qualification_id != was.qualification_id {
+          recalls.recall_unqualified(_, _) returned result.recalled_outing_ids
+        } else {
+          not recalls.recall_unqualified called and result.recalled_outing_ids.is_empty()
+        }
       }
     }
   }
@@ -77,12 +88,13 @@ fn change_member(
   after = Member { id, details: Flat(details) }
   tx.save(access.members_to_edit(captain), before, after)
   now = calendar.now()
-  _ = withdrawals.withdraw_unfit(edit tx, now)
+  withdrawn_outing_ids = withdrawals.withdraw_unfit(edit tx, now)
+  var recalled_outing_ids = List<Int>()
   if details.qualification_id != before.details.value.qualification_id {
-    _ = recalls.recall_unqualified(edit tx, now)
+    recalled_outing_ids = recalls.recall_unqualified(edit tx, now)
   }
 
-  after
+  Changed { member: Flat(after), withdrawn_outing_ids, recalled_outing_ids }
 }
 
 fn check_qualification(edit tx: Tx, details: Details) {

@@ -1,5 +1,6 @@
 // The river's status, and the qualification that each status requires.
 import error
+import format { Flat }
 import json { Json }
 import sql { Row }
 import server/db { Tx }
@@ -67,7 +68,7 @@ data Posted is Json {
 fn post_status(captain: Captain, edit tx: Tx, new: NewStatus) -> Posted {
   claim if succeeds {
     after access.river_to_edit(_) returned _ {
-      withdrawals.withdraw_unfit(_, _) returned _
+      withdrawals.withdraw_unfit(_, _) returned result.withdrawn_outing_ids
         and recalls.recall_unqualified(_, _) returned result.recalled_outing_ids
     }
   }
@@ -118,10 +119,17 @@ fn qualification_at(edit tx: Tx, status: Status) -> Id<Qualifications>? {
   ).qualification_id
 }
 
-fn set_rules(captain: Captain, edit tx: Tx, new: Rules) -> Rules {
+data ChangedRules is Json {
+  rules: Flat<Rules>,
+  withdrawn_outing_ids: List<Int>,
+  recalled_outing_ids: List<Int>,
+}
+
+fn set_rules(captain: Captain, edit tx: Tx, new: Rules) -> ChangedRules {
   claim if succeeds {
     after access.river_rules_to_edit(_) returned _ {
-      withdrawals.withdraw_unfit(_, _) returned _ and recalls.recall_unqualified(_, _) returned _
+      withdrawals.withdraw_unfit(_, _) returned result.withdrawn_outing_ids
+        and recalls.recall_unqualified(_, _) returned result.recalled_outing_ids
     }
   }
 
@@ -144,7 +152,7 @@ fn set_rules(captain: Captain, edit tx: Tx, new: Rules) -> Rules {
   }
 
   now = calendar.now()
-  _ = withdrawals.withdraw_unfit(edit tx, now)
-  _ = recalls.recall_unqualified(edit tx, now)
-  new
+  withdrawn_outing_ids = withdrawals.withdraw_unfit(edit tx, now)
+  recalled_outing_ids = recalls.recall_unqualified(edit tx, now)
+  ChangedRules { rules: Flat(new), withdrawn_outing_ids, recalled_outing_ids }
 }
