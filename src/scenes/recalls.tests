@@ -1,6 +1,8 @@
 // Calling in the crews that are on the water.
-import server/scenarios { TestClient }
-import ./club { act, approved, captain, june, listed, plan, post_river, set_clock, state_of }
+import server/scenarios { Reply, TestClient, kill, start }
+import ./club {
+  act, approved, captain, give, june, listed, plan, post_river, refusal, set_clock, state_of,
+}
 import ./pairs { at, eve, heron, nora, plan_a, rob, sam, swift, with_pairs }
 
 with scenarios
@@ -74,5 +76,63 @@ test "a crew is recalled however overdue it is, but not once it's back" {
     set_clock(june(13, "12:00:00"))
     expect post_river("black").json_at("recalled_outing_ids") == "[{g}]"
     expect notices(ann) == 0 and notices(bo) == 1 and state_of(a) == "returned"
+  })
+}
+
+// ## Recalling a crew again
+
+fn recalled_by(reply: Reply) -> Text { reply.json_at("recalled_outing_ids") }
+
+test "a crew that stayed out is recalled again when the river next worsens beyond it, or closes" {
+  with_two_out((ann, bo) => {
+    for (status, called) in [
+      ("amber", "{a}"),
+      ("amber", ""),
+      ("red", ""),
+      ("green", ""),
+      ("amber", "{a}"),
+      ("black", "{a},{g}"),
+      ("black", ""),
+    ] {
+      expect recalled_by(post_river(status)) == "[{called}]"
+    }
+
+    told = ann.get("/notices")
+    expect notices(ann) == 3 and notices(bo) == 1
+    for place, status in ["black", "amber", "amber"] {
+      expect told.text_at("items.{place}.river") == status
+      expect told.json_at("items.{place}.recalled") == "true"
+    }
+
+    expect recalled_by(post_river("green")) == "[]" and recalled() == [a, g]
+    expect refusal(give(a, 30)) == "409 recalled"
+    expect act(ann, a, "return").status() == 200
+    expect recalled_by(post_river("black")) == "[{g}]"
+  })
+}
+
+fn change_nora(body: Str) -> Reply { captain().patch("/members/{nora}", body) }
+
+test "a crew is recalled again when its steerer loses a qualification again, or the rules close" {
+  has_restarted = each(false, true)
+  with_pairs((ann, _) => {
+    expect approved(ann, plan_a()) == a
+    set_clock(at("07:00:00"))
+    expect act(ann, a, "launch").status() == 200
+
+    expect recalled_by(change_nora(`{"qualification_id":null}`)) == "[{a}]"
+    expect recalled_by(change_nora(`{"weight_kg":72}`)) == "[]"
+    expect recalled_by(change_nora(`{"qualification_id":1}`)) == "[]"
+    if has_restarted {
+      kill()
+      start(["CLUB_TIME_ZONE=Europe/London"])
+    }
+
+    expect recalled_by(change_nora(`{"qualification_id":null}`)) == "[{a}]"
+
+    closed = `{"green":null,"amber":null,"red":null,"black":null}`
+    expect recalled_by(captain().put("/river/rules", closed)) == "[{a}]"
+    expect recalled_by(captain().put("/river/rules", closed)) == "[]"
+    expect recalled_by(post_river("black")) == "[]" and notices(ann) == 3
   })
 }
