@@ -161,18 +161,19 @@ fn Both.dismiss(edit self, who: Who, owner: Who) {
 }
 
 // The captain's reply names just the crews that the change stops.
-fn Both.stop_crews(edit self, reply: Reply, may_recall: Bool = true) {
+fn Both.stop_crews(edit self, reply: Reply, before: Model, may_recall: Bool = true) {
   expect reply.json_at("withdrawn_outing_ids") == json.encode(@model.withdraw())
   if may_recall {
-    expect reply.json_at("recalled_outing_ids") == json.encode(@model.recall())
+    expect reply.json_at("recalled_outing_ids") == json.encode(@model.recall(before))
   }
 }
 
 fn Both.take_step(edit self, step: Step) {
+  before = copy @model
   match step {
     :river(flag) => {
       @model.flag = flag
-      @stop_crews(post_river(flag.name))
+      @stop_crews(post_river(flag.name), before)
     }
     :rules(green, amber, red, black) => {
       needs: List<Int> = [green, amber, red, black]
@@ -180,7 +181,7 @@ fn Both.take_step(edit self, step: Step) {
       for flag in Flag.all { body = body.put(flag.name, grade_id(needs[Int(flag)])) }
       reply = captain().put("/river/rules", body.finish())
       expect answer(reply) == @model.set_rules(needs)
-      if reply.status() == 200 { @stop_crews(reply) }
+      if reply.status() == 200 { @stop_crews(reply, before) }
     }
     :change_member(id, hand, kilos, grade) => {
       body = json.object()
@@ -190,13 +191,13 @@ fn Both.take_step(edit self, step: Step) {
       reply = captain().patch("/members/{id}", body.finish())
       expect reply.status() == 200
       @model.rowers[id - 1] = Rower { hand, kilos, grade }
-      @stop_crews(reply)
+      @stop_crews(reply, before)
     }
     :change_range(boat, least, most) => {
       body = json.object().put("min_average_kg", least).put("max_average_kg", most).finish()
       reply = captain().patch("/boats/{boat}", body)
       expect answer(reply) == @model.set_range(boat, least, most)
-      if reply.status() == 200 { @stop_crews(reply, may_recall: false) }
+      if reply.status() == 200 { @stop_crews(reply, before, may_recall: false) }
     }
     :add(like) => {
       var outing = first_outings[like]
@@ -506,5 +507,41 @@ test "they agree through a spell in which the captain keeps giving more time" {
     both.run(steps)
     expect both.answers_on_time.keys().sorted()
       == ["200", "400", "409 double_booked", "409 recalled", "409 too_long"]
+  })
+}
+
+// A change to the river, its rules, or one of the three members who steer in `first_outings`.
+fn change_of_conditions(edit rng: Rng) -> Step {
+  match rng.below(3) {
+    0 => :river(pick<Flag>(edit rng, [:green, :green, :amber, :red, :black]))
+    1 => pick<Step>(edit rng, [
+      :rules(1, 1, 1, 1),
+      :rules(1, 2, 3, 0),
+      :rules(2, 2, 0, 0),
+      :rules(3, 3, 3, 3),
+      :rules(0, 0, 0, 0),
+    ])
+    else => :change_member(MemberId(1 + rng.below(3)), :either, 75, Grade(rng.below(4)))
+  }
+}
+
+test "they agree through a spell in which two crews stay out, whatever changes" {
+  set_time_limit(5m)
+  var rng = random.new(4)
+  launches: List<Step> = [
+    :act(:usual, 3, :launch),
+    :change_start(:usual, 0, 0, :evening),
+    :ask_and_approve(0),
+    :act(:usual, 0, :launch),
+  ]
+
+  changes = List.filled_by(150, _ => change_of_conditions(edit rng))
+  with_both(both => {
+    both.run(launches + changes)
+    for id in [1, 4] {
+      recalls = both.model.notices.filter(notice => notice.outing_id == id)
+      expect recalls.count(notice => notice.problems.contains("river_closed")) >= 5
+      expect recalls.count(notice => notice.problems.contains("steerer_unqualified")) >= 5
+    }
   })
 }

@@ -213,13 +213,20 @@ pub fn Model.withdraw(edit self) -> List<Int> {
 
 // Follows any change to the river, its rules or a member, and comes after `withdraw`, so that its
 // notices are listed first. Returns the outings' ids.
-pub fn Model.recall(edit self) -> List<Int> {
+pub fn Model.recall(edit self, before: Model) -> List<Int> {
+  has_closed = before.needs[Int(before.flag)] != 0 and @needs[Int(@flag)] == 0
   var called = List<Int>()
   for at in 0..@outings.size {
     outing = @outings[at]
-    if outing.state == "launched"
-        and not outing.is_recalled
-        and not @can_steer(outing.plan, @flag) {
+    if outing.state != "launched" { continue }
+    is_unqualified = not @can_steer(outing.plan, @flag)
+    is_due = if outing.is_recalled {
+      has_closed or (is_unqualified and before.can_steer(outing.plan, before.flag))
+    } else {
+      is_unqualified
+    }
+
+    if is_due {
       @outings[at].is_recalled = true
       @tell(at)
       called.push(at + 1)
