@@ -23,8 +23,8 @@
 11. No approval books a boat or a person for a time when they're already booked. That includes an
     approval of more time.
 12. No launch puts a boat or a person on the water while they're still out.
-13. A worsening river recalls exactly the crews on the water that no longer qualify and haven't yet
-    been recalled, and their coaches are told.
+13. Each time that a crew on the water stops qualifying, or the river closes, it's recalled and its
+    coach is told. No crew that qualifies is recalled.
 14. Only the captain gives more time, and only to a crew that's on the water and hasn't been recalled.
 15. More time never alters an outing's start, boat or people, and never makes it longer than 720
     minutes.
@@ -44,7 +44,10 @@
   No other state books anything. A clash never withdraws an approval or stops a launch.
 - A launched crew is *recalled* when a change to the river, its rules or a member leaves it on a
   closed river, or without someone qualified steering. Sides and weights recall nobody. It stays
-  `launched`, and is recalled once at most.
+  `launched`.
+- A recalled crew that's still out is recalled again, with a new notice, just when such a change
+  closes a river that was open, or leaves the crew unqualified when it qualified just before. In
+  between, it still counts as recalled, and is given no more time.
 - Outings from before slots have 90 minutes. A launched one whose slot had ended by the upgrade is
   `returned`. Times that were never recorded are left out.
 - An upgrade recalls nobody, even a crew that's already out on a river that it doesn't qualify for.

@@ -86,6 +86,10 @@ shared, and which of this outing's own seats have someone who is.
 `GET /outings?state=launched` is who is on the water. Each shows `recalled`, and `overdue`, which is
 true from its `ends_at` on. An outing shows `launched_at` and `returned_at` once each has happened.
 
+A crew on the water is recalled each time that it stops qualifying, and each time that the river
+closes, even if it's been recalled before. Its coach gets a new notice each time. `recalled` stays
+true when the river improves.
+
 The captain gives a crew on the water more time with a body such as `{"extra_minutes":30}`. That
 counts from the slot's end, even if the crew is overdue, and isn't a change of crew. It gets 409 for
 the first of these that applies:
@@ -137,8 +141,9 @@ The proofs stop at the functions that read and write the database. So in what's 
 - More time is given just when the captain gives it to a launched crew that hasn't been recalled, the
   slot stays within 720 minutes, and none of the other outings that were found has booked its boat or
   its people for any instant of the added time.
-- A crew is recalled just when it's launched, hasn't been recalled, and is on a closed river or has
-  nobody qualified steering.
+- A crew is only recalled if it's launched, and is on a closed river or has nobody qualified steering.
+  Such a crew is recalled just when it hasn't been yet, it was found to qualify just before the change,
+  or the change has closed the river.
 - When waiting (approved) crews are rechecked, just those that aren't fit lose their approval.
 - An approved, fit crew counts as grounded at a status just when that status would withdraw it. The
   grounded list only has today's crews that are still ashore, so posting the status may also withdraw

@@ -289,12 +289,19 @@ pub fn recheck(facts: Facts) -> Move? {
 // Only this module can make one, and no recall can be saved without one.
 pub type Recall { pub readonly outing_id: Int }
 
-// Calls in a crew on the water that isn't qualified for the river, unless it's been called already.
-pub fn recall(facts: Facts) -> Recall? {
+// How things stood just before a change: what the river required, and the ids of the launched
+// outings that had someone qualified steering.
+pub data Survey { required: Requirement, qualified: Set<Int> }
+
+// Calls in a crew on the water that isn't qualified for the river. One that's been called already
+// is only called again if it qualified just before, or the river has just closed.
+pub fn recall(facts: Facts, before: Survey) -> Recall? {
+  spec is_unqualified = not fitness.is_well_steered(facts.crew, facts.required)
   claim (result is not none)
     == (facts.state is :launched
-      and not facts.is_recalled
-      and not fitness.is_well_steered(facts.crew, facts.required))
+      and ((is_unqualified and not facts.is_recalled)
+        or (is_unqualified and before.qualified.has(facts.outing_id))
+        or (before.required is :at_least(_) and facts.required is :closed)))
   claim if result is some(call) { call.outing_id == facts.outing_id }
 
   // Nobody is left out on a closed river without having been called in.
@@ -302,9 +309,20 @@ pub fn recall(facts: Facts) -> Recall? {
     facts.is_recalled or result is not none
   }
 
-  if facts.state is not :launched or facts.is_recalled { return none }
+  // Whatever it was told earlier, no crew stays out on a river that closes without hearing of that.
+  claim if facts.state is :launched and facts.required is :closed and result is none {
+    before.required is :closed
+  }
+
+  // No crew that qualifies is called in.
+  claim if result is not none { is_unqualified }
+
+  if facts.state is not :launched { return none }
   if facts.crew.steering_problem(facts.required) is none { return none }
-  Recall { outing_id: facts.outing_id }
+
+  has_closed = facts.required is :closed and before.required is not :closed
+  is_news = not facts.is_recalled or before.qualified.has(facts.outing_id) or has_closed
+  if is_news { Recall { outing_id: facts.outing_id } } else { none }
 }
 
 // Whether the river keeps ashore a crew that's still to go out, whether or not it's approved.

@@ -168,11 +168,34 @@ test "a recheck only touches a waiting crew that no longer qualifies" {
   expect (recheck(pair(state, :at_least(2))) is not none) == (state == :approved)
 }
 
-test "a recall only touches a launched crew that no longer qualifies, and only once" {
+// The survey of a river that required this, with the pair out on it.
+fn survey_at(required: Requirement) -> Survey {
+  Survey { required, qualified: if required == :at_least(1) { Set.of([1]) } else { Set() } }
+}
+
+test "a recall only touches a launched crew that no longer qualifies" {
   (state, worse) = (each(State.all), each(Requirement.at_least(2), :closed))
-  expect recall(pair(state)) is none
-  expect (recall(pair(state, worse)) is not none) == (state == :launched)
-  expect recall(Facts { ..pair(state, worse), is_recalled: true }) is none
+  before = survey_at(each(Requirement.at_least(1), :at_least(2), :closed))
+  expect recall(pair(state), before) is none
+  expect (recall(pair(state, worse), before) is not none) == (state == :launched)
+}
+
+test "a crew is only recalled again if it has just stopped qualifying, or the river has closed" {
+  (before, after, is_recalled_again) = each<(Requirement, Requirement, Bool)>(
+    (:at_least(1), :at_least(1), false),
+    (:at_least(1), :at_least(2), true),
+    (:at_least(1), :closed, true),
+    (:at_least(2), :at_least(1), false),
+    (:at_least(2), :at_least(2), false),
+    (:at_least(2), :at_least(3), false),
+    (:at_least(2), :closed, true),
+    (:closed, :at_least(1), false),
+    (:closed, :at_least(2), false),
+    (:closed, :closed, false),
+  )
+
+  recalled = Facts { ..pair(:launched, after), is_recalled: true }
+  expect (recall(recalled, survey_at(before)) is not none) == is_recalled_again
 }
 
 test "more time is refused for the first reason that applies" {

@@ -19,6 +19,7 @@ import ./members
 import ./notices
 import ./outings
 import ./qualifications
+import ./recalls
 import ./river
 
 // ## Rules for every route, including any that's added later
@@ -56,12 +57,22 @@ claim before lifecycle.recheck(facts) inside db.change {
     and calendar.now() returned facts.now
 }
 
-claim before lifecycle.recall(facts) inside db.change {
+claim before lifecycle.recall(facts, _) inside db.change {
   (any board.load_all(_, _, _) returned loaded {
     any outing in loaded { board.are_facts_of(facts, outing) }
   })
     and river.requirement_now(_) returned facts.required
     and calendar.now() returned facts.now
+}
+
+// A recall looks back to a survey that the same transaction took before it changed anything that
+// a crew qualifies by.
+claim before lifecycle.recall(_, taken) inside db.change { recalls.survey(_, _) returned taken }
+
+claim before recalls.survey(_, _) inside db.change {
+  not access.river_to_edit called
+    and not access.river_rules_to_edit called
+    and not access.members_to_edit called
 }
 
 claim before lifecycle.extend(facts, _, _, _) inside db.change {
@@ -91,7 +102,7 @@ claim before board.save_extension(_, saved) inside db.change {
 }
 
 claim before board.save_recall(_, saved) inside db.change {
-  lifecycle.recall(_) returned some(saved)
+  lifecycle.recall(_, _) returned some(saved)
 }
 
 // Once an outing's slot or day is over, it's never put before the captain, approved or withdrawn.
@@ -120,7 +131,7 @@ claim before board.change_plan(_, saved, _) inside db.change {
 claim before lifecycle.act(_, _, _, _) inside db.change { Tx.lock returned _ }
 claim before lifecycle.extend(_, _, _, _) inside db.change { Tx.lock returned _ }
 claim before lifecycle.recheck(_) inside db.change { Tx.lock returned _ }
-claim before lifecycle.recall(_) inside db.change { Tx.lock returned _ }
+claim before lifecycle.recall(_, _) inside db.change { Tx.lock returned _ }
 claim before Tx.execute(_, _) inside db.change { Tx.lock returned _ }
 claim before Tx.execute_one(_, _) inside db.change { Tx.lock returned _ }
 claim before Tx.must_change(_, _) inside db.change { Tx.lock returned _ }

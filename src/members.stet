@@ -74,7 +74,7 @@ fn change_member(
     any http.Patch<Details>.applied_to(_, was) returned wanted {
       after Tx.save(_, _, _, _) returned _ {
         if wanted.qualification_id != was.qualification_id {
-          recalls.recall_unqualified(_, _) returned result.recalled_outing_ids
+          recalls.recall_unqualified(_, _, _) returned result.recalled_outing_ids
         } else {
           not recalls.recall_unqualified called and result.recalled_outing_ids.is_empty()
         }
@@ -85,13 +85,17 @@ fn change_member(
   before = error.found(tx.find<Member>(access.members(), id))
   details = patch.applied_to(before.details.value)
   check_qualification(edit tx, details)
+  now = calendar.now()
+  is_regraded = details.qualification_id != before.details.value.qualification_id
+  survey = if is_regraded { some(recalls.survey(edit tx, now)) } else { none }
+
   after = Member { id, details: Flat(details) }
   tx.save(access.members_to_edit(captain), before, after)
-  now = calendar.now()
   withdrawn_outing_ids = withdrawals.withdraw_unfit(edit tx, now)
-  var recalled_outing_ids = List<Int>()
-  if details.qualification_id != before.details.value.qualification_id {
-    recalled_outing_ids = recalls.recall_unqualified(edit tx, now)
+  recalled_outing_ids: List<Int> = if survey is some(taken) {
+    recalls.recall_unqualified(edit tx, taken, now)
+  } else {
+    []
   }
 
   Changed { member: Flat(after), withdrawn_outing_ids, recalled_outing_ids }

@@ -1,15 +1,36 @@
 // Calls in the crews on the water that no longer qualify.
+import sql
 import server/db { Tx }
 import ./access
 import ./board { OutingRow }
 import ./calendar { Now }
-import ./lifecycle
+import ./lifecycle { Survey }
 import ./notices
 import ./river
 
-// Call this in the transaction that changes the river, its rules or a member's qualification.
-// Returns the ids of the outings that it recalled.
-pub fn recall_unqualified(edit tx: Tx, now: Now) -> List<Int> {
+fn launched() -> sql.Statement<OutingRow> {
+  "select * from {access.outings()} where state = 'launched' order by id"
+}
+
+// Call this just before changing the river, its rules or a member's qualification.
+pub fn survey(edit tx: Tx, now: Now) -> Survey {
+  claim if succeeds { river.requirement_now(_) returned result.required }
+
+  required = river.requirement_now(edit tx)
+  out = tx.all<OutingRow>(launched())
+  var qualified = Set<Int>()
+  for batch in out.chunks(board.batch_size) {
+    for outing in board.load_all(edit tx, batch, now) {
+      if outing.crew().steering_problem(required) is none { qualified.add(outing.row.id.value) }
+    }
+  }
+
+  Survey { required, qualified }
+}
+
+// Call this just after that change, in the same transaction. Returns the ids of the outings that it
+// recalled.
+pub fn recall_unqualified(edit tx: Tx, before: Survey, now: Now) -> List<Int> {
   // No crew is recalled without a notice.
   claim after board.save_recall(_, saved) returned _ { notices.send_recall(recall: saved) called }
 
@@ -21,7 +42,7 @@ pub fn recall_unqualified(edit tx: Tx, now: Now) -> List<Int> {
   }
 
   claim if succeeds {
-    after lifecycle.recall(_) returned answer {
+    after lifecycle.recall(_, _) returned answer {
       if answer is some(call) {
         board.save_recall(recall: call) returned _ and result.has(call.outing_id)
       }
@@ -29,7 +50,7 @@ pub fn recall_unqualified(edit tx: Tx, now: Now) -> List<Int> {
   }
 
   required = river.requirement_now(edit tx)
-  out = tx.all<OutingRow>("select * from {access.outings()} where state = 'launched' order by id")
+  out = tx.all<OutingRow>(launched())
   var recalled = List<Int>()
   for batch in out.chunks(board.batch_size) {
     invariant every row in out {
@@ -40,7 +61,7 @@ pub fn recall_unqualified(edit tx: Tx, now: Now) -> List<Int> {
       invariant every row in batch[..at] { was_considered(row) }
 
       facts = outing.facts(required)
-      recall = lifecycle.recall(facts) else continue
+      recall = lifecycle.recall(facts, before) else continue
       board.save_recall(edit tx, recall)
       notices.send_recall(edit tx, facts, recall)
       recalled.push(recall.outing_id)
@@ -51,5 +72,5 @@ pub fn recall_unqualified(edit tx: Tx, now: Now) -> List<Int> {
 }
 
 spec fn was_considered(row: OutingRow) -> Bool {
-  any lifecycle.recall(checked) returned _ { checked.outing_id == row.id.value }
+  any lifecycle.recall(checked, _) returned _ { checked.outing_id == row.id.value }
 }

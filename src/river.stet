@@ -69,17 +69,18 @@ fn post_status(captain: Captain, edit tx: Tx, new: NewStatus) -> Posted {
   claim if succeeds {
     after access.river_to_edit(_) returned _ {
       withdrawals.withdraw_unfit(_, _) returned result.withdrawn_outing_ids
-        and recalls.recall_unqualified(_, _) returned result.recalled_outing_ids
+        and recalls.recall_unqualified(_, _, _) returned result.recalled_outing_ids
     }
   }
 
   now = calendar.now()
+  survey = recalls.survey(edit tx, now)
   tx.execute(
     "update {access.river_to_edit(captain)} set status = {new.status}, posted_at = {now.moment}"
   )
 
   withdrawn_outing_ids = withdrawals.withdraw_unfit(edit tx, now)
-  recalled_outing_ids = recalls.recall_unqualified(edit tx, now)
+  recalled_outing_ids = recalls.recall_unqualified(edit tx, survey, now)
   Posted { status: new.status, posted_at: now.moment, withdrawn_outing_ids, recalled_outing_ids }
 }
 
@@ -129,10 +130,12 @@ fn set_rules(captain: Captain, edit tx: Tx, new: Rules) -> ChangedRules {
   claim if succeeds {
     after access.river_rules_to_edit(_) returned _ {
       withdrawals.withdraw_unfit(_, _) returned result.withdrawn_outing_ids
-        and recalls.recall_unqualified(_, _) returned result.recalled_outing_ids
+        and recalls.recall_unqualified(_, _, _) returned result.recalled_outing_ids
     }
   }
 
+  now = calendar.now()
+  survey = recalls.survey(edit tx, now)
   var previous: Requirement? = none
   for status in Status.all {
     id = new.at(status)
@@ -151,8 +154,7 @@ fn set_rules(captain: Captain, edit tx: Tx, new: Rules) -> ChangedRules {
     tx.execute("update {rules} set qualification_id = {id} where status = {status}")
   }
 
-  now = calendar.now()
   withdrawn_outing_ids = withdrawals.withdraw_unfit(edit tx, now)
-  recalled_outing_ids = recalls.recall_unqualified(edit tx, now)
+  recalled_outing_ids = recalls.recall_unqualified(edit tx, survey, now)
   ChangedRules { rules: Flat(new), withdrawn_outing_ids, recalled_outing_ids }
 }

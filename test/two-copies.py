@@ -317,9 +317,9 @@ def full_river():
     first = timed(CAPTAIN, "GET", "/outings?state=launched")["items"][0]["id"]
     out = list(range(first, first + AFLOAT))
     assert timed(CAPTAIN, "POST", "/outings/%d/extend" % first, {"extra_minutes": 630})["minutes"] == 720
-    for status, recalled in [("amber", out[::2]), ("black", out[1::2]), ("black", [])]:
+    for status, recalled in [("amber", out[::2]), ("black", out), ("black", [])]:
         assert timed(CAPTAIN, "PUT", "/river", {"status": status})["recalled_outing_ids"] == recalled
-    assert noticed(coach["token"]) == out
+    assert noticed(coach["token"]) == sorted(out + out[::2])
     assert timed(CAPTAIN, "POST", "/outings/%d/return" % first)["state"] == "returned"
 
 

@@ -29,7 +29,7 @@ test "a worsening river withdraws approval from just the waiting crews that no l
     }
 
     expect ann.get("/outings?state=withdrawn").int_at("items.size") == 5
-    expect ann.get("/notices").int_at("items.size") == 6  // The last crew was recalled.
+    expect ann.get("/notices").int_at("items.size") == 7  // Amber and black recalled the last.
     expect state_of(asking) == "requested" and state_of(afloat) == "launched"
   })
 }
