@@ -189,7 +189,8 @@ The proofs stop at the functions that read and write the database. So in what's 
 - No new approval clashes with an approved or launched outing, and no launch shares a boat or a person
   with another that's launched.
 - A crew with a `launched_at` that's still out is qualified for the river, or recalled. Only an
-  unqualified one is recalled, that comes with a new notice, and it's never undone.
+  unqualified one is recalled, its first recall comes with a new notice, and that's never undone. The
+  database doesn't notice if a later recall is missed.
 - A launched outing keeps its start, boat and people. Its `minutes` only rise, up to 720, and not once
   it's recalled. The added time clashes with no approved or launched outing.
 - A crew only changes as a draft, and any other change of boat or slot is refused unless the revision

@@ -531,5 +531,24 @@ pub Migrations is db.Schema {
     // The default was when the transaction began, which is before it had its turn.
     db.step("require_sent_at", "alter table notice alter column sent_at drop default")
       .block_rollback(),
+
+    // A second recall leaves `is_recalled` as it is, so only its notice shows that it happened.
+    db_rules.on_insert(
+      "recall_notice_is_of_unqualified_crew",
+      "notice",
+      """
+        new.state <> 'launched' or ((
+          select held.level from outing
+          join boat on boat.id = outing.boat_id
+          join seat on seat.outing_id = outing.id and seat.number = boat.steering_seat
+          join member on member.id = seat.member_id
+          join qualification held on held.id = member.qualification_id
+          where outing.id = new.outing_id
+        ) >= (
+          select needed.level from river
+          join river_rule on river_rule.status = river.status
+          join qualification needed on needed.id = river_rule.qualification_id)) is not true
+        """,
+    ),
   ]
 }

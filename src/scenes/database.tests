@@ -274,6 +274,16 @@ test "the database recalls just the crews that don't qualify, for good, and with
   })
 }
 
+test "the database only lets a crew be recalled again while it doesn't qualify" {
+  with_club(ann => {
+    _ = act(ann, approved(ann, plan([novice, rob])), "launch")
+    for status in ["amber", "green"] { _ = post_river(status) }
+    told = notice_to(1, "launched")
+    expect_refused(told, "recall_notice_is_of_unqualified_crew")
+    expect outcome_of_all(["update river set status = 'amber'", told]) == ""
+  })
+}
+
 test "the database only gives more time to a crew that's out and hasn't been recalled" {
   with_club(ann => {
     longer: sql.Statement = "update outing set minutes = minutes + 1"

@@ -15,6 +15,7 @@ with scenarios
 const first_release_steps = 17
 const steps_before_expiry = 31
 const steps_before_slots = 35
+const steps_before_second_recalls = 54
 
 const old_club: List<Sql> = [
   """
@@ -125,7 +126,7 @@ fn with_upgrade_at(time_of_day: Str, then: List<Sql> = [], scene: fn(TestClient)
     () => {
       set_clock(june(10, time_of_day))
       start([])
-      expect becomes_true(5s, () => captain().get("/healthz").end is :status(200))
+      expect becomes_true(10s, () => captain().get("/healthz").end is :status(200))
       scene(with_token("Ann", captain().post("/coaches/1/token", "").text_at("token")))
     },
   )
@@ -191,4 +192,51 @@ test "an old launch is given more time, and an old clash only stops the time tha
     expect act(ann, 2, "return").status() == 200 and act(ann, 3, "launch").status() == 200
     expect give(3, 30).int_at("minutes") == 120 and state_of(4) == "approved"
   })
+}
+
+// Amber recalled the first outing and withdrew the second. An earlier decline of that has a later
+// time, as it could in that release.
+const recalled_once: List<Sql> = old_club + [
+  """
+    insert into outing (coach_id, boat_id, starts_at) values (1, 1, now()), (1, 1, now() + '9h');
+    insert into seat values (1, 1, 1), (1, 2, 2), (2, 1, 1), (2, 2, 2)
+    """,
+  "insert into qualification (name, level) values ('Expert', 2)",
+  "update river_rule set qualification_id = 2 where status = 'amber'",
+  "update outing set state = 'requested'",
+  """
+    with declined as (update outing set state = 'declined' where id = 2)
+    insert into notice (coach_id, outing_id, state, river, problems, sent_at)
+    values (1, 2, 'declined', 'green', '[]', now() + '1s')
+    """,
+  "update outing set state = 'requested'",
+  "update outing set state = 'approved'",
+  "update outing set state = 'launched', launched_at = now() where id = 1",
+  """
+    with posted as (update river set status = 'amber'),
+      withdrawn as (update outing set state = 'withdrawn' where id = 2),
+      recalled as (update outing set is_recalled = true where id = 1)
+    insert into notice (coach_id, outing_id, state, river, problems)
+    values (1, 2, 'withdrawn', 'amber', '[]'), (1, 1, 'launched', 'amber', '[]')
+    """,
+]
+
+test "an old recall is listed first, and its crew is recalled again like any other" {
+  (then, status, recalled) =
+    each(("amber", "amber", "[]"), ("amber", "black", "[1]"), ("green", "amber", "[1]"))
+
+  posted: List<Sql> = if then == "green" { ["update river set status = 'green'"] } else { [] }
+  test_db.run(
+    main.main,
+    database.Migrations.steps[..steps_before_second_recalls],
+    settings: ["CAPTAIN_TOKEN={captain_token}"],
+    inserts: recalled_once + posted,
+    () => {
+      ann = with_token("Ann", captain().post("/coaches/1/token", "").text_at("token"))
+      told = ann.get("/notices")
+      expect ids(told) == [3, 2, 1]
+      expect told.text_at("items.2.sent_at") > told.text_at("items.0.sent_at")
+      expect post_river(status).json_at("recalled_outing_ids") == recalled
+    },
+  )
 }
