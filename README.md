@@ -167,6 +167,10 @@ The proofs stop at the functions that read and write the database. So in what's 
   that's found. Each withdrawal is saved, and followed by a notice.
 - A change to the river, its rules or a member's qualification is followed by a look at every launched
   crew that's found. Each recall is saved, and followed by a notice.
+- That look goes by a survey from before the change, which has what the river required, and each
+  launched crew that was found with someone qualified steering. That it has no other is only tested.
+- The reply to any of those changes names each crew that it withdrew or recalled. That it names no
+  other, and their order, are only tested.
 - A coach is only let in if their token is found again once their request has asked for its turn.
 
 **Proved of every route that changes data,** including one that's added later, in src/main.stet:
@@ -178,8 +182,9 @@ The proofs stop at the functions that read and write the database. So in what's 
   those in its way.
 - An outing whose slot or day is over by that clock is never saved as requested or approved, or
   rechecked as a waiting crew.
-- It takes a lock before it decides, or saves a decision. To take turns, changes also have to take the
-  same lock, and before they read. That part is only tested.
+- It takes a lock before it decides, reads the clock for a decision, or saves one. To take turns,
+  changes also have to take the same lock, and before they read. That part is only tested.
+- It sends no other notice after a recall's. That the newest is listed first is only tested.
 
 **Checked by the database at every commit,** whatever sent it (src/database.stet):
 - No approved crew is unfit, nobody has two seats in a boat, and only a fit crew launches.
@@ -207,7 +212,9 @@ The database doesn't know who is calling, which revision the captain named, or w
 - when the club's day begins and ends, and which approvals are saved as expired
 - putting the grounded list together, which problems an outing is shown with and in what order, and
   which refusal comes first
-- the times of a launch and a return, what a notice says and who can read it
+- the times of a launch, a return, a post and a notice, and that they're in the order of the turns
+- what a notice says and who can read it
+- that a write which repeats its key changes nothing
 - the upgrade, and the JSON
 
 The tests in src/scenes/ run the server on Postgres:

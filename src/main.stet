@@ -69,7 +69,7 @@ claim before lifecycle.recall(facts, _) inside db.change {
 // a crew qualifies by.
 claim before lifecycle.recall(_, taken) inside db.change { recalls.survey(_, _) returned taken }
 
-claim before recalls.survey(_, _) inside db.change {
+claim before recalls.survey(_, _) inside river.post_status, river.set_rules, members.change_member {
   not access.river_to_edit called
     and not access.river_rules_to_edit called
     and not access.members_to_edit called
@@ -138,10 +138,16 @@ claim before Tx.must_change(_, _) inside db.change { Tx.lock returned _ }
 claim before Tx.save(_, _, _, _) inside db.change { Tx.lock returned _ }
 
 // Nor does it read the clock before then, so its times follow those of the changes before it.
-claim before calendar.now() inside db.change { Tx.lock returned _ }
+claim before calendar.now() inside db.change, db.snapshot { Tx.lock returned _ }
 
 // Notices are listed newest first, so a change sends its recalls last, to put them on top.
-claim before notices.send(_, _, _) inside db.change { not notices.send_recall called }
+claim before notices.send(_, _, _) inside river.post_status,
+    river.set_rules,
+    members.change_member,
+    boats.change_boat,
+    outings.act {
+  not notices.send_recall called
+}
 
 // There's no other way to write an outing or its seats.
 claim never uses access.outings_to_edit except [

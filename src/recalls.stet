@@ -4,6 +4,7 @@ import server/db { Tx }
 import ./access
 import ./board { OutingRow }
 import ./calendar { Now }
+import ./fitness { Requirement }
 import ./lifecycle { Survey }
 import ./notices
 import ./river
@@ -16,16 +17,41 @@ fn launched() -> sql.Statement<OutingRow> {
 pub fn survey(edit tx: Tx, now: Now) -> Survey {
   claim if succeeds { river.requirement_now(_) returned result.required }
 
+  // Every launched outing that's found is noted if it has someone qualified steering.
+  claim if succeeds {
+    any Tx.all<OutingRow>(_, _) returned found {
+      every row in found { was_surveyed(row, result.required, result.qualified) }
+    }
+  }
+
   required = river.requirement_now(edit tx)
   out = tx.all<OutingRow>(launched())
   var qualified = Set<Int>()
   for batch in out.chunks(board.batch_size) {
-    for outing in board.load_all(edit tx, batch, now) {
-      if outing.crew().steering_problem(required) is none { qualified.add(outing.row.id.value) }
+    invariant every row in out {
+      was_surveyed(row, required, qualified) or any later in _rest.remaining() { later.has(row) }
+    }
+
+    spec earlier = qualified
+    for at, outing in board.load_all(edit tx, batch, now) {
+      invariant every id: Int {
+        if earlier.has(id) { qualified.has(id) }
+      }
+
+      invariant every row in batch[..at] { was_surveyed(row, required, qualified) }
+
+      facts = outing.facts(required)
+      if facts.crew.steering_problem(required) is none { qualified.add(facts.outing_id) }
     }
   }
 
   Survey { required, qualified }
+}
+
+spec fn was_surveyed(row: OutingRow, required: Requirement, qualified: Set<Int>) -> Bool {
+  qualified.has(row.id.value) or any board.Outing.facts(_, _) returned facts {
+    facts.outing_id == row.id.value and not fitness.is_well_steered(facts.crew, required)
+  }
 }
 
 // Call this just after that change, in the same transaction. Returns the ids of the outings that it
