@@ -1,10 +1,7 @@
 # Notes
 
 ## Open questions
-- Should more time be given when another outing has booked the boat, or one of the people, for part
-  of it? The ticket lists no such refusal, but the captain would be approving a double booking, which
-  rule 11 forbids. So it gets 409 `double_booked`. The captain can decline or cancel the other outing,
-  and then give the time.
+None.
 
 ## What must always hold
 1. Nobody but the captain approves a launch, and only of the crew that the captain was shown.
@@ -42,6 +39,8 @@
   may cross midnight.
 - An approved or launched outing books its boat and everyone in it, the cox included, for its slot.
   No other state books anything. A clash never withdraws an approval or stops a launch.
+- A crew that's early or overdue has still only booked its slot. Its boat and people can be approved
+  for another, with no warning, and that outing can't launch until they're back.
 - A launched crew is *recalled* when a change to the river, its rules or a member leaves it on a
   closed river, or without someone qualified steering. Sides and weights recall nobody. It stays
   `launched`.
@@ -55,6 +54,9 @@
 - *More time* is added to a launched outing's `minutes`, so it counts from the slot's end. It may be
   given again, to an overdue crew, and on any day. It isn't a change of crew: the outing keeps its
   state, its revision and its `launched_at`, and its coach gets no notice.
+- More time that runs into another outing's booking gets `double_booked`.
+- The grounded list only has today's crews that are ashore, though posting that status may also
+  withdraw later days' approvals and recall crews on the water.
 - Notices are listed newest first, and a change's recalls come before its withdrawals.
 - A revoked coach's outings may still be approved. Their notices are kept until they get a new token.
 - A repeated `Idempotency-Key` gets its first reply, or 409 `already_done` if that had a token. A
@@ -87,8 +89,6 @@
   and a launch on the day before gets `not_today`, however near its start is.
 - More time only gets `double_booked` when no other refusal applies. Just the added minutes count,
   even if they've already passed, so a clash from before there were slots doesn't itself stop it.
-- An overdue crew has still only booked its slot. Its boat and people can be approved for a later
-  one, which can't launch until they're back.
 - Only a launched outing shows `overdue` and `recalled`, except that one which was recalled still
   says so once it's returned. Only a recall's notice has `recalled`.
 - No state but `requested` and `approved` expires. An expired outing keeps its revision and still

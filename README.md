@@ -106,6 +106,14 @@ again, and gets its first reply, which may be out of date. If that had a token, 
 
 ## Limits
 
+- A return can't be undone. A crew that's returned by mistake is never recalled.
+- A crew that's early or overdue has only booked its slot, so an approved crew may find its boat still
+  out.
+- A boat that's rigged again has two entries, and the board doesn't know that they're one hull.
+- Upgrade from before slots with everyone ashore. That upgrade counts a crew as returned if it's 90
+  minutes past its start.
+- An `Idempotency-Key` lasts for 24 hours, and after that its write is done again. A refused write
+  doesn't use up its key, so a repeat of it may succeed.
 - No `launched_at`, `returned_at`, `posted_at` or `sent_at` is earlier than one from a change that had
   its turn before, so long as the copies' clocks agree and aren't set back. Times that an earlier
   release saved are kept, and may be out of order.
