@@ -233,6 +233,7 @@ The tests in src/scenes/ run the server on Postgres:
 - with each route tried by each role, and on another coach's outings and notices
 - with bad writes sent straight to the database, and on rows that earlier releases left
 
-test/two-copies.py races two copies of the built program, lists pages full of clashes, gives more time
-and recalls 500 crews. It also posts a river that withdraws 500 approvals and passes over 500 expired
-ones, while a coach is editing. slow/long-backlog.sh runs it with 3,000 of each. Both need psql.
+test/two-copies.py races two copies of the built program, and checks the times that they record, also
+behind a slow change. It lists pages full of clashes, gives more time, and recalls 500 crews more than
+once. It also posts a river that withdraws 500 approvals and passes over 500 expired ones, while a
+coach is editing. slow/long-backlog.sh runs it with 3,000 of each. Both need psql.

@@ -17,6 +17,7 @@ BACKLOG = int(os.environ.get("BACKLOG", 500))
 AFLOAT = int(os.environ.get("AFLOAT", 500))
 SEATS = 64  # the largest boat allowed
 CAPTAIN = "a captain's token for this script"
+RULES = {"green": 1, "amber": 2, "red": 2, "black": None}
 PORTS = [int(os.environ["PORT"]), int(os.environ["PORT"]) + 1]
 
 # A zone in which it's about noon, so that the club's day can't end during the run.
@@ -320,13 +321,20 @@ def full_river():
     for status, recalled in [("amber", out[::2]), ("black", out), ("black", [])]:
         assert timed(CAPTAIN, "PUT", "/river", {"status": status})["recalled_outing_ids"] == recalled
     assert noticed(coach["token"]) == sorted(out + out[::2])
+
+    # They all stay out, and qualify again. One steerer then doesn't, and then the rules close the river.
+    call(CAPTAIN, "PUT", "/river", {"status": "green"})
+    steerer = call(CAPTAIN, "GET", "/outings/%d" % first)["seats"][0]["member"]["id"]
+    assert timed(CAPTAIN, "PATCH", "/members/%d" % steerer, {"qualification_id": None})["recalled_outing_ids"] == [first]
+    assert timed(CAPTAIN, "PUT", "/river/rules", dict.fromkeys(RULES))["recalled_outing_ids"] == out
+    assert timed(CAPTAIN, "PUT", "/river/rules", RULES)["recalled_outing_ids"] == []
     assert timed(CAPTAIN, "POST", "/outings/%d/return" % first)["state"] == "returned"
 
 
 def main():
     for level in (1, 2):
         call(CAPTAIN, "POST", "/qualifications", {"name": "Level %d" % level, "level": level})
-    call(CAPTAIN, "PUT", "/river/rules", {"green": 1, "amber": 2, "red": 2, "black": None})
+    call(CAPTAIN, "PUT", "/river/rules", RULES)
     call(CAPTAIN, "PUT", "/river", {"status": "green"})
     novice, expert = add_member(1), add_member(2)
     busy_day()
