@@ -177,8 +177,9 @@ The proofs stop at the functions that read and write the database. So in what's 
   crew that's found. Each recall is saved, and followed by a notice.
 - That look goes by a survey from before the change, which has what the river required, and each
   launched crew that was found with someone qualified steering. That it has no other is only tested.
-- The reply to any of those changes names each crew that it withdrew or recalled. That it names no
-  other, and their order, are only tested.
+- The reply to any of those changes names each crew that such a recheck withdrew, or such a look
+  recalled. That there's no second recheck or look, that no other crew is named, and their order, are
+  only tested.
 - A coach is only let in if their token is found again once their request has asked for its turn.
 
 **Proved of every route that changes data,** including one that's added later, in src/main.stet:
