@@ -3,7 +3,7 @@ import json
 import random { Rng }
 import time
 import server/scenarios { Reply, TestClient }
-import ./club { add_coach, captain, give, ids, notice_pages, post_river, set_clock, with_club }
+import ./club { act, add_coach, captain, give, ids, notice_pages, post_river, set_clock, with_club }
 import ./model { Flag, Hand, Hour, Model, Outing, Plan, Rower, Time, Verb, Who }
 
 with scenarios

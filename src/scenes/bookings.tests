@@ -1,8 +1,8 @@
 // Outings that want the same boat or people at once.
 import server/scenarios
 import ./club {
-  act, approve, approved, captain, june, post_river, refusal, set_clock, state_of, clash,
-  coxed_pair, drafted, expert, intermediate, lea, novice, plan, problems_of, requested, with_club,
+  act, approve, approved, captain, clash, coxed_pair, drafted, expert, intermediate, june, lea,
+  novice, plan, post_river, problems_of, refusal, requested, set_clock, state_of, with_club,
 }
 import ./pairs { at, eve, heron, nora, plan_a, rob, sam, swift, with_pairs }
 

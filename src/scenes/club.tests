@@ -1,6 +1,7 @@
 // Helpers for the tests that run the real server, beside an empty database, on a simulated network
 // and a clock that starts on 2027-03-01 just after 09:00 UTC.
 import json
+import sql
 import time
 import server/db { Schema }
 import server/scenarios { Reply, TestClient, as_user, kill, move_clock, start }
@@ -19,6 +20,15 @@ pub fn with_server(scene: fn()) {
   )
 }
 
+// Goes round the routes, and sends these straight to the database in one transaction.
+pub fn commit(statements: [sql.Statement]) {
+  with db.Pool = db.new_pool(), db.Db = test_db.of_scene() {
+    db.transaction(tx => {
+      for statement in statements { tx.execute(statement) }
+    })
+  }
+}
+
 pub fn with_token(name: Str, token: Str) -> TestClient {
   as_user(name).with_header("authorization", "Bearer {token}")
 }
@@ -28,6 +38,11 @@ pub fn captain() -> TestClient { with_token("captain", captain_token) }
 pub fn add_coach(name: Str) -> TestClient {
   added = captain().post("/coaches", json.object().put("name", name).finish())
   with_token(name, added.text_at("token"))
+}
+
+// Gives Ann, who is coach 1, a new token, and signs her in with it.
+pub fn ann_with_new_token() -> TestClient {
+  with_token("Ann", captain().post("/coaches/1/token", "").text_at("token"))
 }
 
 // The status and the error's code, as in "409 taken".
@@ -131,7 +146,7 @@ pub fn novices_at(starts_at: Str, minutes: Int? = none) -> Text {
 // From 18:00 on 10 June until 01:00, so that its day ends before its slot does.
 pub fn overnight_novices() -> Text { novices_at(june(10, "18:00:00"), 420) }
 
-// Each of these three returns the id of a new outing.
+// Each of these four returns the id of a new outing.
 pub fn drafted(coach: TestClient, body: Str) -> Int { coach.post("/outings", body).int_at("id") }
 
 pub fn requested(coach: TestClient, body: Str) -> Int {
@@ -143,6 +158,12 @@ pub fn requested(coach: TestClient, body: Str) -> Int {
 pub fn approved(coach: TestClient, body: Str) -> Int {
   id = requested(coach, body)
   expect approve(id).text_at("state") == "approved"
+  id
+}
+
+pub fn launched(coach: TestClient, body: Str) -> Int {
+  id = approved(coach, body)
+  expect act(coach, id, "launch").text_at("state") == "launched"
   id
 }
 
@@ -184,6 +205,8 @@ pub fn clash(outing_id: Int, boat: Bool, seats: [Int]) -> Text {
 pub fn ids(page: Reply) -> List<Int> {
   List.filled_by(page.int_at("items.size"), at => page.int_at("items.{at}.id"))
 }
+
+pub fn notice_count(coach: TestClient) -> Int { coach.get("/notices").int_at("items.size") }
 
 pub fn notice_pages(coach: TestClient, limit: Int = 100) -> List<Reply> {
   var pages: List<Reply> = [coach.get("/notices?limit={limit}")]

@@ -2,8 +2,8 @@ import tasks
 import server/scenarios { Reply, anonymous, kill, start, wait }
 import server/test_db
 import ./club {
-  act, add_coach, approved, captain, coxed_pair, expert, intermediate, lea, novice, plan,
-  post_river, refusal, rob, state_of, with_club, with_server, with_token,
+  add_coach, ann_with_new_token, approved, captain, coxed_pair, expert, intermediate, launched, lea,
+  novice, plan, post_river, refusal, rob, state_of, with_club, with_server, with_token,
 }
 
 with scenarios
@@ -23,7 +23,7 @@ test "a token stops working once it's replaced or revoked" {
   with_server(() => {
     ann = add_coach("Ann")
     expect ann.post("/coaches/1/token", "").status() == 403
-    renewed = with_token("Ann", captain().post("/coaches/1/token", "").text_at("token"))
+    renewed = ann_with_new_token()
     expect ann.get("/coaches").status() == 401
     expect renewed.get("/coaches").status() == 403
 
@@ -75,7 +75,7 @@ test "once the captain is told that a token has ended, nothing more is saved wit
     _ = approved(ann, plan([novice, rob]))
     _ = post_river("amber")
     _ = approved(ann, plan([expert, rob]))
-    _ = act(ann, approved(ann, plan([lea, novice, intermediate], coxed_pair)), "launch")
+    _ = launched(ann, plan([lea, novice, intermediate], coxed_pair))
     before = coaches_rows()
     (late, _) = tasks.all(
       () => ann.with_slow_body(2s).call(method, path, body),
@@ -88,7 +88,7 @@ test "once the captain is told that a token has ended, nothing more is saved wit
     expect late.status() == 401 and coaches_rows() == before
 
     // It was only the token that stopped it.
-    renewed = with_token("Ann", captain().post("/coaches/1/token", "").text_at("token"))
+    renewed = ann_with_new_token()
     expect renewed.with_slow_body(2s).call(method, path, body).status() < 300
   })
 }
@@ -97,7 +97,7 @@ test "a retry under a coach's new token isn't done twice, and each coach has key
   with_club(ann => {
     add = plan([novice, rob])
     expect ann.with_header("idempotency-key", "k").post("/outings", add).int_at("id") == 1
-    renewed = with_token("Ann", captain().post("/coaches/1/token", "").text_at("token"))
+    renewed = ann_with_new_token()
     expect renewed.with_header("idempotency-key", "k").post("/outings", add).int_at("id") == 1
     bo = add_coach("Bo")
     expect bo.with_header("idempotency-key", "k").post("/outings", add).int_at("id") == 2

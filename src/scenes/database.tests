@@ -1,26 +1,18 @@
 // These go round the routes, to show that the database refuses a bad write by itself.
 import error
 import sql
-import server/db
 import server/scenarios
-import server/test_db
 import ./club {
-  act, add_coach, approve, approved, at_hour, captain, coxed_pair, drafted, expert, intermediate,
-  lea, novice, plan, post_river, refusal, requested, rob, state_of, with_club,
+  act, add_coach, approve, approved, at_hour, captain, commit, coxed_pair, drafted, expert,
+  intermediate, launched, lea, notice_count, novice, plan, post_river, refusal, requested, rob,
+  state_of, with_club,
 }
 
 with scenarios
 
 // Returns "" if the statements are committed together, and otherwise the reason why they aren't.
 fn outcome_of_all(statements: [sql.Statement]) -> Text {
-  with db.Pool = db.new_pool(), db.Db = test_db.of_scene() {
-    db.transaction(tx => {
-      for statement in statements { tx.execute(statement) }
-    }) catch e {
-      return e.operator_message()
-    }
-  }
-
+  commit(statements) catch e { return e.operator_message() }
   ""
 }
 
@@ -199,7 +191,7 @@ test "the database never withdraws an approval without a new notice to the crew'
 
     expect outcome_of_all([worsen, withdraw, notice_to(1)]) == ""
     expect_refused("update outing set coach_id = 2, state = 'requested'", "outing_keeps_its_coach")
-    expect ann.get("/notices").int_at("items.size") == 2
+    expect notice_count(ann) == 2
   })
 }
 
@@ -241,7 +233,7 @@ test "the database never approves a crew whose boat or people are booked" {
 
 test "the database never launches a boat or a person that's still out" {
   with_club(ann => {
-    _ = act(ann, approved(ann, plan([novice, rob])), "launch")
+    _ = launched(ann, plan([novice, rob]))
     for (body, is_ashore) in [
       (plan([expert, intermediate], 1, at_hour(12)), false),
       (plan([lea, intermediate, novice], coxed_pair, at_hour(14)), false),
@@ -255,7 +247,7 @@ test "the database never launches a boat or a person that's still out" {
 
 test "the database recalls just the crews that don't qualify, for good, and with a notice" {
   with_club(ann => {
-    _ = act(ann, approved(ann, plan([novice, rob])), "launch")
+    _ = launched(ann, plan([novice, rob]))
     worsen: sql.Statement = "update river set status = 'amber'"
     recall: sql.Statement = "update outing set is_recalled = true"
     told = notice_to(1, "launched")
@@ -276,7 +268,7 @@ test "the database recalls just the crews that don't qualify, for good, and with
 
 test "the database only lets a crew be recalled again while it doesn't qualify" {
   with_club(ann => {
-    _ = act(ann, approved(ann, plan([novice, rob])), "launch")
+    _ = launched(ann, plan([novice, rob]))
     for status in ["amber", "green"] { _ = post_river(status) }
     told = notice_to(1, "launched")
     expect_refused(told, "recall_notice_is_of_unqualified_crew")
@@ -311,7 +303,7 @@ test "the database never gives more time for which the boat or a person is booke
   )
 
   with_club(ann => {
-    _ = act(ann, approved(ann, plan([novice, rob])), "launch")
+    _ = launched(ann, plan([novice, rob]))
     _ = approved(ann, next)
     expect outcome("update outing set minutes = 105 where id = 1") == ""
     found = outcome("update outing set minutes = 106 where id = 1")

@@ -1,8 +1,8 @@
 // What becomes of an outing when its day ends.
 import server/scenarios { TestClient, kill, start }
 import ./club {
-  act, approve, approved, captain, drafted, ids, june, listed, novices_at, overnight_novices,
-  post_river, refusal, requested, set_clock, state_of, with_london_club,
+  act, approve, approved, captain, drafted, ids, june, listed, notice_count, novices_at,
+  overnight_novices, post_river, refusal, requested, set_clock, state_of, with_london_club,
 }
 
 with scenarios
@@ -31,7 +31,7 @@ test "an approval that was never used raises no false alarm on a later day" {
     id = approved(ann, novices_at(june(10, "18:00:00")))
     set_clock(june(11, "09:00:00"))
     expect post_river("amber").json_at("withdrawn_outing_ids") == "[]"
-    expect ann.get("/notices").int_at("items.size") == 0
+    expect notice_count(ann) == 0
     expect state_of(id) == "expired"
   })
 }

@@ -1,8 +1,8 @@
 // Giving a crew on the water more time.
 import server/scenarios { TestClient, kill, start }
 import ./club {
-  act, approve, approved, captain, clash, drafted, give, june, minutes_of, plan, post_river,
-  problems_of, refusal, requested, set_clock, state_of,
+  act, approve, approved, captain, clash, drafted, give, june, minutes_of, notice_count, plan,
+  post_river, problems_of, refusal, requested, set_clock, state_of,
 }
 import ./pairs { at, eve, heron, nora, plan_a, rob, sam, swift, with_pairs }
 
@@ -33,7 +33,7 @@ test "more time moves the end of a launched outing's slot, and changes nothing e
     set_clock(at("08:59:59"))
     expect not is_overdue(a)
     set_clock(at("09:00:00"))
-    expect is_overdue(a) and ann.get("/notices").int_at("items.size") == 0
+    expect is_overdue(a) and notice_count(ann) == 0
   })
 }
 
@@ -88,7 +88,7 @@ test "a crew with more time is recalled like any other, and is then given no mor
     a = launched_a(ann)
     expect act(bo, g, "launch").status() == 200 and give(a, 30).status() == 200
     expect post_river("amber").json_at("recalled_outing_ids") == "[{a}]"
-    expect ann.get("/notices").int_at("items.size") == 1
+    expect notice_count(ann) == 1
     for extra in [15, 700] { expect refusal(give(a, extra)) == "409 recalled" }
 
     expect post_river("green").status() == 200

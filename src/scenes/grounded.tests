@@ -1,7 +1,7 @@
 import server/scenarios { kill, start }
 import ./club {
-  act, approved, at_hour, captain, coxed_pair, drafted, expert, grounded, heavy, intermediate, lea,
-  novice, plan, requested, rob, state_of, with_club,
+  act, approved, at_hour, captain, coxed_pair, drafted, expert, grounded, heavy, intermediate,
+  launched, lea, novice, plan, requested, rob, state_of, with_club,
 }
 
 with scenarios
@@ -12,7 +12,7 @@ test "the captain learns which crews a status would ground, and who steers them"
     intermediates = requested(ann, plan([intermediate, rob], starts_at: at_hour(12)))
     too_heavy = drafted(ann, plan([expert, heavy], starts_at: at_hour(12)))
     no_cox = drafted(ann, plan([lea, rob, none], coxed_pair, at_hour(12)))
-    _ = act(ann, approved(ann, plan([novice, rob])), "launch")
+    _ = launched(ann, plan([novice, rob]))
     _ = act(ann, approved(ann, plan([novice, rob], starts_at: at_hour(14))), "cancel")
 
     expect grounded("green") == [no_cox]

@@ -1,8 +1,8 @@
 // When a launch may be recorded.
 import server/scenarios
 import ./club {
-  act, approved, captain, coxed_pair, expert, intermediate, june, lea, novices_at, plan, post_river,
-  refusal, set_clock, state_of, with_london_club,
+  act, approved, captain, coxed_pair, expert, intermediate, june, lea, notice_count, novices_at,
+  plan, post_river, refusal, set_clock, state_of, with_london_club,
 }
 
 with scenarios
@@ -15,7 +15,7 @@ test "an evening crew can't escape a worsening river by launching in the morning
     expect state_of(id) == "approved"
     expect captain().get("/river/grounded?status=amber").int_at("crews.0.outing_id") == id
     expect post_river("amber").json_at("withdrawn_outing_ids") == "[{id}]"
-    expect ann.get("/notices").int_at("items.size") == 1
+    expect notice_count(ann) == 1
     expect refusal(act(ann, id, "launch")) == "409 wrong_state"
   })
 }

@@ -2,9 +2,9 @@
 import tasks
 import server/scenarios { TestClient, kill, move_clock, start }
 import ./club {
-  act, approve, approved, at_hour, captain, coxed_pair, expert, give, intermediate, lea, listed,
-  june, minutes_of, novice, overnight_novices, plan, post_river, refusal, requested, rob, set_clock,
-  state_of, with_club, with_london_club,
+  act, approve, approved, at_hour, captain, coxed_pair, expert, give, intermediate, june, launched,
+  lea, listed, minutes_of, notice_count, novice, overnight_novices, plan, post_river, refusal,
+  requested, rob, set_clock, state_of, with_club, with_london_club,
 }
 
 with scenarios
@@ -17,11 +17,8 @@ test "an approval doesn't slip past a river that worsens at the same moment" {
       simulate(only: [], () => { tasks.all(() => approve(id), () => post_river("amber")) })
 
     expect post.status() == 200
-    expect (approval.status(), state_of(id), ann.get("/notices").int_at("items.size")) is (
-      200,
-      "withdrawn",
-      1,
-    ) | (409, "requested", 0)
+    expect (approval.status(), state_of(id), notice_count(ann)) is (200, "withdrawn", 1)
+      | (409, "requested", 0)
   })
 }
 
@@ -94,7 +91,7 @@ test "a crew either launches or is withdrawn, and both callers are told the same
     // One that got away is recalled, so its coach is told either way.
     expect post.json_at("recalled_outing_ids")
       == if launch.status() == 200 { "[{id}]" } else { "[]" }
-    expect ann.get("/notices").int_at("items.size") == 1
+    expect notice_count(ann) == 1
   })
 }
 
@@ -108,19 +105,15 @@ test "whatever fails, the status, the withdrawal and the notice are saved togeth
 
     river = ann.get("/river").text_at("status")
     if post.end is :status(200) { expect river == "amber" }
-    expect (river, state_of(id), ann.get("/notices").int_at("items.size")) is (
-      "amber",
-      "withdrawn",
-      1,
-    ) | ("green", "approved", 0)
+    expect (river, state_of(id), notice_count(ann)) is ("amber", "withdrawn", 1)
+      | ("green", "approved", 0)
   })
 }
 
 test "whatever fails, the status, the recall and the notice are saved together or not at all" {
   set_time_limit(5m)
   with_club(ann => {
-    id = approved(ann, plan([novice, rob]))
-    _ = act(ann, id, "launch")
+    id = launched(ann, plan([novice, rob]))
     post = simulate(() => post_river("amber"))
     kill()
     start([])
@@ -128,8 +121,7 @@ test "whatever fails, the status, the recall and the notice are saved together o
     (river, recalled) =
       (ann.get("/river").text_at("status"), ann.get("/outings/{id}").json_at("recalled"))
     if post.end is :status(200) { expect river == "amber" }
-    expect (river, recalled, ann.get("/notices").int_at("items.size")) is ("amber", "true", 1)
-      | ("green", "false", 0)
+    expect (river, recalled, notice_count(ann)) is ("amber", "true", 1) | ("green", "false", 0)
   })
 }
 
@@ -145,19 +137,11 @@ test "a retry doesn't add an outing twice, even if a reply is lost" {
 
 // ## More time
 
-// The scene is given Ann, and the id of her outing, which is out until 10:45.
-fn with_novices_out(scene: fn(TestClient, Int)) {
-  with_club(ann => {
-    id = approved(ann, plan([novice, rob]))
-    expect act(ann, id, "launch").status() == 200
-    scene(ann, id)
-  })
-}
-
 test "two extensions that are sent together both count, unless that would be too long" {
   set_time_limit(5m)
   (extra, last_status, minutes) = each((315, 200, 720), (316, 409, 406))
-  with_novices_out((_, id) => {
+  with_club(ann => {
+    id = launched(ann, plan([novice, rob]))
     (one, two) =
       simulate(only: [], () => { tasks.all(() => give(id, extra), () => give(id, extra)) })
     expect [one.status(), two.status()].sorted() == [200, last_status]
@@ -167,7 +151,8 @@ test "two extensions that are sent together both count, unless that would be too
 
 test "of an extension and an approval that want the same time, only one is given" {
   set_time_limit(5m)
-  with_novices_out((ann, id) => {
+  with_club(ann => {
+    id = launched(ann, plan([novice, rob]))
     next = requested(ann, plan([expert, intermediate], 1, at_hour(11)))
     (more, approval) =
       simulate(only: [], () => { tasks.all(() => give(id, 30), () => approve(next)) })
@@ -179,7 +164,8 @@ test "of an extension and an approval that want the same time, only one is given
 
 test "more time either comes before a recall or is refused" {
   set_time_limit(5m)
-  with_novices_out((_, id) => {
+  with_club(ann => {
+    id = launched(ann, plan([novice, rob]))
     (more, post) =
       simulate(only: [], () => { tasks.all(() => give(id, 30), () => post_river("amber")) })
     expect post.json_at("recalled_outing_ids") == "[{id}]"
@@ -193,7 +179,8 @@ test "more time either comes before a recall or is refused" {
 
 test "a retry doesn't give more time twice, even if a reply is lost" {
   set_time_limit(5m)
-  with_novices_out((_, id) => {
+  with_club(ann => {
+    id = launched(ann, plan([novice, rob]))
     retrying = captain().with_header("idempotency-key", "k")
     _ = simulate(only: [:lost_reply], () => give(id, 30, retrying))
     expect give(id, 30, retrying).status() == 200 and minutes_of(id) == 120

@@ -1,7 +1,8 @@
 // Calling in the crews that are on the water.
 import server/scenarios { Reply, TestClient, kill, start }
 import ./club {
-  act, approved, captain, give, june, listed, plan, post_river, refusal, set_clock, state_of,
+  act, approved, captain, give, june, listed, notice_count, plan, post_river, refusal, set_clock,
+  state_of,
 }
 import ./pairs { at, eve, heron, nora, plan_a, rob, sam, swift, with_pairs }
 
@@ -26,8 +27,6 @@ fn recalled() -> List<Int> {
   listed("launched").filter(id => captain().get("/outings/{id}").json_at("recalled") == "true")
 }
 
-fn notices(coach: TestClient) -> Int { coach.get("/notices").int_at("items.size") }
-
 test "a worsening river recalls just the crews that no longer qualify" {
   with_two_out((ann, bo) => {
     h = approved(ann, plan([nora, rob], swift, at("18:00:00")))
@@ -45,7 +44,7 @@ test "a worsening river recalls just the crews that no longer qualify" {
 
     expect post_river("green").json_at("recalled_outing_ids") == "[]" and recalled() == [a]
     expect post_river("black").json_at("recalled_outing_ids") == "[{a},{g}]"
-    expect notices(bo) == 1 and notices(ann) == 3 and listed("launched") == [a, g]
+    expect notice_count(bo) == 1 and notice_count(ann) == 3 and listed("launched") == [a, g]
 
     back = act(ann, a, "return")
     expect back.text_at("state") == "returned" and back.json_at("recalled") == "true"
@@ -66,7 +65,7 @@ test "a change to the rules or a qualification recalls a crew, and no other reco
   with_two_out((ann, bo) => {
     expect captain().call(method, path, body).status() == 200
     expect recalled().map(id => "{id}").join(",") == ids
-    expect notices(ann) + notices(bo) == recalled().size and listed("launched") == [a, g]
+    expect notice_count(ann) + notice_count(bo) == recalled().size and listed("launched") == [a, g]
   })
 }
 
@@ -75,7 +74,7 @@ test "a crew is recalled however overdue it is, but not once it's back" {
     _ = act(ann, a, "return")
     set_clock(june(13, "12:00:00"))
     expect post_river("black").json_at("recalled_outing_ids") == "[{g}]"
-    expect notices(ann) == 0 and notices(bo) == 1 and state_of(a) == "returned"
+    expect notice_count(ann) == 0 and notice_count(bo) == 1 and state_of(a) == "returned"
   })
 }
 
@@ -98,7 +97,7 @@ test "a crew that stayed out is recalled again when the river next worsens beyon
     }
 
     told = ann.get("/notices")
-    expect notices(ann) == 3 and notices(bo) == 1
+    expect notice_count(ann) == 3 and notice_count(bo) == 1
     for place, status in ["black", "amber", "amber"] {
       expect told.text_at("items.{place}.river") == status
       expect told.json_at("items.{place}.recalled") == "true"
@@ -133,6 +132,6 @@ test "a crew is recalled again when its steerer loses a qualification again, or 
     closed = `{"green":null,"amber":null,"red":null,"black":null}`
     expect recalled_by(captain().put("/river/rules", closed)) == "[{a}]"
     expect recalled_by(captain().put("/river/rules", closed)) == "[]"
-    expect recalled_by(post_river("black")) == "[]" and notices(ann) == 3
+    expect recalled_by(post_river("black")) == "[]" and notice_count(ann) == 3
   })
 }

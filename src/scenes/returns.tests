@@ -1,6 +1,8 @@
 // Following a crew from its launch until it's back.
 import server/scenarios { Reply }
-import ./club { act, approved, captain, grounded, june, listed, plan, refusal, set_clock, state_of }
+import ./club {
+  act, approved, captain, grounded, june, listed, notice_count, plan, refusal, set_clock, state_of,
+}
 import ./pairs { at, eve, heron, plan_a, rob, sam, swift, with_pairs }
 
 with scenarios
@@ -52,7 +54,7 @@ test "the captain may return a crew, early or on a later day" {
     _ = act(ann, a, "launch")
     set_clock(back_at)
     expect act(captain(), a, "return").text_at("state") == "returned"
-    expect grounded("black") == [] and ann.get("/notices").int_at("items.size") == 0
+    expect grounded("black") == [] and notice_count(ann) == 0
   })
 }
 

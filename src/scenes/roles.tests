@@ -1,14 +1,13 @@
 // These find each route by themselves, including any that's added later.
 import json
 import server/access_test { Customer }
-import server/db
 import server/request_search
 import server/scenarios
 import server/test_db
 import server/two_worlds
 import ./club {
-  act, add_coach, approved, at_hour, captain, coxed_pair, drafted, expert, give, intermediate, lea,
-  novice, novices_at, plan, post_river, requested, rob, with_club,
+  act, add_coach, approved, at_hour, captain, commit, coxed_pair, drafted, expert, give,
+  intermediate, launched, lea, novice, novices_at, plan, post_river, requested, rob, with_club,
 }
 
 with scenarios
@@ -16,24 +15,24 @@ with scenarios
 // The access test knows an id by its value alone. So each table's new ids are set far apart, and
 // member 4 can't be mistaken for another coach's outing.
 fn spread_ids() {
-  with db.Pool = db.new_pool(), db.Db = test_db.of_scene() {
-    db.transaction(tx => tx.execute("""
+  commit([
+    """
       select setval('coach_id_seq', 1000), setval('outing_id_seq', 2000),
         setval('notice_id_seq', 3000), setval('qualification_id_seq', 4000),
         setval('boat_id_seq', 5000), setval('member_id_seq', 6000)
-      """))
-  }
+      """,
+  ])
 }
 
 const first_spare = 7
 
 fn add_spare_experts() {
-  with db.Pool = db.new_pool(), db.Db = test_db.of_scene() {
-    db.transaction(tx => tx.execute("""
+  commit([
+    """
       insert into member (name, side, weight_kg, qualification_id)
       select 'Spare', 'either', 75, 3 from generate_series(1, 8)
-      """))
-  }
+      """,
+  ])
 }
 
 // Ann's outing is there for the other coaches to leave alone.
@@ -64,15 +63,14 @@ fn set_up_coach(name: Str) -> Customer {
   _ = post_river("amber")
 
   // This crew is free again afterward, so these requests also work when they're replayed.
-  back = approved(coach, plan([lea, novice, intermediate], coxed_pair))
-  _ = act(coach, back, "launch")
+  back = launched(coach, plan([lea, novice, intermediate], coxed_pair))
   _ = give(back, 5)
   _ = act(coach, back, "return")
 
   // Each coach has two of the spare experts, and a boat for each, so they're in nobody's way.
   (afloat, afloat_boat) = (first_spare + 2 * (id - 1001), add_boat(`["left"]`))
   (ashore, ashore_boat) = (afloat + 1, add_boat(`["right"]`))
-  _ = act(coach, approved(coach, plan([afloat], afloat_boat)), "launch")
+  _ = launched(coach, plan([afloat], afloat_boat))
   _ = approved(coach, plan([ashore], ashore_boat))
   _ = requested(coach, plan([ashore], ashore_boat, at_hour(12)))
   _ = act(captain(), requested(coach, plan([expert, rob])), "decline")

@@ -1,8 +1,8 @@
 // How long an outing is, and what becomes of it when its slot ends.
 import server/scenarios
 import ./club {
-  act, approve, approved, drafted, grounded, listed, post_river, refusal, requested, set_clock,
-  state_of,
+  act, approve, approved, drafted, grounded, listed, notice_count, post_river, refusal, requested,
+  set_clock, state_of,
 }
 import ./pairs { at, plan_a, with_pairs }
 
@@ -57,6 +57,6 @@ test "a request and an approval expire when their slot ends" {
     expect refusal(act(ann, draft, "ask")) == "409 slot_over" and state_of(draft) == "draft"
 
     expect post_river("amber").json_at("withdrawn_outing_ids") == "[]"
-    expect state_of(a) == "expired" and ann.get("/notices").int_at("items.size") == 0
+    expect state_of(a) == "expired" and notice_count(ann) == 0
   })
 }

@@ -2,10 +2,9 @@
 import random
 import tasks
 import time
-import server/db
 import server/scenarios { Reply, TestClient, wait }
 import server/test_db
-import ./club { act, approved, captain, plan, post_river, set_clock, state_of }
+import ./club { act, approved, captain, commit, plan, post_river, set_clock, state_of }
 import ./pairs { at, plan_a, with_pairs }
 
 with scenarios
@@ -71,8 +70,8 @@ test "a return is dated after its recall, or else before the river worsened" {
 // Has the database list each time that's written to any table, as it's written, and so in the order
 // in which changes had their turns. A start is a plan, and not a record of something that happened.
 fn list_recorded_times() {
-  with db.Pool = db.new_pool(), db.Db = test_db.of_scene() {
-    db.transaction(tx => tx.execute("""
+  commit([
+    """
       do $do$
       declare found record;
       begin
@@ -94,8 +93,8 @@ fn list_recorded_times() {
             found.column_name, found.table_name, found.column_name);
         end loop;
       end $do$
-      """))
-  }
+      """,
+  ])
 }
 
 // Outing `n` is in boat `n + 2`, and is steered by member `n + 4`. Outings 1 to 4 are out, and 5 to

@@ -6,8 +6,8 @@ import server/test_db
 import ../database
 import ../main
 import ./club {
-  act, approve, captain, captain_token, clash, give, ids, june, problems_of, listed, plan,
-  post_river, refusal, set_clock, state_of, with_token,
+  act, ann_with_new_token, approve, captain, captain_token, clash, give, ids, june, listed,
+  notice_count, plan, post_river, problems_of, refusal, set_clock, state_of,
 }
 
 with scenarios
@@ -30,6 +30,24 @@ const old_club: List<Sql> = [
     """,
 ]
 
+// Starts this build at that time, on a database that has run `steps` and then been given `rows`.
+// The scene is given Ann.
+fn with_upgrade(steps: [db.Step], rows: [Sql], at: Str? = none, scene: fn(TestClient)) {
+  test_db.run(
+    main.main,
+    steps,
+    autostart: false,
+    settings: ["CAPTAIN_TOKEN={captain_token}", "CLUB_TIME_ZONE=Europe/London"],
+    inserts: rows,
+    () => {
+      if at is some(time) { set_clock(time) }
+      start([])
+      expect becomes_true(10s, () => captain().get("/healthz").end is :status(200))
+      scene(ann_with_new_token())
+    },
+  )
+}
+
 // Two approved crews.
 const old_rows: List<Sql> = old_club + [
   """
@@ -49,27 +67,20 @@ const old_notice: List<Sql> = [
 ]
 
 test "the first release's outings can still be changed, launched and withdrawn" {
-  test_db.run(
-    main.main,
-    database.Migrations.steps[..first_release_steps],
-    settings: ["CAPTAIN_TOKEN={captain_token}"],
-    inserts: old_rows + old_notice,
-    () => {
-      ann = with_token("Ann", captain().post("/coaches/1/token", "").text_at("token"))
-      set_clock("2027-03-01T09:15:00Z")
-      expect ann.patch("/outings/2", plan([2, 1], starts_at: "2027-03-01T09:40:00Z"))
-          .int_at("revision")
-        == 2
-      _ = act(ann, 2, "ask")
-      expect approve(2, revision: 2).status() == 200
-      expect act(ann, 2, "launch").status() == 200
-      posted = post_river("amber")
-      expect posted.json_at("withdrawn_outing_ids") == "[1]"
-      expect posted.json_at("recalled_outing_ids") == "[2]"
-      told = ann.get("/notices")
-      expect ids(told) == [3, 2, 1] and told.text_at("items.0.state") == "launched"
-    },
-  )
+  with_upgrade(database.Migrations.steps[..first_release_steps], old_rows + old_notice, ann => {
+    set_clock("2027-03-01T09:15:00Z")
+    expect ann.patch("/outings/2", plan([2, 1], starts_at: "2027-03-01T09:40:00Z"))
+        .int_at("revision")
+      == 2
+    _ = act(ann, 2, "ask")
+    expect approve(2, revision: 2).status() == 200
+    expect act(ann, 2, "launch").status() == 200
+    posted = post_river("amber")
+    expect posted.json_at("withdrawn_outing_ids") == "[1]"
+    expect posted.json_at("recalled_outing_ids") == "[2]"
+    told = ann.get("/notices")
+    expect ids(told) == [3, 2, 1] and told.text_at("items.0.state") == "launched"
+  })
 }
 
 // The first is approved again, for 30 days ago, and the second for later today.
@@ -83,21 +94,14 @@ const left_over: List<Sql> = [
 ]
 
 test "an approval that an earlier release left over has expired" {
-  test_db.run(
-    main.main,
-    database.Migrations.steps[..steps_before_expiry],
-    settings: ["CAPTAIN_TOKEN={captain_token}", "CLUB_TIME_ZONE=Europe/London"],
-    inserts: old_rows + left_over,
-    () => {
-      ann = with_token("Ann", captain().post("/coaches/1/token", "").text_at("token"))
-      expect state_of(1) == "expired" and state_of(2) == "approved"
+  with_upgrade(database.Migrations.steps[..steps_before_expiry], old_rows + left_over, ann => {
+    expect state_of(1) == "expired" and state_of(2) == "approved"
 
-      // It was saved at startup, so the river's next post doesn't have to.
-      expect test_db.rows("select state from outing order by id") == [["expired"], ["approved"]]
-      expect post_river("amber").json_at("withdrawn_outing_ids") == "[2]"
-      expect state_of(1) == "expired" and ann.get("/notices").int_at("items.size") == 1
-    },
-  )
+    // It was saved at startup, so the river's next post doesn't have to.
+    expect test_db.rows("select state from outing order by id") == [["expired"], ["approved"]]
+    expect post_river("amber").json_at("withdrawn_outing_ids") == "[2]"
+    expect state_of(1) == "expired" and notice_count(ann) == 1
+  })
 }
 
 // Four outings of the same pair. The first two have launched, and the others are approved.
@@ -117,19 +121,8 @@ const before_slots: List<Sql> = [
 
 // Upgrades those at that time on 10 June.
 fn with_upgrade_at(time_of_day: Str, then: List<Sql> = [], scene: fn(TestClient)) {
-  test_db.run(
-    main.main,
-    database.Migrations.steps[..steps_before_slots],
-    autostart: false,
-    settings: ["CAPTAIN_TOKEN={captain_token}", "CLUB_TIME_ZONE=Europe/London"],
-    inserts: old_club + before_slots + then,
-    () => {
-      set_clock(june(10, time_of_day))
-      start([])
-      expect becomes_true(10s, () => captain().get("/healthz").end is :status(200))
-      scene(with_token("Ann", captain().post("/coaches/1/token", "").text_at("token")))
-    },
-  )
+  steps = database.Migrations.steps[..steps_before_slots]
+  with_upgrade(steps, old_club + before_slots + then, june(10, time_of_day), scene)
 }
 
 test "old outings get 90 minutes, and a launched one is returned if those are over" {
@@ -178,7 +171,7 @@ test "an old launch that's already unqualified is recalled when the river is nex
     expect captain().patch("/boats/1", `{"min_average_kg":71}`).status() == 200
     expect ann.get("/outings/2").json_at("recalled") == "false"
     expect post_river("black").json_at("recalled_outing_ids") == "[2]"
-    expect ann.get("/notices").int_at("items.size") == 1
+    expect notice_count(ann) == 1
   })
 }
 
@@ -226,13 +219,10 @@ test "an old recall is listed first, and its crew is recalled again like any oth
     each(("amber", "amber", "[]"), ("amber", "black", "[1]"), ("green", "amber", "[1]"))
 
   posted: List<Sql> = if then == "green" { ["update river set status = 'green'"] } else { [] }
-  test_db.run(
-    main.main,
+  with_upgrade(
     database.Migrations.steps[..steps_before_second_recalls],
-    settings: ["CAPTAIN_TOKEN={captain_token}"],
-    inserts: recalled_once + posted,
-    () => {
-      ann = with_token("Ann", captain().post("/coaches/1/token", "").text_at("token"))
+    recalled_once + posted,
+    ann => {
       told = ann.get("/notices")
       expect ids(told) == [3, 2, 1]
       expect told.text_at("items.2.sent_at") > told.text_at("items.0.sent_at")

@@ -1,7 +1,7 @@
 import server/scenarios
 import ./club {
-  act, add_coach, approve, approved, at_hour, captain, coxed_pair, expert, intermediate, lea,
-  novice, plan, post_river, refusal, requested, rob, state_of, with_club,
+  act, add_coach, approve, approved, at_hour, captain, coxed_pair, expert, intermediate, launched,
+  lea, notice_count, novice, plan, post_river, refusal, requested, rob, state_of, with_club,
 }
 
 with scenarios
@@ -14,8 +14,7 @@ test "a worsening river withdraws approval from just the waiting crews that no l
     intermediates = approved(ann, plan([intermediate, rob], starts_at: at_hour(16)))
     experts = approved(ann, plan([lea, rob, expert], coxed_pair, at_hour(18)))
     asking = requested(ann, plan([novice, rob]))
-    afloat = approved(ann, plan([novice, rob]))
-    _ = act(ann, afloat, "launch")
+    afloat = launched(ann, plan([novice, rob]))
 
     for (status, lost) in [
       ("green", ""),
@@ -29,7 +28,7 @@ test "a worsening river withdraws approval from just the waiting crews that no l
     }
 
     expect ann.get("/outings?state=withdrawn").int_at("items.size") == 5
-    expect ann.get("/notices").int_at("items.size") == 7  // Amber and black recalled the last.
+    expect notice_count(ann) == 7  // Amber and black recalled the last.
     expect state_of(asking) == "requested" and state_of(afloat) == "launched"
   })
 }
@@ -56,10 +55,10 @@ test "a coach is told why, and nobody else sees or dismisses the notice" {
     expect told.text_at("items.0.river") == "amber"
     expect told.json_at("items.0.problems") == `[{"code":"steerer_unqualified"}]`
 
-    expect bo.get("/notices").int_at("items.size") == 0
+    expect notice_count(bo) == 0
     expect bo.delete("/notices/1").status() == 404
     expect ann.delete("/notices/1").status() == 204
-    expect ann.get("/notices").int_at("items.size") == 0
+    expect notice_count(ann) == 0
   })
 }
 
