@@ -3,7 +3,11 @@ import json
 import random { Rng }
 import time
 import server/scenarios { Reply, TestClient }
-import ./club { act, add_coach, captain, give, ids, notice_pages, post_river, set_clock, with_club }
+import ../fitness { Weight }
+import ./club {
+  act, add_boat, add_coach, add_member, add_qualifications, boat_body, captain, give, ids,
+  notice_pages, post_river, set_clock, with_server,
+}
 import ./model { Flag, Hand, Hour, Model, Outing, Plan, Rower, Time, Verb, Who }
 
 with scenarios
@@ -65,16 +69,28 @@ data Both {
 }
 
 fn with_both(scene: fn(edit Both)) {
-  with_club(ann => {
-    boat = `{"name":"Tern","seats":["right","left"],"steering_seat":2,`
-      + `"min_average_kg":75,"max_average_kg":90}`
-    expect captain().post("/boats", boat).status() == 201
-    var both = Both { model: Model {}, clients: [ann, add_coach("Bo"), captain()] }
+  with_server(() => {
+    var both = Both { model: Model {}, clients: [add_coach("Ann"), add_coach("Bo"), captain()] }
+    add_records_of(both.model)
     both.match_clocks()
     for outing in first_outings { both.add_approved(outing) }
     expect both.model.outings.all(outing => outing.state == "approved")
     scene(edit both)
   })
+}
+
+fn add_records_of(model: Model) {
+  add_qualifications()
+  for rower in model.rowers {
+    _ = add_member("Rower", rower.hand?.name, Weight(rower.kilos), grade_id(rower.grade))
+  }
+
+  for hull in model.hulls {
+    seats = hull.oars.map(oar => oar?.name else "cox")
+    _ = add_boat(boat_body(seats, hull.helm + 1, hull.least, hull.most))
+  }
+
+  expect put_rules(model.needs).status() == 200 and post_river(model.flag.name).status() == 200
 }
 
 // ## Requests
@@ -95,6 +111,12 @@ fn end_of(plan: Plan) -> Text { instant(0, plan.end()) }
 
 fn grade_id(grade: Int) -> Int? {
   if grade == 0 { none } else { grade }
+}
+
+fn put_rules(needs: [Int]) -> Reply {
+  var body = json.object()
+  for flag in Flag.all { body = body.put(flag.name, grade_id(needs[Int(flag)])) }
+  captain().put("/river/rules", body.finish())
 }
 
 fn Both.at(self, recent: Recent) -> Int { @model.outings.size - 1 - recent }
@@ -177,9 +199,7 @@ fn Both.take_step(edit self, step: Step) {
     }
     :rules(green, amber, red, black) => {
       needs: List<Int> = [green, amber, red, black]
-      var body = json.object()
-      for flag in Flag.all { body = body.put(flag.name, grade_id(needs[Int(flag)])) }
-      reply = captain().put("/river/rules", body.finish())
+      reply = put_rules(needs)
       expect answer(reply) == @model.set_rules(needs)
       if reply.status() == 200 { @stop_crews(reply, before) }
     }
@@ -495,7 +515,7 @@ test "they agree through a spell in which the captain keeps giving more time" {
   set_time_limit(5m)
   var rng = random.new(3)
 
-  // Nora is out until 18:30, and is booked again a second before midnight.
+  // Member 1 is out until 18:30, and is booked again a second before midnight.
   var steps: List<Step> = [:act(:usual, 3, :launch), :extend_all(330), :extend_all(329)]
   for _ in 0..50 {
     step = likely_step(edit rng)

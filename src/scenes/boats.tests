@@ -1,24 +1,13 @@
-import json
 import server/scenarios
-import ./club { add_coach, captain, with_server }
+import ./club { add_coach, boat_body, captain, with_server }
 
 with scenarios
-
-fn boat(seats: [Str], steering_seat: Int, min_average_kg: Int = 70) -> Text {
-  json.object()
-    .put("name", "Heron")
-    .put("seats", seats)
-    .put("steering_seat", steering_seat)
-    .put("min_average_kg", min_average_kg)
-    .put("max_average_kg", 80)
-    .finish()
-}
 
 test "the captain adds a boat and changes its weight range, but not its seats" {
   with_server(() => {
     ann = add_coach("Ann")
-    expect ann.post("/boats", boat(["left", "right", "cox"], 3)).status() == 403
-    expect captain().post("/boats", boat(["left", "right", "cox"], 3)).status() == 201
+    expect ann.post("/boats", boat_body(["left", "right", "cox"], 3)).status() == 403
+    expect captain().post("/boats", boat_body(["left", "right", "cox"], 3)).status() == 201
 
     expect ann.patch("/boats/1", `{"max_average_kg":90}`).status() == 403
     expect captain().patch("/boats/1", `{"max_average_kg":85.5}`).status() == 200
@@ -32,13 +21,13 @@ test "the captain adds a boat and changes its weight range, but not its seats" {
 test "a boat that couldn't be rowed or steered is refused" {
   with_server(() => {
     for body in [
-      boat([], 1),
-      boat(["cox"], 1),
-      boat(["left", "right"], 0),
-      boat(["left", "right"], 3),
-      boat(["left", "right", "cox"], 1),
-      boat(["left", "cox", "cox"], 3),
-      boat(["left", "right"], 1, min_average_kg: 81),
+      boat_body([], 1),
+      boat_body(["cox"], 1),
+      boat_body(["left", "right"], 0),
+      boat_body(["left", "right"], 3),
+      boat_body(["left", "right", "cox"], 1),
+      boat_body(["left", "cox", "cox"], 3),
+      boat_body(["left", "right"], 1, min_average_kg: 81),
     ] {
       expect captain().post("/boats", body).status() == 400
     }

@@ -7,6 +7,7 @@ import server/db { Schema }
 import server/scenarios { Reply, TestClient, as_user, kill, move_clock, start }
 import server/test_db
 import ../database
+import ../fitness { Weight }
 import ../main
 
 pub const captain_token: Str = "the captain's token for tests"
@@ -57,6 +58,34 @@ pub fn add_qualifications() {
   ] {
     expect captain().post("/qualifications", body).status() == 201
   }
+}
+
+// Each of these two adds a record, and returns its id.
+pub fn add_member(name: Str, side: Str?, weight_kg: Weight, qualification_id: Int? = none) -> Int {
+  body = json.object()
+    .put("name", name)
+    .put("side", side)
+    .put("weight_kg", weight_kg)
+    .put("qualification_id", qualification_id)
+  captain().post("/members", body.finish()).int_at("id")
+}
+
+pub fn add_boat(body: Str) -> Int { captain().post("/boats", body).int_at("id") }
+
+pub fn boat_body(
+  seats: [Str],
+  steering_seat: Int = 1,
+  min_average_kg: Int = 70,
+  max_average_kg: Int = 80,
+  name: Str = "Tern",
+) -> Text {
+  json.object()
+    .put("name", name)
+    .put("seats", seats)
+    .put("steering_seat", steering_seat)
+    .put("min_average_kg", min_average_kg)
+    .put("max_average_kg", max_average_kg)
+    .finish()
 }
 
 pub fn post_river(status: Str) -> Reply {

@@ -55,7 +55,7 @@ pub fn Outing.is_over(self) -> Bool { @state is "launched" | "returned" | "cance
 
 pub data Notice { coach: Who, outing_id: Int, state: Text, flag: Flag, problems: Text }
 
-// It starts as the club that `with_club` sets up, with a third boat that's steered from seat 2.
+// The server is given these records to start with, so they're only written down here.
 pub data Model {
   today: Int = 1,
   hour: Hour = :just_in_time,

@@ -1,7 +1,7 @@
 // Writes that are sent again with the same Idempotency-Key.
 import server/scenarios { Reply, TestClient, kill, move_clock, served_routes, start }
 import server/test_db
-import ./club { act, captain, novice, plan, refusal, requested, rob, with_club }
+import ./club { act, boat_body, captain, novice, plan, refusal, requested, rob, with_club }
 
 with scenarios
 
@@ -17,7 +17,6 @@ fn by_coach(method: Str, route: Str, body: Str = "", id: Int = 1) -> Write {
 
 // Each of these works, in this order. Coach 2 is the one that they add.
 fn writes() -> List<Write> {
-  boat = `{"name":"Tern","seats":["left"],"steering_seat":1,"min_average_kg":1,"max_average_kg":9}`
   [
     by_captain("POST", "/coaches", `{"name":"Bo"}`),
     by_captain("POST", "/coaches/:id/token", id: 2),
@@ -27,7 +26,7 @@ fn writes() -> List<Write> {
     by_captain("POST", "/members", `{"name":"Cox","weight_kg":55}`),
     by_captain("PATCH", "/members/:id", `{"weight_kg":74}`),
     by_captain("PATCH", "/members/:id", `{"weight_kg":76}`),
-    by_captain("POST", "/boats", boat),
+    by_captain("POST", "/boats", boat_body(["left"])),
     by_captain("PATCH", "/boats/:id", `{"max_average_kg":85}`),
     by_captain("PATCH", "/boats/:id", `{"max_average_kg":90}`),
     by_coach("POST", "/outings", plan([novice, rob])),

@@ -1,6 +1,6 @@
 // What the captain is told of the crews that a change has stopped.
 import server/scenarios
-import ./club { act, approved, captain, plan, set_clock }
+import ./club { act, approved, boat_body, captain, plan, set_clock }
 import ./pairs { at, eve, heron, nora, plan_a, rob, sam, swift, with_pairs }
 
 with scenarios
@@ -47,8 +47,8 @@ test "the reply to a change of boat or member names the crews that it stops" {
 }
 
 test "adding or listing members and boats names no crews" {
-  boat = `{"name":"Tern","seats":["left"],"steering_seat":1,"min_average_kg":1,"max_average_kg":9}`
-  (path, body) = each(("/members", `{"name":"Cox","weight_kg":55}`), ("/boats", boat))
+  (path, body) =
+    each(("/members", `{"name":"Cox","weight_kg":55}`), ("/boats", boat_body(["left"])))
   with_pairs((_, _) => {
     for reply in [captain().post(path, body), captain().get(path)] {
       expect reply.status() < 300 and not reply.body.contains("outing_ids")

@@ -6,8 +6,9 @@ import server/scenarios
 import server/test_db
 import server/two_worlds
 import ./club {
-  act, add_coach, approved, at_hour, captain, commit, coxed_pair, drafted, expert, give,
-  intermediate, launched, lea, novice, novices_at, plan, post_river, requested, rob, with_club,
+  act, add_boat, add_coach, approved, at_hour, boat_body, captain, commit, coxed_pair, drafted,
+  expert, give, intermediate, launched, lea, novice, novices_at, plan, post_river, requested, rob,
+  with_club,
 }
 
 with scenarios
@@ -36,7 +37,7 @@ fn add_spare_experts() {
 }
 
 // Ann's outing is there for the other coaches to leave alone.
-fn with_server(scene: fn()) {
+fn with_spread_ids(scene: fn()) {
   with_club(ann => {
     add_spare_experts()
     spread_ids()
@@ -45,12 +46,11 @@ fn with_server(scene: fn()) {
   })
 }
 
-// Adds a boat with these seats, and returns its id.
-fn add_boat(seats: Str) -> Int {
-  boat = `{"name":"Tern","steering_seat":1,"min_average_kg":70,"max_average_kg":80,"seats":`
-    + seats
-    + `}`
-  captain().patch("/boats/{captain().post("/boats", boat).int_at("id")}", boat).int_at("id")
+// Adds a boat with these seats and saves it again, so that both routes have been seen to take them.
+// Returns its id.
+fn add_and_patch_boat(seats: [Str]) -> Int {
+  boat = boat_body(seats)
+  captain().patch("/boats/{add_boat(boat)}", boat).int_at("id")
 }
 
 // A coach who has a notice, and an outing in each state that a request can move it from.
@@ -68,8 +68,8 @@ fn set_up_coach(name: Str) -> Customer {
   _ = act(coach, back, "return")
 
   // Each coach has two of the spare experts, and a boat for each, so they're in nobody's way.
-  (afloat, afloat_boat) = (first_spare + 2 * (id - 1001), add_boat(`["left"]`))
-  (ashore, ashore_boat) = (afloat + 1, add_boat(`["right"]`))
+  (afloat, afloat_boat) = (first_spare + 2 * (id - 1001), add_and_patch_boat(["left"]))
+  (ashore, ashore_boat) = (afloat + 1, add_and_patch_boat(["right"]))
   _ = launched(coach, plan([afloat], afloat_boat))
   _ = approved(coach, plan([ashore], ashore_boat))
   _ = requested(coach, plan([ashore], ashore_boat, at_hour(12)))
@@ -78,7 +78,7 @@ fn set_up_coach(name: Str) -> Customer {
   _ = captain()
     .post("/qualifications", json.object().put("name", "Q{id}").put("level", id).finish())
   _ = captain().put("/river/rules", `{"green":1,"amber":2,"red":3,"black":null}`)
-  _ = add_boat(`["cox","left"]`)
+  _ = add_and_patch_boat(["cox", "left"])
   _ = coach.get("/members?after={coach.get("/members?limit=1").text_at("next")}")
   Customer {
     people: [coach],
@@ -103,7 +103,7 @@ fn set_up_coach(name: Str) -> Customer {
 test "a coach can't do the captain's work, or touch another coach's" {
   set_time_limit(10m)
   access_test.run(
-    with_server,
+    with_spread_ids,
     set_up_coach,
     [
       :shared("/qualifications"),
@@ -122,13 +122,13 @@ test "a coach can't do the captain's work, or touch another coach's" {
 
 test "no run of requests gets a 500" (seed: request_search.Seed) {
   set_time_limit(10m)
-  request_search.run(with_server, seed, set_up_coach, requests: 200)
+  request_search.run(with_spread_ids, seed, set_up_coach, requests: 200)
 }
 
 // A withdrawal is on the board for all to see, but a coach's list of notices is their own.
 test "nobody else can tell whether a coach has dismissed a notice" {
   set_time_limit(10m)
-  two_worlds.run(with_server, worlds => {
+  two_worlds.run(with_spread_ids, worlds => {
     (cy, bo) = (add_coach("Cy"), add_coach("Bo"))
     for at, coach in [cy, bo] { _ = approved(coach, novices_at(at_hour(12 + 2 * at))) }
     _ = post_river("amber")

@@ -4,7 +4,10 @@ import tasks
 import time
 import server/scenarios { Reply, TestClient, wait }
 import server/test_db
-import ./club { act, approved, captain, commit, plan, post_river, set_clock, state_of }
+import ./club {
+  act, add_boat, add_member, approved, boat_body, captain, commit, plan, post_river, set_clock,
+  state_of,
+}
 import ./pairs { at, plan_a, with_pairs }
 
 with scenarios
@@ -15,11 +18,8 @@ fn time_at(reply: Reply, path: Str) -> Moment {
 
 // The plan of a novice in a single, which both are added for.
 fn new_single() -> Text {
-  member = `{"name":"Solo","side":"left","weight_kg":75,"qualification_id":1}`
-  boat =
-    `{"name":"Tern","seats":["left"],"steering_seat":1,"min_average_kg":70,"max_average_kg":80}`
-  crew: List<Int?> = [captain().post("/members", member).int_at("id")]
-  plan(crew, captain().post("/boats", boat).int_at("id"), at("07:00:00"))
+  crew: List<Int?> = [add_member("Solo", "left", 75, 1)]
+  plan(crew, add_boat(boat_body(["left"])), at("07:00:00"))
 }
 
 test "no launch is dated after the river closed, and no notice before it" {
