@@ -6,7 +6,7 @@ import server/scenarios { Reply, TestClient }
 import ../fitness { Weight }
 import ./club {
   act, add_boat, add_coach, add_member, add_qualifications, boat_body, captain, give, ids,
-  notice_pages, post_river, set_clock, with_server,
+  notice_pages, post_river, put_rules, set_clock, with_server,
 }
 import ./model { Flag, Hand, Hour, Model, Outing, Plan, Rower, Time, Verb, Who }
 
@@ -90,7 +90,7 @@ fn add_records_of(model: Model) {
     _ = add_boat(boat_body(seats, hull.helm + 1, hull.least, hull.most))
   }
 
-  expect put_rules(model.needs).status() == 200 and post_river(model.flag.name).status() == 200
+  expect put_needs(model.needs).status() == 200 and post_river(model.flag.name).status() == 200
 }
 
 // ## Requests
@@ -113,10 +113,10 @@ fn grade_id(grade: Int) -> Int? {
   if grade == 0 { none } else { grade }
 }
 
-fn put_rules(needs: [Int]) -> Reply {
+fn put_needs(needs: [Int]) -> Reply {
   var body = json.object()
   for flag in Flag.all { body = body.put(flag.name, grade_id(needs[Int(flag)])) }
-  captain().put("/river/rules", body.finish())
+  put_rules(body.finish())
 }
 
 fn Both.at(self, recent: Recent) -> Int { @model.outings.size - 1 - recent }
@@ -199,7 +199,7 @@ fn Both.take_step(edit self, step: Step) {
     }
     :rules(green, amber, red, black) => {
       needs: List<Int> = [green, amber, red, black]
-      reply = put_rules(needs)
+      reply = put_needs(needs)
       expect answer(reply) == @model.set_rules(needs)
       if reply.status() == 200 { @stop_crews(reply, before) }
     }

@@ -1,16 +1,17 @@
 // Outings that want the same boat or people at once.
 import server/scenarios
 import ./club {
-  act, approve, approved, captain, clash, coxed_pair, drafted, expert, intermediate, june, lea,
-  novice, plan, post_river, problems_of, refusal, requested, set_clock, state_of, with_club,
+  act, approve, approved, at, captain, clash, drafted, eve, heron, june, kite, launched, lea, mia,
+  nora, novice_pair, plan, post_river, problems_of, refusal, requested, rob, sam, set_clock,
+  state_of, swift, with_club,
 }
-import ./pairs { at, eve, heron, nora, plan_a, rob, sam, swift, with_pairs }
 
 with scenarios
 
 test "an outing shows each booking that it clashes with, and isn't approved while it has any" {
-  with_pairs((ann, bo) => {
-    a = approved(ann, plan_a())
+  with_club((ann, bo) => {
+    set_clock(at("05:00:00"))
+    a = approved(ann, novice_pair())
     b = requested(bo, plan([eve, sam], swift, at("08:29:59")))
     c = requested(bo, plan([eve, rob], heron, at("06:00:00"), 61))
     expect problems_of(b) == `[{"code":"double_booked","outing_id":1,"boat":true,"seats":[]}]`
@@ -19,10 +20,10 @@ test "an outing shows each booking that it clashes with, and isn't approved whil
       expect refusal(approve(id)) == "409 double_booked" and state_of(id) == "requested"
     }
 
-    d = approved(bo, plan([nora, rob], swift, at("08:30:00")))
+    d = approved(bo, novice_pair(at("08:30:00")))
     expect problems_of(b) == "[{clash(a, true, [])},{clash(d, true, [])}]"
     expect problems_of(a) == "[]" and problems_of(d) == "[]"
-    expect problems_of(drafted(bo, plan([nora, rob], swift, at("06:00:00"), 60))) == "[]"
+    expect problems_of(drafted(bo, novice_pair(at("06:00:00"), 60))) == "[]"
 
     // A withdrawn outing books nothing.
     expect post_river("amber").json_at("withdrawn_outing_ids") == "[{a},{d}]"
@@ -39,21 +40,19 @@ test "an outing shows each booking that it clashes with, and isn't approved whil
 }
 
 test "a cox is booked too, and a clash gives the outing's own seats" {
-  with_club(ann => {
-    coxed = approved(ann, plan([lea, intermediate, expert], coxed_pair, minutes: 720))
-    late = "2027-03-01T21:14:59Z"
-    expect problems_of(drafted(ann, plan([expert, novice], 1, late)))
+  with_club((ann, _) => {
+    coxed = approved(ann, plan([lea, eve, mia], kite, minutes: 720))
+    late = at("18:59:59")
+    expect problems_of(drafted(ann, plan([mia, sam], swift, late)))
       == "[{clash(coxed, false, [1])}]"
-    expect problems_of(drafted(ann, plan([expert, none, intermediate], coxed_pair, late)))
+    expect problems_of(drafted(ann, plan([mia, none, eve], kite, late)))
       == `[{"code":"empty_seat","seat":2},` + "{clash(coxed, true, [1, 3])}]"
   })
 }
 
 test "a launched crew keeps its booking until it's returned" {
-  with_pairs((ann, bo) => {
-    a = approved(ann, plan_a())
-    set_clock(at("07:00:00"))
-    _ = act(ann, a, "launch")
+  with_club((ann, bo) => {
+    a = launched(ann, novice_pair())
     f = requested(bo, plan([nora, eve], swift, at("07:30:00")))
     expect refusal(approve(f)) == "409 double_booked"
       and problems_of(f) == "[{clash(a, true, [1])}]"
@@ -67,8 +66,8 @@ test "a launched crew keeps its booking until it's returned" {
 
 test "a booking past midnight ends with its day, unless it has launched" {
   is_launched = each(false, true)
-  with_pairs((ann, bo) => {
-    j = approved(ann, plan([nora, rob], swift, at("23:30:00")))
+  with_club((ann, bo) => {
+    j = approved(ann, novice_pair(at("23:30:00")))
     k = requested(bo, plan([eve, sam], swift, june(11, "00:15:00")))
     set_clock(at("23:59:59"))
     if is_launched { _ = act(ann, j, "launch") }

@@ -1,24 +1,32 @@
-// Helpers for the tests that run the real server, beside an empty database, on a simulated network
-// and a clock that starts on 2027-03-01 just after 09:00 UTC.
+// The club that the scenes share, and all of their common helpers. A scene runs the real server and
+// Postgres, on a simulated network and clock.
 import json
 import sql
 import time
 import server/db { Schema }
-import server/scenarios { Reply, TestClient, as_user, kill, move_clock, start }
+import server/scenarios { Reply, TestClient, as_user, move_clock }
 import server/test_db
 import ../database
 import ../fitness { Weight }
 import ../main
 
+// ## The server
+
 pub const captain_token: Str = "the captain's token for tests"
 
-pub fn with_server(scene: fn()) {
+// Its database is empty, and its clock starts on 1 March 2027 at 09:00 UTC.
+pub fn with_server(settings: List<Text> = [], scene: fn()) {
   test_db.run(
     main.main,
     database.Migrations.steps,
-    settings: ["CAPTAIN_TOKEN={captain_token}"],
+    settings: settings + ["CAPTAIN_TOKEN={captain_token}"],
     scene,
   )
+}
+
+// Moves the clock to that instant. It runs on from there, and a request takes about 50 ms.
+pub fn set_clock(to: Str) {
+  move_clock((time.parse(to) else panic("it's a time")) - Clock.now())
 }
 
 // Goes round the routes, and sends these straight to the database in one transaction.
@@ -49,12 +57,18 @@ pub fn ann_with_new_token() -> TestClient {
 // The status and the error's code, as in "409 taken".
 pub fn refusal(reply: Reply) -> Text { "{reply.status()} {reply.text_at("code")}" }
 
-// Their ids are 1, 2 and 3, from the lowest to the highest.
+// ## The captain's records
+
+pub const novice = 1
+pub const expert = 2
+pub const master = 3
+
+// No level is the same as an id, so that one can't pass for the other.
 pub fn add_qualifications() {
   for body in [
     `{"name":"Novice","level":10}`,
-    `{"name":"Intermediate","level":20}`,
-    `{"name":"Expert","level":30}`,
+    `{"name":"Expert","level":20}`,
+    `{"name":"Master","level":30}`,
   ] {
     expect captain().post("/qualifications", body).status() == 201
   }
@@ -88,75 +102,75 @@ pub fn boat_body(
     .finish()
 }
 
+pub fn put_rules(body: Str) -> Reply { captain().put("/river/rules", body) }
+
 pub fn post_river(status: Str) -> Reply {
   captain().put("/river", json.object().put("status", status).finish())
 }
 
-// The ids of the members that `with_club` adds. All but Heavy weigh what both boats ask for.
-pub const novice = 1  // These three take either side, and hold the qualification of their name.
-pub const intermediate = 2
-pub const expert = 3
-pub const lea = 4    // left
-pub const rob = 5    // right
-pub const heavy = 6  // right
+// ## The club
+// It's README.md's example, with more people and boats.
 
-// The boat with id 1 is a pair, steered from seat 1, on the left. The other has a cox in seat 3.
-pub const coxed_pair = 2
+pub const nora = 1
+pub const rob = 2
+pub const eve = 3
+pub const sam = 4
+pub const mia = 5
+pub const lea = 6
+pub const hugo = 7
 
-// Runs a scene at a club whose river is green. Green needs a novice, amber an intermediate and red
-// an expert, and black is closed. The scene is given Ann, who is coach 1.
-pub fn with_club(scene: fn(TestClient)) {
-  with_server(() => {
-    add_qualifications()
-    for body in [
-      `{"name":"Nora","side":"either","weight_kg":75,"qualification_id":1}`,
-      `{"name":"Ivy","side":"either","weight_kg":75,"qualification_id":2}`,
-      `{"name":"Eli","side":"either","weight_kg":75,"qualification_id":3}`,
-      `{"name":"Lea","side":"left","weight_kg":70}`,
-      `{"name":"Rob","side":"right","weight_kg":80}`,
-      `{"name":"Heavy","side":"right","weight_kg":100}`,
-    ] {
-      expect captain().post("/members", body).status() == 201
-    }
+pub const swift = 1
+pub const heron = 2
+pub const kite = 3
 
-    for rigging in [
-      `"name":"Swift","seats":["left","right"],"steering_seat":1`,
-      `"name":"Heron","seats":["left","right","cox"],"steering_seat":3`,
-    ] {
-      body = `{"min_average_kg":70,"max_average_kg":80,` + rigging + `}`
-      expect captain().post("/boats", body).status() == 201
-    }
+// The river is green, which needs a Novice. Amber and red need an Expert, and black is closed.
+// Returns Ann and Bo, who are coaches 1 and 2.
+pub fn set_up_club() -> (TestClient, TestClient) {
+  add_qualifications()
+  expect add_member("Nora", "left", 71.5, novice) == nora
+  expect add_member("Rob", "either", 80) == rob
+  expect add_member("Eve", "either", 72, expert) == eve
+  expect add_member("Sam", "either", 75) == sam
+  expect add_member("Mia", "either", 75, master) == mia
+  expect add_member("Lea", "left", 70) == lea
+  expect add_member("Hugo", "right", 100) == hugo
 
-    rules = `{"green":1,"amber":2,"red":3,"black":null}`
-    expect captain().put("/river/rules", rules).status() == 200
-    expect post_river("green").status() == 200
-    scene(add_coach("Ann"))
+  expect add_boat(boat_body(["left", "right"], name: "Swift")) == swift
+  expect add_boat(boat_body(["left", "right"], name: "Heron")) == heron
+  expect add_boat(boat_body(["left", "right", "cox"], steering_seat: 3, name: "Kite")) == kite
+
+  expect put_rules(`{"green":1,"amber":2,"red":2,"black":null}`).status() == 200
+  expect post_river("green").status() == 200
+  (add_coach("Ann"), add_coach("Bo"))
+}
+
+// Runs a scene at that club, in London, at 07:00 on 10 June 2027. The scene is given Ann and Bo.
+pub fn with_club(scene: fn(TestClient, TestClient)) {
+  with_server(["CLUB_TIME_ZONE=Europe/London"], () => {
+    set_clock(at("07:00:00"))
+    (ann, bo) = set_up_club()
+    scene(ann, bo)
   })
 }
 
-// Moves the clock to that instant. It runs on from there, and a request takes about 50 ms.
-pub fn set_clock(to: Str) {
-  move_clock((time.parse(to) else panic("it's a time")) - Clock.now())
+// For a scene in which every status has to need more than the last.
+pub fn require_master_at_red() {
+  expect put_rules(`{"green":1,"amber":2,"red":3,"black":null}`).status() == 200
 }
 
 // A time on a day of June 2027 in London, which is then an hour ahead of UTC.
 pub fn june(day: Int, time_of_day: Str) -> Text { "2027-06-{day.zero_pad(2)}T{time_of_day}+01:00" }
 
-// The same club, in London, at 09:00 on 10 June.
-pub fn with_london_club(scene: fn(TestClient)) {
-  with_club(ann => {
-    kill()
-    set_clock(june(10, "09:00:00"))
-    start(["CLUB_TIME_ZONE=Europe/London"])
-    scene(ann)
-  })
-}
+// A time on the day that `with_club` begins on.
+pub fn at(time_of_day: Str) -> Text { june(10, time_of_day) }
 
-// Unless it's given another start, it's near enough to launch as soon as it's approved.
+// ## Outings
+
+// Unless it's given another start, it can launch as soon as it's approved.
 pub fn plan(
   crew: [Int?],
-  boat_id: Int = 1,
-  starts_at: Str = "2027-03-01T09:15:00Z",
+  boat_id: Int = swift,
+  starts_at: Str = at("07:00:00"),
   minutes: Int? = none,
 ) -> Text {
   var body = json.object().put("boat_id", boat_id).put("starts_at", starts_at).put("crew", crew)
@@ -164,16 +178,13 @@ pub fn plan(
   body.finish()
 }
 
-// That hour of 1 March, which is the day that the clock starts on.
-pub fn at_hour(hour: Int) -> Text { "2027-03-01T{hour.zero_pad(2)}:00:00Z" }
-
-// A pair that a green river allows, and an amber one doesn't.
-pub fn novices_at(starts_at: Str, minutes: Int? = none) -> Text {
-  plan([novice, rob], starts_at: starts_at, minutes: minutes)
+// A crew that a green river allows, and an amber one doesn't.
+pub fn novice_pair(starts_at: Str = at("07:00:00"), minutes: Int? = none) -> Text {
+  plan([nora, rob], swift, starts_at, minutes)
 }
 
-// From 18:00 on 10 June until 01:00, so that its day ends before its slot does.
-pub fn overnight_novices() -> Text { novices_at(june(10, "18:00:00"), 420) }
+// From 18:00 until 01:00, so that its day ends before its slot does.
+pub fn overnight_pair() -> Text { novice_pair(at("18:00:00"), 420) }
 
 // Each of these four returns the id of a new outing.
 pub fn drafted(coach: TestClient, body: Str) -> Int { coach.post("/outings", body).int_at("id") }
@@ -234,6 +245,8 @@ pub fn clash(outing_id: Int, boat: Bool, seats: [Int]) -> Text {
 pub fn ids(page: Reply) -> List<Int> {
   List.filled_by(page.int_at("items.size"), at => page.int_at("items.{at}.id"))
 }
+
+// ## Notices
 
 pub fn notice_count(coach: TestClient) -> Int { coach.get("/notices").int_at("items.size") }
 

@@ -2,8 +2,8 @@ import tasks
 import server/scenarios { Reply, anonymous, kill, start, wait }
 import server/test_db
 import ./club {
-  add_coach, ann_with_new_token, approved, captain, coxed_pair, expert, intermediate, launched, lea,
-  novice, plan, post_river, refusal, rob, state_of, with_club, with_server, with_token,
+  add_coach, ann_with_new_token, approved, captain, eve, kite, launched, lea, mia, novice_pair,
+  plan, post_river, refusal, rob, sam, state_of, with_club, with_server, with_token,
 }
 
 with scenarios
@@ -13,7 +13,7 @@ test "only the captain adds a coach" {
     body = `{"name":"Bo"}`
     expect add_coach("Ann").post("/coaches", body).status() == 403
     expect anonymous().post("/coaches", body).status() == 401
-    expect with_token("Eve", "a guess").post("/coaches", body).status() == 401
+    expect with_token("stranger", "a guess").post("/coaches", body).status() == 401
     expect captain().post("/coaches", `{"name":" "}`).status() == 400
     expect captain().post("/coaches", body).status() == 201
   })
@@ -35,8 +35,8 @@ test "a token stops working once it's replaced or revoked" {
 }
 
 test "a launch that's still being sent when its token is revoked doesn't go through" {
-  with_club(ann => {
-    id = approved(ann, plan([novice, rob]))
+  with_club((ann, _) => {
+    id = approved(ann, novice_pair())
     slow = ann.with_slow_body(2s)
     (launch, _) = tasks.all(
       () => slow.post("/outings/{id}/launch", "\{ }"),
@@ -62,8 +62,8 @@ test "once the captain is told that a token has ended, nothing more is saved wit
   set_time_limit(2m)
   ending = each("POST", "DELETE")  // replacing it, or revoking it
   (method, path, body) = each(
-    ("POST", "/outings", plan([expert, rob])),
-    ("PATCH", "/outings/2", plan([novice, rob])),
+    ("POST", "/outings", plan([mia, rob])),
+    ("PATCH", "/outings/2", novice_pair()),
     ("POST", "/outings/1/ask", "\{ }"),
     ("POST", "/outings/2/launch", "\{ }"),
     ("POST", "/outings/3/return", "\{ }"),
@@ -71,11 +71,11 @@ test "once the captain is told that a token has ended, nothing more is saved wit
     ("DELETE", "/notices/1", "\{ }"),
   )
 
-  with_club(ann => {
-    _ = approved(ann, plan([novice, rob]))
+  with_club((ann, _) => {
+    _ = approved(ann, novice_pair())
     _ = post_river("amber")
-    _ = approved(ann, plan([expert, rob]))
-    _ = launched(ann, plan([lea, novice, intermediate], coxed_pair))
+    _ = approved(ann, plan([mia, rob]))
+    _ = launched(ann, plan([lea, sam, eve], kite))
     before = coaches_rows()
     (late, _) = tasks.all(
       () => ann.with_slow_body(2s).call(method, path, body),
@@ -94,12 +94,11 @@ test "once the captain is told that a token has ended, nothing more is saved wit
 }
 
 test "a retry under a coach's new token isn't done twice, and each coach has keys of their own" {
-  with_club(ann => {
-    add = plan([novice, rob])
+  with_club((ann, bo) => {
+    add = novice_pair()
     expect ann.with_header("idempotency-key", "k").post("/outings", add).int_at("id") == 1
     renewed = ann_with_new_token()
     expect renewed.with_header("idempotency-key", "k").post("/outings", add).int_at("id") == 1
-    bo = add_coach("Bo")
     expect bo.with_header("idempotency-key", "k").post("/outings", add).int_at("id") == 2
   })
 }
@@ -116,7 +115,7 @@ fn has_working_token(reply: Reply) -> Bool {
 }
 
 test "a repeated request for a token neither replaces it nor undoes its revocation" {
-  with_club(_ => {
+  with_club((_, _) => {
     first = new_token("k")
     expect refusal(new_token("k")) == "409 already_done"
     kill()
@@ -136,7 +135,7 @@ test "a repeated request for a token neither replaces it nor undoes its revocati
 
 test "of two requests for a token that are sent together with one key, just one is done" {
   set_time_limit(5m)
-  with_club(_ => {
+  with_club((_, _) => {
     (one, two) = simulate(only: [], () => { tasks.all(() => new_token("n"), () => new_token("n")) })
     (done, repeat) = if one.status() == 201 { (one, two) } else { (two, one) }
     expect refusal(repeat) == "409 already_done" and has_working_token(done)

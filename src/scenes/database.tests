@@ -3,9 +3,8 @@ import error
 import sql
 import server/scenarios
 import ./club {
-  act, add_coach, approve, approved, at_hour, captain, commit, coxed_pair, drafted, expert,
-  intermediate, launched, lea, notice_count, novice, plan, post_river, refusal, requested, rob,
-  state_of, with_club,
+  act, approve, approved, at, captain, commit, drafted, eve, kite, launched, lea, mia, nora,
+  notice_count, novice_pair, plan, post_river, refusal, requested, rob, state_of, swift, with_club,
 }
 
 with scenarios
@@ -21,8 +20,8 @@ fn outcome(statement: sql.Statement) -> Text { outcome_of_all([statement]) }
 fn expect_refused(statement: sql.Statement, rule: Str) { expect outcome(statement).contains(rule) }
 
 test "the database never lets an approved crew be unfit" {
-  with_club(ann => {
-    _ = approved(ann, plan([novice, rob]))
+  with_club((ann, _) => {
+    _ = approved(ann, novice_pair())
     expect_refused("update river set status = 'amber'", "approved_steerer_is_qualified")
     expect_refused("update river set status = 'black'", "approved_steerer_is_qualified")
     expect_refused("update river_rule set qualification_id = 3", "approved_steerer_is_qualified")
@@ -30,15 +29,15 @@ test "the database never lets an approved crew be unfit" {
     expect_refused("update member set side = 'left'", "approved_seats_are_suited")
     expect_refused("update member set side = null", "approved_seats_are_suited")
     expect_refused("update member set weight_kg = 80.1", "approved_weight_fits")
-    expect_refused("update boat set min_average_kg = 77.6", "approved_weight_fits")
+    expect_refused("update boat set min_average_kg = 75.8", "approved_weight_fits")
     expect outcome("update member set weight_kg = 80") == ""
   })
 }
 
 test "the database never lets a crew skip asking" {
-  with_club(ann => {
-    waiting = approved(ann, plan([novice, rob]))
-    draft = drafted(ann, plan([novice, rob], starts_at: at_hour(12)))
+  with_club((ann, _) => {
+    waiting = approved(ann, novice_pair())
+    draft = drafted(ann, novice_pair(at("12:00:00")))
     expect_refused("update outing set state = 'approved' where id = {draft}", "moves_in_order")
     expect_refused("update outing set state = 'launched' where id = {draft}", "moves_in_order")
     expect_refused(
@@ -56,8 +55,8 @@ test "the database never lets a crew skip asking" {
 }
 
 test "the database never lets a boat or a slot change under the same revision" {
-  with_club(ann => {
-    _ = drafted(ann, plan([novice, none]))
+  with_club((ann, _) => {
+    _ = drafted(ann, plan([nora, none]))
     expect_refused("update outing set boat_id = 2", "changed_outing_is_revised")
     expect_refused("update outing set starts_at = now()", "changed_outing_is_revised")
     expect_refused("update outing set minutes = 60", "changed_minutes_are_revised")
@@ -76,8 +75,8 @@ fn revision_after(statement: sql.Statement) -> Int {
 }
 
 test "the revision goes up once in each transaction that fills or empties a seat" {
-  with_club(ann => {
-    for _ in 0..2 { _ = drafted(ann, plan([novice, none])) }
+  with_club((ann, _) => {
+    for _ in 0..2 { _ = drafted(ann, plan([nora, none])) }
     expect revision_after("insert into seat values (2, 2, 5)") == 1
     expect revision_after("insert into seat values (1, 2, 5)") == 2
     expect revision_after("delete from seat") == 3
@@ -89,7 +88,7 @@ test "the revision goes up once in each transaction that fills or empties a seat
 
     _ = act(ann, 1, "ask")
     expect refusal(approve(1, revision: 3)) == "409 crew_changed"
-    expect ann.patch("/outings/1", plan([novice, rob])).int_at("revision") == 5
+    expect ann.patch("/outings/1", novice_pair()).int_at("revision") == 5
   })
 }
 
@@ -103,14 +102,14 @@ fn notice_to(coach_id: Int, state: Str = "withdrawn", outing_id: Int = 1) -> sql
 }
 
 test "the database never withdraws a crew that's still fit" {
-  with_club(ann => {
-    _ = approved(ann, plan([lea, rob, novice], coxed_pair))
+  with_club((ann, _) => {
+    _ = approved(ann, plan([lea, rob, nora], kite))
     harmless: List<sql.Statement> = [
       "update river set status = 'green'",
       "update river_rule set qualification_id = null where status <> 'green'",
       "update boat set min_average_kg = 75, max_average_kg = 75",
       "update member set side = 'either'",
-      "update member set side = null, weight_kg = 40 where id = {novice}",
+      "update member set side = null, weight_kg = 40 where id = {nora}",
     ]
 
     for change in harmless {
@@ -123,8 +122,8 @@ test "the database never withdraws a crew that's still fit" {
 }
 
 test "the database never launches an unfit crew, even one that's approved in the same commit" {
-  with_club(ann => {
-    _ = requested(ann, plan([lea, rob, novice], coxed_pair))
+  with_club((ann, _) => {
+    _ = requested(ann, plan([lea, rob, nora], kite))
     harmful: List<sql.Statement> = [
       "update river set status = 'amber'",
       "update river set status = 'black'",
@@ -145,8 +144,8 @@ test "the database never launches an unfit crew, even one that's approved in the
 }
 
 test "the database never lets an approval be lost quietly" {
-  with_club(ann => {
-    _ = approved(ann, plan([novice, rob]))
+  with_club((ann, _) => {
+    _ = approved(ann, novice_pair())
     expect_refused(move_to("draft"), "outing_steps_back_in_order")
     expect_refused(move_to("requested"), "outing_steps_back_in_order")
 
@@ -159,8 +158,8 @@ test "the database never lets an approval be lost quietly" {
 }
 
 test "the database only lets a request or an approval expire, and never lets it come back" {
-  with_club(ann => {
-    id = drafted(ann, plan([novice, rob]))
+  with_club((ann, _) => {
+    id = drafted(ann, novice_pair())
     expect_refused(move_to("expired"), "outing_expires_in_order")
     _ = act(ann, id, "ask")
     expect outcome(move_to("expired")) == ""
@@ -171,9 +170,8 @@ test "the database only lets a request or an approval expire, and never lets it 
 }
 
 test "the database never withdraws an approval without a new notice to the crew's own coach" {
-  with_club(ann => {
-    _ = add_coach("Bo")
-    id = approved(ann, plan([novice, rob]))
+  with_club((ann, _) => {
+    id = approved(ann, novice_pair())
     _ = post_river("amber")  // This leaves Ann a notice of the same outing, at the same revision.
     _ = post_river("green")
     _ = act(ann, id, "ask")
@@ -196,8 +194,8 @@ test "the database never withdraws an approval without a new notice to the crew'
 }
 
 test "the database only lets a launched outing be returned, and keeps its times" {
-  with_club(ann => {
-    id = approved(ann, plan([novice, rob]))
+  with_club((ann, _) => {
+    id = approved(ann, novice_pair())
     expect_refused(move_to("returned"), "state_moves_in_order")
     expect_refused("update outing set state = 'canceled', launched_at = now()", "recorded_once")
     _ = act(ann, id, "launch")
@@ -215,15 +213,15 @@ test "the database only lets a launched outing be returned, and keeps its times"
 
 test "the database never approves a crew whose boat or people are booked" {
   is_launched = each(false, true)
-  with_club(ann => {
-    booked = approved(ann, plan([novice, rob], minutes: 720))
+  with_club((ann, _) => {
+    booked = approved(ann, novice_pair(at("07:15:00"), 720))
     if is_launched { _ = act(ann, booked, "launch") }
     for (body, is_free) in [
-      (plan([expert, intermediate], 1, "2027-03-01T21:14:59Z"), false),
-      (plan([lea, intermediate, novice], coxed_pair, at_hour(9), 16), false),
-      (plan([lea, intermediate, novice], coxed_pair, at_hour(9), 15), true),
-      (plan([lea, intermediate, expert], coxed_pair, at_hour(12)), true),
-      (plan([novice, rob], 1, "2027-03-01T21:15:00Z"), true),
+      (plan([mia, eve], swift, at("19:14:59")), false),
+      (plan([lea, eve, nora], kite, at("07:00:00"), 16), false),
+      (plan([lea, eve, nora], kite, at("07:00:00"), 15), true),
+      (plan([lea, eve, mia], kite, at("12:00:00")), true),
+      (novice_pair(at("19:15:00")), true),
     ] {
       found = outcome("update outing set state = 'approved' where id = {requested(ann, body)}")
       expect if is_free { found == "" } else { found.contains("new_approval_has_no_clash") }
@@ -232,12 +230,12 @@ test "the database never approves a crew whose boat or people are booked" {
 }
 
 test "the database never launches a boat or a person that's still out" {
-  with_club(ann => {
-    _ = launched(ann, plan([novice, rob]))
+  with_club((ann, _) => {
+    _ = launched(ann, novice_pair())
     for (body, is_ashore) in [
-      (plan([expert, intermediate], 1, at_hour(12)), false),
-      (plan([lea, intermediate, novice], coxed_pair, at_hour(14)), false),
-      (plan([lea, intermediate, expert], coxed_pair, at_hour(16)), true),
+      (plan([mia, eve], swift, at("12:00:00")), false),
+      (plan([lea, eve, nora], kite, at("14:00:00")), false),
+      (plan([lea, eve, mia], kite, at("16:00:00")), true),
     ] {
       found = outcome("update outing set state = 'launched' where id = {approved(ann, body)}")
       expect if is_ashore { found == "" } else { found.contains("new_launch_is_not_still_out") }
@@ -246,8 +244,8 @@ test "the database never launches a boat or a person that's still out" {
 }
 
 test "the database recalls just the crews that don't qualify, for good, and with a notice" {
-  with_club(ann => {
-    _ = launched(ann, plan([novice, rob]))
+  with_club((ann, _) => {
+    _ = launched(ann, novice_pair())
     worsen: sql.Statement = "update river set status = 'amber'"
     recall: sql.Statement = "update outing set is_recalled = true"
     told = notice_to(1, "launched")
@@ -267,8 +265,8 @@ test "the database recalls just the crews that don't qualify, for good, and with
 }
 
 test "the database only lets a crew be recalled again while it doesn't qualify" {
-  with_club(ann => {
-    _ = launched(ann, plan([novice, rob]))
+  with_club((ann, _) => {
+    _ = launched(ann, novice_pair())
     for status in ["amber", "green"] { _ = post_river(status) }
     told = notice_to(1, "launched")
     expect_refused(told, "recall_notice_is_of_unqualified_crew")
@@ -277,9 +275,9 @@ test "the database only lets a crew be recalled again while it doesn't qualify" 
 }
 
 test "the database only gives more time to a crew that's out and hasn't been recalled" {
-  with_club(ann => {
+  with_club((ann, _) => {
     longer: sql.Statement = "update outing set minutes = minutes + 1"
-    id = approved(ann, plan([novice, rob]))
+    id = approved(ann, novice_pair())
     expect_refused("update outing set minutes = 91, state = 'launched'", "revised_or_extended")
     _ = act(ann, id, "launch")
     expect_refused("update outing set minutes = 89", "revised_or_extended")
@@ -297,13 +295,13 @@ test "the database only gives more time to a crew that's out and hasn't been rec
 
 test "the database never gives more time for which the boat or a person is booked" {
   (next, is_free) = each(
-    (plan([expert, intermediate], 1, at_hour(11)), false),
-    (plan([lea, intermediate, novice], coxed_pair, at_hour(11)), false),
-    (plan([lea, intermediate, expert], coxed_pair, at_hour(11)), true),
+    (plan([mia, eve], swift, at("08:45:00")), false),
+    (plan([lea, eve, nora], kite, at("08:45:00")), false),
+    (plan([lea, eve, mia], kite, at("08:45:00")), true),
   )
 
-  with_club(ann => {
-    _ = launched(ann, plan([novice, rob]))
+  with_club((ann, _) => {
+    _ = launched(ann, novice_pair())
     _ = approved(ann, next)
     expect outcome("update outing set minutes = 105 where id = 1") == ""
     found = outcome("update outing set minutes = 106 where id = 1")

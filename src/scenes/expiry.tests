@@ -1,34 +1,34 @@
 // What becomes of an outing when its day ends.
 import server/scenarios { TestClient, kill, start }
 import ./club {
-  act, approve, approved, captain, drafted, ids, june, listed, notice_count, novices_at,
-  overnight_novices, post_river, refusal, requested, set_clock, state_of, with_london_club,
+  act, approve, approved, at, captain, drafted, ids, june, listed, notice_count, novice_pair,
+  overnight_pair, post_river, refusal, requested, set_clock, state_of, with_club,
 }
 
 with scenarios
 
 test "an outing of 30 days ago isn't put before the captain" {
-  with_london_club(ann => {
-    id = drafted(ann, novices_at("2027-05-11T18:00:00+01:00"))
+  with_club((ann, _) => {
+    id = drafted(ann, novice_pair("2027-05-11T18:00:00+01:00"))
     expect refusal(act(ann, id, "ask")) == "409 day_over"
   })
 }
 
 test "a draft may have any date, and may ask for an earlier hour of today" {
-  with_london_club(ann => {
+  with_club((ann, _) => {
     set_clock(june(11, "09:00:00"))
-    yesterday = drafted(ann, novices_at(june(10, "23:59:59")))
+    yesterday = drafted(ann, novice_pair(at("23:59:59")))
     expect refusal(act(ann, yesterday, "ask")) == "409 day_over"
     expect state_of(yesterday) == "draft"
 
-    today = approved(ann, novices_at(june(11, "00:00:00"), 720))
+    today = approved(ann, novice_pair(june(11, "00:00:00"), 720))
     expect act(ann, today, "launch").text_at("state") == "launched"
   })
 }
 
 test "an approval that was never used raises no false alarm on a later day" {
-  with_london_club(ann => {
-    id = approved(ann, novices_at(june(10, "18:00:00")))
+  with_club((ann, _) => {
+    id = approved(ann, novice_pair(at("18:00:00")))
     set_clock(june(11, "09:00:00"))
     expect post_river("amber").json_at("withdrawn_outing_ids") == "[]"
     expect notice_count(ann) == 0
@@ -43,12 +43,12 @@ const draft = 3
 const next_morning = 4
 
 fn with_four_outings(scene: fn(TestClient)) {
-  with_london_club(ann => {
-    evening = overnight_novices()
+  with_club((ann, _) => {
+    evening = overnight_pair()
     expect approved(ann, evening) == unused
     expect requested(ann, evening) == asking
     expect drafted(ann, evening) == draft
-    expect approved(ann, novices_at(june(11, "07:00:00"))) == next_morning
+    expect approved(ann, novice_pair(june(11, "07:00:00"))) == next_morning
     scene(ann)
   })
 }
@@ -61,12 +61,12 @@ fn states() -> List<Text> {
 test "a request and an approval expire at the club's midnight, with nothing saved" {
   is_stopped = each(false, true)
   with_four_outings(ann => {
-    set_clock(june(10, "23:59:59"))
+    set_clock(at("23:59:59"))
     expect states() == ["approved", "requested", "draft", "approved"] and listed("expired") == []
 
     if is_stopped { kill() }
     set_clock(june(11, "00:00:00"))
-    if is_stopped { start(["CLUB_TIME_ZONE=Europe/London"]) }
+    if is_stopped { start([]) }
     for id in [unused, asking] {
       shown = ann.get("/outings/{id}")
       expect shown.text_at("state") == "expired" and shown.int_at("revision") == 1
@@ -99,7 +99,7 @@ test "an expired outing isn't withdrawn, and can only be changed or canceled" {
 
     expect refusal(act(ann, draft, "ask")) == "409 day_over" and state_of(draft) == "draft"
     expect ann.patch("/outings/{unused}", "\{}").text_at("state") == "expired"
-    moved = ann.patch("/outings/{unused}", novices_at(june(12, "18:00:00")))
+    moved = ann.patch("/outings/{unused}", novice_pair(june(12, "18:00:00")))
     expect moved.text_at("state") == "draft" and moved.int_at("revision") == 2
     expect act(ann, unused, "ask").text_at("state") == "requested"
     expect act(ann, asking, "cancel").text_at("state") == "canceled"

@@ -1,26 +1,18 @@
 // Giving a crew on the water more time.
 import server/scenarios { TestClient, kill, start }
 import ./club {
-  act, approve, approved, captain, clash, drafted, give, june, minutes_of, notice_count, plan,
-  post_river, problems_of, refusal, requested, set_clock, state_of,
+  act, approve, approved, at, captain, clash, drafted, eve, give, heron, june, launched, minutes_of,
+  notice_count, novice_pair, plan, post_river, problems_of, refusal, requested, rob, sam, set_clock,
+  state_of, swift, with_club,
 }
-import ./pairs { at, eve, heron, nora, plan_a, rob, sam, swift, with_pairs }
 
 with scenarios
-
-// Launches Nora and Rob in Swift at 07:00, until 08:30. Returns the outing's id.
-fn launched_a(ann: TestClient) -> Int {
-  a = approved(ann, plan_a())
-  set_clock(at("07:00:00"))
-  expect act(ann, a, "launch").status() == 200
-  a
-}
 
 fn is_overdue(id: Int) -> Bool { captain().get("/outings/{id}").json_at("overdue") == "true" }
 
 test "more time moves the end of a launched outing's slot, and changes nothing else" {
-  with_pairs((ann, _) => {
-    a = launched_a(ann)
+  with_club((ann, _) => {
+    a = launched(ann, novice_pair())
     was = ann.get("/outings/{a}")
     set_clock(at("08:20:00"))
     given = give(a, 30)
@@ -38,8 +30,8 @@ test "more time moves the end of a launched outing's slot, and changes nothing e
 }
 
 test "more time counts from the slot's end, even for an overdue crew, and may be given again" {
-  with_pairs((ann, _) => {
-    a = launched_a(ann)
+  with_club((ann, _) => {
+    a = launched(ann, novice_pair())
     set_clock(at("08:50:00"))
     expect is_overdue(a)
     expect give(a, 10).text_at("ends_at") == "2027-06-10T07:40:00.000Z" and is_overdue(a)
@@ -50,8 +42,8 @@ test "more time counts from the slot's end, even for an overdue crew, and may be
 }
 
 test "only the captain gives more time, in whole minutes, and up to 720 in all" {
-  with_pairs((ann, bo) => {
-    a = launched_a(ann)
+  with_club((ann, bo) => {
+    a = launched(ann, novice_pair())
     for coach in [ann, bo] {
       expect give(a, 30, coach).status() == 403 and give(a, 0, coach).status() == 403
     }
@@ -69,24 +61,23 @@ test "only the captain gives more time, in whole minutes, and up to 720 in all" 
 }
 
 test "only a launched outing is given more time" {
-  with_pairs((ann, _) => {
-    a = drafted(ann, plan_a())
+  with_club((ann, _) => {
+    a = drafted(ann, novice_pair())
     expect refusal(give(a, 30)) == "409 wrong_state" and give(a, 0).status() == 400
     expect act(ann, a, "ask").status() == 200 and refusal(give(a, 30)) == "409 wrong_state"
     expect approve(a).status() == 200 and refusal(give(a, 30)) == "409 wrong_state"
     expect state_of(a) == "approved" and minutes_of(a) == 90
 
-    set_clock(at("07:00:00"))
     for action in ["launch", "return"] { expect act(ann, a, action).status() == 200 }
     expect refusal(give(a, 30)) == "409 wrong_state" and give(99, 30).status() == 404
   })
 }
 
 test "a crew with more time is recalled like any other, and is then given no more" {
-  with_pairs((ann, bo) => {
-    g = approved(bo, plan([eve, sam], heron, at("07:00:00")))
-    a = launched_a(ann)
-    expect act(bo, g, "launch").status() == 200 and give(a, 30).status() == 200
+  with_club((ann, bo) => {
+    g = launched(bo, plan([eve, sam], heron))
+    a = launched(ann, novice_pair())
+    expect give(a, 30).status() == 200
     expect post_river("amber").json_at("recalled_outing_ids") == "[{a}]"
     expect notice_count(ann) == 1
     for extra in [15, 700] { expect refusal(give(a, extra)) == "409 recalled" }
@@ -99,8 +90,8 @@ test "a crew with more time is recalled like any other, and is then given no mor
 }
 
 test "more time is given after midnight, once for each key, and outlasts a restart" {
-  with_pairs((ann, _) => {
-    j = approved(ann, plan([nora, rob], swift, at("22:30:00")))
+  with_club((ann, _) => {
+    j = approved(ann, novice_pair(at("22:30:00")))
     set_clock(at("22:30:00"))
     _ = act(ann, j, "launch")
     set_clock(june(11, "00:05:00"))
@@ -112,7 +103,7 @@ test "more time is given after midnight, once for each key, and outlasts a resta
     expect give(j, 45, retrying).body == given.body and minutes_of(j) == 135 and not is_overdue(j)
 
     kill()
-    start(["CLUB_TIME_ZONE=Europe/London"])
+    start([])
     expect ann.get("/outings/{j}").body == given.body and not is_overdue(j)
   })
 }
@@ -121,9 +112,9 @@ test "more time is given after midnight, once for each key, and outlasts a resta
 
 test "more time may run up to another booking of the boat or a person, but not into it" {
   next = each(plan([eve, sam], swift, at("09:00:00")), plan([eve, rob], heron, at("09:00:00")))
-  with_pairs((ann, bo) => {
+  with_club((ann, bo) => {
     b = approved(bo, next)
-    a = launched_a(ann)
+    a = launched(ann, novice_pair())
     for extra in [31, 630] { expect refusal(give(a, extra)) == "409 double_booked" }
     expect refusal(give(a, 631)) == "409 too_long" and minutes_of(a) == 90
     expect give(a, 30).status() == 200 and refusal(give(a, 1)) == "409 double_booked"
@@ -134,9 +125,9 @@ test "more time may run up to another booking of the boat or a person, but not i
 }
 
 test "a request doesn't stand in the way of more time, which then books the boat and its people" {
-  with_pairs((ann, bo) => {
+  with_club((ann, bo) => {
     b = requested(bo, plan([eve, rob], swift, at("08:30:00")))
-    a = launched_a(ann)
+    a = launched(ann, novice_pair())
     expect problems_of(b) == "[]" and give(a, 1).status() == 200
     expect problems_of(b) == "[{clash(a, true, [2])}]"
       and refusal(approve(b)) == "409 double_booked"
@@ -144,9 +135,9 @@ test "a request doesn't stand in the way of more time, which then books the boat
 }
 
 test "an approval stands in the way of more time until it expires" {
-  with_pairs((ann, bo) => {
+  with_club((ann, bo) => {
     b = approved(bo, plan([eve, sam], swift, at("08:30:00"), 30))
-    a = launched_a(ann)
+    a = launched(ann, novice_pair())
     set_clock(at("08:59:59"))
     expect refusal(give(a, 10)) == "409 double_booked"
     set_clock(at("09:00:00"))

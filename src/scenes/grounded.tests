@@ -1,24 +1,25 @@
 import server/scenarios { kill, start }
 import ./club {
-  act, approved, at_hour, captain, coxed_pair, drafted, expert, grounded, heavy, intermediate,
-  launched, lea, novice, plan, requested, rob, state_of, with_club,
+  act, approved, at, captain, drafted, eve, grounded, hugo, june, kite, launched, lea, mia, nora,
+  novice_pair, plan, requested, require_master_at_red, rob, state_of, swift, with_club,
 }
 
 with scenarios
 
 test "the captain learns which crews a status would ground, and who steers them" {
-  with_club(ann => {
-    novices = approved(ann, plan([expert, rob, novice], coxed_pair, at_hour(12)))
-    intermediates = requested(ann, plan([intermediate, rob], starts_at: at_hour(12)))
-    too_heavy = drafted(ann, plan([expert, heavy], starts_at: at_hour(12)))
-    no_cox = drafted(ann, plan([lea, rob, none], coxed_pair, at_hour(12)))
-    _ = launched(ann, plan([novice, rob]))
-    _ = act(ann, approved(ann, plan([novice, rob], starts_at: at_hour(14))), "cancel")
+  with_club((ann, _) => {
+    require_master_at_red()
+    novices = approved(ann, plan([mia, rob, nora], kite, at("12:00:00")))
+    experts = requested(ann, plan([eve, rob], swift, at("12:00:00")))
+    too_heavy = drafted(ann, plan([mia, hugo], swift, at("12:00:00")))
+    no_cox = drafted(ann, plan([lea, rob, none], kite, at("12:00:00")))
+    _ = launched(ann, novice_pair())
+    _ = act(ann, approved(ann, novice_pair(at("14:00:00"))), "cancel")
 
     expect grounded("green") == [no_cox]
     expect grounded("amber") == [novices, no_cox]
-    expect grounded("red") == [novices, intermediates, no_cox]
-    expect grounded("black") == [novices, intermediates, too_heavy, no_cox]
+    expect grounded("red") == [novices, experts, no_cox]
+    expect grounded("black") == [novices, experts, too_heavy, no_cox]
 
     answer = captain().get("/river/grounded?status=amber")
     expect answer.json_at("crews.0.steerer") == `{"id":1,"name":"Nora"}`
@@ -30,19 +31,19 @@ test "the captain learns which crews a status would ground, and who steers them"
 }
 
 test "today runs from midnight to midnight at the club" {
-  with_club(ann => {
+  with_club((ann, _) => {
     for starts_at in [
-      "2027-02-28T23:59:59Z",
-      "2027-03-01T00:00:00Z",
-      "2027-03-01T23:59:59Z",
-      "2027-03-02T00:00:00Z",
+      june(9, "23:59:59"),
+      june(10, "00:00:00"),
+      june(10, "23:59:59"),
+      june(11, "00:00:00"),
     ] {
-      _ = drafted(ann, plan([novice, rob], starts_at: starts_at, minutes: 720))
+      _ = drafted(ann, novice_pair(starts_at, 720))
     }
 
     expect grounded("red") == [2, 3]
     kill()
-    start(["CLUB_TIME_ZONE=Pacific/Honolulu"])  // It's still 28 February there.
+    start(["CLUB_TIME_ZONE=Pacific/Honolulu"])  // It's still 9 June there.
     expect grounded("red") == [1, 2]
   })
 }

@@ -17,13 +17,13 @@ test "the captain adds and changes a member, and a coach can only look" {
   with_server(() => {
     add_qualifications()
     ann = add_coach("Ann")
-    body = `{"name":"Lea","side":"left","weight_kg":71.5,"qualification_id":2}`
+    body = `{"name":"Kit","side":"left","weight_kg":71.5,"qualification_id":2}`
     expect ann.post("/members", body).status() == 403
     expect captain().post("/members", body).status() == 201
 
     expect ann.patch("/members/1", `{"qualification_id":3}`).status() == 403
     expect captain().patch("/members/1", `{"weight_kg":70,"qualification_id":null}`).status() == 200
-    changed = `{"id":1,"name":"Lea","side":"left","weight_kg":70.0,"qualification_id":null}`
+    changed = `{"id":1,"name":"Kit","side":"left","weight_kg":70.0,"qualification_id":null}`
     expect ann.get("/members/1").body == changed
     expect ann.get("/members").json_at("items.0") == changed
     expect ann.get("/members/2").status() == 404
@@ -34,12 +34,12 @@ test "a member's details are checked" {
   with_server(() => {
     expect captain().post("/members", `{"name":"Cox","weight_kg":999.9}`).status() == 201
     for body in [
-      `{"name":"Lea","weight_kg":0}`,
-      `{"name":"Lea","weight_kg":1000}`,
-      `{"name":"Lea","weight_kg":70.25}`,
-      `{"name":"Lea","weight_kg":70,"side":"port"}`,
-      `{"name":"Lea","weight_kg":70,"qualification_id":1}`,
-      `{"name":"Le\u0000a","weight_kg":70}`,
+      `{"name":"Kit","weight_kg":0}`,
+      `{"name":"Kit","weight_kg":1000}`,
+      `{"name":"Kit","weight_kg":70.25}`,
+      `{"name":"Kit","weight_kg":70,"side":"port"}`,
+      `{"name":"Kit","weight_kg":70,"qualification_id":1}`,
+      `{"name":"Ki\u0000t","weight_kg":70}`,
     ] {
       expect captain().post("/members", body).status() == 400
       expect captain().patch("/members/1", body).status() == 400

@@ -1,22 +1,23 @@
 // The order of a coach's notices.
 import server/scenarios
-import ./club { act, approved, captain, drafted, ids, notice_pages, plan, post_river, set_clock }
-import ./pairs { at, nora, plan_a, rob, swift, with_pairs }
+import ./club {
+  act, approved, at, captain, drafted, ids, launched, notice_pages, novice_pair, post_river,
+  with_club,
+}
 
 with scenarios
 
 test "a new recall comes before 200 old notices, and before the withdrawal that came with it" {
   set_time_limit(5m)
-  with_pairs((ann, _) => {
-    declined = drafted(ann, plan_a())
+  with_club((ann, _) => {
+    declined = drafted(ann, novice_pair())
     for _ in 0..200 {
       expect act(ann, declined, "ask").status() == 200
       expect act(captain(), declined, "decline").status() == 200
     }
 
-    (a, h) = (approved(ann, plan_a()), approved(ann, plan([nora, rob], swift, at("18:00:00"))))
-    set_clock(at("07:00:00"))
-    expect act(ann, a, "launch").status() == 200 and post_river("amber").status() == 200
+    (a, h) = (launched(ann, novice_pair()), approved(ann, novice_pair(at("18:00:00"))))
+    expect post_river("amber").status() == 200
 
     first = ann.get("/notices")
     expect first.int_at("items.0.outing_id") == a and first.json_at("items.0.recalled") == "true"

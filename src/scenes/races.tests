@@ -2,17 +2,17 @@
 import tasks
 import server/scenarios { TestClient, kill, move_clock, start }
 import ./club {
-  act, approve, approved, at_hour, captain, coxed_pair, expert, give, intermediate, june, launched,
-  lea, listed, minutes_of, notice_count, novice, overnight_novices, plan, post_river, refusal,
-  requested, rob, set_clock, state_of, with_club, with_london_club,
+  act, approve, approved, at, captain, eve, give, june, kite, launched, lea, listed, mia,
+  minutes_of, notice_count, novice_pair, overnight_pair, plan, post_river, refusal, requested, rob,
+  set_clock, state_of, swift, with_club,
 }
 
 with scenarios
 
 test "an approval doesn't slip past a river that worsens at the same moment" {
   set_time_limit(5m)
-  with_club(ann => {
-    id = requested(ann, plan([novice, rob]))
+  with_club((ann, _) => {
+    id = requested(ann, novice_pair())
     (approval, post) =
       simulate(only: [], () => { tasks.all(() => approve(id), () => post_river("amber")) })
 
@@ -24,8 +24,8 @@ test "an approval doesn't slip past a river that worsens at the same moment" {
 
 test "an approval doesn't slip past a qualification that's taken away at the same moment" {
   set_time_limit(5m)
-  with_club(ann => {
-    id = requested(ann, plan([novice, rob]))
+  with_club((ann, _) => {
+    id = requested(ann, novice_pair())
     (approval, change) = simulate(only: [], () => {
       tasks.all(() => approve(id), () => captain().patch("/members/1", `{"qualification_id":null}`))
     })
@@ -37,10 +37,10 @@ test "an approval doesn't slip past a qualification that's taken away at the sam
 
 test "a crew that's changed as it's approved ends up a draft" {
   set_time_limit(5m)
-  with_club(ann => {
-    id = requested(ann, plan([expert, rob]))
+  with_club((ann, _) => {
+    id = requested(ann, plan([mia, rob]))
     (approval, change) = simulate(only: [], () => {
-      tasks.all(() => approve(id), () => ann.patch("/outings/{id}", plan([novice, rob])))
+      tasks.all(() => approve(id), () => ann.patch("/outings/{id}", novice_pair()))
     })
 
     expect approval.status() is 200 | 409
@@ -50,9 +50,9 @@ test "a crew that's changed as it's approved ends up a draft" {
 
 test "of two clashing approvals that are sent together, only one is given" {
   set_time_limit(5m)
-  other = each(plan([expert, intermediate]), plan([lea, rob, expert], coxed_pair))
-  with_club(ann => {
-    (first, second) = (requested(ann, plan([novice, rob])), requested(ann, other))
+  other = each(plan([mia, eve]), plan([lea, rob, mia], kite))
+  with_club((ann, _) => {
+    (first, second) = (requested(ann, novice_pair()), requested(ann, other))
     (one, two) =
       simulate(only: [], () => { tasks.all(() => approve(first), () => approve(second)) })
     (given, refused) = if one.status() == 200 { (first, two) } else { (second, one) }
@@ -62,9 +62,9 @@ test "of two clashing approvals that are sent together, only one is given" {
 
 test "of two crews that launch with the same person together, only one goes out" {
   set_time_limit(5m)
-  with_club(ann => {
-    first = approved(ann, plan([novice, rob], starts_at: "2027-03-01T09:00:00Z", minutes: 15))
-    second = approved(ann, plan([lea, rob, expert], coxed_pair))
+  with_club((ann, _) => {
+    first = approved(ann, novice_pair(minutes: 15))
+    second = approved(ann, plan([lea, rob, mia], kite, at("07:15:00")))
     (one, two) = simulate(only: [], () => {
       tasks.all(() => act(ann, first, "launch"), () => act(captain(), second, "launch"))
     })
@@ -76,8 +76,8 @@ test "of two crews that launch with the same person together, only one goes out"
 
 test "a crew either launches or is withdrawn, and both callers are told the same" {
   set_time_limit(5m)
-  with_club(ann => {
-    id = approved(ann, plan([novice, rob]))
+  with_club((ann, _) => {
+    id = approved(ann, novice_pair())
     (launch, post) = simulate(only: [], () => {
       tasks.all(() => act(ann, id, "launch"), () => post_river("amber"))
     })
@@ -97,8 +97,8 @@ test "a crew either launches or is withdrawn, and both callers are told the same
 
 test "whatever fails, the status, the withdrawal and the notice are saved together or not at all" {
   set_time_limit(5m)
-  with_club(ann => {
-    id = approved(ann, plan([novice, rob]))
+  with_club((ann, _) => {
+    id = approved(ann, novice_pair())
     post = simulate(() => post_river("amber"))
     kill()
     start([])
@@ -112,8 +112,8 @@ test "whatever fails, the status, the withdrawal and the notice are saved togeth
 
 test "whatever fails, the status, the recall and the notice are saved together or not at all" {
   set_time_limit(5m)
-  with_club(ann => {
-    id = launched(ann, plan([novice, rob]))
+  with_club((ann, _) => {
+    id = launched(ann, novice_pair())
     post = simulate(() => post_river("amber"))
     kill()
     start([])
@@ -127,10 +127,10 @@ test "whatever fails, the status, the recall and the notice are saved together o
 
 test "a retry doesn't add an outing twice, even if a reply is lost" {
   set_time_limit(5m)
-  with_club(ann => {
+  with_club((ann, _) => {
     retrying = ann.with_header("idempotency-key", "k")
-    _ = simulate(only: [:lost_reply], () => retrying.post("/outings", plan([novice, rob])))
-    expect retrying.post("/outings", plan([novice, rob])).status() == 201
+    _ = simulate(only: [:lost_reply], () => retrying.post("/outings", novice_pair()))
+    expect retrying.post("/outings", novice_pair()).status() == 201
     expect ann.get("/outings").int_at("items.size") == 1
   })
 }
@@ -140,8 +140,8 @@ test "a retry doesn't add an outing twice, even if a reply is lost" {
 test "two extensions that are sent together both count, unless that would be too long" {
   set_time_limit(5m)
   (extra, last_status, minutes) = each((315, 200, 720), (316, 409, 406))
-  with_club(ann => {
-    id = launched(ann, plan([novice, rob]))
+  with_club((ann, _) => {
+    id = launched(ann, novice_pair())
     (one, two) =
       simulate(only: [], () => { tasks.all(() => give(id, extra), () => give(id, extra)) })
     expect [one.status(), two.status()].sorted() == [200, last_status]
@@ -151,9 +151,9 @@ test "two extensions that are sent together both count, unless that would be too
 
 test "of an extension and an approval that want the same time, only one is given" {
   set_time_limit(5m)
-  with_club(ann => {
-    id = launched(ann, plan([novice, rob]))
-    next = requested(ann, plan([expert, intermediate], 1, at_hour(11)))
+  with_club((ann, _) => {
+    id = launched(ann, novice_pair())
+    next = requested(ann, plan([mia, eve], swift, at("08:45:00")))
     (more, approval) =
       simulate(only: [], () => { tasks.all(() => give(id, 30), () => approve(next)) })
     expect (more.status(), minutes_of(id), state_of(next)) is (200, 120, "requested")
@@ -164,8 +164,8 @@ test "of an extension and an approval that want the same time, only one is given
 
 test "more time either comes before a recall or is refused" {
   set_time_limit(5m)
-  with_club(ann => {
-    id = launched(ann, plan([novice, rob]))
+  with_club((ann, _) => {
+    id = launched(ann, novice_pair())
     (more, post) =
       simulate(only: [], () => { tasks.all(() => give(id, 30), () => post_river("amber")) })
     expect post.json_at("recalled_outing_ids") == "[{id}]"
@@ -179,8 +179,8 @@ test "more time either comes before a recall or is refused" {
 
 test "a retry doesn't give more time twice, even if a reply is lost" {
   set_time_limit(5m)
-  with_club(ann => {
-    id = launched(ann, plan([novice, rob]))
+  with_club((ann, _) => {
+    id = launched(ann, novice_pair())
     retrying = captain().with_header("idempotency-key", "k")
     _ = simulate(only: [:lost_reply], () => give(id, 30, retrying))
     expect give(id, 30, retrying).status() == 200 and minutes_of(id) == 120
@@ -193,11 +193,11 @@ test "a retry doesn't give more time twice, even if a reply is lost" {
 // later in it each time. Returns each thing that the scene was seen to return.
 fn across_midnight(scene: fn(TestClient, Int) -> Text) -> List<Text> {
   var seen = Set<Text>()
-  with_london_club(ann => {
+  with_club((ann, _) => {
     for lead in 0..60 {
-      set_clock(june(10, "09:00:00"))
+      set_clock(at("09:00:00"))
       _ = post_river("green")
-      id = approved(ann, overnight_novices())
+      id = approved(ann, overnight_pair())
       set_clock(june(11, "00:00:00"))
       move_clock(-2ms * lead)
       seen.add(scene(ann, id))
@@ -241,9 +241,9 @@ test "a list that's read at midnight only has outings in the state that was aske
 }
 
 test "an approval that's still being sent at midnight doesn't go through" {
-  with_london_club(ann => {
-    id = requested(ann, overnight_novices())
-    set_clock(june(10, "23:59:59"))
+  with_club((ann, _) => {
+    id = requested(ann, overnight_pair())
+    set_clock(at("23:59:59"))
     late = captain().with_slow_body(2s).post("/outings/{id}/approve", `{"revision":1}`)
     expect refusal(late) == "409 wrong_state"
   })

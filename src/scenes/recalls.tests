@@ -1,26 +1,15 @@
 // Calling in the crews that are on the water.
 import server/scenarios { Reply, TestClient, kill, start }
 import ./club {
-  act, approved, captain, give, june, listed, notice_count, plan, post_river, refusal, set_clock,
-  state_of,
+  act, approved, at, captain, eve, give, heron, june, launched, listed, nora, notice_count,
+  novice_pair, plan, post_river, put_rules, refusal, sam, set_clock, state_of, with_club,
 }
-import ./pairs { at, eve, heron, nora, plan_a, rob, sam, swift, with_pairs }
 
 with scenarios
 
-// The outings that `with_two_out` launches. Ann's novice steers the first, and Bo's expert the
-// other.
-const a = 1
-const g = 2
-
-fn with_two_out(scene: fn(TestClient, TestClient)) {
-  with_pairs((ann, bo) => {
-    expect approved(ann, plan_a()) == a
-      and approved(bo, plan([eve, sam], heron, at("07:00:00"))) == g
-    set_clock(at("07:00:00"))
-    expect act(ann, a, "launch").status() == 200 and act(bo, g, "launch").status() == 200
-    scene(ann, bo)
-  })
+// Ann's Novice steers the first, and Bo's Expert the other. Returns their ids.
+fn launch_both(ann: TestClient, bo: TestClient) -> (Int, Int) {
+  (launched(ann, novice_pair()), launched(bo, plan([eve, sam], heron)))
 }
 
 fn recalled() -> List<Int> {
@@ -28,8 +17,9 @@ fn recalled() -> List<Int> {
 }
 
 test "a worsening river recalls just the crews that no longer qualify" {
-  with_two_out((ann, bo) => {
-    h = approved(ann, plan([nora, rob], swift, at("18:00:00")))
+  with_club((ann, bo) => {
+    (a, g) = launch_both(ann, bo)
+    h = approved(ann, novice_pair(at("18:00:00")))
     expect captain().patch("/members/{sam}", `{"weight_kg":120}`).status() == 200
     expect ann.get("/outings/{a}").json_at("recalled") == "false" and recalled() == []
 
@@ -52,7 +42,7 @@ test "a worsening river recalls just the crews that no longer qualify" {
 }
 
 test "a change to the rules or a qualification recalls a crew, and no other record does" {
-  (method, path, body, ids) = each(
+  (method, path, body, called) = each(
     ("PUT", "/river/rules", `{"green":2,"amber":2,"red":2,"black":null}`, "1"),
     ("PUT", "/river/rules", `{"green":null,"amber":null,"red":null,"black":null}`, "1,2"),
     ("PUT", "/river/rules", `{"green":1,"amber":null,"red":null,"black":null}`, ""),
@@ -62,15 +52,17 @@ test "a change to the rules or a qualification recalls a crew, and no other reco
     ("PATCH", "/boats/1", `{"min_average_kg":80}`, ""),
   )
 
-  with_two_out((ann, bo) => {
+  with_club((ann, bo) => {
+    (a, g) = launch_both(ann, bo)
     expect captain().call(method, path, body).status() == 200
-    expect recalled().map(id => "{id}").join(",") == ids
+    expect recalled().map(id => "{id}").join(",") == called
     expect notice_count(ann) + notice_count(bo) == recalled().size and listed("launched") == [a, g]
   })
 }
 
 test "a crew is recalled however overdue it is, but not once it's back" {
-  with_two_out((ann, bo) => {
+  with_club((ann, bo) => {
+    (a, g) = launch_both(ann, bo)
     _ = act(ann, a, "return")
     set_clock(june(13, "12:00:00"))
     expect post_river("black").json_at("recalled_outing_ids") == "[{g}]"
@@ -83,7 +75,8 @@ test "a crew is recalled however overdue it is, but not once it's back" {
 fn recalled_by(reply: Reply) -> Text { reply.json_at("recalled_outing_ids") }
 
 test "a crew that stayed out is recalled again when the river next worsens beyond it, or closes" {
-  with_two_out((ann, bo) => {
+  with_club((ann, bo) => {
+    (a, g) = launch_both(ann, bo)
     for (status, called) in [
       ("amber", "{a}"),
       ("amber", ""),
@@ -114,24 +107,21 @@ fn change_nora(body: Str) -> Reply { captain().patch("/members/{nora}", body) }
 
 test "a crew is recalled again when its steerer loses a qualification again, or the rules close" {
   has_restarted = each(false, true)
-  with_pairs((ann, _) => {
-    expect approved(ann, plan_a()) == a
-    set_clock(at("07:00:00"))
-    expect act(ann, a, "launch").status() == 200
-
+  with_club((ann, _) => {
+    a = launched(ann, novice_pair())
     expect recalled_by(change_nora(`{"qualification_id":null}`)) == "[{a}]"
     expect recalled_by(change_nora(`{"weight_kg":72}`)) == "[]"
     expect recalled_by(change_nora(`{"qualification_id":1}`)) == "[]"
     if has_restarted {
       kill()
-      start(["CLUB_TIME_ZONE=Europe/London"])
+      start([])
     }
 
     expect recalled_by(change_nora(`{"qualification_id":null}`)) == "[{a}]"
 
     closed = `{"green":null,"amber":null,"red":null,"black":null}`
-    expect recalled_by(captain().put("/river/rules", closed)) == "[{a}]"
-    expect recalled_by(captain().put("/river/rules", closed)) == "[]"
+    expect recalled_by(put_rules(closed)) == "[{a}]"
+    expect recalled_by(put_rules(closed)) == "[]"
     expect recalled_by(post_river("black")) == "[]" and notice_count(ann) == 3
   })
 }

@@ -1,7 +1,7 @@
 // Writes that are sent again with the same Idempotency-Key.
 import server/scenarios { Reply, TestClient, kill, move_clock, served_routes, start }
 import server/test_db
-import ./club { act, boat_body, captain, novice, plan, refusal, requested, rob, with_club }
+import ./club { act, approve, boat_body, captain, novice_pair, refusal, requested, with_club }
 
 with scenarios
 
@@ -15,21 +15,21 @@ fn by_coach(method: Str, route: Str, body: Str = "", id: Int = 1) -> Write {
   Write { method, route, body, is_by_coach: true, id }
 }
 
-// Each of these works, in this order. Coach 2 is the one that they add.
+// Each of these works, in this order. Coach 3 is the one that they add.
 fn writes() -> List<Write> {
   [
-    by_captain("POST", "/coaches", `{"name":"Bo"}`),
-    by_captain("POST", "/coaches/:id/token", id: 2),
-    by_captain("DELETE", "/coaches/:id/token", id: 2),
-    by_captain("POST", "/coaches/:id/token", id: 2),
-    by_captain("POST", "/qualifications", `{"name":"Master","level":40}`),
+    by_captain("POST", "/coaches", `{"name":"Cy"}`),
+    by_captain("POST", "/coaches/:id/token", id: 3),
+    by_captain("DELETE", "/coaches/:id/token", id: 3),
+    by_captain("POST", "/coaches/:id/token", id: 3),
+    by_captain("POST", "/qualifications", `{"name":"Pilot","level":40}`),
     by_captain("POST", "/members", `{"name":"Cox","weight_kg":55}`),
     by_captain("PATCH", "/members/:id", `{"weight_kg":74}`),
     by_captain("PATCH", "/members/:id", `{"weight_kg":76}`),
     by_captain("POST", "/boats", boat_body(["left"])),
     by_captain("PATCH", "/boats/:id", `{"max_average_kg":85}`),
     by_captain("PATCH", "/boats/:id", `{"max_average_kg":90}`),
-    by_coach("POST", "/outings", plan([novice, rob])),
+    by_coach("POST", "/outings", novice_pair()),
     by_coach("PATCH", "/outings/:id", `{"minutes":60}`),
     by_coach("POST", "/outings/:id/ask"),
     by_captain("POST", "/outings/:id/decline"),
@@ -43,7 +43,7 @@ fn writes() -> List<Write> {
     by_captain("PUT", "/river", `{"status":"black"}`),
     by_captain("PUT", "/river", `{"status":"green"}`),
     by_coach("POST", "/outings/:id/return"),
-    by_coach("POST", "/outings", plan([novice, rob])),
+    by_coach("POST", "/outings", novice_pair()),
     by_coach("POST", "/outings/:id/cancel", id: 2),
   ]
 }
@@ -74,7 +74,7 @@ fn Write.expect_not_done_again(self, coach: TestClient, key: Str, first: Reply) 
 }
 
 test "no route does a write again, at once or after other writes and a restart" {
-  with_club(ann => {
+  with_club((ann, _) => {
     // A route that's added later has to be listed too.
     for (method, route) in served_routes() {
       expect method == "GET"
@@ -82,38 +82,38 @@ test "no route does a write again, at once or after other writes and a restart" 
     }
 
     var replies = List<Reply>()
-    for at, write in writes() {
+    for place, write in writes() {
       before = all_rows()
-      first = write.send(ann, "k{at}")
+      first = write.send(ann, "k{place}")
       expect first.status() < 300 and all_rows() != before
-      write.expect_not_done_again(ann, "k{at}", first)
+      write.expect_not_done_again(ann, "k{place}", first)
       replies.push(first)
     }
 
     kill()
     move_clock(23h)
     start([])
-    for at, write in writes() { write.expect_not_done_again(ann, "k{at}", replies[at]) }
+    for place, write in writes() { write.expect_not_done_again(ann, "k{place}", replies[place]) }
   })
 }
 
 test "a key lasts for 24 hours" {
-  with_club(_ => {
+  with_club((_, _) => {
     retrying = captain().with_header("idempotency-key", "k")
-    expect retrying.post("/coaches", `{"name":"Bo"}`).int_at("id") == 2
+    expect retrying.post("/coaches", `{"name":"Cy"}`).int_at("id") == 3
     move_clock(24h - 5s)
-    expect refusal(retrying.post("/coaches", `{"name":"Bo"}`)) == "409 already_done"
+    expect refusal(retrying.post("/coaches", `{"name":"Cy"}`)) == "409 already_done"
     move_clock(10s)
-    expect retrying.post("/coaches", `{"name":"Bo"}`).int_at("id") == 3
+    expect retrying.post("/coaches", `{"name":"Cy"}`).int_at("id") == 4
   })
 }
 
 test "a refused write doesn't use up its key" {
-  with_club(ann => {
-    id = requested(ann, plan([novice, rob]))
+  with_club((ann, _) => {
+    id = requested(ann, novice_pair())
     retrying = ann.with_header("idempotency-key", "k")
     expect refusal(act(retrying, id, "launch")) == "409 wrong_state"
-    expect club.approve(id).status() == 200
+    expect approve(id).status() == 200
     expect act(retrying, id, "launch").text_at("state") == "launched"
   })
 }

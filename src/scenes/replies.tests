@@ -1,33 +1,30 @@
 // What the captain is told of the crews that a change has stopped.
 import server/scenarios
-import ./club { act, approved, boat_body, captain, plan, set_clock }
-import ./pairs { at, eve, heron, nora, plan_a, rob, sam, swift, with_pairs }
+import ./club {
+  approved, at, boat_body, captain, eve, heron, launched, novice_pair, plan, put_rules, sam, swift,
+  with_club,
+}
 
 with scenarios
 
-fn plan_h() -> Text { plan([nora, rob], swift, at("18:00:00")) }
-
 test "the reply to new rules names the crews that they stop, even a revoked coach's" {
-  with_pairs((ann, _) => {
-    (a, h) = (approved(ann, plan_a()), approved(ann, plan_h()))
-    set_clock(at("07:00:00"))
-    expect (a, h) == (1, 2) and act(ann, a, "launch").status() == 200
+  with_club((ann, _) => {
+    expect launched(ann, novice_pair()) == 1 and approved(ann, novice_pair(at("18:00:00"))) == 2
     expect captain().delete("/coaches/1/token").status() == 204
 
     rules = `{"green":2,"amber":2,"red":2,"black":null`
-    expect captain().put("/river/rules", rules + `}`).body
+    expect put_rules(rules + `}`).body
       == rules + `,"withdrawn_outing_ids":[2],"recalled_outing_ids":[1]}`
-    expect captain().put("/river/rules", rules + `}`).body
+    expect put_rules(rules + `}`).body
       == rules + `,"withdrawn_outing_ids":[],"recalled_outing_ids":[]}`
     expect captain().get("/river/rules").body == rules + `}`
   })
 }
 
 test "the reply to a change of boat or member names the crews that it stops" {
-  with_pairs((ann, bo) => {
-    expect approved(bo, plan([eve, sam], heron, at("07:00:00"))) == 1
-    expect approved(ann, plan_h()) == 2
-    set_clock(at("07:00:00"))
+  with_club((ann, bo) => {
+    expect approved(bo, plan([eve, sam], heron)) == 1
+    expect approved(ann, novice_pair(at("18:00:00"))) == 2
 
     for (least, withdrawn) in [("75.7", "[]"), ("75.8", "[2]")] {
       boat = `{"id":1,"name":"Swift","seats":["left","right"],"steering_seat":1,`
@@ -49,7 +46,7 @@ test "the reply to a change of boat or member names the crews that it stops" {
 test "adding or listing members and boats names no crews" {
   (path, body) =
     each(("/members", `{"name":"Cox","weight_kg":55}`), ("/boats", boat_body(["left"])))
-  with_pairs((_, _) => {
+  with_club((_, _) => {
     for reply in [captain().post(path, body), captain().get(path)] {
       expect reply.status() < 300 and not reply.body.contains("outing_ids")
     }

@@ -1,9 +1,9 @@
 // Following a crew from its launch until it's back.
 import server/scenarios { Reply }
 import ./club {
-  act, approved, captain, grounded, june, listed, notice_count, plan, refusal, set_clock, state_of,
+  act, approved, at, captain, eve, grounded, heron, june, launched, listed, notice_count,
+  novice_pair, plan, refusal, rob, sam, set_clock, state_of, swift, with_club,
 }
-import ./pairs { at, eve, heron, plan_a, rob, sam, swift, with_pairs }
 
 with scenarios
 
@@ -14,8 +14,8 @@ fn extras(outing: Reply) -> List<Text> {
 }
 
 test "a launched crew is overdue from its end until it's returned" {
-  with_pairs((ann, bo) => {
-    a = approved(ann, plan_a())
+  with_club((ann, bo) => {
+    a = approved(ann, novice_pair())
     expect refusal(act(ann, a, "return")) == "409 wrong_state"
     expect extras(ann.get("/outings/{a}")) == ["problems"]
 
@@ -36,7 +36,7 @@ test "a launched crew is overdue from its end until it's returned" {
 
     for refused in [
       act(ann, a, "return"),
-      ann.patch("/outings/{a}", plan_a(60)),
+      ann.patch("/outings/{a}", novice_pair(minutes: 60)),
       act(ann, a, "cancel"),
     ] {
       expect refusal(refused) == "409 wrong_state"
@@ -48,10 +48,8 @@ test "a launched crew is overdue from its end until it's returned" {
 
 test "the captain may return a crew, early or on a later day" {
   back_at = each(at("07:20:00"), june(13, "12:00:00"))
-  with_pairs((ann, _) => {
-    a = approved(ann, plan_a())
-    set_clock(at("07:00:00"))
-    _ = act(ann, a, "launch")
+  with_club((ann, _) => {
+    a = launched(ann, novice_pair())
     set_clock(back_at)
     expect act(captain(), a, "return").text_at("state") == "returned"
     expect grounded("black") == [] and notice_count(ann) == 0
@@ -61,11 +59,9 @@ test "the captain may return a crew, early or on a later day" {
 test "a boat or a person that's still out doesn't launch again until it's back" {
   (crew, boat) = each(([eve, rob], heron), ([eve, sam], swift))
   day = each(10, 13)
-  with_pairs((ann, bo) => {
-    a = approved(ann, plan_a())
+  with_club((ann, bo) => {
+    a = launched(ann, novice_pair())
     e = approved(bo, plan([crew[0], crew[1]], boat, june(day, "08:30:00")))
-    set_clock(at("07:00:00"))
-    _ = act(ann, a, "launch")
     set_clock(june(day, "08:30:00"))
     expect refusal(act(bo, e, "launch")) == "409 still_out" and state_of(e) == "approved"
 

@@ -1,5 +1,5 @@
 import server/scenarios
-import ./club { add_coach, add_qualifications, captain, post_river, refusal, with_server }
+import ./club { add_coach, add_qualifications, post_river, put_rules, refusal, with_server }
 
 with scenarios
 
@@ -22,18 +22,17 @@ test "the club's rules name every status, and never ask less of a worse one" {
     ann = add_coach("Ann")
     rules = `{"green":1,"amber":1,"red":3,"black":null}`
     expect ann.put("/river/rules", rules).status() == 403
-    expect captain().put("/river/rules", rules).status() == 200
+    expect put_rules(rules).status() == 200
 
     for (body, code) in [
       (`{"green":2,"amber":1,"red":3,"black":null}`, "rules_out_of_order"),
       (`{"green":2,"amber":null,"red":3,"black":null}`, "rules_out_of_order"),
       (`{"green":2,"amber":2,"red":9,"black":null}`, "unknown_qualification"),
     ] {
-      expect refusal(captain().put("/river/rules", body)) == "400 {code}"
+      expect refusal(put_rules(body)) == "400 {code}"
     }
 
-    expect captain().put("/river/rules", `{"green":1,"amber":2,"red":3}`).text_at("field")
-      == "black"
+    expect put_rules(`{"green":1,"amber":2,"red":3}`).text_at("field") == "black"
     expect ann.get("/river/rules").body == rules
   })
 }

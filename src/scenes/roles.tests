@@ -6,12 +6,17 @@ import server/scenarios
 import server/test_db
 import server/two_worlds
 import ./club {
-  act, add_boat, add_coach, approved, at_hour, boat_body, captain, commit, coxed_pair, drafted,
-  expert, give, intermediate, launched, lea, novice, novices_at, plan, post_river, requested, rob,
-  with_club,
+  act, add_boat, add_coach, approved, boat_body, captain, commit, drafted, eve, give, hugo, kite,
+  launched, lea, mia, novice_pair, plan, post_river, put_rules, requested, rob, sam, set_up_club,
+  swift, with_server,
 }
 
 with scenarios
+
+// These scenes leave the clock where `with_server` starts it. Once that's been moved, the search
+// gets few of the requests that it replays to work.
+const soon: Str = "2027-03-01T09:15:00Z"
+const noon: Str = "2027-03-01T12:00:00Z"
 
 // The access test knows an id by its value alone. So each table's new ids are set far apart, and
 // member 4 can't be mistaken for another coach's outing.
@@ -25,9 +30,9 @@ fn spread_ids() {
   ])
 }
 
-const first_spare = 7
+const first_spare = hugo + 1
 
-fn add_spare_experts() {
+fn add_spare_masters() {
   commit([
     """
       insert into member (name, side, weight_kg, qualification_id)
@@ -38,10 +43,11 @@ fn add_spare_experts() {
 
 // Ann's outing is there for the other coaches to leave alone.
 fn with_spread_ids(scene: fn()) {
-  with_club(ann => {
-    add_spare_experts()
+  with_server(() => {
+    (ann, _) = set_up_club()
+    add_spare_masters()
     spread_ids()
-    _ = approved(ann, plan([expert, rob]))
+    _ = approved(ann, plan([mia, rob], swift, soon))
     scene()
   })
 }
@@ -56,28 +62,29 @@ fn add_and_patch_boat(seats: [Str]) -> Int {
 // A coach who has a notice, and an outing in each state that a request can move it from.
 fn set_up_coach(name: Str) -> Customer {
   coach = add_coach(name)
-  draft = drafted(coach, plan([expert, none], minutes: 60))
-  id = coach.patch("/outings/{draft}", plan([expert, rob], minutes: 45)).int_at("coach_id")
+  draft = drafted(coach, plan([mia, none], swift, soon, minutes: 60))
+  id = coach.patch("/outings/{draft}", plan([mia, rob], swift, soon, minutes: 45))
+    .int_at("coach_id")
   _ = post_river("green")
-  _ = approved(coach, novices_at(at_hour(12)))
+  _ = approved(coach, novice_pair(noon))
   _ = post_river("amber")
 
   // This crew is free again afterward, so these requests also work when they're replayed.
-  back = launched(coach, plan([lea, novice, intermediate], coxed_pair))
+  back = launched(coach, plan([lea, sam, eve], kite, soon))
   _ = give(back, 5)
   _ = act(coach, back, "return")
 
-  // Each coach has two of the spare experts, and a boat for each, so they're in nobody's way.
+  // Each coach has two of the spare Masters, and a boat for each, so they're in nobody's way.
   (afloat, afloat_boat) = (first_spare + 2 * (id - 1001), add_and_patch_boat(["left"]))
   (ashore, ashore_boat) = (afloat + 1, add_and_patch_boat(["right"]))
-  _ = launched(coach, plan([afloat], afloat_boat))
-  _ = approved(coach, plan([ashore], ashore_boat))
-  _ = requested(coach, plan([ashore], ashore_boat, at_hour(12)))
-  _ = act(captain(), requested(coach, plan([expert, rob])), "decline")
+  _ = launched(coach, plan([afloat], afloat_boat, soon))
+  _ = approved(coach, plan([ashore], ashore_boat, soon))
+  _ = requested(coach, plan([ashore], ashore_boat, noon))
+  _ = act(captain(), requested(coach, plan([mia, rob], swift, soon)), "decline")
   _ = coach.get("/notices")
   _ = captain()
     .post("/qualifications", json.object().put("name", "Q{id}").put("level", id).finish())
-  _ = captain().put("/river/rules", `{"green":1,"amber":2,"red":3,"black":null}`)
+  _ = put_rules(`{"green":1,"amber":2,"red":3,"black":null}`)
   _ = add_and_patch_boat(["cox", "left"])
   _ = coach.get("/members?after={coach.get("/members?limit=1").text_at("next")}")
   Customer {
@@ -129,12 +136,13 @@ test "no run of requests gets a 500" (seed: request_search.Seed) {
 test "nobody else can tell whether a coach has dismissed a notice" {
   set_time_limit(10m)
   two_worlds.run(with_spread_ids, worlds => {
-    (cy, bo) = (add_coach("Cy"), add_coach("Bo"))
-    for at, coach in [cy, bo] { _ = approved(coach, novices_at(at_hour(12 + 2 * at))) }
+    (cy, di) = (add_coach("Cy"), add_coach("Di"))
+    _ = approved(cy, novice_pair(noon))
+    _ = approved(di, novice_pair("2027-03-01T14:00:00Z"))
     _ = post_river("amber")
     notice = cy.get("/notices").int_at("items.0.id")
-    _ = worlds.secretly(owner: cy, outsiders: [bo, captain()], () => cy.delete("/notices/{notice}"))
-    _ = bo.delete("/notices/{notice}")
+    _ = worlds.secretly(owner: cy, outsiders: [di, captain()], () => cy.delete("/notices/{notice}"))
+    _ = di.delete("/notices/{notice}")
     worlds.also_get(["/notices?limit=1"])
   })
 }

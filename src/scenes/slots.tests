@@ -1,23 +1,22 @@
 // How long an outing is, and what becomes of it when its slot ends.
 import server/scenarios
 import ./club {
-  act, approve, approved, drafted, grounded, listed, notice_count, post_river, refusal, requested,
-  set_clock, state_of,
+  act, approve, approved, at, drafted, grounded, listed, notice_count, novice_pair, post_river,
+  refusal, requested, set_clock, state_of, with_club,
 }
-import ./pairs { at, plan_a, with_pairs }
 
 with scenarios
 
 test "an outing has 15 to 720 minutes, and 90 unless it's given any" {
-  with_pairs((ann, _) => {
-    a = ann.post("/outings", plan_a())
+  with_club((ann, _) => {
+    a = ann.post("/outings", novice_pair())
     expect a.int_at("minutes") == 90 and a.text_at("ends_at") == "2027-06-10T07:30:00.000Z"
     for minutes in [15, 720] {
-      expect ann.post("/outings", plan_a(minutes)).int_at("minutes") == minutes
+      expect ann.post("/outings", novice_pair(minutes: minutes)).int_at("minutes") == minutes
     }
 
     for minutes in ["14", "721", "60.5", "0", "-90", "null", `"60"`] {
-      body = plan_a(15).replace(`"minutes":15`, `"minutes":` + minutes)
+      body = novice_pair(minutes: 15).replace(`"minutes":15`, `"minutes":` + minutes)
       expect ann.post("/outings", body).status() == 400
       expect ann.patch("/outings/1", body).status() == 400
     }
@@ -27,8 +26,8 @@ test "an outing has 15 to 720 minutes, and 90 unless it's given any" {
 }
 
 test "changing the minutes is a change of crew" {
-  with_pairs((ann, bo) => {
-    a = approved(ann, plan_a())
+  with_club((ann, bo) => {
+    a = approved(ann, novice_pair())
     same = ann.patch("/outings/{a}", `{"minutes":90}`)
     expect same.text_at("state") == "approved" and same.int_at("revision") == 1
     expect bo.patch("/outings/{a}", `{"minutes":14}`).status() == 403
@@ -38,13 +37,14 @@ test "changing the minutes is a change of crew" {
     expect shorter.text_at("ends_at") == "2027-06-10T07:00:00.000Z"
 
     // A change that leaves them out doesn't put them back to 90.
-    expect ann.patch("/outings/{a}", plan_a()).body == shorter.body
+    expect ann.patch("/outings/{a}", novice_pair()).body == shorter.body
   })
 }
 
 test "a request and an approval expire when their slot ends" {
-  with_pairs((ann, _) => {
-    (a, draft, asking) = (approved(ann, plan_a()), drafted(ann, plan_a()), requested(ann, plan_a()))
+  with_club((ann, _) => {
+    (a, draft, asking) =
+      (approved(ann, novice_pair()), drafted(ann, novice_pair()), requested(ann, novice_pair()))
     set_clock(at("08:29:59"))
     expect grounded("amber") == [a, draft, asking] and listed("expired") == []
     expect listed("approved") == [a] and listed("requested") == [asking]

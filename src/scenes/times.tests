@@ -5,10 +5,9 @@ import time
 import server/scenarios { Reply, TestClient, wait }
 import server/test_db
 import ./club {
-  act, add_boat, add_member, approved, boat_body, captain, commit, plan, post_river, set_clock,
-  state_of,
+  act, add_boat, add_member, approved, boat_body, captain, commit, hugo, kite, launched, novice,
+  novice_pair, plan, post_river, put_rules, state_of, with_club,
 }
-import ./pairs { at, plan_a, with_pairs }
 
 with scenarios
 
@@ -18,15 +17,14 @@ fn time_at(reply: Reply, path: Str) -> Moment {
 
 // The plan of a novice in a single, which both are added for.
 fn new_single() -> Text {
-  crew: List<Int?> = [add_member("Solo", "left", 75, 1)]
-  plan(crew, add_boat(boat_body(["left"])), at("07:00:00"))
+  crew: List<Int?> = [add_member("Solo", "left", 75, novice)]
+  plan(crew, add_boat(boat_body(["left"])))
 }
 
 test "no launch is dated after the river closed, and no notice before it" {
   set_time_limit(5m)
-  with_pairs((ann, _) => {
+  with_club((ann, _) => {
     crews = List.filled_by(4, _ => approved(ann, new_single()))
-    set_clock(at("07:00:00"))
     (launches, black) = simulate(only: [], () => {
       tasks.all(() => tasks.map(crews, id => act(ann, id, "launch")), () => post_river("black"))
     })
@@ -49,10 +47,8 @@ test "no launch is dated after the river closed, and no notice before it" {
 
 test "a return is dated after its recall, or else before the river worsened" {
   set_time_limit(5m)
-  with_pairs((ann, _) => {
-    a = approved(ann, plan_a())
-    set_clock(at("07:00:00"))
-    expect act(ann, a, "launch").status() == 200
+  with_club((ann, _) => {
+    a = launched(ann, novice_pair())
     (back, amber) = simulate(only: [], () => {
       tasks.all(() => act(ann, a, "return"), () => post_river("amber"))
     })
@@ -97,8 +93,8 @@ fn list_recorded_times() {
   ])
 }
 
-// Outing `n` is in boat `n + 2`, and is steered by member `n + 4`. Outings 1 to 4 are out, and 5 to
-// 8 are waiting.
+// Outing `n` is in boat `kite + n`, and is steered by member `hugo + n`. Outings 1 to 4 are out,
+// and 5 to 8 are waiting.
 fn send_change(kind: Int, out: Int, coach: TestClient) -> Reply {
   waiting = out + 4
   match kind {
@@ -106,9 +102,9 @@ fn send_change(kind: Int, out: Int, coach: TestClient) -> Reply {
     3..=5 => act(coach, out, "return")
     6 => act(captain(), waiting, "decline")
     7 => act(captain(), waiting, "cancel")
-    8 => captain().patch("/members/{out + 4}", `{"qualification_id":null}`)
-    9 => captain().patch("/boats/{waiting + 2}", `{"min_average_kg":80}`)
-    10 => captain().put("/river/rules", `{"green":2,"amber":2,"red":2,"black":null}`)
+    8 => captain().patch("/members/{hugo + out}", `{"qualification_id":null}`)
+    9 => captain().patch("/boats/{kite + waiting}", `{"min_average_kg":80}`)
+    10 => put_rules(`{"green":2,"amber":2,"red":2,"black":null}`)
     11 => post_river("black")
     else => post_river("green")
   }
@@ -118,9 +114,8 @@ test "recorded times are in the order in which changes had their turns" {
   set_time_limit(5m)
   var rng = random.new(each(0..8))
   changes = List.filled_by(14, _ => (1ms * rng.below(200), rng.below(14), 1 + rng.below(4)))
-  with_pairs((ann, _) => {
+  with_club((ann, _) => {
     for crew in 1..=8 { expect approved(ann, new_single()) == crew }
-    set_clock(at("07:00:00"))
     list_recorded_times()
     for crew in 1..=4 { expect act(ann, crew, "launch").status() == 200 }
 

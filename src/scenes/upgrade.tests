@@ -6,7 +6,7 @@ import server/test_db
 import ../database
 import ../main
 import ./club {
-  act, ann_with_new_token, approve, captain, captain_token, clash, give, ids, june, listed,
+  act, ann_with_new_token, approve, at, captain, captain_token, clash, give, ids, listed,
   notice_count, plan, post_river, problems_of, refusal, set_clock, state_of,
 }
 
@@ -24,7 +24,7 @@ const old_club: List<Sql> = [
     update river_rule set qualification_id = 1 where status = 'green';
     update river set status = 'green';
     insert into member (name, side, weight_kg, qualification_id)
-      values ('Nora', 'either', 75, 1), ('Ivy', 'either', 75, 1);
+      values ('Ola', 'either', 75, 1), ('Ivy', 'either', 75, 1);
     insert into boat (name, seats, steering_seat, min_average_kg, max_average_kg)
       values ('Swift', array['left', 'right'], 1, 70, 80)
     """,
@@ -32,7 +32,7 @@ const old_club: List<Sql> = [
 
 // Starts this build at that time, on a database that has run `steps` and then been given `rows`.
 // The scene is given Ann.
-fn with_upgrade(steps: [db.Step], rows: [Sql], at: Str? = none, scene: fn(TestClient)) {
+fn with_upgrade(steps: [db.Step], rows: [Sql], now: Str? = none, scene: fn(TestClient)) {
   test_db.run(
     main.main,
     steps,
@@ -40,7 +40,7 @@ fn with_upgrade(steps: [db.Step], rows: [Sql], at: Str? = none, scene: fn(TestCl
     settings: ["CAPTAIN_TOKEN={captain_token}", "CLUB_TIME_ZONE=Europe/London"],
     inserts: rows,
     () => {
-      if at is some(time) { set_clock(time) }
+      if now is some(time) { set_clock(time) }
       start([])
       expect becomes_true(10s, () => captain().get("/healthz").end is :status(200))
       scene(ann_with_new_token())
@@ -122,7 +122,7 @@ const before_slots: List<Sql> = [
 // Upgrades those at that time on 10 June.
 fn with_upgrade_at(time_of_day: Str, then: List<Sql> = [], scene: fn(TestClient)) {
   steps = database.Migrations.steps[..steps_before_slots]
-  with_upgrade(steps, old_club + before_slots + then, june(10, time_of_day), scene)
+  with_upgrade(steps, old_club + before_slots + then, at(time_of_day), scene)
 }
 
 test "old outings get 90 minutes, and a launched one is returned if those are over" {
@@ -152,7 +152,7 @@ test "old approvals that clash stand, and show their clashes" {
     expect listed("approved") == [3, 4]
 
     // Only being out stops either from launching.
-    set_clock(june(10, "07:00:00"))
+    set_clock(at("07:00:00"))
     for id in [3, 4] { expect refusal(act(ann, id, "launch")) == "409 still_out" }
     _ = act(ann, 2, "return")
     expect act(ann, 3, "launch").text_at("state") == "launched"
@@ -181,7 +181,7 @@ test "an old launch is given more time, and an old clash only stops the time tha
     expect given.int_at("minutes") == 130 and not given.body.contains("launched_at")
     expect refusal(give(2, 1)) == "409 double_booked"
 
-    set_clock(june(10, "07:00:00"))
+    set_clock(at("07:00:00"))
     expect act(ann, 2, "return").status() == 200 and act(ann, 3, "launch").status() == 200
     expect give(3, 30).int_at("minutes") == 120 and state_of(4) == "approved"
   })

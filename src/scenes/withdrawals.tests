@@ -1,28 +1,30 @@
 import server/scenarios
 import ./club {
-  act, add_coach, approve, approved, at_hour, captain, coxed_pair, expert, intermediate, launched,
-  lea, notice_count, novice, plan, post_river, refusal, requested, rob, state_of, with_club,
+  act, approve, approved, at, captain, eve, june, kite, launched, lea, mia, nora, notice_count,
+  novice_pair, plan, post_river, refusal, requested, require_master_at_red, rob, state_of, swift,
+  with_club,
 }
 
 with scenarios
 
 test "a worsening river withdraws approval from just the waiting crews that no longer qualify" {
-  with_club(ann => {
-    novices = approved(ann, plan([novice, rob], starts_at: at_hour(12)))
-    tomorrow = approved(ann, plan([novice, rob], starts_at: "2027-03-02T09:00:00Z"))
-    expert_rows = approved(ann, plan([expert, rob, novice], coxed_pair, at_hour(14)))
-    intermediates = approved(ann, plan([intermediate, rob], starts_at: at_hour(16)))
-    experts = approved(ann, plan([lea, rob, expert], coxed_pair, at_hour(18)))
-    asking = requested(ann, plan([novice, rob]))
-    afloat = launched(ann, plan([novice, rob]))
+  with_club((ann, _) => {
+    require_master_at_red()
+    novices = approved(ann, novice_pair(at("12:00:00")))
+    tomorrow = approved(ann, novice_pair(june(11, "09:00:00")))
+    master_rows = approved(ann, plan([mia, rob, nora], kite, at("14:00:00")))
+    experts = approved(ann, plan([eve, rob], swift, at("16:00:00")))
+    masters = approved(ann, plan([lea, rob, mia], kite, at("18:00:00")))
+    asking = requested(ann, novice_pair())
+    afloat = launched(ann, novice_pair())
 
     for (status, lost) in [
       ("green", ""),
-      ("amber", "{novices},{tomorrow},{expert_rows}"),
+      ("amber", "{novices},{tomorrow},{master_rows}"),
       ("amber", ""),
-      ("red", "{intermediates}"),
+      ("red", "{experts}"),
       ("green", ""),
-      ("black", "{experts}"),
+      ("black", "{masters}"),
     ] {
       expect post_river(status).json_at("withdrawn_outing_ids") == "[{lost}]"
     }
@@ -34,8 +36,8 @@ test "a worsening river withdraws approval from just the waiting crews that no l
 }
 
 test "a withdrawn crew has to ask again, even once the river improves" {
-  with_club(ann => {
-    id = approved(ann, plan([novice, rob]))
+  with_club((ann, _) => {
+    id = approved(ann, novice_pair())
     _ = post_river("amber")
     _ = post_river("green")
     expect refusal(act(ann, id, "launch")) == "409 wrong_state"
@@ -46,8 +48,8 @@ test "a withdrawn crew has to ask again, even once the river improves" {
 }
 
 test "a coach is told why, and nobody else sees or dismisses the notice" {
-  with_club(ann => {
-    (id, bo) = (approved(ann, plan([novice, rob])), add_coach("Bo"))
+  with_club((ann, bo) => {
+    id = approved(ann, novice_pair())
     _ = post_river("amber")
     _ = post_river("green")
     told = ann.get("/notices")
@@ -63,9 +65,9 @@ test "a coach is told why, and nobody else sees or dismisses the notice" {
 }
 
 test "a coach is told when the captain declines or cancels, and not of their own doing" {
-  with_club(ann => {
-    _ = act(ann, approved(ann, plan([novice, rob])), "cancel")
-    id = approved(ann, plan([novice, rob]))
+  with_club((ann, _) => {
+    _ = act(ann, approved(ann, novice_pair()), "cancel")
+    id = approved(ann, novice_pair())
     _ = act(captain(), id, "decline")
     _ = act(captain(), id, "cancel")
     told = ann.get("/notices")
@@ -84,9 +86,9 @@ test "a change to the club's records withdraws just the approvals that it underm
     ("PUT", "/river/rules", `{"green":2,"amber":2,"red":3,"black":null}`, "steerer_unqualified"),
   )
 
-  with_club(ann => {
-    undermined = approved(ann, plan([novice, rob]))
-    other = approved(ann, plan([lea, rob, expert], coxed_pair, at_hour(12)))
+  with_club((ann, _) => {
+    undermined = approved(ann, novice_pair())
+    other = approved(ann, plan([lea, rob, mia], kite, at("12:00:00")))
     expect captain().patch("/members/1", `{"weight_kg":75.1}`).status() == 200
     expect state_of(undermined) == "approved"
 
