@@ -1,9 +1,9 @@
 import tasks
-import server/scenarios { Reply, anonymous, kill, start, wait }
+import server/scenarios { anonymous, wait }
 import server/test_db
 import ./club {
   add_coach, ann_with_new_token, approved, captain, eve, kite, launched, lea, mia, novice_pair,
-  plan, post_river, refusal, rob, sam, state_of, with_club, with_server, with_token,
+  plan, post_river, rob, sam, state_of, with_club, with_server, with_token,
 }
 
 with scenarios
@@ -90,54 +90,5 @@ test "once the captain is told that a token has ended, nothing more is saved wit
     // It was only the token that stopped it.
     renewed = ann_with_new_token()
     expect renewed.with_slow_body(2s).call(method, path, body).status() < 300
-  })
-}
-
-test "a retry under a coach's new token isn't done twice, and each coach has keys of their own" {
-  with_club((ann, bo) => {
-    add = novice_pair()
-    expect ann.with_header("idempotency-key", "k").post("/outings", add).int_at("id") == 1
-    renewed = ann_with_new_token()
-    expect renewed.with_header("idempotency-key", "k").post("/outings", add).int_at("id") == 1
-    expect bo.with_header("idempotency-key", "k").post("/outings", add).int_at("id") == 2
-  })
-}
-
-// ## Repeating a request for a token
-
-fn new_token(key: Str) -> Reply {
-  captain().with_header("idempotency-key", key).post("/coaches/1/token", "")
-}
-
-fn has_working_token(reply: Reply) -> Bool {
-  expect reply.status() == 201
-  with_token("Ann", reply.text_at("token")).get("/notices").status() == 200
-}
-
-test "a repeated request for a token neither replaces it nor undoes its revocation" {
-  with_club((_, _) => {
-    first = new_token("k")
-    expect refusal(new_token("k")) == "409 already_done"
-    kill()
-    start([])
-    expect refusal(new_token("k")) == "409 already_done" and has_working_token(first)
-
-    expect captain().delete("/coaches/1/token").status() == 204
-    expect refusal(new_token("k")) == "409 already_done"
-    expect captain().get("/coaches").json_at("items.0.has_token") == "false"
-    expect has_working_token(new_token("m"))
-
-    earlier = captain().post("/coaches/1/token", "")
-    later = captain().post("/coaches/1/token", "")
-    expect not has_working_token(earlier) and has_working_token(later)
-  })
-}
-
-test "of two requests for a token that are sent together with one key, just one is done" {
-  set_time_limit(5m)
-  with_club((_, _) => {
-    (one, two) = simulate(only: [], () => { tasks.all(() => new_token("n"), () => new_token("n")) })
-    (done, repeat) = if one.status() == 201 { (one, two) } else { (two, one) }
-    expect refusal(repeat) == "409 already_done" and has_working_token(done)
   })
 }

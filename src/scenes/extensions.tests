@@ -89,7 +89,7 @@ test "a crew with more time is recalled like any other, and is then given no mor
   })
 }
 
-test "more time is given after midnight, once for each key, and outlasts a restart" {
+test "more time is given after midnight, and outlasts a restart" {
   with_club((ann, _) => {
     j = approved(ann, novice_pair(at("22:30:00")))
     set_clock(at("22:30:00"))
@@ -97,10 +97,9 @@ test "more time is given after midnight, once for each key, and outlasts a resta
     set_clock(june(11, "00:05:00"))
     expect is_overdue(j)
 
-    retrying = captain().with_header("idempotency-key", "k")
-    given = give(j, 45, retrying)
+    given = give(j, 45)
     expect given.int_at("minutes") == 135 and given.text_at("ends_at") == "2027-06-10T23:45:00.000Z"
-    expect give(j, 45, retrying).body == given.body and minutes_of(j) == 135 and not is_overdue(j)
+    expect minutes_of(j) == 135 and not is_overdue(j)
 
     kill()
     start([])

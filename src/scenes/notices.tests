@@ -1,11 +1,53 @@
-// The order of a coach's notices.
+// What a coach is told, in what order, and who else can see it.
 import server/scenarios
 import ./club {
-  act, approved, at, captain, drafted, ids, launched, notice_pages, novice_pair, post_river,
-  with_club,
+  act, approved, at, captain, drafted, ids, launched, notice_count, notice_pages, novice_pair,
+  post_river, with_club,
 }
 
 with scenarios
+
+test "a coach is told why, and nobody else sees or dismisses the notice" {
+  with_club((ann, bo) => {
+    id = approved(ann, novice_pair())
+    _ = post_river("amber")
+    _ = post_river("green")
+    told = ann.get("/notices")
+    expect told.int_at("items.0.outing_id") == id and told.text_at("items.0.state") == "withdrawn"
+    expect told.text_at("items.0.river") == "amber"
+    expect told.json_at("items.0.problems") == `[{"code":"steerer_unqualified"}]`
+
+    expect notice_count(bo) == 0
+    expect bo.delete("/notices/1").status() == 404
+    expect ann.delete("/notices/1").status() == 204
+    expect notice_count(ann) == 0
+  })
+}
+
+test "a coach is told when the captain declines or cancels, and not of their own doing" {
+  with_club((ann, _) => {
+    _ = act(ann, approved(ann, novice_pair()), "cancel")
+    id = approved(ann, novice_pair())
+    _ = act(captain(), id, "decline")
+    _ = act(captain(), id, "cancel")
+    told = ann.get("/notices")
+    expect told.int_at("items.size") == 2
+    expect told.text_at("items.0.state") == "canceled"
+      and told.text_at("items.1.state") == "declined"
+  })
+}
+
+test "only a recall's notice says `recalled`" {
+  with_club((ann, _) => {
+    (a, h) = (launched(ann, novice_pair()), approved(ann, novice_pair(at("18:00:00"))))
+    _ = post_river("amber")
+    told = ann.get("/notices")
+    expect told.int_at("items.0.outing_id") == a and told.text_at("items.0.state") == "launched"
+    expect told.json_at("items.0.recalled") == "true" and told.text_at("items.0.river") == "amber"
+    expect told.int_at("items.1.outing_id") == h
+      and not told.json_at("items.1").contains("recalled")
+  })
+}
 
 test "a new recall comes before 200 old notices, and before the withdrawal that came with it" {
   set_time_limit(5m)

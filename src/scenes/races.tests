@@ -125,16 +125,6 @@ test "whatever fails, the status, the recall and the notice are saved together o
   })
 }
 
-test "a retry doesn't add an outing twice, even if a reply is lost" {
-  set_time_limit(5m)
-  with_club((ann, _) => {
-    retrying = ann.with_header("idempotency-key", "k")
-    _ = simulate(only: [:lost_reply], () => retrying.post("/outings", novice_pair()))
-    expect retrying.post("/outings", novice_pair()).status() == 201
-    expect ann.get("/outings").int_at("items.size") == 1
-  })
-}
-
 // ## More time
 
 test "two extensions that are sent together both count, unless that would be too long" {
@@ -174,16 +164,6 @@ test "more time either comes before a recall or is refused" {
     } else {
       expect refusal(more) == "409 recalled" and minutes_of(id) == 90
     }
-  })
-}
-
-test "a retry doesn't give more time twice, even if a reply is lost" {
-  set_time_limit(5m)
-  with_club((ann, _) => {
-    id = launched(ann, novice_pair())
-    retrying = captain().with_header("idempotency-key", "k")
-    _ = simulate(only: [:lost_reply], () => give(id, 30, retrying))
-    expect give(id, 30, retrying).status() == 200 and minutes_of(id) == 120
   })
 }
 

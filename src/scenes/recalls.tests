@@ -26,11 +26,6 @@ test "a worsening river recalls just the crews that no longer qualify" {
     amber = post_river("amber")
     expect amber.json_at("withdrawn_outing_ids") == "[{h}]"
     expect amber.json_at("recalled_outing_ids") == "[{a}]"
-    told = ann.get("/notices")
-    expect told.int_at("items.0.outing_id") == a and told.text_at("items.0.state") == "launched"
-    expect told.json_at("items.0.recalled") == "true" and told.text_at("items.0.river") == "amber"
-    expect told.int_at("items.1.outing_id") == h
-      and not told.json_at("items.1").contains("recalled")
 
     expect post_river("green").json_at("recalled_outing_ids") == "[]" and recalled() == [a]
     expect post_river("black").json_at("recalled_outing_ids") == "[{a},{g}]"

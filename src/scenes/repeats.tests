@@ -1,9 +1,19 @@
 // Writes that are sent again with the same Idempotency-Key.
+import tasks
 import server/scenarios { Reply, TestClient, kill, move_clock, served_routes, start }
 import server/test_db
-import ./club { act, approve, boat_body, captain, novice_pair, refusal, requested, with_club }
+import ./club {
+  act, ann_with_new_token, approve, boat_body, captain, give, launched, minutes_of, novice_pair,
+  refusal, requested, with_club, with_token,
+}
 
 with scenarios
+
+fn with_key(sender: TestClient, key: Str = "k") -> TestClient {
+  sender.with_header("idempotency-key", key)
+}
+
+// ## Every route
 
 data Write { method: Text, route: Text, body: Text, is_by_coach: Bool = false, id: Int = 1 }
 
@@ -50,7 +60,7 @@ fn writes() -> List<Write> {
 
 fn Write.send(self, coach: TestClient, key: Str) -> Reply {
   sender = if @is_by_coach { copy coach } else { captain() }
-  sender.with_header("idempotency-key", key).call(@method, @route.replace(":id", "{@id}"), @body)
+  with_key(sender, key).call(@method, @route.replace(":id", "{@id}"), @body)
 }
 
 // The rows of every table but the server library's own.
@@ -97,9 +107,11 @@ test "no route does a write again, at once or after other writes and a restart" 
   })
 }
 
+// ## What a key covers
+
 test "a key lasts for 24 hours" {
   with_club((_, _) => {
-    retrying = captain().with_header("idempotency-key", "k")
+    retrying = with_key(captain())
     expect retrying.post("/coaches", `{"name":"Cy"}`).int_at("id") == 3
     move_clock(24h - 5s)
     expect refusal(retrying.post("/coaches", `{"name":"Cy"}`)) == "409 already_done"
@@ -111,9 +123,86 @@ test "a key lasts for 24 hours" {
 test "a refused write doesn't use up its key" {
   with_club((ann, _) => {
     id = requested(ann, novice_pair())
-    retrying = ann.with_header("idempotency-key", "k")
+    retrying = with_key(ann)
     expect refusal(act(retrying, id, "launch")) == "409 wrong_state"
     expect approve(id).status() == 200
     expect act(retrying, id, "launch").text_at("state") == "launched"
+  })
+}
+
+test "a retry under a coach's new token isn't done twice, and each coach has keys of their own" {
+  with_club((ann, bo) => {
+    add = novice_pair()
+    expect with_key(ann).post("/outings", add).int_at("id") == 1
+    renewed = ann_with_new_token()
+    expect with_key(renewed).post("/outings", add).int_at("id") == 1
+    expect with_key(bo).post("/outings", add).int_at("id") == 2
+  })
+}
+
+test "more time is given once for each key" {
+  with_club((ann, _) => {
+    id = launched(ann, novice_pair())
+    given = give(id, 45, with_key(captain()))
+    expect give(id, 45, with_key(captain())).body == given.body and minutes_of(id) == 135
+  })
+}
+
+// ## Lost replies
+
+test "a retry doesn't add an outing twice, even if a reply is lost" {
+  set_time_limit(5m)
+  with_club((ann, _) => {
+    retrying = with_key(ann)
+    _ = simulate(only: [:lost_reply], () => retrying.post("/outings", novice_pair()))
+    expect retrying.post("/outings", novice_pair()).status() == 201
+    expect ann.get("/outings").int_at("items.size") == 1
+  })
+}
+
+test "a retry doesn't give more time twice, even if a reply is lost" {
+  set_time_limit(5m)
+  with_club((ann, _) => {
+    id = launched(ann, novice_pair())
+    retrying = with_key(captain())
+    _ = simulate(only: [:lost_reply], () => give(id, 30, retrying))
+    expect give(id, 30, retrying).status() == 200 and minutes_of(id) == 120
+  })
+}
+
+// ## Repeating a request for a token
+
+fn new_token(key: Str) -> Reply { with_key(captain(), key).post("/coaches/1/token", "") }
+
+fn has_working_token(reply: Reply) -> Bool {
+  expect reply.status() == 201
+  with_token("Ann", reply.text_at("token")).get("/notices").status() == 200
+}
+
+test "a repeated request for a token neither replaces it nor undoes its revocation" {
+  with_club((_, _) => {
+    first = new_token("k")
+    expect refusal(new_token("k")) == "409 already_done"
+    kill()
+    start([])
+    expect refusal(new_token("k")) == "409 already_done" and has_working_token(first)
+
+    expect captain().delete("/coaches/1/token").status() == 204
+    expect refusal(new_token("k")) == "409 already_done"
+    expect captain().get("/coaches").json_at("items.0.has_token") == "false"
+    expect has_working_token(new_token("m"))
+
+    earlier = captain().post("/coaches/1/token", "")
+    later = captain().post("/coaches/1/token", "")
+    expect not has_working_token(earlier) and has_working_token(later)
+  })
+}
+
+test "of two requests for a token that are sent together with one key, just one is done" {
+  set_time_limit(5m)
+  with_club((_, _) => {
+    (one, two) = simulate(only: [], () => { tasks.all(() => new_token("n"), () => new_token("n")) })
+    (done, repeat) = if one.status() == 201 { (one, two) } else { (two, one) }
+    expect refusal(repeat) == "409 already_done" and has_working_token(done)
   })
 }

@@ -47,36 +47,6 @@ test "a withdrawn crew has to ask again, even once the river improves" {
   })
 }
 
-test "a coach is told why, and nobody else sees or dismisses the notice" {
-  with_club((ann, bo) => {
-    id = approved(ann, novice_pair())
-    _ = post_river("amber")
-    _ = post_river("green")
-    told = ann.get("/notices")
-    expect told.int_at("items.0.outing_id") == id and told.text_at("items.0.state") == "withdrawn"
-    expect told.text_at("items.0.river") == "amber"
-    expect told.json_at("items.0.problems") == `[{"code":"steerer_unqualified"}]`
-
-    expect notice_count(bo) == 0
-    expect bo.delete("/notices/1").status() == 404
-    expect ann.delete("/notices/1").status() == 204
-    expect notice_count(ann) == 0
-  })
-}
-
-test "a coach is told when the captain declines or cancels, and not of their own doing" {
-  with_club((ann, _) => {
-    _ = act(ann, approved(ann, novice_pair()), "cancel")
-    id = approved(ann, novice_pair())
-    _ = act(captain(), id, "decline")
-    _ = act(captain(), id, "cancel")
-    told = ann.get("/notices")
-    expect told.int_at("items.size") == 2
-    expect told.text_at("items.0.state") == "canceled"
-      and told.text_at("items.1.state") == "declined"
-  })
-}
-
 test "a change to the club's records withdraws just the approvals that it undermines" {
   (method, path, body, problem) = each(
     ("PATCH", "/members/1", `{"qualification_id":null}`, "steerer_unqualified"),
