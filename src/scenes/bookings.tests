@@ -1,8 +1,8 @@
 // Outings that want the same boat or people at once.
 import server/scenarios
 import ./club {
-  act, approve, approved, at, captain, clash, drafted, eve, heron, june, kite, launched, lea, mia,
-  nora, novice_pair, plan, post_river, problems_of, refusal, requested, rob, sam, set_clock,
+  act, approve, approved, at, captain, clash, drafted, eve, give, heron, june, kite, launched, lea,
+  mia, nora, novice_pair, plan, post_river, problems_of, refusal, requested, rob, sam, set_clock,
   state_of, swift, with_club,
 }
 
@@ -83,5 +83,21 @@ test "a booking past midnight ends with its day, unless it has launched" {
       set_clock(at("23:45:00"))
       expect state_of(j) == "expired" and state_of(k) == "approved"
     }
+  })
+}
+
+test "a refusal names the first outing in the way, and a notice has no clashes" {
+  with_club((ann, bo) => {
+    a = launched(ann, novice_pair())
+    next = approved(bo, plan([eve, sam], swift, at("08:30:00")))
+    between = requested(bo, plan([eve, rob], heron, at("08:00:00")))
+    for (refused, in_the_way) in [(give(a, 1), next), (approve(between), a)] {
+      expect refusal(refused) == "409 double_booked"
+      expect refused.text_at("error") == "outing {in_the_way} has booked the boat or someone in it"
+    }
+
+    expect problems_of(between) == "[{clash(a, false, [2])},{clash(next, false, [1])}]"
+    expect act(captain(), between, "decline").status() == 200
+    expect bo.get("/notices").json_at("items.0.problems") == "[]"
   })
 }

@@ -207,6 +207,11 @@ pub fn launched(coach: TestClient, body: Str) -> Int {
   id
 }
 
+// Returns the ids of a Novice's launched outing, and of the same crew's approved one that evening.
+pub fn out_and_waiting(ann: TestClient) -> (Int, Int) {
+  (launched(ann, novice_pair()), approved(ann, novice_pair(at("18:00:00"))))
+}
+
 pub fn act(client: TestClient, id: Int, action: Str) -> Reply {
   client.post("/outings/{id}/{action}", "")
 }

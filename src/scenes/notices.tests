@@ -1,8 +1,8 @@
 // What a coach is told, in what order, and who else can see it.
 import server/scenarios
 import ./club {
-  act, approved, at, captain, drafted, ids, launched, notice_count, notice_pages, novice_pair,
-  post_river, with_club,
+  act, approved, captain, drafted, ids, nora, notice_count, notice_pages, novice_pair,
+  out_and_waiting, plan, post_river, with_club,
 }
 
 with scenarios
@@ -37,9 +37,21 @@ test "a coach is told when the captain declines or cancels, and not of their own
   })
 }
 
+test "a cancel's notice gives the crew's problems, though the outing no longer does" {
+  with_club((ann, _) => {
+    canceled = act(captain(), drafted(ann, plan([none, nora])), "cancel")
+    expect canceled.status() == 200 and not canceled.body.contains("problems")
+    told = ann.get("/notices")
+    expect told.text_at("items.0.state") == "canceled" and not told.body.contains("recalled")
+    expect told.json_at("items.0.problems")
+      == `[{"code":"empty_seat","seat":1},{"code":"wrong_side","seat":2},`
+        + `{"code":"steerer_unqualified"}]`
+  })
+}
+
 test "only a recall's notice says `recalled`" {
   with_club((ann, _) => {
-    (a, h) = (launched(ann, novice_pair()), approved(ann, novice_pair(at("18:00:00"))))
+    (a, h) = out_and_waiting(ann)
     _ = post_river("amber")
     told = ann.get("/notices")
     expect told.int_at("items.0.outing_id") == a and told.text_at("items.0.state") == "launched"
@@ -58,7 +70,7 @@ test "a new recall comes before 200 old notices, and before the withdrawal that 
       expect act(captain(), declined, "decline").status() == 200
     }
 
-    (a, h) = (launched(ann, novice_pair()), approved(ann, novice_pair(at("18:00:00"))))
+    (a, h) = out_and_waiting(ann)
     expect post_river("amber").status() == 200
 
     first = ann.get("/notices")

@@ -120,3 +120,17 @@ test "a crew is recalled again when its steerer loses a qualification again, or 
     expect recalled_by(post_river("black")) == "[]" and notice_count(ann) == 3
   })
 }
+
+test "a recalled crew that qualifies again is left alone, until it stops qualifying again" {
+  with_club((ann, _) => {
+    a = launched(ann, novice_pair())
+    expect recalled_by(post_river("amber")) == "[{a}]"
+    expect recalled_by(change_nora(`{"qualification_id":2}`)) == "[]" and recalled() == [a]
+    expect recalled_by(post_river("red")) == "[]"
+    expect recalled_by(change_nora(`{"qualification_id":1}`)) == "[{a}]"
+
+    told = ann.get("/notices")
+    expect notice_count(ann) == 2
+    expect told.text_at("items.0.river") == "red" and told.text_at("items.1.river") == "amber"
+  })
+}
