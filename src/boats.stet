@@ -9,10 +9,9 @@ import server/row
 import server/row_ids { Id }
 import server/verbs { Verbs }
 import ./access { Boats, Captain, Identity, Official }
-import ./calendar
 import ./fitness { SeatKind, Weight }
 import ./inputs { Name, Paging }
-import ./withdrawals
+import ./stops
 
 pub fn add_routes(edit router: http.Router<Identity>) {
   router.read("GET /boats", list_boats)
@@ -62,6 +61,7 @@ fn add_boat(captain: Captain, edit tx: Tx, new: Details) -> Created<Boat> {
     """)))
 }
 
+// A boat recalls nobody, so its reply has no list of those.
 data Changed is Json { boat: Flat<Boat>, withdrawn_outing_ids: List<Int> }
 
 fn change_boat(
@@ -71,8 +71,8 @@ fn change_boat(
   patch: http.Patch<Details>,
 ) -> Changed {
   claim if succeeds {
-    after Tx.save(_, _, _, _) returned _ {
-      withdrawals.withdraw_unfit(_, _) returned result.withdrawn_outing_ids
+    any stops.apply<Boat>(_, _, _) returned outcome {
+      result.withdrawn_outing_ids == outcome.withdrawn_outing_ids
     }
   }
 
@@ -87,8 +87,11 @@ fn change_boat(
   )
 
   details.check()
-  after = Boat { id, details: Flat(details) }
-  tx.save(access.boats_to_edit(captain), before, after)
-  withdrawn_outing_ids = withdrawals.withdraw_unfit(edit tx, calendar.now())
-  Changed { boat: Flat(after), withdrawn_outing_ids }
+  outcome = stops.apply(edit tx, :waiting, (edit open, _) => {
+    after = Boat { id, details: Flat(details) }
+    open.save(access.boats_to_edit(captain), before, after)
+    after
+  })
+
+  Changed { boat: outcome.changed, withdrawn_outing_ids: outcome.withdrawn_outing_ids }
 }

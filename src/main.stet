@@ -19,8 +19,8 @@ import ./members
 import ./notices
 import ./outings
 import ./qualifications
-import ./recalls
 import ./river
+import ./stops
 
 // ## Rules for every route, including any that's added later
 
@@ -63,16 +63,6 @@ claim before lifecycle.recall(facts, _) inside db.change {
   })
     and river.requirement_now(_) returned facts.required
     and calendar.now() returned facts.now
-}
-
-// A recall looks back to a survey that the same transaction took before it changed anything that
-// a crew qualifies by.
-claim before lifecycle.recall(_, taken) inside db.change { recalls.survey(_, _) returned taken }
-
-claim before recalls.survey(_, _) inside river.post_status, river.set_rules, members.change_member {
-  not access.river_to_edit called
-    and not access.river_rules_to_edit called
-    and not access.members_to_edit called
 }
 
 claim before lifecycle.extend(facts, _, _, _) inside db.change {
@@ -140,12 +130,41 @@ claim before Tx.save(_, _, _, _) inside db.change { Tx.lock returned _ }
 // Nor does it read the clock before then, so its times follow those of the changes before it.
 claim before calendar.now() inside db.change, db.snapshot { Tx.lock returned _ }
 
-// Notices are listed newest first, so a change sends its recalls last, to put them on top.
-claim before notices.send(_, _, _) inside river.post_status,
-    river.set_rules,
-    members.change_member,
-    boats.change_boat,
-    outings.act {
+// What a crew is fit by only changes in `stops.apply`, before that rechecks any crew.
+claim before access.river_to_edit(_) inside stops.apply { is_before_recheck() }
+claim before access.river_rules_to_edit(_) inside stops.apply { is_before_recheck() }
+
+claim before access.members_to_edit(_) inside stops.apply, members.add_member {
+  is_before_recheck()
+}
+
+claim before Tx.save(_, _, _, _) inside stops.apply { is_before_recheck() }
+
+spec fn is_before_recheck() -> Bool {
+  every stops.walk(_, pass, _, _) returned _ { pass is :survey }
+}
+
+// A change only calls it once. One that's tried again, in a new transaction, takes a new turn.
+claim before stops.apply(_, _, _) inside db.change {
+  after stops.apply(_, _, _) returned _ { access.take_turn called }
+}
+
+// A change to the river or its rules can always recall, since it follows a survey.
+claim before access.river_to_edit(_) inside db.change { stops.survey returned _ }
+claim before access.river_rules_to_edit(_) inside db.change { stops.survey returned _ }
+
+// A recall looks back to a survey that the same transaction took before it changed anything that
+// a crew qualifies by.
+claim before lifecycle.recall(_, taken) inside db.change { stops.survey(_, _) returned taken }
+
+claim before stops.survey(_, _) inside stops.apply {
+  not access.river_to_edit called
+    and not access.river_rules_to_edit called
+    and not access.members_to_edit called
+}
+
+// No other notice follows a recall's.
+claim before notices.send(_, _, _) inside stops.apply, outings.act {
   not notices.send_recall called
 }
 

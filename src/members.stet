@@ -9,12 +9,10 @@ import server/row
 import server/row_ids { Id }
 import server/verbs { Verbs }
 import ./access { Captain, Identity, Members, Official, Qualifications }
-import ./calendar
 import ./fitness { Side, Weight }
 import ./inputs { Name, Paging }
 import ./qualifications
-import ./recalls
-import ./withdrawals
+import ./stops { Outcome, Reach }
 
 pub fn add_routes(edit router: http.Router<Identity>) {
   router.read("GET /members", list_members)
@@ -51,54 +49,29 @@ fn add_member(captain: Captain, edit tx: Tx, new: Details) -> Created<Member> {
     """)))
 }
 
-data Changed is Json {
-  member: Flat<Member>,
-  withdrawn_outing_ids: List<Int>,
-  recalled_outing_ids: List<Int>,
-}
-
 fn change_member(
   captain: Captain,
   edit tx: Tx,
   id: Id<Members>,
   patch: http.Patch<Details>,
-) -> Changed {
-  claim if succeeds {
-    after Tx.save(_, _, _, _) returned _ {
-      withdrawals.withdraw_unfit(_, _) returned result.withdrawn_outing_ids
-    }
-  }
-
+) -> Outcome<Member> {
   // A change of qualification may recall a crew. Sides and weights recall nobody.
-  claim if succeeds {
+  claim before stops.apply<Member>(_, reach, _) {
     any http.Patch<Details>.applied_to(_, was) returned wanted {
-      after Tx.save(_, _, _, _) returned _ {
-        if wanted.qualification_id != was.qualification_id {
-          recalls.recall_unqualified(_, _, _) returned result.recalled_outing_ids
-        } else {
-          not recalls.recall_unqualified called and result.recalled_outing_ids.is_empty()
-        }
-      }
+      (reach is :waiting_and_launched) == (wanted.qualification_id != was.qualification_id)
     }
   }
 
   before = error.found(tx.find<Member>(access.members(), id))
   details = patch.applied_to(before.details.value)
   check_qualification(edit tx, details)
-  now = calendar.now()
   is_regraded = details.qualification_id != before.details.value.qualification_id
-  survey = if is_regraded { some(recalls.survey(edit tx, now)) } else { none }
-
-  after = Member { id, details: Flat(details) }
-  tx.save(access.members_to_edit(captain), before, after)
-  withdrawn_outing_ids = withdrawals.withdraw_unfit(edit tx, now)
-  recalled_outing_ids: List<Int> = if survey is some(taken) {
-    recalls.recall_unqualified(edit tx, taken, now)
-  } else {
-    []
-  }
-
-  Changed { member: Flat(after), withdrawn_outing_ids, recalled_outing_ids }
+  reach: Reach = if is_regraded { :waiting_and_launched } else { :waiting }
+  stops.apply(edit tx, reach, (edit open, _) => {
+    after = Member { id, details: Flat(details) }
+    open.save(access.members_to_edit(captain), before, after)
+    after
+  })
 }
 
 fn check_qualification(edit tx: Tx, details: Details) {

@@ -1,6 +1,5 @@
 // The river's status, and the qualification that each status requires.
 import error
-import format { Flat }
 import json { Json }
 import sql { Row }
 import server/db { Tx }
@@ -9,11 +8,9 @@ import server/row
 import server/row_ids { Id }
 import server/verbs { Verbs }
 import ./access { Captain, Identity, Official, Qualifications }
-import ./calendar
 import ./fitness { Level, Requirement }
 import ./qualifications
-import ./recalls
-import ./withdrawals
+import ./stops { Outcome }
 
 pub fn add_routes(edit router: http.Router<Identity>) {
   router.query("GET /river", show_river)
@@ -58,30 +55,12 @@ fn show_river(_: Official, edit tx: Tx) -> River { current(edit tx) }
 
 data NewStatus is Json { status: Status }
 
-data Posted is Json {
-  status: Status,
-  posted_at: Moment,
-  withdrawn_outing_ids: List<Int>,
-  recalled_outing_ids: List<Int>,
-}
-
-fn post_status(captain: Captain, edit tx: Tx, new: NewStatus) -> Posted {
-  claim if succeeds {
-    after access.river_to_edit(_) returned _ {
-      withdrawals.withdraw_unfit(_, _) returned result.withdrawn_outing_ids
-        and recalls.recall_unqualified(_, _, _) returned result.recalled_outing_ids
-    }
-  }
-
-  now = calendar.now()
-  survey = recalls.survey(edit tx, now)
-  tx.execute(
-    "update {access.river_to_edit(captain)} set status = {new.status}, posted_at = {now.moment}"
-  )
-
-  withdrawn_outing_ids = withdrawals.withdraw_unfit(edit tx, now)
-  recalled_outing_ids = recalls.recall_unqualified(edit tx, survey, now)
-  Posted { status: new.status, posted_at: now.moment, withdrawn_outing_ids, recalled_outing_ids }
+fn post_status(captain: Captain, edit tx: Tx, new: NewStatus) -> Outcome<River> {
+  stops.apply(edit tx, :waiting_and_launched, (edit open, now) => {
+    river = access.river_to_edit(captain)
+    open.execute("update {river} set status = {new.status}, posted_at = {now.moment}")
+    River { status: new.status, posted_at: now.moment }
+  })
 }
 
 // Null closes the river at that status. It has to be sent, so that a slip doesn't close it.
@@ -120,22 +99,11 @@ fn qualification_at(edit tx: Tx, status: Status) -> Id<Qualifications>? {
   ).qualification_id
 }
 
-data ChangedRules is Json {
-  rules: Flat<Rules>,
-  withdrawn_outing_ids: List<Int>,
-  recalled_outing_ids: List<Int>,
+fn set_rules(captain: Captain, edit tx: Tx, new: Rules) -> Outcome<Rules> {
+  stops.apply(edit tx, :waiting_and_launched, (edit open, _) => save_rules(captain, edit open, new))
 }
 
-fn set_rules(captain: Captain, edit tx: Tx, new: Rules) -> ChangedRules {
-  claim if succeeds {
-    after access.river_rules_to_edit(_) returned _ {
-      withdrawals.withdraw_unfit(_, _) returned result.withdrawn_outing_ids
-        and recalls.recall_unqualified(_, _, _) returned result.recalled_outing_ids
-    }
-  }
-
-  now = calendar.now()
-  survey = recalls.survey(edit tx, now)
+fn save_rules(captain: Captain, edit tx: Tx, new: Rules) -> Rules {
   var previous: Requirement? = none
   for status in Status.all {
     id = new.at(status)
@@ -154,7 +122,5 @@ fn set_rules(captain: Captain, edit tx: Tx, new: Rules) -> ChangedRules {
     tx.execute("update {rules} set qualification_id = {id} where status = {status}")
   }
 
-  withdrawn_outing_ids = withdrawals.withdraw_unfit(edit tx, now)
-  recalled_outing_ids = recalls.recall_unqualified(edit tx, survey, now)
-  ChangedRules { rules: Flat(new), withdrawn_outing_ids, recalled_outing_ids }
+  new
 }
