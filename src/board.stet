@@ -45,6 +45,7 @@ pub type Outing {
   // No outing is requested or approved once its slot or its day is over.
   claim if is_late(@row, @now) { @row.state is not :requested | :approved }
 
+// For the claims, which share nothing with `Now.is_late`.
 spec fn is_late(row: OutingRow, now: Now) -> Bool {
   row.starts_at < now.today.start or row.starts_at + 1m * row.minutes <= now.moment
 }
@@ -136,20 +137,20 @@ pub const batch_size = 100
 
 const slot_end: Sql = "outing.starts_at + outing.minutes * interval '1 minute'"
 
-// The outings that were saved in this state, and whose slot or day has ended. All of them have
-// started, and saying so lets an index find them.
+// `Now.is_late` in SQL. The two have to agree, or a list by state would show outings in another.
+fn late(now: Now) -> sql.Where<Outings> {
+  "starts_at < {now.today.start} or {slot_end} <= {now.moment}"
+}
+
+// Every late outing has started, and saying so lets an index find them.
 fn saved_and_late(state: State, now: Now) -> sql.Where<Outings> {
-  """
-    state = {state} and starts_at < {now.moment}
-    and (starts_at < {now.today.start} or {slot_end} <= {now.moment})
-    """
+  "state = {state} and starts_at < {now.moment} and ({late(now)})"
 }
 
 // The outings that are in this state at that moment, whichever one was last saved.
 pub fn in_state(state: State, now: Now) -> sql.Rows<Outings> {
   match state {
-    :requested | :approved => access.outings()
-      .where("state = {state} and starts_at >= {now.today.start} and {slot_end} > {now.moment}")
+    :requested | :approved => access.outings().where("state = {state} and not ({late(now)})")
     :expired => access.outings().where_any([
       "state = 'expired'",
       saved_and_late(:requested, now),
@@ -203,7 +204,7 @@ fn assemble(row: OutingRow, boats: [Boat], seated: [Seated], now: Now) -> Outing
   Outing { row: OutingRow { ..row, state }, boat, occupants, now }
 }
 
-// It's just as it was saved, except that a request or an approval that's too late has expired.
+// It's just as it was saved, except that a request or an approval that's late has expired.
 spec fn is_loaded_from(outing: Outing, saved: OutingRow, now: Now) -> Bool {
   has_expired = saved.state is :requested | :approved and is_late(saved, now)
   outing.now == now

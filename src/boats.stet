@@ -80,7 +80,7 @@ fn change_boat(
   was = before.details.value
   details = patch.applied_to(was)
 
-  // Outings refer to seats by number, and those that are over have to keep their meaning.
+  // Outings refer to seats by number, and past ones have to keep their meaning.
   error.check(
     details.seats == was.seats and details.steering_seat == was.steering_seat,
     "a boat's seats can't be changed, so add it again with its new rigging",

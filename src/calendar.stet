@@ -23,7 +23,15 @@ pub fn day_of(date: Date) -> Day? {
 // One reading of the clock, and the club's day that it falls in.
 pub data Now { moment: Moment, today: Day }
 
-pub fn Now.is_past_day_of(self, moment: Moment) -> Bool { moment < @today.start }
+// An outing's day is the one that it starts on.
+pub fn Now.is_day_over(self, starts_at: Moment) -> Bool { starts_at < @today.start }
+
+pub fn Now.is_slot_over(self, ends_at: Moment) -> Bool { ends_at <= @moment }
+
+// An outing is *late* once its day or its slot is over. `board.late` says the same in SQL.
+pub fn Now.is_late(self, starts_at: Moment, ends_at: Moment) -> Bool {
+  @is_day_over(starts_at) or @is_slot_over(ends_at)
+}
 
 // Every time that's recorded comes from here. SQL's `now()` won't do, since that's when the
 // transaction began, before it waited for its turn.

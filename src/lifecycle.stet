@@ -22,13 +22,11 @@ pub type State =
 pub State is Json
 pub State is Row
 
-// Whether it's past being changed or approved.
-pub fn State.is_over(self) -> Bool { self is :launched | :returned | :canceled }
+pub fn State.can_be_changed(self) -> Bool { self is not :launched | :returned | :canceled }
 
-// A request or an approval expires as its slot or its day ends, though nothing is saved then.
+// A request or an approval expires as soon as it's late, though nothing is saved then.
 pub fn state_at(now: Now, saved: State, starts_at: Moment, ends_at: Moment) -> State {
-  is_late = now.is_past_day_of(starts_at) or now.moment >= ends_at
-  if saved is :requested | :approved and is_late { :expired } else { saved }
+  if saved is :requested | :approved and now.is_late(starts_at, ends_at) { :expired } else { saved }
 }
 
 pub type Actor = captain | coach(Int)
@@ -204,8 +202,8 @@ pub fn act(facts: Facts, actor: Actor, action: Action, rivals: [Rival]) -> Move 
   if not is_allowed(actor, action, facts.coach_id) { fail Refusal.not_allowed }
   to = next_state(facts.state, action) else fail Refusal.wrong_state(facts.state)
   if action is :approve(seen) and seen != facts.revision { fail Refusal.crew_changed }
-  if action is :ask and facts.now.is_past_day_of(facts.starts_at) { fail Refusal.day_over }
-  if action is :ask and facts.now.moment >= facts.ends_at { fail Refusal.slot_over }
+  if action is :ask and facts.now.is_day_over(facts.starts_at) { fail Refusal.day_over }
+  if action is :ask and facts.now.is_slot_over(facts.ends_at) { fail Refusal.slot_over }
   if action is :launch and not facts.now.today.has(facts.starts_at) { fail Refusal.not_today }
   if to is :approved | :launched {
     if facts.crew.problems(facts.required).first() is some(problem) { fail Refusal.unfit(problem) }
@@ -332,8 +330,8 @@ pub fn is_grounded(facts: Facts) -> Bool {
       and facts.now.moment < facts.ends_at
       and not fitness.is_well_steered(facts.crew, facts.required))
 
-  not facts.state.is_over()
-    and facts.now.moment < facts.ends_at
+  facts.state.can_be_changed()
+    and not facts.now.is_slot_over(facts.ends_at)
     and facts.crew.steering_problem(facts.required) is not none
 }
 

@@ -24,7 +24,7 @@ pub data OutingView is Json {
   revision: Int,
   boat: BoatName,
   seats: List<SeatView>,
-  problems: List<Problem>?,  // what would stop an approval now, or none once the outing is over
+  problems: List<Problem>?,  // what would stop an approval now, while it can still be changed
   launched_at: Moment?,
   returned_at: Moment?,
   overdue: Bool?,   // none unless it's launched
@@ -85,14 +85,14 @@ pub fn of_outing(outing: Outing, required: Requirement, rivals: [Rival]) -> Outi
       steers: at + 1 == boat.steering_seat,
       member: outing.occupants[at].map(member => of_member(member)),
     }),
-    problems: if outing.row.state.is_over() {
-      none
-    } else {
+    problems: if outing.row.state.can_be_changed() {
       problems_of(outing.facts(required), rivals)
+    } else {
+      none
     },
     launched_at: outing.row.launched_at,
     returned_at: outing.row.returned_at,
-    overdue: if is_out { outing.now.moment >= outing.row.ends_at() } else { none },
+    overdue: if is_out { outing.now.is_slot_over(outing.row.ends_at()) } else { none },
     recalled: if is_out or outing.row.is_recalled { outing.row.is_recalled } else { none },
   }
 }

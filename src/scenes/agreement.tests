@@ -286,7 +286,7 @@ fn Both.compare_outings(self) {
     seats = listed.int_at("{item}.seats.size")
     expect List.filled_by(seats, seat => member_at(listed, "{item}.seats.{seat}.member"))
       == outing.plan.crew
-    if not outing.is_over() {
+    if outing.can_be_changed() {
       expect listed.json_at("{item}.problems") == @model.problems(at)
     }
 
@@ -306,7 +306,7 @@ fn Both.compare_grounded(self, flag: Flag) {
   expected = @in_order().filter(at => {
     outing = @model.outings[at]
     outing.plan.day == @model.today
-      and not outing.is_over()
+      and outing.can_be_changed()
       and not @model.has_ended(outing.plan)
       and not @model.can_steer(outing.plan, flag)
   })

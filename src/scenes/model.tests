@@ -51,7 +51,7 @@ pub data Outing {
   is_recalled: Bool = false,
 }
 
-pub fn Outing.is_over(self) -> Bool { @state is "launched" | "returned" | "canceled" }
+pub fn Outing.can_be_changed(self) -> Bool { @state is not "launched" | "returned" | "canceled" }
 
 pub data Notice { coach: Who, outing_id: Int, state: Text, flag: Flag, problems: Text }
 
@@ -258,7 +258,7 @@ pub fn Model.change(edit self, who: Who, at: Int, plan: Plan) -> Text {
   edit outing = @outings[at]
   if who is :captain { return "403" }
   if who != outing.coach { return "403 not_allowed" }
-  if outing.is_over() { return "409 wrong_state" }
+  if not outing.can_be_changed() { return "409 wrong_state" }
   if plan.minutes < 15 or plan.minutes > 720 { return "400" }
   if plan.crew.any(id => id is not none and plan.crew.count(other => other == id) > 1) {
     return "400 seated_twice"
@@ -304,7 +304,7 @@ pub fn Model.act(edit self, who: Who, at: Int, verb: Verb, revision: Int) -> Tex
     :decline => (outing.state is "requested" | "approved", "declined")
     :launch => (outing.state == "approved", "launched")
     :come_back => (outing.state == "launched", "returned")
-    :cancel => (not outing.is_over(), "canceled")
+    :cancel => (outing.can_be_changed(), "canceled")
   }
 
   if not may { return "409 wrong_state" }
