@@ -9,6 +9,7 @@ import ./board { Outing, OutingRow }
 import ./calendar
 import ./lifecycle { State }
 import ./river { Status }
+import ./river_rules
 import ./views { BoatName, MemberName }
 
 pub fn add_routes(edit router: http.Router<Identity>) {
@@ -31,7 +32,7 @@ Grounded is Json { writes_null = true }
 data Answer is Json { status: Status, crews: List<Grounded> }
 
 fn list_grounded(_: Captain, edit tx: Tx, question: Question) -> Answer {
-  required = river.requirement_at(edit tx, question.status)
+  required = river_rules.requirement_at(edit tx, question.status)
   now = calendar.now()
   rows = tx.all<OutingRow>("""
     select * from {access.outings()}

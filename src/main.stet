@@ -20,6 +20,7 @@ import ./notices
 import ./outings
 import ./qualifications
 import ./river
+import ./river_rules
 import ./stops
 
 // ## Rules for every route, including any that's added later
@@ -186,6 +187,7 @@ fn add_routes(edit router: http.Router<Identity>) {
   members.add_routes(edit router)
   boats.add_routes(edit router)
   river.add_routes(edit router)
+  river_rules.add_routes(edit router)
   outings.add_routes(edit router)
   notices.add_routes(edit router)
   grounded.add_routes(edit router)
