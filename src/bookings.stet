@@ -1,4 +1,5 @@
 // Which outings want the same boat or the same people. These rules read no table and no clock.
+import error { Sentence }
 import json { Json }
 import sql { Row }
 import ./calendar { Minutes, Now }
@@ -16,6 +17,11 @@ pub data Rival is Row {
 
 // `seats` are those of the outing that has the problem, and not of the one that's named.
 pub data Clash is Json { outing_id: Int, boat: Bool, seats: List<Int> }
+
+// A clash with that outing, in words.
+pub fn clash_reason(outing_id: Int) -> Sentence {
+  "outing {outing_id} has booked the boat or someone in it"
+}
 
 // The numbers of the seats whose people are in the rival too, lowest first.
 fn shared_seats(facts: Facts, rival: Rival) -> List<Int> {

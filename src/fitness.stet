@@ -63,7 +63,7 @@ pub fn Problem.reason(self) -> Sentence {
     :too_heavy => "the rowers are too heavy for the boat"
     :steerer_unqualified => "nobody who is qualified for the river is steering"
     :river_closed => "the river is closed"
-    :double_booked(clash) => "outing {clash.outing_id} has booked the boat or someone in it"
+    :double_booked(clash) => bookings.clash_reason(clash.outing_id)
   }
 }
 

@@ -10,6 +10,7 @@ import ./access { Captain, Coach, Identity, Official, Outings }
 import ./board { Outing, OutingRow }
 import ./bookings { Rival }
 import ./calendar { ExtraMinutes }
+import ./fitness { Requirement }
 import ./inputs { Paging }
 import ./lifecycle { Action, Actor, Facts, Move, Refusal, State }
 import ./notices
@@ -63,7 +64,7 @@ fn change_outing(
   id: Id<Outings>,
   patch: http.Patch<Plan>,
 ) -> OutingView {
-  claim before board.load(_, loaded) { loaded == id }
+  claim before board.load(_, named) { named == id }
 
   // Every difference in the boat, the slot or a seat is saved as a change of crew, and nothing
   // else is.
@@ -74,9 +75,9 @@ fn change_outing(
     }
   }
 
-  outing = board.load(edit tx, id)
-  move = decide(outing.facts(river.requirement_now(edit tx)), coach.actor(), :change, [])
-  before = outing.plan()
+  loaded = load_alone(edit tx, id)
+  move = decide(loaded.facts(), coach.actor(), :change, loaded.rivals)
+  before = loaded.outing.plan()
   after = patch.applied_to(before)
   if after != before { board.change_plan(edit tx, move, after) }
   view(edit tx, id)
@@ -86,7 +87,7 @@ data MoreTime is Json { extra_minutes: ExtraMinutes }
 
 fn extend(captain: Captain, edit tx: Tx, id: Id<Outings>, more: MoreTime) -> OutingView {
   // The time that was asked for is saved, for the outing that was named.
-  claim before board.load(_, loaded) { loaded == id }
+  claim before board.load(_, named) { named == id }
   claim if succeeds {
     any board.save_extension(_, saved) returned _ { saved.extra_minutes == more.extra_minutes }
   }
@@ -99,11 +100,10 @@ fn extend(captain: Captain, edit tx: Tx, id: Id<Outings>, more: MoreTime) -> Out
   claim never uses access.seats_to_edit
   claim never uses access.notices_to_send
 
-  outing = board.load(edit tx, id)
-  facts = outing.facts(river.requirement_now(edit tx))
-  rivals = board.rivals_of(edit tx, [outing], extra: 1m * more.extra_minutes)
+  loaded = load(edit tx, id, extra: 1m * more.extra_minutes)
+  facts = loaded.facts()
   actor = access.as_captain(captain)
-  extension = lifecycle.extend(facts, actor, more.extra_minutes, rivals) catch refusal {
+  extension = lifecycle.extend(facts, actor, more.extra_minutes, loaded.rivals) catch refusal {
     fail as_error(refusal)
   }
 
@@ -142,7 +142,7 @@ fn act(edit tx: Tx, id: Id<Outings>, actor: Actor, action: Action) -> OutingView
   proved require action is not :change
 
   // The outing that was named is the one that's loaded, and whatever is decided of it is saved.
-  claim before board.load(_, loaded) { loaded == id }
+  claim before board.load(_, named) { named == id }
   claim after lifecycle.act(_, _, _, _) returned decided {
     fails or board.save(move: decided) returned _
   }
@@ -152,9 +152,9 @@ fn act(edit tx: Tx, id: Id<Outings>, actor: Actor, action: Action) -> OutingView
     (notices.send returned _) == (actor is :captain and action is :decline | :cancel)
   }
 
-  outing = board.load(edit tx, id)
-  facts = outing.facts(river.requirement_now(edit tx))
-  move = decide(facts, actor, action, board.rivals_of(edit tx, [outing]))
+  loaded = load(edit tx, id)
+  facts = loaded.facts()
+  move = decide(facts, actor, action, loaded.rivals)
   if move.to is :approved { board.save_expired_approvals(edit tx, facts.now) }
   board.save(edit tx, move)
   if actor is :captain and action is :decline | :cancel { notices.send(edit tx, facts, move) }
@@ -174,8 +174,7 @@ fn as_error(refusal: Refusal) -> error.Error {
     :too_early => error.conflict("the outing starts in over 30 minutes", code: "too_early")
     :day_over => error.conflict("the outing's day is over", code: "day_over")
     :slot_over => error.conflict("the outing's slot is over", code: "slot_over")
-    :double_booked(id) =>
-      error.conflict("outing {id} has booked the boat or someone in it", code: "double_booked")
+    :double_booked(id) => error.conflict(bookings.clash_reason(id), code: "double_booked")
     :still_out(id) =>
       error.conflict("outing {id} is still out with the boat or someone in it", code: "still_out")
     :recalled => error.conflict("the crew has been recalled", code: "recalled")
@@ -185,8 +184,27 @@ fn as_error(refusal: Refusal) -> error.Error {
   }
 }
 
-fn view(edit tx: Tx, id: Id<Outings>) -> OutingView {
+// ## Loading and showing one outing
+
+// All that a decision or a reply goes by.
+data Loaded { outing: Outing, required: Requirement, rivals: List<Rival> = [] }
+
+fn Loaded.facts(self) -> Facts { @outing.facts(@required) }
+
+// Leaves out the search for rivals, which never stop a change of crew.
+fn load_alone(edit tx: Tx, id: Id<Outings>) -> Loaded {
   outing = board.load(edit tx, id)
-  rivals = board.rivals_of(edit tx, [outing])
-  views.of_outing(outing, river.requirement_now(edit tx), rivals)
+  Loaded { outing, required: river.requirement_now(edit tx) }
+}
+
+// Its rivals are those for a slot that's longer by `extra`.
+fn load(edit tx: Tx, id: Id<Outings>, extra: Duration = 0s) -> Loaded {
+  var loaded = load_alone(edit tx, id)
+  loaded.rivals = board.rivals_of(edit tx, [loaded.outing], extra)
+  loaded
+}
+
+fn view(edit tx: Tx, id: Id<Outings>) -> OutingView {
+  loaded = load(edit tx, id)
+  views.of_outing(loaded.outing, loaded.required, loaded.rivals)
 }
