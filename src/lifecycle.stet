@@ -92,82 +92,12 @@ table next_state(state: State, action: Action) -> State? {
 
 // `rivals` has every outing that could be in this one's way, and may have others.
 pub fn act(facts: Facts, actor: Actor, action: Action, rivals: [Rival]) -> Move {
+  claim succeeds == is_permitted(facts, actor, action, rivals)
   claim if succeeds {
-    result.outing_id == facts.outing_id and result.at == facts.now.moment
+    result.outing_id == facts.outing_id
+      and result.at == facts.now.moment
+      and result.to == leads_to(action)
   }
-
-  // Only the captain approves, and only a fit crew that has asked, as the captain was shown it,
-  // and whose boat and people are free for its slot. Such a crew is never refused.
-  claim (succeeds and result.to is :approved)
-    == (actor is :captain
-      and action == :approve(facts.revision)
-      and facts.state is :requested
-      and fitness.is_fit(facts.crew, facts.required)
-      and bookings.is_free(facts, rivals))
-
-  // Each other request works just when NOTES.md says that it may.
-  spec is_captain = actor is :captain
-  spec is_its_coach = actor is :coach(caller) and caller == facts.coach_id
-  spec is_open = facts.state is not :launched | :returned | :canceled
-  spec is_today = facts.now.today.start <= facts.starts_at < facts.now.today.end
-  claim if action is :change { succeeds == (is_its_coach and is_open) }
-  claim if action is :ask {
-    succeeds
-      == (is_its_coach
-        and facts.state is :draft | :withdrawn | :declined
-        and facts.starts_at >= facts.now.today.start
-        and facts.now.moment < facts.ends_at)
-  }
-
-  claim if action is :decline {
-    succeeds == (is_captain and facts.state is :requested | :approved)
-  }
-
-  claim if action is :cancel { succeeds == ((is_captain or is_its_coach) and is_open) }
-  claim if action is :come_back {
-    succeeds == ((is_captain or is_its_coach) and facts.state is :launched)
-  }
-
-  claim if action is :launch {
-    succeeds
-      == ((is_captain or is_its_coach)
-        and facts.state is :approved
-        and is_today
-        and facts.starts_at - facts.now.moment <= 30m
-        and fitness.is_fit(facts.crew, facts.required)
-        and bookings.is_all_ashore(facts, rivals))
-  }
-
-  // Each action leads to a state of its own, so none leads to `withdrawn` or `expired`.
-  claim if succeeds {
-    match action {
-      :change => result.to is :draft
-      :ask => result.to is :requested
-      :approve(_) => result.to is :approved
-      :decline => result.to is :declined
-      :launch => result.to is :launched
-      :come_back => result.to is :returned
-      :cancel => result.to is :canceled
-    }
-  }
-
-  // Only its coach's asking puts a crew before the captain.
-  claim if succeeds and result.to is :requested {
-    action is :ask and actor == :coach(facts.coach_id)
-  }
-
-  // No coach passes judgment on a crew, and no request passes for the river's doing.
-  claim if succeeds and actor is :coach(_) { result.to is not :approved | :declined }
-  claim if succeeds { result.to is not :withdrawn }
-
-  // Nobody launches without an approval, on another day, or in an unfit crew.
-  claim if succeeds and result.to is :launched {
-    facts.state is :approved and is_today and fitness.is_fit(facts.crew, facts.required)
-  }
-
-  // A crew that's more than half an hour from its start is still ashore. Nothing makes it count as
-  // being on the water, where a worsening river wouldn't withdraw its approval.
-  claim if succeeds and facts.starts_at - facts.now.moment > 30m { result.to is not :launched }
 
   // Whichever instant is picked in an approved slot, no other crew has been promised the boat or
   // one of the people for it.
@@ -188,16 +118,6 @@ pub fn act(facts: Facts, actor: Actor, action: Action, rivals: [Rival]) -> Move 
       rival.state is not :launched or bookings.is_apart(facts, rival)
     }
   }
-
-  // One coach can't touch another's outing, and nobody can touch one that's final.
-  claim if actor is :coach(id) and id != facts.coach_id { fails }
-  claim if facts.state is :returned | :canceled { fails }
-
-  // A crew is never lost sight of: it's out from its launch until someone says that it's back.
-  claim if succeeds { (facts.state is :launched) == (result.to is :returned) }
-
-  // An expired outing never comes back, except as a draft.
-  claim if succeeds and facts.state is :expired { result.to is :draft | :canceled }
 
   if not is_allowed(actor, action, facts.coach_id) { fail Refusal.not_allowed }
   to = next_state(facts.state, action) else fail Refusal.wrong_state(facts.state)
@@ -222,6 +142,48 @@ pub fn act(facts: Facts, actor: Actor, action: Action, rivals: [Rival]) -> Move 
   }
 
   Move { outing_id: facts.outing_id, to, at: facts.now.moment }
+}
+
+// Just when each action works. This shares nothing with the code above, so that one slip can't
+// change both.
+spec fn is_permitted(facts: Facts, actor: Actor, action: Action, rivals: [Rival]) -> Bool {
+  is_captain = actor is :captain
+  is_its_coach = actor is :coach(caller) and caller == facts.coach_id
+  can_be_changed = facts.state is not :launched | :returned | :canceled
+  match action {
+    :change => is_its_coach and can_be_changed
+    :ask => is_its_coach
+      and facts.state is :draft | :withdrawn | :declined
+      and facts.starts_at >= facts.now.today.start
+      and facts.now.moment < facts.ends_at
+    :approve(seen) => is_captain
+      and seen == facts.revision
+      and facts.state is :requested
+      and fitness.is_fit(facts.crew, facts.required)
+      and bookings.is_free(facts, rivals)
+    :decline => is_captain and facts.state is :requested | :approved
+    :launch => (is_captain or is_its_coach)
+      and facts.state is :approved
+      and facts.now.today.start <= facts.starts_at < facts.now.today.end
+      and facts.starts_at - facts.now.moment <= 30m
+      and fitness.is_fit(facts.crew, facts.required)
+      and bookings.is_all_ashore(facts, rivals)
+    :come_back => (is_captain or is_its_coach) and facts.state is :launched
+    :cancel => (is_captain or is_its_coach) and can_be_changed
+  }
+}
+
+// Each action leads to a state of its own, and none to `withdrawn` or `expired`.
+spec fn leads_to(action: Action) -> State {
+  match action {
+    :change => :draft
+    :ask => :requested
+    :approve(_) => :approved
+    :decline => :declined
+    :launch => :launched
+    :come_back => :returned
+    :cancel => :canceled
+  }
 }
 
 // Only this module can make one, and no more time can be saved without one.
@@ -301,19 +263,6 @@ pub fn recall(facts: Facts, before: Survey) -> Recall? {
         or (is_unqualified and before.qualified.has(facts.outing_id))
         or (before.required is :at_least(_) and facts.required is :closed)))
   claim if result is some(call) { call.outing_id == facts.outing_id }
-
-  // Nobody is left out on a closed river without having been called in.
-  claim if facts.state is :launched and facts.required is :closed {
-    facts.is_recalled or result is not none
-  }
-
-  // Whatever it was told earlier, no crew stays out on a river that closes without hearing of that.
-  claim if facts.state is :launched and facts.required is :closed and result is none {
-    before.required is :closed
-  }
-
-  // No crew that qualifies is called in.
-  claim if result is not none { is_unqualified }
 
   if facts.state is not :launched { return none }
   if facts.crew.steering_problem(facts.required) is none { return none }

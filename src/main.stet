@@ -14,7 +14,7 @@ import ./calendar
 import ./coaches
 import ./database
 import ./grounded
-import ./lifecycle
+import ./lifecycle { Facts }
 import ./members
 import ./notices
 import ./outings
@@ -23,102 +23,12 @@ import ./river
 import ./river_rules
 import ./stops
 
-// ## Rules for every route, including any that's added later
+// The claims below are about every route, including any that's added later.
 
-// Nobody acts as the captain, or as a coach, unless they signed in as that person.
-claim before lifecycle.act(_, actor, _, _) inside db.change {
-  access.actor(_) returned actor
-    or access.as_captain(_) returned actor
-    or access.Coach.actor(_) returned actor
-}
+// ## Changes take turns
 
-claim before lifecycle.extend(_, actor, _, _) inside db.change {
-  access.as_captain(_) returned actor
-}
-
-// A decision is made on an outing, a river and a clock that were read in the same transaction.
-claim before lifecycle.act(facts, _, _, _) inside db.change {
-  (any board.load(_, _) returned outing { board.are_facts_of(facts, outing) })
-    and river.requirement_now(_) returned facts.required
-    and calendar.now() returned facts.now
-}
-
-// Anything but a change of crew is decided with the rivals that were found for that very outing.
-claim before lifecycle.act(facts, _, action, rivals) inside db.change {
-  action is :change or any board.rivals_of(_, outings, extra) returned found {
-    found == rivals and extra == 0s and any outing in outings { board.are_facts_of(facts, outing) }
-  }
-}
-
-claim before lifecycle.recheck(facts) inside db.change {
-  (any board.load_all(_, _, _) returned loaded {
-    any outing in loaded { board.are_facts_of(facts, outing) }
-  })
-    and river.requirement_now(_) returned facts.required
-    and calendar.now() returned facts.now
-}
-
-claim before lifecycle.recall(facts, _) inside db.change {
-  (any board.load_all(_, _, _) returned loaded {
-    any outing in loaded { board.are_facts_of(facts, outing) }
-  })
-    and river.requirement_now(_) returned facts.required
-    and calendar.now() returned facts.now
-}
-
-claim before lifecycle.extend(facts, _, _, _) inside db.change {
-  (any board.load(_, _) returned outing { board.are_facts_of(facts, outing) })
-    and calendar.now() returned facts.now
-}
-
-// More time is decided with the rivals that were found for that outing's longer slot.
-claim before lifecycle.extend(facts, _, extra_minutes, rivals) inside db.change {
-  any board.rivals_of(_, outings, extra) returned found {
-    found == rivals
-      and extra == 1m * extra_minutes
-      and any outing in outings { board.are_facts_of(facts, outing) }
-  }
-}
-
-// Nor does a route make up the time by which approvals are saved as expired.
-claim before board.save_expired_approvals(_, now) inside db.change { calendar.now() returned now }
-
-// What's saved was decided in that transaction too.
-claim before board.save(_, saved) inside db.change {
-  lifecycle.act(_, _, _, _) returned saved or lifecycle.recheck(_) returned some(saved)
-}
-
-claim before board.save_extension(_, saved) inside db.change {
-  lifecycle.extend(_, _, _, _) returned saved
-}
-
-claim before board.save_recall(_, saved) inside db.change {
-  lifecycle.recall(_, _) returned some(saved)
-}
-
-// Once an outing's slot or day is over, it's never put before the captain, approved or withdrawn.
-claim before board.save(_, saved) inside db.change {
-  if saved.to is :requested | :approved {
-    any lifecycle.act(facts, _, _, _) returned move {
-      move == saved
-        and facts.starts_at >= facts.now.today.start
-        and facts.now.moment < facts.ends_at
-    }
-  }
-}
-
-claim before lifecycle.recheck(facts) inside db.change {
-  if facts.state is :approved {
-    facts.starts_at >= facts.now.today.start and facts.now.moment < facts.ends_at
-  }
-}
-
-claim before board.change_plan(_, saved, _) inside db.change {
-  lifecycle.act(_, _, :change, _) returned saved
-}
-
-// Changes take turns: each has the club's lock before it decides or writes anything. So a long one,
-// such as a worsening river, is never overtaken and made to start again.
+// Each has the club's lock before it decides or writes anything. So a long one, such as a worsening
+// river, is never overtaken and made to start again.
 claim before lifecycle.act(_, _, _, _) inside db.change { Tx.lock returned _ }
 claim before lifecycle.extend(_, _, _, _) inside db.change { Tx.lock returned _ }
 claim before lifecycle.recheck(_) inside db.change { Tx.lock returned _ }
@@ -131,7 +41,122 @@ claim before Tx.save(_, _, _, _) inside db.change { Tx.lock returned _ }
 // Nor does it read the clock before then, so its times follow those of the changes before it.
 claim before calendar.now() inside db.change, db.snapshot { Tx.lock returned _ }
 
-// What a crew is fit by only changes in `stops.apply`, before that rechecks any crew.
+// ## Who decides
+
+// Nobody acts as the captain, or as a coach, unless they signed in as that person.
+claim before lifecycle.act(_, actor, _, _) inside db.change {
+  access.actor(_) returned actor
+    or access.as_captain(_) returned actor
+    or access.Coach.actor(_) returned actor
+}
+
+claim before lifecycle.extend(_, actor, _, _) inside db.change {
+  access.as_captain(_) returned actor
+}
+
+// ## What a decision goes by
+
+// It's made on an outing, a river and a clock that were read in the same transaction.
+claim before lifecycle.act(facts, _, _, _) inside db.change {
+  was_loaded(facts) and has_river_and_clock(facts)
+}
+
+claim before lifecycle.extend(facts, _, _, _) inside db.change {
+  was_loaded(facts) and calendar.now() returned facts.now
+}
+
+claim before lifecycle.recheck(facts) inside db.change {
+  was_loaded_in_batch(facts) and has_river_and_clock(facts)
+}
+
+claim before lifecycle.recall(facts, _) inside db.change {
+  was_loaded_in_batch(facts) and has_river_and_clock(facts)
+}
+
+spec fn was_loaded(facts: Facts) -> Bool {
+  any board.load(_, _) returned outing { board.are_facts_of(facts, outing) }
+}
+
+spec fn was_loaded_in_batch(facts: Facts) -> Bool {
+  any board.load_all(_, _, _) returned loaded {
+    any outing in loaded { board.are_facts_of(facts, outing) }
+  }
+}
+
+spec fn has_river_and_clock(facts: Facts) -> Bool {
+  river.requirement_now(_) returned facts.required and calendar.now() returned facts.now
+}
+
+// Anything but a change of crew is decided with the rivals that were found for that very outing.
+claim before lifecycle.act(facts, _, action, rivals) inside db.change {
+  action is :change or any board.rivals_of(_, outings, extra) returned found {
+    found == rivals and extra == 0s and any outing in outings { board.are_facts_of(facts, outing) }
+  }
+}
+
+// More time is decided with those that were found for its longer slot.
+claim before lifecycle.extend(facts, _, extra_minutes, rivals) inside db.change {
+  any board.rivals_of(_, outings, extra) returned found {
+    found == rivals
+      and extra == 1m * extra_minutes
+      and any outing in outings { board.are_facts_of(facts, outing) }
+  }
+}
+
+// ## Saving an outing
+
+// What's saved was decided in the same transaction.
+claim before board.save(_, saved) inside db.change {
+  lifecycle.act(_, _, _, _) returned saved or lifecycle.recheck(_) returned some(saved)
+}
+
+claim before board.change_plan(_, saved, _) inside db.change {
+  lifecycle.act(_, _, :change, _) returned saved
+}
+
+claim before board.save_extension(_, saved) inside db.change {
+  lifecycle.extend(_, _, _, _) returned saved
+}
+
+claim before board.save_recall(_, saved) inside db.change {
+  lifecycle.recall(_, _) returned some(saved)
+}
+
+// There's no other way to write an outing or its seats.
+claim never uses access.outings_to_edit except [
+  board.add,
+  board.save,
+  board.save_extension,
+  board.save_recall,
+  board.save_expired_approvals,
+  board.change_plan,
+]
+
+claim never uses access.seats_to_edit except [board.add, board.change_plan]
+
+// ## Expiry
+
+// Once an outing's slot or day is over, it's never put before the captain, approved or withdrawn.
+claim before board.save(_, saved) inside db.change {
+  if saved.to is :requested | :approved {
+    any lifecycle.act(facts, _, _, _) returned move { move == saved and is_in_time(facts) }
+  }
+}
+
+claim before lifecycle.recheck(facts) inside db.change {
+  if facts.state is :approved { is_in_time(facts) }
+}
+
+spec fn is_in_time(facts: Facts) -> Bool {
+  facts.starts_at >= facts.now.today.start and facts.now.moment < facts.ends_at
+}
+
+// No route makes up the time by which approvals are saved as expired.
+claim before board.save_expired_approvals(_, now) inside db.change { calendar.now() returned now }
+
+// ## Stopping crews, in the order that `stops.apply` explains
+
+// The river, its rules, a member or a boat only changes in there, before any crew is rechecked.
 claim before access.river_to_edit(_) inside stops.apply { is_before_recheck() }
 claim before access.river_rules_to_edit(_) inside stops.apply { is_before_recheck() }
 
@@ -169,17 +194,7 @@ claim before notices.send(_, _, _) inside stops.apply, outings.act {
   not notices.send_recall called
 }
 
-// There's no other way to write an outing or its seats.
-claim never uses access.outings_to_edit except [
-  board.add,
-  board.save,
-  board.save_extension,
-  board.save_recall,
-  board.save_expired_approvals,
-  board.change_plan,
-]
-
-claim never uses access.seats_to_edit except [board.add, board.change_plan]
+// ## The server
 
 fn add_routes(edit router: http.Router<Identity>) {
   coaches.add_routes(edit router)
