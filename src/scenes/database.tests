@@ -38,8 +38,14 @@ test "the database never lets a crew skip asking" {
   with_club((ann, _) => {
     waiting = approved(ann, novice_pair())
     draft = drafted(ann, novice_pair(at("12:00:00")))
-    expect_refused("update outing set state = 'approved' where id = {draft}", "moves_in_order")
-    expect_refused("update outing set state = 'launched' where id = {draft}", "moves_in_order")
+    expect_refused(
+      "update outing set state = 'approved' where id = {draft}",
+      "state_moves_in_order",
+    )
+    expect_refused(
+      "update outing set state = 'launched' where id = {draft}",
+      "state_moves_in_order",
+    )
     expect_refused(
       "insert into outing (coach_id, boat_id, starts_at, state) values (1, 1, now(), 'launched')",
       "outing_begins_as_draft",
@@ -59,7 +65,7 @@ test "the database never lets a boat or a slot change under the same revision" {
     _ = drafted(ann, plan([nora, none]))
     expect_refused("update outing set boat_id = 2", "changed_outing_is_revised")
     expect_refused("update outing set starts_at = now()", "changed_outing_is_revised")
-    expect_refused("update outing set minutes = 60", "changed_minutes_are_revised")
+    expect_refused("update outing set minutes = 60", "changed_minutes_are_revised_or_extended")
     expect_refused("update outing set minutes = 721, revision = 2", "outing_minutes_check")
     expect_refused("update outing set revision = 0", "changed_outing_is_revised")
     expect_refused("update outing set revision = 2, state = 'requested'", "outing_is_revised")
@@ -114,7 +120,7 @@ test "the database never withdraws a crew that's still fit" {
 
     for change in harmless {
       refused = outcome_of_all([change, move_to("withdrawn"), notice_to(1)])
-      expect refused.contains("withdrawn_if_unfit")
+      expect refused.contains("only_withdrawn_if_unfit_launched_if_fit")
     }
 
     expect outcome(move_to("launched")) == ""
@@ -136,7 +142,7 @@ test "the database never launches an unfit crew, even one that's approved in the
 
     for change in harmful {
       refused = outcome_of_all([change, move_to("approved"), move_to("launched")])
-      expect refused.contains("launched_if_fit")
+      expect refused.contains("only_withdrawn_if_unfit_launched_if_fit")
     }
 
     expect outcome_of_all([move_to("approved"), move_to("launched")]) == ""

@@ -1,6 +1,6 @@
 // The rules that a release adds have to suit the rows that earlier ones left.
 import sql
-import server/db { Schema }
+import server/db
 import server/scenarios { TestClient, becomes_true, start }
 import server/test_db
 import ../database
@@ -11,11 +11,6 @@ import ./club {
 }
 
 with scenarios
-
-const first_release_steps = 17
-const steps_before_expiry = 31
-const steps_before_slots = 35
-const steps_before_second_recalls = 54
 
 const old_club: List<Sql> = [
   """
@@ -67,7 +62,7 @@ const old_notice: List<Sql> = [
 ]
 
 test "the first release's outings can still be changed, launched and withdrawn" {
-  with_upgrade(database.Migrations.steps[..first_release_steps], old_rows + old_notice, ann => {
+  with_upgrade(database.release_1, old_rows + old_notice, ann => {
     set_clock("2027-03-01T09:15:00Z")
     expect ann.patch("/outings/2", plan([2, 1], starts_at: "2027-03-01T09:40:00Z"))
         .int_at("revision")
@@ -94,7 +89,7 @@ const left_over: List<Sql> = [
 ]
 
 test "an approval that an earlier release left over has expired" {
-  with_upgrade(database.Migrations.steps[..steps_before_expiry], old_rows + left_over, ann => {
+  with_upgrade(database.release_2, old_rows + left_over, ann => {
     expect state_of(1) == "expired" and state_of(2) == "approved"
 
     // It was saved at startup, so the river's next post doesn't have to.
@@ -121,8 +116,7 @@ const before_slots: List<Sql> = [
 
 // Upgrades those at that time on 10 June.
 fn with_upgrade_at(time_of_day: Str, then: List<Sql> = [], scene: fn(TestClient)) {
-  steps = database.Migrations.steps[..steps_before_slots]
-  with_upgrade(steps, old_club + before_slots + then, at(time_of_day), scene)
+  with_upgrade(database.release_3, old_club + before_slots + then, at(time_of_day), scene)
 }
 
 test "old outings get 90 minutes, and a launched one is returned if those are over" {
@@ -219,14 +213,10 @@ test "an old recall is listed first, and its crew is recalled again like any oth
     each(("amber", "amber", "[]"), ("amber", "black", "[1]"), ("green", "amber", "[1]"))
 
   posted: List<Sql> = if then == "green" { ["update river set status = 'green'"] } else { [] }
-  with_upgrade(
-    database.Migrations.steps[..steps_before_second_recalls],
-    recalled_once + posted,
-    ann => {
-      told = ann.get("/notices")
-      expect ids(told) == [3, 2, 1]
-      expect told.text_at("items.2.sent_at") > told.text_at("items.0.sent_at")
-      expect post_river(status).json_at("recalled_outing_ids") == recalled
-    },
-  )
+  with_upgrade(database.release_5, recalled_once + posted, ann => {
+    told = ann.get("/notices")
+    expect ids(told) == [3, 2, 1]
+    expect told.text_at("items.2.sent_at") > told.text_at("items.0.sent_at")
+    expect post_river(status).json_at("recalled_outing_ids") == recalled
+  })
 }
