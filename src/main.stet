@@ -164,11 +164,10 @@ claim before access.members_to_edit(_) inside stops.apply, members.add_member {
   is_before_recheck()
 }
 
-claim before Tx.save(_, _, _, _) inside stops.apply { is_before_recheck() }
+claim before access.boats_to_edit(_) inside stops.apply, boats.add_boat { is_before_recheck() }
 
-spec fn is_before_recheck() -> Bool {
-  every stops.walk(_, pass, _, _) returned _ { pass is :survey }
-}
+// The recheck begins by saving the approvals that have expired.
+spec fn is_before_recheck() -> Bool { not board.save_expired_approvals called }
 
 // A change only calls it once. One that's tried again, in a new transaction, takes a new turn.
 claim before stops.apply(_, _, _) inside db.change {

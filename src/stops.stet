@@ -53,9 +53,15 @@ pub fn apply<T>(
       and every walk(_, pass, _, _) returned _ { pass is :withdraw }
   }
 
-  // Nothing can expire between saving what has expired and rechecking the rest.
-  claim before walk(_, pass, _, then) {
-    pass is not :withdraw or board.save_expired_approvals(_, then) returned _
+  // Nothing can expire between saving what has expired and rechecking the rest. They're judged by
+  // what the river requires after that, and so after the write.
+  claim before walk(_, pass, required, then) {
+    if pass is not :survey {
+      board.save_expired_approvals(_, then) returned _
+        and after board.save_expired_approvals(_, _) returned _ {
+          river.requirement_now(_) returned required
+        }
+    }
   }
 
   now = calendar.now()
