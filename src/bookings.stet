@@ -77,7 +77,7 @@ pub fn still_out(facts: Facts, rivals: [Rival]) -> Int? {
   })?.id
 }
 
-// ## The rules, in NOTES.md's words
+// ## The rules, in README.md's and NOTES.md's words
 // These share nothing with the code above, so that one slip can't change both.
 
 pub spec fn is_free(facts: Facts, rivals: [Rival]) -> Bool {

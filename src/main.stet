@@ -1,5 +1,5 @@
 // A rowing club's approval board: coaches seat crews, and the captain approves their launches.
-// NOTES.md lists what must always hold, and README.md says how each of those rules is checked.
+// NOTES.md lists what must always hold, and README.md says what's proved and what's only tested.
 import cores
 import keys
 import settings

@@ -1,5 +1,6 @@
-// A plain model of SPEC.md and NOTES.md, which calls none of the server's code. Each request
-// returns what the server should answer, as in "200" or "409 unfit". agreement.tests compares them.
+// A plain model of SPEC.md, README.md and NOTES.md, which calls none of the server's code. Each
+// request returns what the server should answer, as in "200" or "409 unfit". agreement.tests
+// compares them.
 
 pub type Flag = green | amber | red | black
 pub type Hand = left | right | either
